@@ -1,0 +1,31 @@
+fn rejection_of(line: [u8]) -> Text {
+  _ = parse(line) catch e { return e.reply() }
+  "accepted"
+}
+
+test "a table's shares default to all of its chairs" {
+  plain = Table { chairs: 10, is_honor: false, bride_share: 10, groom_share: 10 }
+  expect parse("ADD TABLE t1 10") == :change(:add_table("t1", plain))
+  expect parse("  add Table T1  10 groom=0 honor ")
+    == :change(:add_table("t1", Table { ..plain, is_honor: true, groom_share: 0 }))
+}
+
+test "a malformed line is told what's wrong with it" {
+  for (line, reply) in [
+    ("", "ERR unknown"),
+    ("DANCE", "ERR unknown"),
+    ("TABLES now", "ERR usage TABLES"),
+    ("ADD TABLE t_1 10", "ERR bad id"),
+    ("ADD TABLE t1 0", "ERR bad chairs"),
+    ("ADD TABLE t1 101", "ERR bad chairs"),
+    ("ADD TABLE t1 99999999999999999999", "ERR bad chairs"),
+    ("ADD TABLE t1 10 bride=11", "ERR bad share"),
+    ("ADD TABLE t1 10 groom=-1", "ERR bad share"),
+    ("ADD TABLE t1 10 bride=1 bride=2", "ERR bad option"),
+    ("ADD TABLE t1 10 round", "ERR bad option"),
+  ] {
+    expect rejection_of(line) == reply
+  }
+}
+
+test "no line makes the parser panic" (line: List<u8>) { _ = rejection_of(line) }
