@@ -1,4 +1,4 @@
-// seating --listen HOST:PORT [--data DIR]
+// COMMITTEE=name:token,… seating --listen HOST:PORT [--data DIR]
 //
 // A wedding's seating server, with a line-based protocol. README.md lists the commands.
 import cli
@@ -7,6 +7,7 @@ import system
 import tasks
 import server/listener
 import server/saved_state
+import ./sign_in { Roster }
 import ./state { database }
 import ./talk
 
@@ -15,13 +16,13 @@ data Options is cli.Cli {
   data: cli.File?,      // the folder that holds the plan and the drafts (data by default)
 }
 
-fn run_listener(address: net.Address) {
+fn run_listener(address: net.Address, roster: Roster) {
   has_listened = listener.serve(
     address.host,
     address.port,
     talk.options,
     port => Console.line("listening on {address.line_with_port(port)}"),
-    connection => talk.handle_connection(edit connection),
+    connection => talk.handle_connection(edit connection, roster),
     talk.send_goodbye,
   )
   if not has_listened { tasks.quit(1) }
@@ -32,8 +33,9 @@ fn run_listener(address: net.Address) {
 fn main() {
   system.private_file_modes()  // so that this machine's other users can't read the guest list
   options = cli.read<Options>("seating")
+  roster = sign_in.roster_from_env()
   data: Path = options.data?.path() else "data"
   with saved_state.Store = database.open_in(data, saved_state.Options {}) {
-    database.upkeep().run(() => run_listener(options.listen))
+    database.upkeep().run(() => run_listener(options.listen, roster))
   }
 }

@@ -6,8 +6,10 @@ import server/rules
 import ./protocol
 import ./queries
 import ./rejection { Rejection }
+import ./sign_in { Roster }
 import ./state { database }
 
+const max_login_size = 1_024
 const max_line_size = 16_384
 
 pub const options: listener.Options = listener.Options {
@@ -16,7 +18,14 @@ pub const options: listener.Options = listener.Options {
   shutdown_timeout: 4s,
 }
 
-pub fn handle_connection(edit connection: listener.Connection) {
+pub fn handle_connection(edit connection: listener.Connection, roster: Roster) {
+  // A stranger gets one line, since it may be guessing tokens or speaking another protocol.
+  greeting = connection.read_line(max_login_size)
+  member = roster.admit(connection.socket, greeting) catch refusal {
+    return connection.send("ERR {refusal.name}\n")
+  }
+
+  connection.send("OK {member.name}\n")
   loop {
     connection.mark_idle()  // A shutdown doesn't wait for a connection that is between requests.
     line = connection.read_line(max_line_size)

@@ -4,6 +4,8 @@
 set -e
 trap 'kill "$pid" 2> /dev/null || true' EXIT
 
+export COMMITTEE=ada:a-token-that-is-only-for-tests
+
 # Opens a connection as file descriptor 3.
 connect() { exec 3<> "/dev/tcp/127.0.0.1/$PORT"; }
 
@@ -15,6 +17,7 @@ start_server() {
     sleep 0.1
   done
   connect
+  check 'LOGIN a-token-that-is-only-for-tests' 'OK ada'
 }
 
 # Sends the request $1, and exits with an error unless the other arguments are the reply's lines.
