@@ -62,3 +62,22 @@ test "a line that's too long closes the connection" {
     expect reply.is_closed()
   })
 }
+
+test "households are loaded, amended and dropped, and no guest is loaded twice" {
+  with_server(() => {
+    log_in("ada")
+    expect send("ada", "ADD HOUSEHOLD ade bride honored: Adébáyọ̀, Ọlá; Adébáyọ̀, Fúnmi") == "OK"
+    expect send("ada", "ADD HOUSEHOLD ade groom: Eze, Obi") == "ERR exists ade"
+    expect send("ada", "ADD HOUSEHOLD bank groom: Eze, Obi; adebayo ola")
+      == "ERR duplicate ade bank adebayo ola"
+    expect send("ada", "ADD HOUSEHOLD bank groom: Eze, Obi; Eze, Obi")
+      == "ERR duplicate bank bank Eze, Obi"
+    expect send("ada", "SET HOUSEHOLD bank groom: Eze, Obi") == "ERR no_household bank"
+    expect send("ada", "ADD HOUSEHOLD bank groom: Eze, Obi") == "OK"
+    expect send("ada", "SET HOUSEHOLD bank groom: Eze, Obi; Eze, Ngozi") == "OK"
+    expect send("ada", "HOUSEHOLDS") == "* ade bride 2 honored\n* bank groom 2\nOK 2"
+    expect send("ada", "SHOW bank") == "* bank groom 2\n* guest Eze, Obi\n* guest Eze, Ngozi\nOK 3"
+    expect send("ada", "DROP HOUSEHOLD bank") == "OK"
+    expect send("ada", "SHOW bank") == "ERR no_household bank"
+  })
+}

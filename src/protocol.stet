@@ -1,31 +1,80 @@
 // Parses a line into a request. README.md lists the commands.
-import ./layout { Chairs, Table }
+import ./layout { Chairs, Guests, Household, Side, Table }
 import ./names { Id }
 import ./rejection { Rejection }
 
 pub type Request = query(Query) | change(Edit)
 
-pub type Query = tables
+pub type Query = tables | households | show(Id)
 
-pub type Edit = add_table(Id, Table)
+pub type Edit =
+  | add_table(Id, Table)
+  | set_table(Id, Table)
+  | drop_table(Id)
+  | add_household(Id, Household)
+  | set_household(Id, Household)
+  | drop_household(Id)
 
-table Verb | form: Str {
-  add      | "ADD TABLE id chairs [honor] [bride=N] [groom=N]"
-  tables   | "TABLES"
+const table_form = "TABLE id chairs [honor] [bride=N] [groom=N]"
+const household_form = "HOUSEHOLD id bride|groom [honored]: guest; guest"
+
+table Verb   | form: Str {
+  add        | "ADD {table_form}, or ADD {household_form}"
+  set        | "SET {table_form}, or SET {household_form}"
+  drop       | "DROP TABLE id, or DROP HOUSEHOLD id"
+  tables     | "TABLES"
+  households | "HOUSEHOLDS"
+  show       | "SHOW household"
 }
 
-// Everything but a guest's name may be in either case.
+// Guests' names come after a colon, and keep their case. The words before it may be in either.
 pub fn parse(line: [u8]) -> Request {
-  text = line.utf8() else fail Rejection.unknown
-  lower = text.lower_ascii()
+  text = line.utf8() else fail Rejection.bad("utf8")
+  (command, guests) = text.cut(':')
+  lower = command.lower_ascii()
   words = lower.words().list()
   verb = Verb.from_name(words.first() else "") else fail Rejection.unknown
 
-  match (verb, words[1..]) {
+  request = if guests is some(list) {
+    parse_listing(verb, words[1..], list)
+  } else {
+    parse_words(verb, words[1..])
+  }
+
+  request else fail Rejection.usage(verb.form)
+}
+
+fn parse_words(verb: Verb, words: [Str]) -> Request? {
+  match (verb, words) {
     (:add, ["table", id, chairs, ..]) =>
-      :change(:add_table(parse_id(id), parse_table(chairs, words[4..])))
+      :change(:add_table(parse_id(id), parse_table(chairs, words[3..])))
+    (:set, ["table", id, chairs, ..]) =>
+      :change(:set_table(parse_id(id), parse_table(chairs, words[3..])))
+    (:drop, ["table", id]) => :change(:drop_table(parse_id(id)))
+    (:drop, ["household", id]) => :change(:drop_household(parse_id(id)))
     (:tables, []) => :query(:tables)
-    else => fail Rejection.usage(verb.form)
+    (:households, []) => :query(:households)
+    (:show, [id]) => :query(:show(parse_id(id)))
+    else => none
+  }
+}
+
+fn parse_listing(verb: Verb, words: [Str], guests: Str) -> Request? {
+  ["household", id, side, ..] = words else return none
+  match verb {
+    :add => :change(:add_household(parse_id(id), parse_household(side, words[3..], guests)))
+    :set => :change(:set_household(parse_id(id), parse_household(side, words[3..], guests)))
+    else => none
+  }
+}
+
+fn parse_household(side: Str, options: [Str], list: Str) -> Household {
+  if options is not [] | ["honored"] { fail Rejection.bad("option") }
+  guests = list.split(';').map(name => names.guest_named(name) else fail Rejection.bad("name"))
+  Household {
+    side: Side.from_name(side) else fail Rejection.bad("side"),
+    is_honored: not options.is_empty(),
+    guests: Guests.of(guests) else fail Rejection.bad("size"),
   }
 }
 

@@ -1,12 +1,19 @@
 // The commands that only read.
-import ./layout { Layout }
-import ./names
+import ./edits
+import ./layout { Household, Layout }
+import ./names { Id }
 import ./protocol { Query }
 
 // Returns the reply.
 pub fn run(layout: Layout, query: Query) -> Text {
   match query {
     :tables => listing(table_rows(layout))
+    :households => listing(sorted_ids(layout.households).map(id => household_row(layout, id)))
+    :show(id) => {
+      edits.check_household(layout, id)
+      guests = layout.households[id].guests.map(guest => "guest {guest.name}")
+      listing([household_row(layout, id)] + guests)
+    }
   }
 }
 
@@ -17,9 +24,17 @@ pub fn listing(rows: [Text]) -> Text {
 }
 
 fn table_rows(layout: Layout) -> List<Text> {
-  layout.tables.keys().sorted_by(id => names.id_order(id)).map(id => {
+  sorted_ids(layout.tables).map(id => {
     table = layout.tables[id]
     honor = if table.is_honor { " honor" } else { "" }
     "{id} {table.chairs} bride={table.bride_share} groom={table.groom_share}{honor}"
   })
 }
+
+fn household_row(layout: Layout, id: Id) -> Text {
+  household = layout.households[id]
+  honored = if household.is_honored { " honored" } else { "" }
+  "{id} {household.side.name} {household.guests.size}{honored}"
+}
+
+fn sorted_ids<V>(map: Map<Id, V>) -> List<Id> { map.keys().sorted_by(id => names.id_order(id)) }

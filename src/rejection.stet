@@ -1,11 +1,16 @@
 // Why a request was rejected. A rejected request changes nothing.
 import ./names { Id }
+import ./plan { Fault }
 
 pub type Rejection =
   | unknown      // There's no such command.
   | usage(Text)  // The command's words don't fit this form.
   | bad(Text)    // This argument is malformed or out of range.
   | exists(Id)
+  | no_table(Id)
+  | no_household(Id)
+  | breaks_rule(Fault)
+  | full(Text)  // The plan would have too many of these.
 
 pub fn Rejection.reply(self) -> Text {
   match self {
@@ -13,5 +18,15 @@ pub fn Rejection.reply(self) -> Text {
     :usage(form) => "ERR usage {form}"
     :bad(argument) => "ERR bad {argument}"
     :exists(id) => "ERR exists {id}"
+    :no_table(id) => "ERR no_table {id}"
+    :no_household(id) => "ERR no_household {id}"
+    :breaks_rule(fault) => "ERR {fault_words(fault)}"
+    :full(what) => "ERR full {what}"
+  }
+}
+
+fn fault_words(fault: Fault) -> Text {
+  match fault {
+    :duplicate(first, second, guest) => "duplicate {first} {second} {guest}"
   }
 }

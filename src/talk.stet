@@ -45,7 +45,7 @@ pub fn handle_connection(edit connection: listener.Connection, roster: Roster) {
 
 fn respond(line: [u8]) -> Text {
   match protocol.parse(line) {
-    :query(query) => queries.run(database.state().layout, query)
+    :query(query) => queries.run(database.state().plan.layout, query)
     :change(request) => {
       database.change(rules.no_caller(), (state, _) => state.apply(request))
       "OK"
