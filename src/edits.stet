@@ -1,5 +1,5 @@
 // Turns a member's command into changes. Whether the result keeps the rules is up to plan.stet.
-import ./layout { Change, Layout }
+import ./layout { Change, Layout, Seat }
 import ./names { Id }
 import ./protocol { Edit }
 import ./rejection { Rejection }
@@ -16,6 +16,7 @@ pub fn changes_for(layout: Layout, request: Edit) -> List<Change> {
     }
     :drop_table(id) => {
       check_table(layout, id)
+      if layout.seats.any((_, seat) => seat.table == id) { fail Rejection.occupied(id) }
       [:table(id, none)]
     }
     :add_household(id, household) => {
@@ -28,9 +29,34 @@ pub fn changes_for(layout: Layout, request: Edit) -> List<Change> {
     }
     :drop_household(id) => {
       check_household(layout, id)
-      [:household(id, none)]
+      check_not_pinned(layout, id)
+      [:household(id, none), :seat(id, none)]
+    }
+    :seat(id, table) => {
+      check_household(layout, id)
+      check_table(layout, table)
+      move(layout, id, table)
+    }
+    :unseat(id) => {
+      check_household(layout, id)
+      move(layout, id, none)
+    }
+    :pin(id, is_pinned) => {
+      check_household(layout, id)
+      table = layout.table_of(id) else fail Rejection.unseated(id)
+      [:seat(id, Seat { table, is_pinned })]
     }
   }
+}
+
+fn move(layout: Layout, id: Id, to: Id?) -> List<Change> {
+  if layout.table_of(id) == to { return [] }
+  check_not_pinned(layout, id)
+  [:seat(id, to.map(table => Seat { table }))]
+}
+
+fn check_not_pinned(layout: Layout, id: Id) {
+  if layout.is_pinned(id) { fail Rejection.pinned(id) }
 }
 
 pub fn check_table(layout: Layout, id: Id) {

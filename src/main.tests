@@ -50,7 +50,7 @@ test "tables are listed in order, and survive a power failure" {
     start([])
     log_in("ada", "after")
     expect send("after", "TABLES")
-      == "* t2 10 bride=10 groom=10 honor\n* t10 8 bride=3 groom=8\nOK 2"
+      == "* t2 0/10 bride=0/10 groom=0/10 honor\n* t10 0/8 bride=0/3 groom=0/8\nOK 2"
   })
 }
 
@@ -75,8 +75,10 @@ test "households are loaded, amended and dropped, and no guest is loaded twice" 
     expect send("ada", "SET HOUSEHOLD bank groom: Eze, Obi") == "ERR no_household bank"
     expect send("ada", "ADD HOUSEHOLD bank groom: Eze, Obi") == "OK"
     expect send("ada", "SET HOUSEHOLD bank groom: Eze, Obi; Eze, Ngozi") == "OK"
-    expect send("ada", "HOUSEHOLDS") == "* ade bride 2 honored\n* bank groom 2\nOK 2"
-    expect send("ada", "SHOW bank") == "* bank groom 2\n* guest Eze, Obi\n* guest Eze, Ngozi\nOK 3"
+    expect send("ada", "HOUSEHOLDS")
+      == "* ade bride 2 honored waiting\n* bank groom 2 waiting\nOK 2"
+    expect send("ada", "SHOW bank")
+      == "* bank groom 2 waiting\n* guest Eze, Obi\n* guest Eze, Ngozi\nOK 3"
     expect send("ada", "DROP HOUSEHOLD bank") == "OK"
     expect send("ada", "SHOW bank") == "ERR no_household bank"
   })

@@ -1,12 +1,17 @@
 // The seating rules. A Plan is a Layout that keeps them all, and only this module can make one.
-import ./layout { Household, Layout }
+import ./layout { Household, Layout, Seat, Side, Table }
 import ./names { Id }
 
 pub type Plan { pub readonly layout: Layout }
   claim is_sound(@layout)
 
 // One place where a Layout breaks a rule.
-pub type Fault = duplicate(first: Id, second: Id, guest: Text)
+pub type Fault =
+  | duplicate(first: Id, second: Id, guest: Text)
+  | stray_seat(household: Id, table: Id)  // The household or its table doesn't exist.
+  | honor(household: Id, table: Id)
+  | chairs(table: Id, guests: Int, limit: Int)
+  | share(table: Id, side: Side, guests: Int, limit: Int)
 
 pub type Faults = List<Fault> where not it.is_empty()
 
@@ -18,7 +23,7 @@ pub fn Plan.of(take layout: Layout) -> Plan fails Unsound {
   claim succeeds == is_sound(old layout)
   claim if succeeds { identical(result.layout, old layout) }
 
-  faults = repeated_guests(layout.households)
+  faults = repeated_guests(layout.households) + wrong_seats(layout) + crowded_tables(layout)
   if not faults.is_empty() { fail Unsound { faults } }
   Plan { layout }
 }
@@ -33,7 +38,36 @@ pub Plan is StandIn {
 
 // ## The rules
 
-pub spec fn is_sound(layout: Layout) -> Bool { lists_each_guest_once(layout.households) }
+pub spec fn is_sound(layout: Layout) -> Bool {
+  lists_each_guest_once(layout.households) and seats_are_proper(layout) and tables_have_room(layout)
+}
+
+// Each seat is a real household's at a real table, and a table of honor is for the honored.
+spec fn seats_are_proper(layout: Layout) -> Bool {
+  every id, seat in layout.seats {
+    layout.households.get(id) is some(household)
+      and layout.tables.get(seat.table) is some(table)
+      and (household.is_honored or not table.is_honor)
+  }
+}
+
+spec fn tables_have_room(layout: Layout) -> Bool {
+  every id, table in layout.tables {
+    guests_at(layout, id, :bride) + guests_at(layout, id, :groom) <= table.chairs
+      and guests_at(layout, id, :bride) <= table.bride_share
+      and guests_at(layout, id, :groom) <= table.groom_share
+  }
+}
+
+spec fn guests_at(layout: Layout, table: Str, side: Side) -> Int {
+  layout.seats.entry_list().sum(entry => guests_in(layout, entry.key, entry.value, table, side))
+}
+
+// How many guests one seat brings to a table, from one side.
+spec fn guests_in(layout: Layout, id: Id, seat: Seat, table: Str, side: Side) -> Int {
+  household = layout.households.get(id) else return 0
+  if seat.table == table and household.side == side { household.guests.size } else { 0 }
+}
 
 spec fn lists_each_guest_once(households: Map<Id, Household>) -> Bool {
   every id, household in households {
@@ -48,6 +82,75 @@ spec fn lists_each_guest_once(households: Map<Id, Household>) -> Bool {
 }
 
 // ## Finding where they're broken
+
+fn wrong_seats(layout: Layout) -> List<Fault> {
+  claim result.is_empty() == seats_are_proper(layout)
+
+  var faults = List<Fault>()
+  for id, seat in layout.seats {
+    if layout.households.get(id) is some(household)
+        and layout.tables.get(seat.table) is some(table) {
+      if table.is_honor and not household.is_honored { faults.push(:honor(id, seat.table)) }
+    } else {
+      faults.push(:stray_seat(id, seat.table))
+    }
+  }
+
+  faults
+}
+
+fn crowded_tables(layout: Layout) -> List<Fault> {
+  claim result.is_empty() == tables_have_room(layout)
+
+  loads = loads_of(layout)
+  var faults = List<Fault>()
+  for id, table in layout.tables {
+    if crowding(id, table, loads.get(id) else Load {}) is some(fault) { faults.push(fault) }
+  }
+
+  faults
+}
+
+fn crowding(id: Id, table: Table, load: Load) -> Fault? {
+  if load.total() > table.chairs { return :chairs(id, load.total(), table.chairs) }
+  if load.bride > table.bride_share { return :share(id, :bride, load.bride, table.bride_share) }
+  if load.groom > table.groom_share { return :share(id, :groom, load.groom, table.groom_share) }
+  none
+}
+
+// A number of guests from each side.
+pub data Load { bride: Int = 0, groom: Int = 0 }
+
+pub fn Load.total(self) -> Int { @bride + @groom }
+
+pub fn Load.add(edit self, household: Household) {
+  match household.side {
+    :bride => @bride += household.guests.size
+    :groom => @groom += household.guests.size
+  }
+}
+
+// Returns the load of each table that has guests.
+pub fn loads_of(layout: Layout) -> Map<Id, Load> {
+  claim every table: Id {
+    (result.get(table)?.bride else 0) == guests_at(layout, table, :bride)
+      and (result.get(table)?.groom else 0) == guests_at(layout, table, :groom)
+  }
+
+  var loads = Map<Id, Load>()
+  for at in 0..layout.seats.size {
+    invariant every table: Id {
+      (loads.get(table)?.bride else 0) == guests_in_first(layout, at, table, :bride)
+        and (loads.get(table)?.groom else 0) == guests_in_first(layout, at, table, :groom)
+    }
+
+    // wrong_seats reports a seat that has no household.
+    household = layout.households.get(layout.seats.key_at(at)) else continue
+    loads.get_or_insert(layout.seats.value_at(at).table, Load {}).add(household)
+  }
+
+  loads
+}
 
 fn repeated_guests(households: Map<Id, Household>) -> List<Fault> {
   claim result.is_empty() == lists_each_guest_once(households)
@@ -114,4 +217,11 @@ spec fn has_seen(seen: Map<Str, Listing>, id: Id, household: Household, count: I
       and listing.household == id
       and listing.position == i
   }
+}
+
+spec fn guests_in_first(layout: Layout, count: Int, table: Str, side: Side) -> Int {
+  require 0 <= count <= layout.seats.size
+
+  layout.seats.entry_list()[..count]
+    .sum(entry => guests_in(layout, entry.key, entry.value, table, side))
 }

@@ -5,7 +5,7 @@ import ./rejection { Rejection }
 
 pub type Request = query(Query) | change(Edit)
 
-pub type Query = tables | households | show(Id)
+pub type Query = tables | households(table: Id?) | waiting | show(Id)
 
 pub type Edit =
   | add_table(Id, Table)
@@ -14,6 +14,9 @@ pub type Edit =
   | add_household(Id, Household)
   | set_household(Id, Household)
   | drop_household(Id)
+  | seat(household: Id, table: Id)
+  | unseat(household: Id)
+  | pin(household: Id, is_pinned: Bool)
 
 const table_form = "TABLE id chairs [honor] [bride=N] [groom=N]"
 const household_form = "HOUSEHOLD id bride|groom [honored]: guest; guest"
@@ -22,8 +25,13 @@ table Verb   | form: Str {
   add        | "ADD {table_form}, or ADD {household_form}"
   set        | "SET {table_form}, or SET {household_form}"
   drop       | "DROP TABLE id, or DROP HOUSEHOLD id"
+  seat       | "SEAT household table"
+  unseat     | "UNSEAT household"
+  pin        | "PIN household"
+  unpin      | "UNPIN household"
   tables     | "TABLES"
-  households | "HOUSEHOLDS"
+  households | "HOUSEHOLDS [table]"
+  waiting    | "WAITING"
   show       | "SHOW household"
 }
 
@@ -52,8 +60,14 @@ fn parse_words(verb: Verb, words: [Str]) -> Request? {
       :change(:set_table(parse_id(id), parse_table(chairs, words[3..])))
     (:drop, ["table", id]) => :change(:drop_table(parse_id(id)))
     (:drop, ["household", id]) => :change(:drop_household(parse_id(id)))
+    (:seat, [id, table]) => :change(:seat(parse_id(id), parse_id(table)))
+    (:unseat, [id]) => :change(:unseat(parse_id(id)))
+    (:pin, [id]) => :change(:pin(parse_id(id), true))
+    (:unpin, [id]) => :change(:pin(parse_id(id), false))
     (:tables, []) => :query(:tables)
-    (:households, []) => :query(:households)
+    (:households, []) => :query(:households(none))
+    (:households, [table]) => :query(:households(parse_id(table)))
+    (:waiting, []) => :query(:waiting)
     (:show, [id]) => :query(:show(parse_id(id)))
     else => none
   }

@@ -2,13 +2,19 @@
 import ./edits
 import ./layout { Household, Layout }
 import ./names { Id }
+import ./plan { Load }
 import ./protocol { Query }
 
 // Returns the reply.
 pub fn run(layout: Layout, query: Query) -> Text {
   match query {
     :tables => listing(table_rows(layout))
-    :households => listing(sorted_ids(layout.households).map(id => household_row(layout, id)))
+    :households(none) => list_households(layout, _ => true)
+    :households(some(table)) => {
+      edits.check_table(layout, table)
+      list_households(layout, id => layout.table_of(id) == table)
+    }
+    :waiting => list_households(layout, id => not layout.seats.has(id))
     :show(id) => {
       edits.check_household(layout, id)
       guests = layout.households[id].guests.map(guest => "guest {guest.name}")
@@ -24,17 +30,26 @@ pub fn listing(rows: [Text]) -> Text {
 }
 
 fn table_rows(layout: Layout) -> List<Text> {
+  loads = plan.loads_of(layout)
   sorted_ids(layout.tables).map(id => {
     table = layout.tables[id]
     honor = if table.is_honor { " honor" } else { "" }
-    "{id} {table.chairs} bride={table.bride_share} groom={table.groom_share}{honor}"
+    load = loads.get(id) else Load {}
+    shares = "bride={load.bride}/{table.bride_share} groom={load.groom}/{table.groom_share}"
+    "{id} {load.total()}/{table.chairs} {shares}{honor}"
   })
+}
+
+fn list_households(layout: Layout, is_wanted: fn(Id) -> Bool) -> Text {
+  listing(sorted_ids(layout.households).filter(is_wanted).map(id => household_row(layout, id)))
 }
 
 fn household_row(layout: Layout, id: Id) -> Text {
   household = layout.households[id]
   honored = if household.is_honored { " honored" } else { "" }
-  "{id} {household.side.name} {household.guests.size}{honored}"
+  place = if layout.table_of(id) is some(table) { " at {table}" } else { " waiting" }
+  pinned = if layout.is_pinned(id) { " pinned" } else { "" }
+  "{id} {household.side.name} {household.guests.size}{honored}{place}{pinned}"
 }
 
 fn sorted_ids<V>(map: Map<Id, V>) -> List<Id> { map.keys().sorted_by(id => names.id_order(id)) }

@@ -9,6 +9,9 @@ pub type Rejection =
   | exists(Id)
   | no_table(Id)
   | no_household(Id)
+  | occupied(table: Id)
+  | pinned(household: Id)
+  | unseated(household: Id)
   | breaks_rule(Fault)
   | full(Text)  // The plan would have too many of these.
 
@@ -20,6 +23,9 @@ pub fn Rejection.reply(self) -> Text {
     :exists(id) => "ERR exists {id}"
     :no_table(id) => "ERR no_table {id}"
     :no_household(id) => "ERR no_household {id}"
+    :occupied(id) => "ERR occupied {id}"
+    :pinned(id) => "ERR pinned {id}"
+    :unseated(id) => "ERR unseated {id}"
     :breaks_rule(fault) => "ERR {fault_words(fault)}"
     :full(what) => "ERR full {what}"
   }
@@ -28,5 +34,9 @@ pub fn Rejection.reply(self) -> Text {
 fn fault_words(fault: Fault) -> Text {
   match fault {
     :duplicate(first, second, guest) => "duplicate {first} {second} {guest}"
+    :stray_seat(household, table) => "stray_seat {household} {table}"
+    :honor(household, table) => "honor {household} {table}"
+    :chairs(table, guests, limit) => "chairs {table} {guests}/{limit}"
+    :share(table, side, guests, limit) => "share {table} {side.name} {guests}/{limit}"
   }
 }

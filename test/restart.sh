@@ -35,7 +35,7 @@ check 'ADD TABLE t1 10' OK
 kill -9 "$pid"
 wait "$pid" 2> /dev/null || true
 start_server
-check TABLES '* t1 10 bride=10 groom=10' 'OK 1'
+check TABLES '* t1 0/10 bride=0/10 groom=0/10' 'OK 1'
 
 kill "$pid"
 wait "$pid" || { echo "it didn't exit cleanly on SIGTERM"; exit 1; }

@@ -1,0 +1,71 @@
+import ./helpers { household, send, state_after }
+
+test "a table takes guests up to its chairs, however it comes to be crowded" {
+  var state = state_after([
+    "ADD TABLE t1 5",
+    household("ade", 3),
+    household("eze", 2, "groom"),
+    household("obi", 1),
+  ])
+  expect send(edit state, "SEAT ade t1") == "OK"
+  expect send(edit state, "SEAT eze t1") == "OK"
+  expect send(edit state, "SEAT obi t1") == "ERR chairs t1 6/5"
+  expect send(edit state, "SET TABLE t1 4") == "ERR chairs t1 5/4"
+  expect send(edit state, "SET HOUSEHOLD eze groom: A; B; C") == "ERR chairs t1 6/5"
+  expect send(edit state, "DROP TABLE t1") == "ERR occupied t1"
+  expect send(edit state, "TABLES") == "* t1 5/5 bride=3/5 groom=2/5\nOK 1"
+  expect send(edit state, "WAITING") == "* obi bride 1 waiting\nOK 1"
+}
+
+test "a side fills no more than its share" {
+  var state = state_after([
+    "ADD TABLE t1 10 bride=3 groom=2",
+    household("ade", 3),
+    household("eze", 3, "groom"),
+    household("obi", 1),
+  ])
+  expect send(edit state, "SEAT ade t1") == "OK"
+  expect send(edit state, "SEAT obi t1") == "ERR share t1 bride 4/3"
+  expect send(edit state, "SEAT eze t1") == "ERR share t1 groom 3/2"
+  expect send(edit state, "SET HOUSEHOLD ade groom: A; B; C") == "ERR share t1 groom 3/2"
+}
+
+test "a table of honor is for honored households" {
+  var state = state_after([
+    "ADD TABLE high 9 honor",
+    "ADD TABLE t1 9",
+    household("oba", 2, "bride honored"),
+    household("ade", 2),
+    "SEAT oba high",
+    "SEAT ade t1",
+  ])
+  expect send(edit state, "SEAT ade high") == "ERR honor ade high"
+  expect send(edit state, "SET TABLE t1 9 honor") == "ERR honor ade t1"
+  expect send(edit state, "SET HOUSEHOLD oba bride: Kabiyesi") == "ERR honor oba high"
+  expect send(edit state, "SEAT oba t1") == "OK"
+}
+
+test "a household that moves gives up its old place" {
+  var state = state_after(["ADD TABLE t1 2", "ADD TABLE t2 2", household("ade", 2), "SEAT ade t1"])
+  expect send(edit state, "SEAT ade t3") == "ERR no_table t3"
+  expect send(edit state, "SEAT eze t2") == "ERR no_household eze"
+  expect send(edit state, "SEAT ade t2") == "OK"
+  expect send(edit state, "HOUSEHOLDS t1") == "OK 0"
+  expect send(edit state, "HOUSEHOLDS t2") == "* ade bride 2 at t2\nOK 1"
+  expect send(edit state, "DROP HOUSEHOLD ade") == "OK"
+  expect send(edit state, "DROP TABLE t2") == "OK"
+}
+
+test "a pinned household stays until it's unpinned" {
+  var state = state_after(["ADD TABLE t1 2", "ADD TABLE t2 2", household("mama", 1)])
+  expect send(edit state, "PIN mama") == "ERR unseated mama"
+  for line in ["SEAT mama t1", "PIN mama", "SEAT mama t1"] { expect send(edit state, line) == "OK" }
+  for line in ["SEAT mama t2", "UNSEAT mama", "DROP HOUSEHOLD mama"] {
+    expect send(edit state, line) == "ERR pinned mama"
+  }
+
+  expect send(edit state, "HOUSEHOLDS") == "* mama bride 1 at t1 pinned\nOK 1"
+  expect send(edit state, "UNPIN mama") == "OK"
+  expect send(edit state, "UNSEAT mama") == "OK"
+  expect send(edit state, "WAITING") == "* mama bride 1 waiting\nOK 1"
+}
