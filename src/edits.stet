@@ -1,5 +1,5 @@
 // Turns a member's command into changes. Whether the result keeps the rules is up to plan.stet.
-import ./layout { Change, Layout, Seat }
+import ./layout { Change, Layout, Seat, party_of }
 import ./names { Id }
 import ./protocol { Edit }
 import ./rejection { Rejection }
@@ -30,7 +30,12 @@ pub fn changes_for(layout: Layout, request: Edit) -> List<Change> {
     :drop_household(id) => {
       check_household(layout, id)
       check_not_pinned(layout, id)
-      [:household(id, none), :seat(id, none)]
+      var changes: List<Change> = [:household(id, none), :seat(id, none)]
+      for pair, _ in layout.wishes {
+        if pair.first == id or pair.second == id { changes.push(:wish(pair, none)) }
+      }
+
+      changes
     }
     :seat(id, table) => {
       check_household(layout, id)
@@ -46,13 +51,30 @@ pub fn changes_for(layout: Layout, request: Edit) -> List<Change> {
       table = layout.table_of(id) else fail Rejection.unseated(id)
       [:seat(id, Seat { table, is_pinned })]
     }
+    :add_wish(pair, wish) => {
+      check_household(layout, pair.first)
+      check_household(layout, pair.second)
+
+      // One member's request mustn't quietly cancel another's.
+      if layout.wishes.get(pair) is some(earlier) and earlier != wish {
+        fail Rejection.contradicts(pair)
+      }
+
+      [:wish(pair, wish)]
+    }
+    :drop_wish(pair) => {
+      if not layout.wishes.has(pair) { fail Rejection.no_request(pair) }
+      [:wish(pair, none)]
+    }
   }
 }
 
+// Moves a household and its companions.
 fn move(layout: Layout, id: Id, to: Id?) -> List<Change> {
   if layout.table_of(id) == to { return [] }
-  check_not_pinned(layout, id)
-  [:seat(id, to.map(table => Seat { table }))]
+  party = party_of(layout.links(:together), id)
+  for member in party { check_not_pinned(layout, member) }
+  party.map(member => Change.seat(member, to.map(table => Seat { table })))
 }
 
 fn check_not_pinned(layout: Layout, id: Id) {

@@ -69,3 +69,51 @@ test "a pinned household stays until it's unpinned" {
   expect send(edit state, "UNSEAT mama") == "OK"
   expect send(edit state, "WAITING") == "* mama bride 1 waiting\nOK 1"
 }
+
+fn three_households() -> List<Text> {
+  [
+    "ADD TABLE t1 6",
+    "ADD TABLE t2 5",
+    household("ade", 2),
+    household("eze", 2),
+    household("obi", 2),
+  ]
+}
+
+test "a keep-apart pair never shares a table" {
+  var state = state_after(three_households() + ["APART eze ade", "SEAT ade t1", "SEAT obi t1"])
+  expect send(edit state, "SEAT eze t1") == "ERR apart ade eze t1"
+  expect send(edit state, "APART ade obi") == "ERR apart ade obi t1"
+  expect send(edit state, "TOGETHER ade eze") == "ERR contradicts ade eze"
+  expect send(edit state, "APART ade uche") == "ERR no_household uche"
+  expect send(edit state, "DROP REQUEST ade obi") == "ERR no_request ade obi"
+  expect send(edit state, "DROP REQUEST ade eze") == "OK"
+  expect send(edit state, "SEAT eze t1") == "OK"
+}
+
+test "companions, and their companions, move as one" {
+  var state = state_after(three_households() + ["TOGETHER ade eze", "TOGETHER obi eze"])
+  expect send(edit state, "SEAT ade t2") == "ERR chairs t2 6/5"
+  expect send(edit state, "SEAT ade t1") == "OK"
+  expect send(edit state, "WAITING") == "OK 0"
+  expect send(edit state, "PIN obi") == "OK"
+  expect send(edit state, "UNSEAT ade") == "ERR pinned obi"
+  expect send(edit state, "UNPIN obi") == "OK"
+  expect send(edit state, "UNSEAT ade") == "OK"
+  expect send(edit state, "HOUSEHOLDS t1") == "OK 0"
+}
+
+test "households can't become companions while they're in different places" {
+  var state = state_after(three_households() + ["SEAT ade t1", "SEAT eze t2"])
+  expect send(edit state, "TOGETHER ade eze") == "ERR together ade eze"
+  expect send(edit state, "TOGETHER ade obi") == "ERR together ade obi"
+}
+
+test "a household that's dropped takes its requests with it" {
+  var state =
+    state_after(three_households() + ["TOGETHER ade eze", "APART obi ade", "APART obi eze"])
+  expect send(edit state, "REQUESTS")
+    == "* apart ade obi\n* apart eze obi\n* together ade eze\nOK 3"
+  expect send(edit state, "DROP HOUSEHOLD eze") == "OK"
+  expect send(edit state, "REQUESTS") == "* apart ade obi\nOK 1"
+}

@@ -17,10 +17,28 @@ pub data Household { side: Side, is_honored: Bool, guests: Guests }
 // A whole household's place. Nobody can move one that's pinned until it's unpinned.
 pub data Seat { table: Id, is_pinned: Bool = false }
 
+pub type Wish = together | apart
+
+// Two households, in order, so that a pair can be written only one way.
+pub data Pair { first: Id, second: Id } where first < second
+
+pub fn Pair.of(a: Id, b: Id) -> Pair? {
+  if a < b {
+    Pair { first: a, second: b }
+  } else if b < a {
+    Pair { first: b, second: a }
+  } else {
+    none
+  }
+}
+
+pub fn Pair.words(self) -> Text { "{@first} {@second}" }
+
 pub data Layout {
   tables: Map<Id, Table> = Map(),
   households: Map<Id, Household> = Map(),
   seats: Map<Id, Seat> = Map(),  // by household
+  wishes: Map<Pair, Wish> = Map(),
 }
 
 pub fn Layout.table_of(self, household: Id) -> read Id? { @seats.get(household)?.table }
@@ -28,13 +46,18 @@ pub fn Layout.table_of(self, household: Id) -> read Id? { @seats.get(household)?
 pub fn Layout.is_pinned(self, household: Id) -> Bool { @seats.get(household)?.is_pinned else false }
 
 // Sets one entry of a Layout, or with none removes it.
-pub type Change = table(Id, Table?) | household(Id, Household?) | seat(Id, Seat?)
+pub type Change =
+  | table(Id, Table?)
+  | household(Id, Household?)
+  | seat(Id, Seat?)
+  | wish(Pair, Wish?)
 
 pub fn Layout.apply(edit self, change: Change) {
   match change {
     :table(id, table) => set_entry(edit @tables, id, table)
     :household(id, household) => set_entry(edit @households, id, household)
     :seat(id, seat) => set_entry(edit @seats, id, seat)
+    :wish(pair, wish) => set_entry(edit @wishes, pair, wish)
   }
 }
 
@@ -46,4 +69,28 @@ pub fn Layout.changed_by(self, changes: [Change]) -> Layout {
   var changed = copy self
   for change in changes { changed.apply(change) }
   changed
+}
+
+// For each household, the others that it has this wish with.
+pub type Links = Map<Id, List<Id>>
+
+pub fn Layout.links(self, kind: Wish) -> Links {
+  var links = Map<Id, List<Id>>()
+  for pair, wish in @wishes {
+    if wish != kind { continue }
+    links.get_or_insert(pair.first, []).push(pair.second)
+    links.get_or_insert(pair.second, []).push(pair.first)
+  }
+
+  links
+}
+
+// A party is a household with its companions, their companions and so on. It moves as one.
+pub fn party_of(companions: Links, household: Id) -> List<Id> {
+  var party = Set<Id>(), unvisited: List<Id> = [household]
+  while unvisited.pop() is some(id) {
+    if party.add(id) and companions.get(id) is some(others) { unvisited.extend(others) }
+  }
+
+  party.keys()
 }

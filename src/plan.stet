@@ -1,5 +1,5 @@
 // The seating rules. A Plan is a Layout that keeps them all, and only this module can make one.
-import ./layout { Household, Layout, Seat, Side, Table }
+import ./layout { Household, Layout, Pair, Seat, Side, Table }
 import ./names { Id }
 
 pub type Plan { pub readonly layout: Layout }
@@ -12,6 +12,9 @@ pub type Fault =
   | honor(household: Id, table: Id)
   | chairs(table: Id, guests: Int, limit: Int)
   | share(table: Id, side: Side, guests: Int, limit: Int)
+  | stray_wish(Pair)  // One of the households doesn't exist.
+  | apart(Pair, table: Id)
+  | together(Pair)
 
 pub type Faults = List<Fault> where not it.is_empty()
 
@@ -23,7 +26,10 @@ pub fn Plan.of(take layout: Layout) -> Plan fails Unsound {
   claim succeeds == is_sound(old layout)
   claim if succeeds { identical(result.layout, old layout) }
 
-  faults = repeated_guests(layout.households) + wrong_seats(layout) + crowded_tables(layout)
+  faults = repeated_guests(layout.households)
+    + wrong_seats(layout)
+    + crowded_tables(layout)
+    + broken_wishes(layout)
   if not faults.is_empty() { fail Unsound { faults } }
   Plan { layout }
 }
@@ -39,7 +45,10 @@ pub Plan is StandIn {
 // ## The rules
 
 pub spec fn is_sound(layout: Layout) -> Bool {
-  lists_each_guest_once(layout.households) and seats_are_proper(layout) and tables_have_room(layout)
+  lists_each_guest_once(layout.households)
+    and seats_are_proper(layout)
+    and tables_have_room(layout)
+    and wishes_are_met(layout)
 }
 
 // Each seat is a real household's at a real table, and a table of honor is for the honored.
@@ -81,7 +90,38 @@ spec fn lists_each_guest_once(households: Map<Id, Household>) -> Bool {
   }
 }
 
+// Companions share a table, or wait together. A keep-apart pair never shares one.
+spec fn wishes_are_met(layout: Layout) -> Bool {
+  every pair, wish in layout.wishes {
+    layout.households.has(pair.first)
+      and layout.households.has(pair.second)
+      and match (layout.seats.get(pair.first), layout.seats.get(pair.second)) {
+        (some(one), some(other)) => (one.table == other.table) == (wish is :together)
+        (none, none) => true
+        else => wish is :apart
+      }
+  }
+}
+
 // ## Finding where they're broken
+
+fn broken_wishes(layout: Layout) -> List<Fault> {
+  claim result.is_empty() == wishes_are_met(layout)
+
+  var faults = List<Fault>()
+  for pair, wish in layout.wishes {
+    (one, other) = (layout.table_of(pair.first), layout.table_of(pair.second))
+    if not layout.households.has(pair.first) or not layout.households.has(pair.second) {
+      faults.push(:stray_wish(pair))
+    } else if wish is :together and one != other {
+      faults.push(:together(pair))
+    } else if wish is :apart and one == other and one is some(table) {
+      faults.push(:apart(pair, table))
+    }
+  }
+
+  faults
+}
 
 fn wrong_seats(layout: Layout) -> List<Fault> {
   claim result.is_empty() == seats_are_proper(layout)

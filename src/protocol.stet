@@ -1,11 +1,11 @@
 // Parses a line into a request. README.md lists the commands.
-import ./layout { Chairs, Guests, Household, Side, Table }
+import ./layout { Chairs, Guests, Household, Pair, Side, Table, Wish }
 import ./names { Id }
 import ./rejection { Rejection }
 
 pub type Request = query(Query) | change(Edit)
 
-pub type Query = tables | households(table: Id?) | waiting | show(Id)
+pub type Query = tables | households(table: Id?) | waiting | show(Id) | requests
 
 pub type Edit =
   | add_table(Id, Table)
@@ -17,6 +17,8 @@ pub type Edit =
   | seat(household: Id, table: Id)
   | unseat(household: Id)
   | pin(household: Id, is_pinned: Bool)
+  | add_wish(Pair, Wish)
+  | drop_wish(Pair)
 
 const table_form = "TABLE id chairs [honor] [bride=N] [groom=N]"
 const household_form = "HOUSEHOLD id bride|groom [honored]: guest; guest"
@@ -24,15 +26,18 @@ const household_form = "HOUSEHOLD id bride|groom [honored]: guest; guest"
 table Verb   | form: Str {
   add        | "ADD {table_form}, or ADD {household_form}"
   set        | "SET {table_form}, or SET {household_form}"
-  drop       | "DROP TABLE id, or DROP HOUSEHOLD id"
+  drop       | "DROP TABLE id, DROP HOUSEHOLD id, or DROP REQUEST household household"
   seat       | "SEAT household table"
   unseat     | "UNSEAT household"
   pin        | "PIN household"
   unpin      | "UNPIN household"
+  together   | "TOGETHER household household"
+  apart      | "APART household household"
   tables     | "TABLES"
   households | "HOUSEHOLDS [table]"
   waiting    | "WAITING"
   show       | "SHOW household"
+  requests   | "REQUESTS"
 }
 
 // Guests' names come after a colon, and keep their case. The words before it may be in either.
@@ -64,6 +69,10 @@ fn parse_words(verb: Verb, words: [Str]) -> Request? {
     (:unseat, [id]) => :change(:unseat(parse_id(id)))
     (:pin, [id]) => :change(:pin(parse_id(id), true))
     (:unpin, [id]) => :change(:pin(parse_id(id), false))
+    (:together, [a, b]) => :change(:add_wish(parse_pair(a, b), :together))
+    (:apart, [a, b]) => :change(:add_wish(parse_pair(a, b), :apart))
+    (:drop, ["request", a, b]) => :change(:drop_wish(parse_pair(a, b)))
+    (:requests, []) => :query(:requests)
     (:tables, []) => :query(:tables)
     (:households, []) => :query(:households(none))
     (:households, [table]) => :query(:households(parse_id(table)))
@@ -93,6 +102,10 @@ fn parse_household(side: Str, options: [Str], list: Str) -> Household {
 }
 
 fn parse_id(word: Str) -> Id { Id.of(word) else fail Rejection.bad("id") }
+
+fn parse_pair(a: Str, b: Str) -> Pair {
+  Pair.of(parse_id(a), parse_id(b)) else fail Rejection.bad("pair")
+}
 
 // A side may fill the whole table unless it's given a share.
 fn parse_table(size: Str, options: [Str]) -> Table {

@@ -23,6 +23,7 @@ test "a malformed line is told what's wrong with it" {
     ("ADD TABLE t1 10 groom=-1", "ERR bad share"),
     ("ADD TABLE t1 10 bride=1 bride=2", "ERR bad option"),
     ("ADD TABLE t1 10 round", "ERR bad option"),
+    ("APART eze EZE", "ERR bad pair"),
     ("SHOW eze: Ngozi", "ERR usage SHOW household"),
     ("ADD HOUSEHOLD eze uncle: Ngozi", "ERR bad side"),
     ("ADD HOUSEHOLD eze bride royal: Ngozi", "ERR bad option"),

@@ -15,6 +15,7 @@ pub fn run(layout: Layout, query: Query) -> Text {
       list_households(layout, id => layout.table_of(id) == table)
     }
     :waiting => list_households(layout, id => not layout.seats.has(id))
+    :requests => listing(layout.wishes.map((pair, wish) => "{wish.name} {pair.words()}").sorted())
     :show(id) => {
       edits.check_household(layout, id)
       guests = layout.households[id].guests.map(guest => "guest {guest.name}")

@@ -1,4 +1,5 @@
 // Why a request was rejected. A rejected request changes nothing.
+import ./layout { Pair }
 import ./names { Id }
 import ./plan { Fault }
 
@@ -9,6 +10,8 @@ pub type Rejection =
   | exists(Id)
   | no_table(Id)
   | no_household(Id)
+  | no_request(Pair)
+  | contradicts(Pair)  // The pair has already asked for the opposite.
   | occupied(table: Id)
   | pinned(household: Id)
   | unseated(household: Id)
@@ -23,6 +26,8 @@ pub fn Rejection.reply(self) -> Text {
     :exists(id) => "ERR exists {id}"
     :no_table(id) => "ERR no_table {id}"
     :no_household(id) => "ERR no_household {id}"
+    :no_request(pair) => "ERR no_request {pair.words()}"
+    :contradicts(pair) => "ERR contradicts {pair.words()}"
     :occupied(id) => "ERR occupied {id}"
     :pinned(id) => "ERR pinned {id}"
     :unseated(id) => "ERR unseated {id}"
@@ -38,5 +43,8 @@ fn fault_words(fault: Fault) -> Text {
     :honor(household, table) => "honor {household} {table}"
     :chairs(table, guests, limit) => "chairs {table} {guests}/{limit}"
     :share(table, side, guests, limit) => "share {table} {side.name} {guests}/{limit}"
+    :stray_wish(pair) => "stray_request {pair.words()}"
+    :apart(pair, table) => "apart {pair.words()} {table}"
+    :together(pair) => "together {pair.words()}"
   }
 }

@@ -11,6 +11,7 @@ import ./rejection { Rejection }
 const max_tables = 2_000
 const max_households = 10_000
 const max_guests = 20_000
+const max_wishes = 10_000
 
 pub type State { pub readonly plan: Plan = Plan.empty() }
 
@@ -33,6 +34,7 @@ pub fn State.apply(edit self, request: Edit) {
 fn check_quotas(layout: Layout) {
   if layout.tables.size > max_tables { fail Rejection.full("tables") }
   if layout.households.size > max_households { fail Rejection.full("households") }
+  if layout.wishes.size > max_wishes { fail Rejection.full("requests") }
 
   var guests = 0
   for _, household in layout.households { guests += household.guests.size }
