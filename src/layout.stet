@@ -52,7 +52,33 @@ pub type Change =
   | seat(Id, Seat?)
   | wish(Pair, Wish?)
 
+// Names one entry of a Layout.
+pub type Slot = table(Id) | household(Id) | seat(Id) | wish(Pair)
+
+pub fn Change.slot(self) -> Slot {
+  match self {
+    :table(id, _) => :table(id)
+    :household(id, _) => :household(id)
+    :seat(id, _) => :seat(id)
+    :wish(pair, _) => :wish(pair)
+  }
+}
+
+// Returns what's in a slot, as the change that would put it there.
+pub fn Layout.entry(self, slot: Slot) -> Change {
+  match slot {
+    :table(id) => :table(id, @tables.get(id))
+    :household(id) => :household(id, @households.get(id))
+    :seat(id) => :seat(id, @seats.get(id))
+    :wish(pair) => :wish(pair, @wishes.get(pair))
+  }
+}
+
 pub fn Layout.apply(edit self, change: Change) {
+  claim every slot: Slot {
+    @entry(slot) == if slot == change.slot() { change } else { (old self).entry(slot) }
+  }
+
   match change {
     :table(id, table) => set_entry(edit @tables, id, table)
     :household(id, household) => set_entry(edit @households, id, household)
@@ -66,9 +92,34 @@ fn set_entry<K: Key + Copy + Owned, V: Copy + Owned>(edit map: Map<K, V>, key: K
 }
 
 pub fn Layout.changed_by(self, changes: [Change]) -> Layout {
+  claim holds_changes(result, self, changes)
+
   var changed = copy self
-  for change in changes { changed.apply(change) }
+  for at, change in changes {
+    invariant holds_changes(changed, self, changes[..at])
+
+    changed.apply(change)
+  }
+
   changed
+}
+
+// Each slot holds the last change to it, or else what it held before.
+pub spec fn holds_changes(after: Layout, before: Layout, changes: [Change]) -> Bool {
+  every slot: Slot {
+    after.entry(slot) == last_change(changes, slot, before.entry(slot))
+  }
+}
+
+pub spec fn last_change(changes: [Change], slot: Slot, otherwise: Change) -> Change {
+  claim if changes.any(change => change.slot() == slot) {
+    changes.has(result) and result.slot() == slot
+  } else {
+    result == otherwise
+  }
+
+  last = changes.last() else return otherwise
+  if last.slot() == slot { last } else { last_change(changes[..changes.size - 1], slot, otherwise) }
 }
 
 // For each household, the others that it has this wish with.

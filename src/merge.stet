@@ -1,0 +1,51 @@
+// Combines a member's draft with whatever others have committed since it began.
+import ./layout { Change, Layout, Slot }
+import ./plan { Fault, Plan }
+
+// A draft has at most one change for each slot.
+pub data Draft { base: Layout, changes: List<Change> }
+
+pub type Conflict =
+  | clash(Slot)   // Someone else changed this too, and to something else.
+  | fault(Fault)  // Each side's changes keep this rule, but together they don't.
+
+pub data Conflicts { list: List<Conflict> }
+
+pub fn Draft.merge_into(self, latest: Layout) -> Plan fails Conflicts {
+  // The result has the whole draft, and is otherwise the latest plan.
+  claim if succeeds { layout.holds_changes(result.layout, latest, @changes) }
+
+  // What someone else has committed is never overwritten.
+  claim if succeeds {
+    every slot: Slot {
+      if latest.entry(slot) != @base.entry(slot) { result.layout.entry(slot) == latest.entry(slot) }
+    }
+  }
+
+  // A draft is refused only if it clashes, or the result would break a rule.
+  claim succeeds
+    == (@changes.all(
+      change => latest.entry(change.slot()) == @base.entry(change.slot())
+        or latest.entry(change.slot()) == change
+    ) and plan.is_sound(latest.changed_by(@changes)))
+
+  clashes = @clashes_with(latest)
+  if not clashes.is_empty() {
+    fail Conflicts { list: clashes.map(slot => Conflict.clash(slot)) }
+  }
+
+  Plan.of(latest.changed_by(@changes)) catch e {
+    fail Conflicts { list: e.faults.map(fault => Conflict.fault(fault)) }
+  }
+}
+
+fn Draft.clashes_with(self, latest: Layout) -> List<Slot> {
+  var slots = List<Slot>()
+  for change in @changes {
+    slot = change.slot()
+    theirs = latest.entry(slot)
+    if theirs != @base.entry(slot) and theirs != change { slots.push(slot) }
+  }
+
+  slots
+}
