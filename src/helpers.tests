@@ -1,23 +1,24 @@
 // Runs commands as talk.stet does, but without a network or a disk.
+import ./commands
 import ./protocol
 import ./queries
+import ./replies
 import ./state { State }
 
 // A rejected request's edits are discarded, as they are by the store.
-pub fn send(edit state: State, line: Str) -> Text {
+pub fn send_as(edit state: State, member: Str, line: Str) -> Text {
   var edited = copy state
-  reply = respond(edit edited, line) catch e { return e.reply() }
+  reply = respond(edit edited, member, line) catch e { return replies.rejected(e) }
   state = edited
   reply
 }
 
-fn respond(edit state: State, line: Str) -> Text {
+pub fn send(edit state: State, line: Str) -> Text { send_as(edit state, "ada", line) }
+
+fn respond(edit state: State, member: Str, line: Str) -> Text {
   match protocol.parse(line) {
-    :query(query) => queries.run(state.plan.layout, query)
-    :change(request) => {
-      state.apply(request)
-      "OK"
-    }
+    :query(query) => queries.run(state, member, query)
+    :command(command) => commands.run(edit state, member, command)
   }
 }
 

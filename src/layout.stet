@@ -55,6 +55,15 @@ pub type Change =
 // Names one entry of a Layout.
 pub type Slot = table(Id) | household(Id) | seat(Id) | wish(Pair)
 
+pub fn Slot.words(self) -> Text {
+  match self {
+    :table(id) => "table {id}"
+    :household(id) => "household {id}"
+    :seat(id) => "seat {id}"
+    :wish(pair) => "request {pair.words()}"
+  }
+}
+
 pub fn Change.slot(self) -> Slot {
   match self {
     :table(id, _) => :table(id)

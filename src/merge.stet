@@ -3,7 +3,10 @@ import ./layout { Change, Layout, Slot }
 import ./plan { Fault, Plan }
 
 // A draft has at most one change for each slot.
-pub data Draft { base: Layout, changes: List<Change> }
+pub data Draft { base: Frozen<Plan>, changes: List<Change> }
+
+// What the draft's owner sees.
+pub fn Draft.view(self) -> Layout { @base.layout.changed_by(@changes) }
 
 pub type Conflict =
   | clash(Slot)   // Someone else changed this too, and to something else.
@@ -18,14 +21,16 @@ pub fn Draft.merge_into(self, latest: Layout) -> Plan fails Conflicts {
   // What someone else has committed is never overwritten.
   claim if succeeds {
     every slot: Slot {
-      if latest.entry(slot) != @base.entry(slot) { result.layout.entry(slot) == latest.entry(slot) }
+      if latest.entry(slot) != @base.layout.entry(slot) {
+        result.layout.entry(slot) == latest.entry(slot)
+      }
     }
   }
 
   // A draft is refused only if it clashes, or the result would break a rule.
   claim succeeds
     == (@changes.all(
-      change => latest.entry(change.slot()) == @base.entry(change.slot())
+      change => latest.entry(change.slot()) == @base.layout.entry(change.slot())
         or latest.entry(change.slot()) == change
     ) and plan.is_sound(latest.changed_by(@changes)))
 
@@ -44,7 +49,7 @@ fn Draft.clashes_with(self, latest: Layout) -> List<Slot> {
   for change in @changes {
     slot = change.slot()
     theirs = latest.entry(slot)
-    if theirs != @base.entry(slot) and theirs != change { slots.push(slot) }
+    if theirs != @base.layout.entry(slot) and theirs != change { slots.push(slot) }
   }
 
   slots

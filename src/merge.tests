@@ -13,13 +13,15 @@ fn hall() -> Layout {
     household("obi", 3),
     household("mama", 1, "groom"),
     "SEAT mama t3",
-  ]).plan.layout
+  ])
+    .draft("ada")
+    .view()
 }
 
 fn draft_of(base: Layout, lines: [Str]) -> Draft {
   var view = copy base, changes = Map<Slot, Change>()
   for line in lines {
-    :change(request) = protocol.parse(line) else panic("not an edit")
+    :command(:change(request)) = protocol.parse(line) else panic("not an edit")
     for change in edits.changes_for(view, request) {
       view.apply(change)
       changes[change.slot()] = change
@@ -28,7 +30,7 @@ fn draft_of(base: Layout, lines: [Str]) -> Draft {
     _ = Plan.of(view)
   }
 
-  Draft { base, changes: changes.values() }
+  Draft { base: Frozen.of(Plan.of(base)), changes: changes.values() }
 }
 
 // Both drafts begin from the hall, and the first is committed first.

@@ -3,9 +3,11 @@ import ./layout { Chairs, Guests, Household, Pair, Side, Table, Wish }
 import ./names { Id }
 import ./rejection { Rejection }
 
-pub type Request = query(Query) | change(Edit)
+pub type Request = query(Query) | command(Command)
 
-pub type Query = tables | households(table: Id?) | waiting | show(Id) | requests
+pub type Command = change(Edit) | commit | discard
+
+pub type Query = tables | households(table: Id?) | waiting | show(Id) | requests | status | diff
 
 pub type Edit =
   | add_table(Id, Table)
@@ -38,6 +40,10 @@ table Verb   | form: Str {
   waiting    | "WAITING"
   show       | "SHOW household"
   requests   | "REQUESTS"
+  status     | "STATUS"
+  diff       | "DIFF"
+  commit     | "COMMIT"
+  discard    | "DISCARD"
 }
 
 // Guests' names come after a colon, and keep their case. The words before it may be in either.
@@ -60,19 +66,23 @@ pub fn parse(line: [u8]) -> Request {
 fn parse_words(verb: Verb, words: [Str]) -> Request? {
   match (verb, words) {
     (:add, ["table", id, chairs, ..]) =>
-      :change(:add_table(parse_id(id), parse_table(chairs, words[3..])))
+      edit_of(:add_table(parse_id(id), parse_table(chairs, words[3..])))
     (:set, ["table", id, chairs, ..]) =>
-      :change(:set_table(parse_id(id), parse_table(chairs, words[3..])))
-    (:drop, ["table", id]) => :change(:drop_table(parse_id(id)))
-    (:drop, ["household", id]) => :change(:drop_household(parse_id(id)))
-    (:seat, [id, table]) => :change(:seat(parse_id(id), parse_id(table)))
-    (:unseat, [id]) => :change(:unseat(parse_id(id)))
-    (:pin, [id]) => :change(:pin(parse_id(id), true))
-    (:unpin, [id]) => :change(:pin(parse_id(id), false))
-    (:together, [a, b]) => :change(:add_wish(parse_pair(a, b), :together))
-    (:apart, [a, b]) => :change(:add_wish(parse_pair(a, b), :apart))
-    (:drop, ["request", a, b]) => :change(:drop_wish(parse_pair(a, b)))
+      edit_of(:set_table(parse_id(id), parse_table(chairs, words[3..])))
+    (:drop, ["table", id]) => edit_of(:drop_table(parse_id(id)))
+    (:drop, ["household", id]) => edit_of(:drop_household(parse_id(id)))
+    (:seat, [id, table]) => edit_of(:seat(parse_id(id), parse_id(table)))
+    (:unseat, [id]) => edit_of(:unseat(parse_id(id)))
+    (:pin, [id]) => edit_of(:pin(parse_id(id), true))
+    (:unpin, [id]) => edit_of(:pin(parse_id(id), false))
+    (:together, [a, b]) => edit_of(:add_wish(parse_pair(a, b), :together))
+    (:apart, [a, b]) => edit_of(:add_wish(parse_pair(a, b), :apart))
+    (:drop, ["request", a, b]) => edit_of(:drop_wish(parse_pair(a, b)))
     (:requests, []) => :query(:requests)
+    (:status, []) => :query(:status)
+    (:diff, []) => :query(:diff)
+    (:commit, []) => :command(:commit)
+    (:discard, []) => :command(:discard)
     (:tables, []) => :query(:tables)
     (:households, []) => :query(:households(none))
     (:households, [table]) => :query(:households(parse_id(table)))
@@ -85,11 +95,13 @@ fn parse_words(verb: Verb, words: [Str]) -> Request? {
 fn parse_listing(verb: Verb, words: [Str], guests: Str) -> Request? {
   ["household", id, side, ..] = words else return none
   match verb {
-    :add => :change(:add_household(parse_id(id), parse_household(side, words[3..], guests)))
-    :set => :change(:set_household(parse_id(id), parse_household(side, words[3..], guests)))
+    :add => edit_of(:add_household(parse_id(id), parse_household(side, words[3..], guests)))
+    :set => edit_of(:set_household(parse_id(id), parse_household(side, words[3..], guests)))
     else => none
   }
 }
+
+fn edit_of(take request: Edit) -> Request { :command(:change(request)) }
 
 fn parse_household(side: Str, options: [Str], list: Str) -> Household {
   if options is not [] | ["honored"] { fail Rejection.bad("option") }

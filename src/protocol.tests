@@ -1,13 +1,15 @@
+import ./replies
+
 fn rejection_of(line: [u8]) -> Text {
-  _ = parse(line) catch e { return e.reply() }
+  _ = parse(line) catch e { return replies.rejected(e) }
   "accepted"
 }
 
 test "a table's shares default to all of its chairs" {
   plain = Table { chairs: 10, is_honor: false, bride_share: 10, groom_share: 10 }
-  expect parse("ADD TABLE t1 10") == :change(:add_table("t1", plain))
+  expect parse("ADD TABLE t1 10") == edit_of(:add_table("t1", plain))
   expect parse("  add Table T1  10 groom=0 honor ")
-    == :change(:add_table("t1", Table { ..plain, is_honor: true, groom_share: 0 }))
+    == edit_of(:add_table("t1", Table { ..plain, is_honor: true, groom_share: 0 }))
 }
 
 test "a malformed line is told what's wrong with it" {

@@ -1,13 +1,20 @@
-// The commands that only read.
+// The commands that only read. They show a member their own draft.
 import ./edits
 import ./layout { Household, Layout }
 import ./names { Id }
 import ./plan { Load }
 import ./protocol { Query }
+import ./replies { flag, listing }
+import ./state { State }
 
 // Returns the reply.
-pub fn run(layout: Layout, query: Query) -> Text {
+pub fn run(state: State, member: Str, query: Query) -> Text {
+  draft = state.draft(member)
+  layout = draft.view()
   match query {
+    :status =>
+      "OK latest={state.version} base={state.base_version(member)} changes={draft.changes.size}"
+    :diff => listing(draft.changes.map(change => replies.change_row(change)))
     :tables => listing(table_rows(layout))
     :households(none) => list_households(layout, _ => true)
     :households(some(table)) => {
@@ -24,17 +31,11 @@ pub fn run(layout: Layout, query: Query) -> Text {
   }
 }
 
-pub fn listing(rows: [Text]) -> Text {
-  var reply = ""
-  for row in rows { reply.add("* {row}\n") }
-  reply + "OK {rows.size}"
-}
-
 fn table_rows(layout: Layout) -> List<Text> {
   loads = plan.loads_of(layout)
   sorted_ids(layout.tables).map(id => {
     table = layout.tables[id]
-    honor = if table.is_honor { " honor" } else { "" }
+    honor = flag("honor", table.is_honor)
     load = loads.get(id) else Load {}
     shares = "bride={load.bride}/{table.bride_share} groom={load.groom}/{table.groom_share}"
     "{id} {load.total()}/{table.chairs} {shares}{honor}"
@@ -47,9 +48,9 @@ fn list_households(layout: Layout, is_wanted: fn(Id) -> Bool) -> Text {
 
 fn household_row(layout: Layout, id: Id) -> Text {
   household = layout.households[id]
-  honored = if household.is_honored { " honored" } else { "" }
+  honored = flag("honored", household.is_honored)
   place = if layout.table_of(id) is some(table) { " at {table}" } else { " waiting" }
-  pinned = if layout.is_pinned(id) { " pinned" } else { "" }
+  pinned = flag("pinned", layout.is_pinned(id))
   "{id} {household.side.name} {household.guests.size}{honored}{place}{pinned}"
 }
 

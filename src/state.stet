@@ -1,10 +1,9 @@
-// The stored data.
+// The stored data: the committed plan, and each member's draft.
 import server/saved_state
 import server/store
-import ./edits
-import ./layout { Layout }
+import ./layout { Change, Layout }
+import ./merge { Draft }
 import ./plan { Plan }
-import ./protocol { Edit }
 import ./rejection { Rejection }
 
 // These are several times what the largest weddings need.
@@ -13,7 +12,15 @@ const max_households = 10_000
 const max_guests = 20_000
 const max_wishes = 10_000
 
-pub type State { pub readonly plan: Plan = Plan.empty() }
+// A draft is a committed plan and some changes to it. A member who has no changes has no draft, and
+// sees the latest plan.
+pub type State {
+  pub readonly version: Int = 0,  // The number of commits. Version 0 is the empty plan.
+  plans: store.Table<Int, Frozen<Plan>> = store.Table(),  // The latest, and each draft's base.
+  // The version that each member's draft began from.
+  bases: store.Table<Text, Int> = store.Table(),
+  changes: store.Table<(Text, Text), Change> = store.Table(),  // By member, and then by slot.
+}
 
 pub State is store.Tables
 
@@ -22,13 +29,83 @@ pub const database = saved_state.Database<State>.new()
 pub fn State.new() -> State { State {} }
 
 pub State is saved_state.Stored {
-  fn rules(_before: State, _after: State, edit _tx: saved_state.Tx) {}
+  // This runs after every change, and nothing is saved if a rule is broken.
+  fn rules(_before: State, after: State, edit tx: saved_state.Tx) {
+    are_kept = after.versions_in_use().all(version => version == 0 or after.plans.has(version))
+    tx.guard_rule("the latest plan and each draft's base are kept", are_kept)
+  }
 }
 
-pub fn State.apply(edit self, request: Edit) {
-  changed = @plan.layout.changed_by(edits.changes_for(@plan.layout, request))
-  check_quotas(changed)
-  @plan = Plan.of(changed) catch e { fail Rejection.breaks_rule(e.faults[0]) }
+// ## Committed plans
+
+pub fn State.latest(self) -> Frozen<Plan> { @plan_at(@version) }
+
+fn State.plan_at(self, version: Int) -> Frozen<Plan> {
+  if version == 0 { return Frozen.of(Plan.empty()) }
+  @plans.get(version) else panic("a plan is kept while it's in use")
+}
+
+fn State.versions_in_use(self) -> List<Int> { @bases.all().values() + [@version] }
+
+fn State.forget_unused_plans(edit self) {
+  in_use = @versions_in_use()
+  for version in @plans.all().keys() {
+    if not in_use.has(version) { @plans.remove(version) }
+  }
+}
+
+// ## Drafts
+
+pub fn State.base_version(self, member: Str) -> Int { @bases.get(member) else @version }
+
+pub fn State.draft(self, member: Str) -> Draft {
+  Draft { base: @plan_at(@base_version(member)), changes: @changes.all().under(member).values() }
+}
+
+// Adds changes to a member's draft. `changes_for` is given the draft as it stands.
+pub fn State.edit_draft(
+  edit self,
+  member: Str,
+  changes_for: fn(Layout) -> List<Change> fails Rejection,
+) {
+  draft = @draft(member)
+  var view = draft.view()
+  changes = changes_for(view)
+  for change in changes { view.apply(change) }
+  check_quotas(view)
+  _ = Plan.of(view) catch e { fail Rejection.breaks_rule(e.faults[0]) }
+
+  for change in changes {
+    key = (member, change.slot().words())
+    if change == draft.base.layout.entry(change.slot()) {
+      @changes.remove(key)
+    } else {
+      @changes.put(key, change)
+    }
+  }
+
+  if @changes.count_under(member) == 0 {
+    @discard(member)
+  } else {
+    @bases.put(member, @base_version(member))
+  }
+}
+
+// Does nothing if there's no draft, so it's safe to repeat after a lost reply.
+pub fn State.commit(edit self, member: Str) {
+  if not @bases.has(member) { return }
+  merged = @draft(member).merge_into(@latest().layout) catch e { fail Rejection.conflict(e.list) }
+  check_quotas(merged.layout)
+
+  @version += 1
+  @plans.insert(@version, Frozen.of(merged))
+  @discard(member)
+}
+
+pub fn State.discard(edit self, member: Str) {
+  for key in @changes.all().under(member).keys() { @changes.remove(key) }
+  @bases.remove(member)
+  @forget_unused_plans()
 }
 
 fn check_quotas(layout: Layout) {

@@ -3,10 +3,12 @@ import error
 import net
 import server/listener
 import server/rules
+import ./commands
 import ./protocol
 import ./queries
 import ./rejection { Rejection }
-import ./sign_in { Roster }
+import ./replies
+import ./sign_in { Member, Roster }
 import ./state { database }
 
 const max_login_size = 1_024
@@ -29,9 +31,9 @@ pub fn handle_connection(edit connection: listener.Connection, roster: Roster) {
   loop {
     connection.mark_idle()  // A shutdown doesn't wait for a connection that is between requests.
     line = connection.read_line(max_line_size)
-    reply = respond(line) catch e {
+    reply = respond(member, line) catch e {
       match e {
-        Rejection(reason) => reason.reply()
+        Rejection(reason) => replies.rejected(reason)
         error.Error(failure) => {
           Log.line("can't save a change: {failure}")
           return connection.send("ERR down\n")
@@ -43,13 +45,13 @@ pub fn handle_connection(edit connection: listener.Connection, roster: Roster) {
   }
 }
 
-fn respond(line: [u8]) -> Text {
+fn respond(member: Member, line: [u8]) -> Text {
   match protocol.parse(line) {
-    :query(query) => queries.run(database.state().plan.layout, query)
-    :change(request) => {
-      database.change(rules.no_caller(), (state, _) => state.apply(request))
-      "OK"
-    }
+    :query(query) => queries.run(database.state(), member.name, query)
+    :command(command) => database.change(
+      rules.no_caller(),
+      (state, _) => commands.run(edit state, member.name, command),
+    )
   }
 }
 

@@ -1,0 +1,22 @@
+// The commands that write. Each runs as one change to the store, which is undone if it's rejected.
+import ./edits
+import ./protocol { Command }
+import ./state { State }
+
+// Returns the reply.
+pub fn run(edit state: State, member: Str, command: Command) -> Text {
+  match command {
+    :change(request) => {
+      state.edit_draft(member, view => edits.changes_for(view, request))
+      "OK"
+    }
+    :commit => {
+      state.commit(member)
+      "OK {state.version}"
+    }
+    :discard => {
+      state.discard(member)
+      "OK"
+    }
+  }
+}

@@ -1,0 +1,81 @@
+// The wording of replies. A reply is any number of rows that begin with "* ", and then one line
+// that begins with "OK" or "ERR".
+import ./layout { Change, Household, Table }
+import ./merge { Conflict }
+import ./plan { Fault }
+import ./rejection { Rejection }
+
+pub fn listing(rows: [Text]) -> Text { with_rows(rows, "OK {rows.size}") }
+
+pub fn with_rows(rows: [Text], last_line: Str) -> Text {
+  var reply = ""
+  for row in rows { reply.add("* {row}\n") }
+  reply + last_line
+}
+
+// Returns a word to add to a row, if it applies.
+pub fn flag(word: Str, applies: Bool) -> Text {
+  if applies { " {word}" } else { "" }
+}
+
+pub fn change_row(change: Change) -> Text {
+  value: Text = match change {
+    :table(_, some(table)) => table_words(table)
+    :household(_, some(household)) => household_words(household)
+    :seat(_, some(seat)) => "at {seat.table}{flag("pinned", seat.is_pinned)}"
+    :seat(_, none) => "waiting"
+    :wish(_, some(wish)) => wish.name
+    :table(_, none) | :household(_, none) | :wish(_, none) => "dropped"
+  }
+
+  "{change.slot().words()} {value}"
+}
+
+fn table_words(table: Table) -> Text {
+  "{table.chairs} bride={table.bride_share} groom={table.groom_share}{flag("honor", table.is_honor)}"
+}
+
+fn household_words(household: Household) -> Text {
+  guests = household.guests.map(guest => guest.name).join("; ")
+  "{household.side.name}{flag("honored", household.is_honored)}: {guests}"
+}
+
+pub fn rejected(reason: Rejection) -> Text {
+  match reason {
+    :unknown => "ERR unknown"
+    :usage(form) => "ERR usage {form}"
+    :bad(argument) => "ERR bad {argument}"
+    :exists(id) => "ERR exists {id}"
+    :no_table(id) => "ERR no_table {id}"
+    :no_household(id) => "ERR no_household {id}"
+    :no_request(pair) => "ERR no_request {pair.words()}"
+    :contradicts(pair) => "ERR contradicts {pair.words()}"
+    :occupied(id) => "ERR occupied {id}"
+    :pinned(id) => "ERR pinned {id}"
+    :unseated(id) => "ERR unseated {id}"
+    :breaks_rule(fault) => "ERR {fault_words(fault)}"
+    :conflict(conflicts) =>
+      with_rows(conflicts.map(conflict => conflict_words(conflict)), "ERR conflict")
+    :full(what) => "ERR full {what}"
+  }
+}
+
+fn conflict_words(conflict: Conflict) -> Text {
+  match conflict {
+    :clash(slot) => "clash {slot.words()}"
+    :fault(fault) => fault_words(fault)
+  }
+}
+
+fn fault_words(fault: Fault) -> Text {
+  match fault {
+    :duplicate(first, second, guest) => "duplicate {first} {second} {guest}"
+    :stray_seat(household, table) => "stray_seat {household} {table}"
+    :honor(household, table) => "honor {household} {table}"
+    :chairs(table, guests, limit) => "chairs {table} {guests}/{limit}"
+    :share(table, side, guests, limit) => "share {table} {side.name} {guests}/{limit}"
+    :stray_wish(pair) => "stray_request {pair.words()}"
+    :apart(pair, table) => "apart {pair.words()} {table}"
+    :together(pair) => "together {pair.words()}"
+  }
+}
