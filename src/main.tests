@@ -1,5 +1,7 @@
 // These tests run the real main on a simulated network, disk and clock.
-import server/scenarios { power_loss, start, write_bytes }
+import tasks
+import server/scenarios { power_loss, set_disk_fault, start, write_bytes }
+import ./helpers { household }
 
 with scenarios
 
@@ -81,5 +83,90 @@ test "households are loaded, amended and dropped, and no guest is loaded twice" 
       == "* bank groom 2 waiting\n* guest Eze, Obi\n* guest Eze, Ngozi\nOK 3"
     expect send("ada", "DROP HOUSEHOLD bank") == "OK"
     expect send("ada", "SHOW bank") == "ERR no_household bank"
+  })
+}
+
+fn send_all(connection: Str, requests: [Str]) {
+  for request in requests { expect send(connection, request) == "OK" }
+}
+
+// Signs the committee in, and commits a table for four and three households of two.
+fn set_up_hall() {
+  for name in ["ada", "bola", "chidi"] { log_in(name) }
+  send_all("ada", ["ADD TABLE t1 4", household("ade", 2), household("eze", 2), household("obi", 2)])
+  expect send("ada", "COMMIT") == "OK 1"
+}
+
+// With `only: []` there are no faults, and just the order of the server's tasks changes.
+test "of two drafts that commit at once, only one seats its half of a keep-apart pair" {
+  with_server(() => {
+    set_up_hall()
+    send_all("ada", ["APART ade eze"])
+    expect send("ada", "COMMIT") == "OK 2"
+    send_all("ada", ["SEAT ade t1"])
+    send_all("bola", ["SEAT eze t1"])
+
+    replies = simulate(only: [], () => tasks.map(["ada", "bola"], name => send(name, "COMMIT")))
+    expect replies.sorted() == ["* apart ade eze t1\nERR conflict", "OK 3"]
+    winner = if replies[0] == "OK 3" { "ade" } else { "eze" }
+    expect send("chidi", "HOUSEHOLDS t1") == "* {winner} bride 2 at t1\nOK 1"
+  })
+}
+
+test "of three members who seat and commit at once, two get the table's chairs" {
+  with_server(() => {
+    set_up_hall()
+    work = [("ada", "ade"), ("bola", "eze"), ("chidi", "obi")]
+    _ = simulate(
+      only: [],
+      () => tasks.map(work, ((name, id)) => send(name, "SEAT {id} t1\nCOMMIT")),
+    )
+
+    log_in("ada", "later")
+    send_all("later", ["DISCARD"])
+    expect send("later", "TABLES") == "* t1 4/4 bride=4/4 groom=0/4\nOK 1"
+    expect send("later", "STATUS") == "OK latest=3 base=3 changes=0"
+  })
+}
+
+test "a member's connections share one draft" {
+  with_server(() => {
+    set_up_hall()
+    log_in("ada", "phone")
+    work = [("ada", "ade"), ("phone", "eze")]
+    replies = simulate(only: [], () => tasks.map(work, ((name, id)) => send(name, "SEAT {id} t1")))
+    expect replies == ["OK", "OK"]
+    expect send("phone", "DIFF") == "* seat ade at t1\n* seat eze at t1\nOK 2"
+  })
+}
+
+// This runs many times, each with a different fault inside `simulate`: a crash, a power loss, a
+// full disk or a failed sync, at each write and sync in turn.
+test "whatever fails, a draft is either committed whole or kept, and a confirmed commit stays" {
+  with_server(() => {
+    set_up_hall()
+    send_all("ada", ["SEAT ade t1", "SEAT eze t1"])
+    reply = simulate(() => send("ada", "COMMIT"))
+
+    log_in("ada", "ada-later")
+    log_in("bola", "bola-later")
+    seen = (send("ada-later", "STATUS"), send("bola-later", "TABLES"))
+    was_saved = seen == ("OK latest=2 base=2 changes=0", "* t1 4/4 bride=4/4 groom=0/4\nOK 1")
+    was_kept = seen == ("OK latest=1 base=1 changes=2", "* t1 0/4 bride=0/4 groom=0/4\nOK 1")
+    expect was_saved or (was_kept and reply != "OK 2")
+  })
+}
+
+test "a commit that can't be saved says so, and can be sent again" {
+  with_server(() => {
+    set_up_hall()
+    send_all("ada", ["SEAT ade t1"])
+    set_disk_fault(:full)
+    expect send("ada", "COMMIT") == "ERR down"
+    expect send("bola", "HOUSEHOLDS t1") == "OK 0"
+
+    set_disk_fault(:ok)
+    log_in("ada", "again")
+    for _ in 0..2 { expect send("again", "COMMIT") == "OK 2" }
   })
 }

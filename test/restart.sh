@@ -31,10 +31,15 @@ check() {
 
 start_server
 check 'ADD TABLE t1 10' OK
+check 'ADD HOUSEHOLD eze groom: Eze, Obi; Eze, Ngozi' OK
+check COMMIT 'OK 1'
+check 'SEAT eze t1' OK
 
 kill -9 "$pid"
 wait "$pid" 2> /dev/null || true
 start_server
+check DIFF '* seat eze at t1' 'OK 1'
+check DISCARD OK
 check TABLES '* t1 0/10 bride=0/10 groom=0/10' 'OK 1'
 
 kill "$pid"
