@@ -1,6 +1,7 @@
 // The commands that write. Each runs as one change to the store, which is undone if it's rejected.
 import ./edits
 import ./protocol { Command }
+import ./replies
 import ./state { State }
 
 // Returns the reply.
@@ -14,6 +15,7 @@ pub fn run(edit state: State, member: Str, command: Command) -> Text {
       state.commit(member)
       "OK {state.version}"
     }
+    :rebase => replies.listing(state.rebase(member).map(change => replies.change_row(change)))
     :discard => {
       state.discard(member)
       "OK"

@@ -45,6 +45,13 @@ pub fn Layout.table_of(self, household: Id) -> read Id? { @seats.get(household)?
 
 pub fn Layout.is_pinned(self, household: Id) -> Bool { @seats.get(household)?.is_pinned else false }
 
+// Returns the households at each table that has any.
+pub fn Layout.occupants(self) -> Map<Id, List<Id>> {
+  var occupants = Map<Id, List<Id>>()
+  for id, seat in @seats { occupants.get_or_insert(seat.table, []).push(id) }
+  occupants
+}
+
 // Sets one entry of a Layout, or with none removes it.
 pub type Change =
   | table(Id, Table?)

@@ -44,7 +44,7 @@ pub fn Draft.merge_into(self, latest: Layout) -> Plan fails Conflicts {
   }
 }
 
-fn Draft.clashes_with(self, latest: Layout) -> List<Slot> {
+pub fn Draft.clashes_with(self, latest: Layout) -> List<Slot> {
   var slots = List<Slot>()
   for change in @changes {
     slot = change.slot()

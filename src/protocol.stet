@@ -5,7 +5,7 @@ import ./rejection { Rejection }
 
 pub type Request = query(Query) | command(Command)
 
-pub type Command = change(Edit) | commit | discard
+pub type Command = change(Edit) | commit | rebase | discard
 
 pub type Query = tables | households(table: Id?) | waiting | show(Id) | requests | status | diff
 
@@ -43,6 +43,7 @@ table Verb   | form: Str {
   status     | "STATUS"
   diff       | "DIFF"
   commit     | "COMMIT"
+  rebase     | "REBASE"
   discard    | "DISCARD"
 }
 
@@ -82,6 +83,7 @@ fn parse_words(verb: Verb, words: [Str]) -> Request? {
     (:status, []) => :query(:status)
     (:diff, []) => :query(:diff)
     (:commit, []) => :command(:commit)
+    (:rebase, []) => :command(:rebase)
     (:discard, []) => :command(:discard)
     (:tables, []) => :query(:tables)
     (:households, []) => :query(:households(none))

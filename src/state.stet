@@ -4,6 +4,7 @@ import server/store
 import ./layout { Change, Layout }
 import ./merge { Draft }
 import ./plan { Plan }
+import ./rebase
 import ./rejection { Rejection }
 
 // These are several times what the largest weddings need.
@@ -68,27 +69,37 @@ pub fn State.edit_draft(
   member: Str,
   changes_for: fn(Layout) -> List<Change> fails Rejection,
 ) {
-  draft = @draft(member)
-  var view = draft.view()
+  var view = @draft(member).view()
   changes = changes_for(view)
   for change in changes { view.apply(change) }
   check_quotas(view)
   _ = Plan.of(view) catch e { fail Rejection.breaks_rule(e.faults[0]) }
 
+  @save_changes(member, changes)
+}
+
+// Moves a member's draft onto the latest plan, and returns the changes that it had to give up.
+pub fn State.rebase(edit self, member: Str) -> List<Change> {
+  rebased = rebase.rebase(@draft(member), @latest().layout)
+  check_quotas(rebased.plan.layout)
+  @discard(member)
+  @save_changes(member, rebased.kept)
+  rebased.dropped
+}
+
+fn State.save_changes(edit self, member: Str, changes: [Change]) {
+  version = @base_version(member)
+  base = @plan_at(version)
   for change in changes {
     key = (member, change.slot().words())
-    if change == draft.base.layout.entry(change.slot()) {
+    if change == base.layout.entry(change.slot()) {
       @changes.remove(key)
     } else {
       @changes.put(key, change)
     }
   }
 
-  if @changes.count_under(member) == 0 {
-    @discard(member)
-  } else {
-    @bases.put(member, @base_version(member))
-  }
+  if @changes.count_under(member) == 0 { @discard(member) } else { @bases.put(member, version) }
 }
 
 // Does nothing if there's no draft, so it's safe to repeat after a lost reply.

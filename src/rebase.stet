@@ -1,0 +1,89 @@
+// Moves a draft onto the latest plan. Where they conflict, what's committed wins, and the draft's
+// owner is told which changes were given up.
+import ./layout { Change, Layout, Slot }
+import ./merge { Draft }
+import ./names { Id }
+import ./plan { Fault, Plan }
+
+pub data Rebased { plan: Plan, kept: List<Change>, dropped: List<Change> }
+
+pub fn rebase(draft: Draft, latest: Layout) -> Rebased {
+  var kept = draft.changes.filter(change => change != latest.entry(change.slot()))
+  var dropped = List<Change>(), culprits = Set.of(draft.clashes_with(latest))
+
+  // Giving up one change can break a rule that another relied on, so it may take several rounds.
+  loop {
+    dropped.append(give_up(edit kept, culprits, draft.base.layout))
+    merged = latest.changed_by(kept)
+    plan = Plan.of(merged) catch e {
+      culprits = culprits_of(e.faults, merged, latest)
+      continue
+    }
+
+    return Rebased { plan, kept, dropped }
+  }
+}
+
+// Removes the changes to these slots, and returns them. If one added or dropped a household, then
+// so go the changes to its seat and its requests. Otherwise a household that's brought back would
+// have lost its keep-apart requests, and one whose id was taken would pass its own to a stranger.
+fn give_up(edit changes: List<Change>, slots: Set<Slot>, base: Layout) -> List<Change> {
+  var households = Set<Id>()
+  for change in changes {
+    :household(id, household) = change else continue
+    if slots.has(change.slot()) and (household is none or not base.households.has(id)) {
+      households.add(id)
+    }
+  }
+
+  dropped = changes.filter(change => goes(change, slots, households))
+  changes.retain(change => not goes(change, slots, households))
+  dropped
+}
+
+fn goes(change: Change, slots: Set<Slot>, households: Set<Id>) -> Bool {
+  slots.has(change.slot()) or match change {
+    :seat(id, _) => households.has(id)
+    :wish(pair, _) => households.has(pair.first) or households.has(pair.second)
+    :table(_, _) | :household(_, _) => false
+  }
+}
+
+// Picks one change to give up for each fault.
+fn culprits_of(faults: [Fault], merged: Layout, latest: Layout) -> Set<Slot> {
+  occupants = merged.occupants()
+  Set.of(faults.map(fault => {
+    suspects(fault, merged, occupants).first_where(slot => differs(slot, merged, latest))
+      else panic("the latest plan keeps the rules, so the draft has a part in each fault")
+  }))
+}
+
+// Pinning a household where it already sits breaks no rule, so that doesn't count.
+fn differs(slot: Slot, merged: Layout, latest: Layout) -> Bool {
+  if slot is :seat(id) { return merged.table_of(id) != latest.table_of(id) }
+  merged.entry(slot) != latest.entry(slot)
+}
+
+// Lists the slots that a fault depends on. Seats come first, since a move is the easiest to redo.
+fn suspects(fault: Fault, merged: Layout, occupants: Map<Id, List<Id>>) -> List<Slot> {
+  match fault {
+    :duplicate(first, second, _) => [:household(second), :household(first)]
+    :stray_seat(id, table) => [
+      :seat(id),
+      if merged.households.has(id) { :table(table) } else { :household(id) },
+    ]
+    :honor(id, table) => crowd(table, [id])
+    :chairs(table, _, _) => crowd(table, occupants[table])
+    :share(table, side, _, _) =>
+      crowd(table, occupants[table].filter(id => merged.households.get(id)?.side == side))
+    :stray_wish(pair) => [
+      :wish(pair),
+      :household(if merged.households.has(pair.first) { pair.second } else { pair.first }),
+    ]
+    :apart(pair, _) | :together(pair) => [:seat(pair.first), :seat(pair.second), :wish(pair)]
+  }
+}
+
+fn crowd(table: Id, households: [Id]) -> List<Slot> {
+  households.map(id => Slot.seat(id)) + [:table(table)] + households.map(id => Slot.household(id))
+}

@@ -1,0 +1,70 @@
+import ./helpers { household, send, send_as, state_after }
+import ./state { State }
+
+// Ada drafts `mine`, and meanwhile Bola commits `theirs`.
+fn overtaken(mine: [Str], theirs: [Str]) -> State {
+  var state = state_after([
+    "ADD TABLE t1 4",
+    "ADD TABLE t2 4",
+    "ADD TABLE t3 4",
+    household("ade", 2),
+    household("eze", 3),
+    household("obi", 2),
+    household("uche", 1),
+    "SEAT ade t1",
+    "APART ade uche",
+  ])
+  expect send(edit state, "COMMIT") == "OK 1"
+  for line in mine { expect send(edit state, line) == "OK" }
+  for line in theirs { expect send_as(edit state, "bola", line) == "OK" }
+  expect send_as(edit state, "bola", "COMMIT") == "OK 2"
+  state
+}
+
+test "a compatible draft keeps its changes, and sees the new ones" {
+  var state = overtaken(["SEAT obi t1", "SEAT uche t3"], ["SEAT eze t2", "SEAT uche t3"])
+  expect send(edit state, "REBASE") == "OK 0"
+  expect send(edit state, "STATUS") == "OK latest=2 base=2 changes=1"
+  expect send(edit state, "WAITING") == "OK 0"
+}
+
+test "only the changes that conflict are given up, and the rest can be committed" {
+  var state = overtaken(["SEAT eze t2", "SEAT obi t1", "ADD TABLE t4 8"], ["SEAT eze t3"])
+  expect send(edit state, "COMMIT") == "* clash seat eze\nERR conflict"
+  expect send(edit state, "REBASE") == "* seat eze at t2\nOK 1"
+  expect send(edit state, "DIFF") == "* seat obi at t1\n* table t4 8 bride=8 groom=8\nOK 2"
+  expect send(edit state, "COMMIT") == "OK 3"
+}
+
+test "a move that relied on one that's given up goes too" {
+  var state = overtaken(["SEAT ade t2", "SEAT eze t1"], ["PIN ade"])
+  expect send(edit state, "REBASE") == "* seat ade at t2\n* seat eze at t1\nOK 2"
+  expect send(edit state, "STATUS") == "OK latest=2 base=2 changes=0"
+}
+
+test "a seat is given up before a new household, a request or a pin" {
+  var state = overtaken(
+    [household("bank", 2), "SEAT bank t1", "PIN ade", "APART eze uche", "SEAT uche t2"],
+    ["SEAT obi t1", "SEAT eze t2"],
+  )
+  expect send(edit state, "REBASE") == "* seat bank at t1\n* seat uche at t2\nOK 2"
+  expect send(edit state, "STATUS") == "OK latest=2 base=2 changes=3"
+}
+
+test "a household that's brought back keeps its seat and its requests" {
+  var state = overtaken(
+    ["DROP HOUSEHOLD ade"],
+    [each("PIN ade", "APART ade obi", "SET HOUSEHOLD ade bride: Ade")],
+  )
+  expect send(edit state, "REBASE").ends_with("OK 3")
+  expect send(edit state, "SEAT uche t1") == "ERR apart ade uche t1"
+}
+
+test "a household whose id was taken doesn't leave its seat or its requests to the other" {
+  var state = overtaken(
+    ["ADD HOUSEHOLD bank bride: Ojo", "SEAT bank t2", "APART bank obi"],
+    ["ADD HOUSEHOLD bank groom: Musa"],
+  )
+  expect send(edit state, "REBASE")
+    == "* household bank bride: Ojo\n* request bank obi apart\n* seat bank at t2\nOK 3"
+}
