@@ -1,0 +1,65 @@
+// What a suggested chain of moves may do. Every suggestion passes through here before it's shown,
+// and again when it's accepted, so the search itself needn't be trusted.
+import ./layout { Change, Layout, Seat, Slot }
+import ./names { Id }
+
+pub data Move { household: Id, from: Id?, to: Id }
+
+// Returns none unless each move may be made in this layout. Whether everyone then fits is up to
+// plan.stet.
+pub fn changes_for(before: Layout, moves: [Move]) -> List<Change>? {
+  claim if result is some(changes) { is_considerate(before, before.changed_by(changes)) }
+
+  if not moves.all(move => move.is_allowed(before)) { return none }
+  changes = moves.map(move => Change.seat(move.household, Seat { table: move.to }))
+
+  prove every change in changes { is_allowed_change(before, change) }
+  proof if before.changed_by(changes) returns after {
+    allowed_changes_are_considerate(before, after, changes)
+  }
+
+  changes
+}
+
+fn Move.is_allowed(self, before: Layout) -> Bool {
+  if before.table_of(@household) != @from or before.is_pinned(@household) { return false }
+  if @from is some(from) and is_honor(before, from) { is_honor(before, @to) } else { true }
+}
+
+fn is_honor(before: Layout, table: Id) -> Bool { before.tables.get(table)?.is_honor else false }
+
+// Only seats change, so no household is split. Nobody loses a seat, a pin or a place of honor.
+spec fn is_considerate(before: Layout, after: Layout) -> Bool {
+  (every slot: Slot { slot is :seat(_) or after.entry(slot) == before.entry(slot) })
+    and every id, seat in before.seats { keeps_place(before, seat, after.seats.get(id)) }
+}
+
+spec fn keeps_place(before: Layout, seat: Seat, after: Seat?) -> Bool {
+  after is some(new_seat)
+    and (if seat.is_pinned { new_seat == seat })
+    and (if before.tables.get(seat.table)?.is_honor == true {
+      before.tables.get(new_seat.table)?.is_honor == true
+    })
+}
+
+spec fn is_allowed_change(before: Layout, change: Change) -> Bool {
+  change is :seat(id, after)
+    and if before.seats.get(id) is some(seat) { keeps_place(before, seat, after) }
+}
+
+proof fn allowed_changes_are_considerate(before: Layout, after: Layout, changes: [Change]) {
+  require layout.holds_changes(after, before, changes)
+  require every change in changes { is_allowed_change(before, change) }
+  claim is_considerate(before, after)
+
+  prove every slot: Slot {
+    after.entry(slot) == before.entry(slot)
+      or (changes.has(after.entry(slot)) and after.entry(slot).slot() == slot)
+  }
+
+  prove every slot: Slot { slot is :seat(_) or after.entry(slot) == before.entry(slot) }
+  prove every id, seat in before.seats { keeps_place(before, seat, after.seats.get(id)) } by {
+    prove after.entry(:seat(id)) == before.entry(:seat(id))
+      or is_allowed_change(before, after.entry(:seat(id)))
+  }
+}
