@@ -16,6 +16,8 @@ pub fn id_order(id: Id) -> (Text, Int, Text) {
   (copy stem, id.size, copy id)
 }
 
+pub fn sorted_ids<V>(map: Map<Id, V>) -> List<Id> { map.keys().sorted_by(id => id_order(id)) }
+
 const digits = ascii_set("0123456789")
 
 test "ids sort by their stem, and then by their number" {

@@ -163,6 +163,14 @@ pub data Load { bride: Int = 0, groom: Int = 0 }
 
 pub fn Load.total(self) -> Int { @bride + @groom }
 
+pub fn Load.plus(self, other: Load) -> Load {
+  Load { bride: @bride + other.bride, groom: @groom + other.groom }
+}
+
+pub fn Load.minus(self, other: Load) -> Load {
+  Load { bride: @bride - other.bride, groom: @groom - other.groom }
+}
+
 pub fn Load.add(edit self, household: Household) {
   match household.side {
     :bride => @bride += household.guests.size

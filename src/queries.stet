@@ -1,7 +1,7 @@
 // The commands that only read. They show a member their own draft.
 import ./edits
 import ./layout { Household, Layout }
-import ./names { Id }
+import ./names { Id, sorted_ids }
 import ./plan { Load }
 import ./protocol { Query }
 import ./replies { flag, listing }
@@ -53,5 +53,3 @@ fn household_row(layout: Layout, id: Id) -> Text {
   pinned = flag("pinned", layout.is_pinned(id))
   "{id} {household.side.name} {household.guests.size}{honored}{place}{pinned}"
 }
-
-fn sorted_ids<V>(map: Map<Id, V>) -> List<Id> { map.keys().sorted_by(id => names.id_order(id)) }

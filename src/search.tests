@@ -1,0 +1,120 @@
+import ./helpers { household, state_after }
+
+// Each entry of `seated` is a household's id, size and table. It's on the bride's side.
+fn hall(tables: [Str], seated: [(Str, Size, Str)], more: [Str]) -> Plan {
+  var lines = tables.map(table => "ADD TABLE {table}")
+  for (id, size, table) in seated { lines.extend([household(id, size), "SEAT {id} {table}"]) }
+  for line in more { lines.push(line) }
+  Plan.of(state_after(lines).draft("ada").view())
+}
+
+// Returns the chain that seats the household "new", or why there's none.
+fn answer(plan: Plan, table: Id? = none, effort: Effort = Effort {}) -> Text {
+  moves = find_chain(plan, "new", table, effort) catch e { return copy e.name }
+  moves.map(move => "{move.household}>{move.to}").join(" ")
+}
+
+test "a household that fits moves nobody" {
+  plan = hall(["t1 4", "t2 4"], [("ade", 3, "t1")], [household("new", 2)])
+  expect answer(plan) == "new>t2"
+  expect answer(plan, "t1") == "new>t1 ade>t2"
+}
+
+// One chair is free at each table, so each party displaces one that's a guest smaller.
+fn staircase(size: Size) -> Plan {
+  tables = List.filled_by(size, i => "t{i + 1} {i + 1}")
+  var lines = List<Text>()
+  for i in 1..size { lines.extend([household("h{i}", i), "SEAT h{i} t{i + 1}"]) }
+  hall(tables, [], lines + [household("new", size)])
+}
+
+test "a chain moves up to four other parties" {
+  expect answer(staircase(5)) == "new>t5 h4>t4 h3>t3 h2>t2 h1>t1"
+  expect answer(staircase(6)) == "no_room"
+}
+
+test "a search that's cut short doesn't say that there's no room" {
+  expect answer(staircase(5), effort: Effort { max_steps: 50 }) == "gave_up"
+  expect answer(staircase(5), effort: Effort { thorough_steps: 0, max_tries: 0 }) == "gave_up"
+}
+
+test "several parties can leave one table" {
+  plan = hall(["t1 4", "t2 2", "t3 2"], [("ade", 2, "t1"), ("eze", 2, "t1")], [household("new", 4)])
+  expect answer(plan) == "new>t1 eze>t2 ade>t3"
+}
+
+test "two households swap in a full hall" {
+  plan = hall(["t1 2", "t2 2"], [("new", 2, "t1"), ("ade", 2, "t2")], [])
+  expect answer(plan, "t2") == "new>t2 ade>t1"
+}
+
+test "pins, companions, rivals and shares each change the chain" {
+  seated: List<(Str, Size, Str)> = [("ade", 1, "t1"), ("eze", 2, "t1"), ("obi", 1, "t2")]
+  for (rule, chain) in [
+    ("UNPIN ade", "new>t1 ade>t2"),
+    ("PIN ade", "new>t1 eze>t2"),
+    ("TOGETHER ade eze", "new>t1 ade>t2 eze>t2"),
+    ("APART ade obi", "new>t1 ade>t3"),
+    ("APART new eze", "new>t1 eze>t2"),
+    ("SET TABLE t2 4 bride=1", "new>t1 ade>t3"),
+  ] {
+    expect answer(hall(["t1 4", "t2 4", "t3 1"], seated, [household("new", 2), rule]), "t1")
+      == chain
+  }
+}
+
+test "places of honor go to the honored, who are never moved out of them" {
+  tables = ["high 3 honor", "t1 4"]
+  oba = [household("oba", 2, "bride honored"), "SEAT oba high"]
+  expect answer(hall(["a1 4", "high 3 honor"], [], [household("new", 2, "groom honored")]))
+    == "new>high"
+  expect answer(hall(tables, [], [household("new", 2)]), "high") == "no_room"
+
+  crowded = hall(tables, [], [oba[0], oba[1], household("new", 2, "groom honored")])
+  expect answer(crowded) == "no_room"
+  expect answer(crowded, "t1") == "new>t1"
+}
+
+test "a party that has to be both together and apart can't be seated" {
+  lines = [
+    household("new", 1),
+    household("a", 1),
+    household("b", 1),
+    "TOGETHER new a",
+    "TOGETHER a b",
+    "APART new b",
+  ]
+  expect answer(hall(["t1 9"], [], lines)) == "no_room"
+}
+
+// 300 tables for ten, each with one chair free, and households of one to four.
+fn scattered_hall() -> Plan {
+  var hall = Layout {}
+  for table in 0..300 {
+    hall.tables["t{table}"] = Table {
+      chairs: 10,
+      is_honor: false,
+      bride_share: 10,
+      groom_share: 10,
+    }
+
+    for at, size in if table % 2 == 0 { [4, 3, 2] } else { [4, 4, 1] } {
+      hall.households["h{table}-{at}"] = household_of("h{table}-{at}", size)
+      hall.seats["h{table}-{at}"] = layout.Seat { table: "t{table}" }
+    }
+  }
+
+  hall.households["new"] = household_of("new", 5)
+  Plan.of(hall)
+}
+
+fn household_of(id: Str, size: Int) -> layout.Household {
+  guests = List.filled_by(size, i => names.Guest { name: "{id} {i}", key: "{id} {i}" })
+  layout.Household { side: :bride, is_honored: false, guests }
+}
+
+test "in a big hall, it's passing over lookalikes that finds a long chain in time" {
+  effort = Effort { thorough_steps: 100_000, max_steps: 10_000_000 }
+  expect answer(scattered_hall(), effort: effort).words().count() == 5
+  expect answer(scattered_hall(), effort: Effort { ..effort, max_tries: 10_000_000 }) == "gave_up"
+}
