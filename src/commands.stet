@@ -3,12 +3,17 @@ import ./edits
 import ./protocol { Command }
 import ./replies
 import ./state { State }
+import ./suggestions
 
 // Returns the reply.
 pub fn run(edit state: State, member: Str, command: Command) -> Text {
   match command {
     :change(request) => {
       state.edit_draft(member, view => edits.changes_for(view, request))
+      "OK"
+    }
+    :follow(moves) => {
+      state.edit_draft(member, view => suggestions.follow(view, moves))
       "OK"
     }
     :commit => {

@@ -72,9 +72,13 @@ pub fn changes_for(layout: Layout, request: Edit) -> List<Change> {
 // Moves a household and its companions.
 fn move(layout: Layout, id: Id, to: Id?) -> List<Change> {
   if layout.table_of(id) == to { return [] }
+  movable_party(layout, id).map(member => Change.seat(member, to.map(table => Seat { table })))
+}
+
+pub fn movable_party(layout: Layout, id: Id) -> List<Id> {
   party = party_of(layout.links(:together), id)
   for member in party { check_not_pinned(layout, member) }
-  party.map(member => Change.seat(member, to.map(table => Seat { table })))
+  party
 }
 
 fn check_not_pinned(layout: Layout, id: Id) {

@@ -19,6 +19,7 @@ fn respond(edit state: State, member: Str, line: Str) -> Text {
   match protocol.parse(line) {
     :query(query) => queries.run(state, member, query)
     :command(command) => commands.run(edit state, member, command)
+    else => panic("this request needs a connection")
   }
 }
 

@@ -170,3 +170,53 @@ test "a commit that can't be saved says so, and can be sent again" {
     for _ in 0..2 { expect send("again", "COMMIT") == "OK 2" }
   })
 }
+
+// In Ada's draft, "big" fits at t1 only if "ade" moves to t2.
+fn set_up_squeeze() {
+  set_up_hall()
+  send_all("ada", ["ADD TABLE t2 2", household("big", 3), "SEAT ade t1"])
+  expect send("ada", "SEAT big t1") == "ERR chairs t1 5/4"
+  expect send("ada", "SUGGEST big") == "* move big from - to t1\n* move ade from t1 to t2\nOK 2"
+}
+
+test "a suggestion changes nothing until it's accepted, and then only the draft" {
+  with_server(() => {
+    set_up_squeeze()
+    expect send("ada", "HOUSEHOLDS t1") == "* ade bride 2 at t1\nOK 1"
+    expect send("bola", "ACCEPT") == "ERR no_suggestion"
+    expect send("ada", "ACCEPT") == "OK"
+    expect send("ada", "ACCEPT") == "ERR no_suggestion"
+    expect send("ada", "HOUSEHOLDS t1") == "* big bride 3 at t1\nOK 1"
+    expect send("ada", "HOUSEHOLDS t2") == "* ade bride 2 at t2\nOK 1"
+    expect send("bola", "HOUSEHOLDS t1") == "OK 0"
+    expect send("ada", "SUGGEST big t1") == "OK 0"
+  })
+}
+
+test "a suggestion is checked again when it's accepted" {
+  (meanwhile, reply) = each(
+    ("PIN ade", "ERR stale"),
+    ("UNSEAT ade", "ERR stale"),
+    ("SEAT eze t2", "ERR chairs t2 4/2"),
+    ("DROP HOUSEHOLD big", "ERR stray_seat big t1"),
+  )
+  with_server(() => {
+    set_up_squeeze()
+    send_all("ada", [meanwhile])
+    before = send("ada", "DIFF")
+    expect send("ada", "ACCEPT") == reply
+    expect send("ada", "DIFF") == before
+  })
+}
+
+test "a search that fails says why, and withdraws the last suggestion" {
+  with_server(() => {
+    set_up_squeeze()
+    send_all("ada", ["PIN ade"])
+    expect send("ada", "SUGGEST big") == "ERR no_room"
+    expect send("ada", "SUGGEST ade t2") == "ERR pinned ade"
+    expect send("ada", "SUGGEST big t9") == "ERR no_table t9"
+    expect send("ada", "SUGGEST uche") == "ERR no_household uche"
+    expect send("ada", "ACCEPT") == "ERR no_suggestion"
+  })
+}

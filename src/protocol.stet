@@ -1,11 +1,12 @@
 // Parses a line into a request. README.md lists the commands.
+import ./chain { Move }
 import ./layout { Chairs, Guests, Household, Pair, Side, Table, Wish }
 import ./names { Id }
 import ./rejection { Rejection }
 
-pub type Request = query(Query) | command(Command)
+pub type Request = query(Query) | command(Command) | suggest(household: Id, table: Id?) | accept
 
-pub type Command = change(Edit) | commit | rebase | discard
+pub type Command = change(Edit) | follow(List<Move>) | commit | rebase | discard
 
 pub type Query = tables | households(table: Id?) | waiting | show(Id) | requests | status | diff
 
@@ -40,6 +41,8 @@ table Verb   | form: Str {
   waiting    | "WAITING"
   show       | "SHOW household"
   requests   | "REQUESTS"
+  suggest    | "SUGGEST household [table]"
+  accept     | "ACCEPT"
   status     | "STATUS"
   diff       | "DIFF"
   commit     | "COMMIT"
@@ -80,6 +83,9 @@ fn parse_words(verb: Verb, words: [Str]) -> Request? {
     (:apart, [a, b]) => edit_of(:add_wish(parse_pair(a, b), :apart))
     (:drop, ["request", a, b]) => edit_of(:drop_wish(parse_pair(a, b)))
     (:requests, []) => :query(:requests)
+    (:suggest, [id]) => :suggest(parse_id(id), none)
+    (:suggest, [id, table]) => :suggest(parse_id(id), parse_id(table))
+    (:accept, []) => :accept
     (:status, []) => :query(:status)
     (:diff, []) => :query(:diff)
     (:commit, []) => :command(:commit)

@@ -3,6 +3,7 @@ import ./layout { Pair }
 import ./merge { Conflict }
 import ./names { Id }
 import ./plan { Fault }
+import ./search
 
 pub type Rejection =
   | unknown      // There's no such command.
@@ -18,4 +19,8 @@ pub type Rejection =
   | unseated(household: Id)
   | breaks_rule(Fault)
   | conflict(List<Conflict>)
+  | no_chain(search.Failure)
+  | no_suggestion
+  | stale  // The draft has changed, so the suggested moves no longer apply.
+  | busy
   | full(Text)  // The plan would have too many of these.

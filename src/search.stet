@@ -145,6 +145,7 @@ fn Search.add_parties(edit self, layout: Layout, households: [Id]) {
 // ## Searching
 
 // Finds a table for each waiting party. If it can't, it leaves everyone as they were.
+// allow(may-not-terminate): each level places a party or uses up a lift, and there are few of both
 fn Search.settle(edit self, take waiting: List<Size>, lifts: Size) -> Bool {
   waiting.sort_by(party => @parties[party].shape())
   situation = (waiting.map(party => @parties[party].shape()), lifts)

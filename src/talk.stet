@@ -1,15 +1,11 @@
-// Handles one connection. A write gets its reply only once it's safely on disk.
+// Handles one connection: it signs the client in, and then reads lines and sends the replies.
 import error
 import net
 import server/listener
-import server/rules
-import ./commands
-import ./protocol
-import ./queries
 import ./rejection { Rejection }
 import ./replies
-import ./sign_in { Member, Roster }
-import ./state { database }
+import ./session { Session }
+import ./sign_in { Roster }
 
 const max_login_size = 1_024
 const max_line_size = 16_384
@@ -28,10 +24,11 @@ pub fn handle_connection(edit connection: listener.Connection, roster: Roster) {
   }
 
   connection.send("OK {member.name}\n")
+  var session = Session(member)
   loop {
     connection.mark_idle()  // A shutdown doesn't wait for a connection that is between requests.
     line = connection.read_line(max_line_size)
-    reply = respond(member, line) catch e {
+    reply = session.respond(line) catch e {
       match e {
         Rejection(reason) => replies.rejected(reason)
         error.Error(failure) => {
@@ -42,16 +39,6 @@ pub fn handle_connection(edit connection: listener.Connection, roster: Roster) {
     }
 
     connection.send("{reply}\n")
-  }
-}
-
-fn respond(member: Member, line: [u8]) -> Text {
-  match protocol.parse(line) {
-    :query(query) => queries.run(database.state(), member.name, query)
-    :command(command) => database.change(
-      rules.no_caller(),
-      (state, _) => commands.run(edit state, member.name, command),
-    )
   }
 }
 

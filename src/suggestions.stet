@@ -1,0 +1,34 @@
+// Makes a suggestion for a member's draft, and follows it if they accept.
+import ./chain { Move }
+import ./edits
+import ./layout { Change, Layout }
+import ./names { Id }
+import ./plan { Plan }
+import ./rejection { Rejection }
+import ./search
+
+pub fn suggest(view: Layout, household: Id, table: Id?) -> List<Move> {
+  // What's shown keeps every rule, because it's checked first.
+  claim if succeeds {
+    chain.changes_for(view, result) is some(changes) and plan.is_sound(view.changed_by(changes))
+  }
+
+  edits.check_household(view, household)
+  if table is some(id) { edits.check_table(view, id) }
+  moves = find_moves(view, household, table)
+  changes = chain.changes_for(view, moves) else panic("the search made a move that isn't allowed")
+  _ = Plan.of(view.changed_by(changes)) catch _ { panic("the search broke a seating rule") }
+  moves
+}
+
+fn find_moves(view: Layout, household: Id, table: Id?) -> List<Move> {
+  if table is not none and view.table_of(household) == table { return [] }
+  _ = edits.movable_party(view, household)
+  plan = Plan.of(view) catch _ { panic("a draft keeps the rules") }
+  search.find_chain(plan, household, table) catch e { fail Rejection.no_chain(e) }
+}
+
+// The draft may have changed since the moves were suggested.
+pub fn follow(view: Layout, moves: [Move]) -> List<Change> {
+  chain.changes_for(view, moves) else fail Rejection.stale
+}
