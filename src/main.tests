@@ -220,3 +220,33 @@ test "a search that fails says why, and withdraws the last suggestion" {
     expect send("ada", "ACCEPT") == "ERR no_suggestion"
   })
 }
+
+test "a cursor shows no draft, and keeps to its plan while others commit" {
+  with_server(() => {
+    set_up_hall()
+    send_all("ada", ["SEAT obi t1", "DROP HOUSEHOLD ade"])
+    expect send("ada", "OPEN table") == "OK 1 version=1 guests=6"
+    expect send("ada", "FETCH 1 3") == "* - ade ade 1\n* - ade ade 2\n* - eze eze 1\nOK 3 left=3"
+
+    expect send("ada", "COMMIT") == "OK 2"
+    expect send("ada", "OPEN table") == "OK 2 version=2 guests=4"
+    expect send("ada", "FETCH 2 1") == "* t1 obi obi 1\nOK 1 left=3"
+    expect send("ada", "FETCH 1 9") == "* - eze eze 2\n* - obi obi 1\n* - obi obi 2\nOK 3 left=0"
+    expect send("ada", "FETCH 1 9") == "OK 0 left=0"
+  })
+}
+
+test "a connection has up to eight cursors of its own" {
+  with_server(() => {
+    set_up_hall()
+    for number in 1..=8 {
+      expect send("ada", "OPEN name") == "OK {number} version=1 guests=6"
+    }
+
+    expect send("ada", "OPEN name") == "ERR full cursors"
+    expect send("bola", "FETCH 1 1") == "ERR no_cursor"
+    expect send("ada", "CLOSE 1") == "OK"
+    expect send("ada", "CLOSE 1") == "ERR no_cursor"
+    expect send("ada", "OPEN name") == "OK 9 version=1 guests=6"
+  })
+}

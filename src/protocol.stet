@@ -1,10 +1,20 @@
 // Parses a line into a request. README.md lists the commands.
 import ./chain { Move }
+import ./cursors { Order }
 import ./layout { Chairs, Guests, Household, Pair, Side, Table, Wish }
 import ./names { Id }
 import ./rejection { Rejection }
 
-pub type Request = query(Query) | command(Command) | suggest(household: Id, table: Id?) | accept
+pub type Request =
+  | query(Query)
+  | command(Command)
+  | suggest(household: Id, table: Id?)
+  | accept
+  | open(Order)
+  | fetch(cursor: Int, count: PageSize)
+  | close(cursor: Int)
+
+pub type PageSize = Int where 1 <= it <= 1_000
 
 pub type Command = change(Edit) | follow(List<Move>) | commit | rebase | discard
 
@@ -48,6 +58,9 @@ table Verb   | form: Str {
   commit     | "COMMIT"
   rebase     | "REBASE"
   discard    | "DISCARD"
+  open       | "OPEN name|table"
+  fetch      | "FETCH cursor count"
+  close      | "CLOSE cursor"
 }
 
 // Guests' names come after a colon, and keep their case. The words before it may be in either.
@@ -86,6 +99,9 @@ fn parse_words(verb: Verb, words: [Str]) -> Request? {
     (:suggest, [id]) => :suggest(parse_id(id), none)
     (:suggest, [id, table]) => :suggest(parse_id(id), parse_id(table))
     (:accept, []) => :accept
+    (:open, [order]) => :open(try Order.from_name(order))
+    (:fetch, [cursor, count]) => :fetch(parse_cursor(cursor), parse_page_size(count))
+    (:close, [cursor]) => :close(parse_cursor(cursor))
     (:status, []) => :query(:status)
     (:diff, []) => :query(:diff)
     (:commit, []) => :command(:commit)
@@ -153,4 +169,11 @@ fn parse_share(word: Str, chairs: Chairs) -> Chairs {
 fn parse_chairs(word: Str, low: Chairs, high: Chairs) -> Chairs? {
   count = try word.parse_digits(10)
   if low <= count <= high { count } else { none }
+}
+
+fn parse_cursor(word: Str) -> Int { word.parse_digits(10) else fail Rejection.bad("cursor") }
+
+fn parse_page_size(word: Str) -> PageSize {
+  PageSize.of(word.parse_digits(10) else fail Rejection.bad("count"))
+    else fail Rejection.bad("count")
 }

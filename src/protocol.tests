@@ -26,6 +26,10 @@ test "a malformed line is told what's wrong with it" {
     ("ADD TABLE t1 10 bride=1 bride=2", "ERR bad option"),
     ("ADD TABLE t1 10 round", "ERR bad option"),
     ("APART eze EZE", "ERR bad pair"),
+    ("OPEN age", "ERR usage OPEN name|table"),
+    ("FETCH one 5", "ERR bad cursor"),
+    ("FETCH 1 0", "ERR bad count"),
+    ("FETCH 1 1001", "ERR bad count"),
     ("SHOW eze: Ngozi", "ERR usage SHOW household"),
     ("ADD HOUSEHOLD eze uncle: Ngozi", "ERR bad side"),
     ("ADD HOUSEHOLD eze bride royal: Ngozi", "ERR bad option"),

@@ -22,5 +22,6 @@ pub type Rejection =
   | no_chain(search.Failure)
   | no_suggestion
   | stale  // The draft has changed, so the suggested moves no longer apply.
+  | no_cursor
   | busy
-  | full(Text)  // The plan would have too many of these.
+  | full(Text)  // There would be too many of these.

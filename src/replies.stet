@@ -59,6 +59,7 @@ pub fn rejected(reason: Rejection) -> Text {
     :no_chain(failure) => "ERR {failure.name}"
     :no_suggestion => "ERR no_suggestion"
     :stale => "ERR stale"
+    :no_cursor => "ERR no_cursor"
     :busy => "ERR busy"
     :full(what) => "ERR full {what}"
   }

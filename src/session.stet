@@ -3,6 +3,7 @@ import cores
 import server/rules
 import ./chain { Move }
 import ./commands
+import ./cursors { Cursor, Order }
 import ./names { Id }
 import ./protocol { Command }
 import ./queries
@@ -12,9 +13,13 @@ import ./sign_in { Member }
 import ./state { database }
 import ./suggestions
 
+const max_cursors = 8
+
 pub type Session {
   member: Member,
   suggestion: List<Move>? = none,  // The last one, until it's accepted.
+  cursors: Map<Int, Cursor> = Map(),
+  cursors_opened: Int = 0,
 }
 
 pub fn Session.new(take member: Member) -> Session { Session { member } }
@@ -25,7 +30,27 @@ pub fn Session.respond(edit self, line: [u8]) -> Text {
     :command(command) => save(@member, command)
     :suggest(household, table) => @suggest(household, table)
     :accept => save(@member, :follow(@suggestion.take() else fail Rejection.no_suggestion))
+    :open(order) => @open(order)
+    :fetch(number, count) => {
+      edit cursor = @cursors.get(number) else fail Rejection.no_cursor
+      rows = cursor.fetch(count)
+      replies.with_rows(rows, "OK {rows.size} left={cursor.remaining()}")
+    }
+    :close(number) => {
+      if @cursors.swap_remove(number) is none { fail Rejection.no_cursor }
+      "OK"
+    }
   }
+}
+
+fn Session.open(edit self, order: Order) -> Text {
+  if @cursors.size >= max_cursors { fail Rejection.full("cursors") }
+  state = database.state()
+  cursor = Cursor(state.latest(), order)
+  guests = cursor.remaining()
+  @cursors_opened += 1
+  @cursors[@cursors_opened] = cursor
+  "OK {@cursors_opened} version={state.version} guests={guests}"
 }
 
 fn Session.suggest(edit self, household: Id, table: Id?) -> Text {

@@ -1,0 +1,52 @@
+import ./helpers { send, state_after }
+
+fn wedding() -> Frozen<Plan> {
+  var state = state_after([
+    "ADD TABLE t10 4",
+    "ADD TABLE t2 4",
+    "ADD HOUSEHOLD okafor groom: Okafor, Emeka; Okafor, Adaeze",
+    "ADD HOUSEHOLD bank bride: Ọ̀ṣun, Bísí; de Souza, Tayo",
+    "ADD HOUSEHOLD kano bride: Ɗanjuma, Musa",
+    "ADD HOUSEHOLD ade bride: Oyelaran, Kemi",
+    "SEAT okafor t2",
+    "SEAT bank t10",
+    "SEAT kano t2",
+  ])
+  expect send(edit state, "COMMIT") == "OK 1"
+  state.latest()
+}
+
+fn whole_list(order: Order) -> List<Text> {
+  var cursor = Cursor(wedding(), order)
+  cursor.fetch(100)
+}
+
+test "the list by name ignores case, tone marks and hooks" {
+  expect whole_list(:name) == [
+    "t2 kano Ɗanjuma, Musa",
+    "t10 bank de Souza, Tayo",
+    "t2 okafor Okafor, Adaeze",
+    "t2 okafor Okafor, Emeka",
+    "t10 bank Ọ̀ṣun, Bísí",
+    "- ade Oyelaran, Kemi",
+  ]
+}
+
+test "the list by table keeps households together, and ends with those who are waiting" {
+  expect whole_list(:table) == [
+    "t2 kano Ɗanjuma, Musa",
+    "t2 okafor Okafor, Emeka",
+    "t2 okafor Okafor, Adaeze",
+    "t10 bank Ọ̀ṣun, Bísí",
+    "t10 bank de Souza, Tayo",
+    "- ade Oyelaran, Kemi",
+  ]
+}
+
+test "pages of any size make up the whole list" {
+  (order, page_size) = (each(Order.all), each(1..8))
+  var cursor = Cursor(wedding(), order), rows = List<Text>()
+  while cursor.remaining() > 0 { rows.append(cursor.fetch(page_size)) }
+  expect rows == whole_list(order)
+  expect cursor.fetch(page_size) == []
+}
