@@ -1,4 +1,4 @@
-// COMMITTEE=name:token,… seating --listen HOST:PORT [--data DIR]
+// COMMITTEE=name:token,… [USHERS=name:token,…] seating --listen HOST:PORT [--data DIR]
 //
 // A wedding's seating server, with a line-based protocol. README.md lists the commands.
 import cli

@@ -7,7 +7,16 @@ with scenarios
 
 fn with_server(scenario: fn()) {
   committee = ["ada", "bola", "chidi"].map(name => "{name}:{token_of(name)}").join(",")
-  scenarios.run(main, settings: ["--listen", "127.0.0.1:8090", "COMMITTEE={committee}"], scenario)
+  scenarios.run(
+    main,
+    settings: [
+      "--listen",
+      "127.0.0.1:8090",
+      "COMMITTEE={committee}",
+      "USHERS=door:{token_of("door")}",
+    ],
+    scenario,
+  )
 }
 
 fn token_of(name: Str) -> Text { "Long-Enough-Token-Of-{name}" }
@@ -248,5 +257,20 @@ test "a connection has up to eight cursors of its own" {
     expect send("ada", "CLOSE 1") == "OK"
     expect send("ada", "CLOSE 1") == "ERR no_cursor"
     expect send("ada", "OPEN name") == "OK 9 version=1 guests=6"
+  })
+}
+
+test "an usher can read the lists, and nothing else" {
+  with_server(() => {
+    set_up_hall()
+    log_in("door")
+    for request in [
+      "SEAT ade t1", "COMMIT", "DISCARD", "REBASE", "SUGGEST ade", "ACCEPT", "DIFF", "REQUESTS",
+    ] {
+      expect send("door", request) == "ERR forbidden"
+    }
+
+    expect send("door", "OPEN name") == "OK 1 version=1 guests=6"
+    expect send("door", "FETCH 1 1") == "* - ade ade 1\nOK 1 left=5"
   })
 }

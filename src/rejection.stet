@@ -9,6 +9,7 @@ pub type Rejection =
   | unknown      // There's no such command.
   | usage(Text)  // The command's words don't fit this form.
   | bad(Text)    // This argument is malformed or out of range.
+  | forbidden    // Ushers can't do that.
   | exists(Id)
   | no_table(Id)
   | no_household(Id)

@@ -45,6 +45,7 @@ pub fn rejected(reason: Rejection) -> Text {
     :unknown => "ERR unknown"
     :usage(form) => "ERR usage {form}"
     :bad(argument) => "ERR bad {argument}"
+    :forbidden => "ERR forbidden"
     :exists(id) => "ERR exists {id}"
     :no_table(id) => "ERR no_table {id}"
     :no_household(id) => "ERR no_household {id}"

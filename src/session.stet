@@ -9,27 +9,33 @@ import ./protocol { Command }
 import ./queries
 import ./rejection { Rejection }
 import ./replies
-import ./sign_in { Member }
+import ./sign_in { Caller, Member }
 import ./state { database }
 import ./suggestions
 
 const max_cursors = 8
 
 pub type Session {
-  member: Member,
+  caller: Caller,
   suggestion: List<Move>? = none,  // The last one, until it's accepted.
   cursors: Map<Int, Cursor> = Map(),
   cursors_opened: Int = 0,
 }
 
-pub fn Session.new(take member: Member) -> Session { Session { member } }
+pub fn Session.new(take caller: Caller) -> Session { Session { caller } }
+
+// Every request that touches a draft gets its owner from here.
+fn Session.member(self) -> Member {
+  :member(member) = @caller else fail Rejection.forbidden
+  member
+}
 
 pub fn Session.respond(edit self, line: [u8]) -> Text {
   match protocol.parse(line) {
-    :query(query) => queries.run(database.state(), @member.name, query)
-    :command(command) => save(@member, command)
+    :query(query) => queries.run(database.state(), @member().name, query)
+    :command(command) => save(@member(), command)
     :suggest(household, table) => @suggest(household, table)
-    :accept => save(@member, :follow(@suggestion.take() else fail Rejection.no_suggestion))
+    :accept => save(@member(), :follow(@suggestion.take() else fail Rejection.no_suggestion))
     :open(order) => @open(order)
     :fetch(number, count) => {
       edit cursor = @cursors.get(number) else fail Rejection.no_cursor
@@ -55,7 +61,7 @@ fn Session.open(edit self, order: Order) -> Text {
 
 fn Session.suggest(edit self, household: Id, table: Id?) -> Text {
   @suggestion = none  // If this one fails, ACCEPT mustn't follow an earlier one.
-  view = database.state().draft(@member.name).view()
+  view = database.state().draft(@member().name).view()
 
   // A search can take a while, so it runs beside the other clients' requests.
   moves = cores.compute(() => suggestions.suggest(view, household, table)) else fail Rejection.busy

@@ -19,12 +19,12 @@ pub const options: listener.Options = listener.Options {
 pub fn handle_connection(edit connection: listener.Connection, roster: Roster) {
   // A stranger gets one line, since it may be guessing tokens or speaking another protocol.
   greeting = connection.read_line(max_login_size)
-  member = roster.admit(connection.socket, greeting) catch refusal {
+  caller = roster.admit(connection.socket, greeting) catch refusal {
     return connection.send("ERR {refusal.name}\n")
   }
 
-  connection.send("OK {member.name}\n")
-  var session = Session(member)
+  connection.send("OK {caller.name()}\n")
+  var session = Session(caller)
   loop {
     connection.mark_idle()  // A shutdown doesn't wait for a connection that is between requests.
     line = connection.read_line(max_line_size)
