@@ -274,3 +274,17 @@ test "an usher can read the lists, and nothing else" {
     expect send("door", "FETCH 1 1") == "* - ade ade 1\nOK 1 left=5"
   })
 }
+
+test "a typing mistake keeps the connection, and QUIT ends it but keeps the draft" {
+  with_server(() => {
+    log_in("ada")
+    expect send("ada", "SAET ade t1") == "ERR unknown"
+    expect send("ada", "HELP").contains("\n* SEAT household table\n")
+
+    reply = write_bytes("ada", "ADD TABLE t1 4\r\nQUIT\r\nDISCARD\r\n", 10s)
+    expect reply.bytes() == "OK\nOK\n"
+    expect reply.is_closed()
+    log_in("ada", "later")
+    expect send("later", "STATUS") == "OK latest=0 base=0 changes=1"
+  })
+}

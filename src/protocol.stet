@@ -13,6 +13,8 @@ pub type Request =
   | open(Order)
   | fetch(cursor: Int, count: PageSize)
   | close(cursor: Int)
+  | help
+  | quit
 
 pub type PageSize = Int where 1 <= it <= 1_000
 
@@ -61,7 +63,11 @@ table Verb   | form: Str {
   open       | "OPEN name|table"
   fetch      | "FETCH cursor count"
   close      | "CLOSE cursor"
+  help       | "HELP"
+  quit       | "QUIT"
 }
+
+pub fn command_forms() -> List<Text> { Verb.all.map(verb => copy verb.form) }
 
 // Guests' names come after a colon, and keep their case. The words before it may be in either.
 pub fn parse(line: [u8]) -> Request {
@@ -102,6 +108,8 @@ fn parse_words(verb: Verb, words: [Str]) -> Request? {
     (:open, [order]) => :open(try Order.from_name(order))
     (:fetch, [cursor, count]) => :fetch(parse_cursor(cursor), parse_page_size(count))
     (:close, [cursor]) => :close(parse_cursor(cursor))
+    (:help, []) => :help
+    (:quit, []) => :quit
     (:status, []) => :query(:status)
     (:diff, []) => :query(:diff)
     (:commit, []) => :command(:commit)

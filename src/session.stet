@@ -20,6 +20,7 @@ pub type Session {
   suggestion: List<Move>? = none,  // The last one, until it's accepted.
   cursors: Map<Int, Cursor> = Map(),
   cursors_opened: Int = 0,
+  pub readonly has_quit: Bool = false,
 }
 
 pub fn Session.new(take caller: Caller) -> Session { Session { caller } }
@@ -44,6 +45,11 @@ pub fn Session.respond(edit self, line: [u8]) -> Text {
     }
     :close(number) => {
       if @cursors.swap_remove(number) is none { fail Rejection.no_cursor }
+      "OK"
+    }
+    :help => replies.listing(protocol.command_forms())
+    :quit => {
+      @has_quit = true
       "OK"
     }
   }

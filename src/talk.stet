@@ -25,7 +25,7 @@ pub fn handle_connection(edit connection: listener.Connection, roster: Roster) {
 
   connection.send("OK {caller.name()}\n")
   var session = Session(caller)
-  loop {
+  while not session.has_quit {
     connection.mark_idle()  // A shutdown doesn't wait for a connection that is between requests.
     line = connection.read_line(max_line_size)
     reply = session.respond(line) catch e {
