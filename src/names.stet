@@ -6,8 +6,11 @@ const max_name_size = 120
 
 pub type Id = Text where is_id(it)
 
+// An id can't begin with "-", which replies use for "no table".
 fn is_id(text: Str) -> Bool {
-  1 <= text.size <= max_id_size and text.bytes.all(c => c is 'a'..='z' | '0'..='9' | '-')
+  1 <= text.size <= max_id_size
+    and not text.starts_with("-")
+    and text.bytes.all(c => c is 'a'..='z' | '0'..='9' | '-')
 }
 
 // Sorts ids as people count, with "t2" before "t10".

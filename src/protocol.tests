@@ -18,6 +18,7 @@ test "a malformed line is told what's wrong with it" {
     ("DANCE", "ERR unknown"),
     ("TABLES now", "ERR usage TABLES"),
     ("ADD TABLE t_1 10", "ERR bad id"),
+    ("ADD TABLE - 10", "ERR bad id"),
     ("ADD TABLE t1 0", "ERR bad chairs"),
     ("ADD TABLE t1 101", "ERR bad chairs"),
     ("ADD TABLE t1 99999999999999999999", "ERR bad chairs"),
