@@ -1,4 +1,6 @@
-import ./helpers { household, state_after }
+import random
+import ./helpers { household, send, state_after }
+import ./layout { Pair }
 
 // Each entry of `seated` is a household's id, size and table. It's on the bride's side.
 fn hall(tables: [Str], seated: [(Str, Size, Str)], more: [Str]) -> Plan {
@@ -117,4 +119,103 @@ test "in a big hall, it's passing over lookalikes that finds a long chain in tim
   effort = Effort { thorough_steps: 100_000, max_steps: 10_000_000 }
   expect answer(scattered_hall(), effort: effort).words().count() == 5
   expect answer(scattered_hall(), effort: Effort { ..effort, max_tries: 10_000_000 }) == "gave_up"
+}
+
+// ## Against trying every seating
+
+const small_tables = 4
+const small_households = 6
+
+// Makes a random hall. Commands that would break a rule are refused, so any may be tried.
+fn small_hall(seed: u64) -> Layout {
+  var rng = random.new(seed), state = state_after([]), lines = List<Text>()
+  for table in 0..small_tables {
+    option = ["honor", "bride=2", "groom=1", "", "", "", "", ""][rng.below(8)]
+    lines.push("ADD TABLE t{table} {2 + rng.below(3)} {option}")
+  }
+
+  for id in 0..small_households {
+    kind = ["bride", "groom", "bride honored", "groom honored"][rng.below(4)]
+    lines.push(household("h{id}", if id == 0 { 3 } else { 1 + rng.below(2) }, kind))
+    if rng.below(8) == 0 { lines.push("TOGETHER h{id} h{id - 1}") }
+    if rng.below(4) == 0 { lines.push("APART h{id} h{rng.below(small_households)}") }
+  }
+
+  for id in reverse rng.below(2)..small_households {
+    for _ in 0..4 { lines.push("SEAT h{id} t{rng.below(small_tables)}") }
+    if rng.below(8) == 0 { lines.push("PIN h{id}") }
+  }
+
+  for line in lines { _ = send(edit state, line) }
+  state.draft("ada").view()
+}
+
+// Returns how many parties moved, or none if that's no fair way to get h0 to the goal. A
+// household's companion is always the one before it.
+fn parties_moved(before: Layout, after: Layout, goal: Id) -> Int? {
+  if after.table_of("h0") != goal { return none }
+  var parties = 0, is_with_h0 = true
+  for at in 0..small_households {
+    id: Id = "h{at}"
+    is_companion =
+      at > 0 and before.wishes.get(Pair { first: "h{at - 1}", second: id }) == :together
+    if at > 0 and not is_companion { is_with_h0 = false }
+    if before.table_of(id) == after.table_of(id) { continue }
+
+    to = after.tables[try after.table_of(id)]
+    if before.is_pinned(id) or (not before.seats.has(id) and not is_with_h0) { return none }
+    if before.table_of(id) is some(from) and before.tables[from].is_honor and not to.is_honor {
+      return none
+    }
+
+    if not is_companion { parties += 1 }
+  }
+
+  _ = Plan.of(after) catch _ { return none }
+  parties
+}
+
+// Each of the others either keeps its place, which may be none, or goes to one of the tables.
+fn fewest_parties_moved(before: Layout, goal: Id) -> Int? {
+  var counts = List<Int>(), after = copy before
+  after.seats["h0"] = layout.Seat { table: goal }
+  for number in 0..(small_tables + 1).pow(small_households - 1) {
+    for at in 1..small_households {
+      id: Id = "h{at}"
+      choice = number / (small_tables + 1).pow(at - 1) % (small_tables + 1)
+      after.apply(
+        if choice < small_tables {
+          :seat(id, layout.Seat { table: "t{choice}" })
+        } else {
+          before.entry(:seat(id))
+        }
+      )
+    }
+
+    if parties_moved(before, after, goal) is some(count) { counts.push(count) }
+  }
+
+  counts.filter(count => count <= 5).min()
+}
+
+test "in a small hall, the search finds a chain whenever there is one, and it's a shortest" {
+  set_time_limit(120s)
+  var lengths_seen = Set<Int>()
+  for seed in 0..300 {
+    before = small_hall(u64(seed))
+    goal: Id = "t{seed % small_tables}"
+    if before.table_of("h0") == goal { continue }
+
+    moves = find_chain(Plan.of(before), "h0", goal) catch e {
+      expect e is :no_room and fewest_parties_moved(before, goal) is none
+      continue
+    }
+
+    after = before.changed_by(chain.changes_for(before, moves) else panic("not allowed"))
+    length = parties_moved(before, after, goal) else panic("the chain isn't fair")
+    expect length == fewest_parties_moved(before, goal)
+    lengths_seen.add(length)
+  }
+
+  expect lengths_seen.has_all(Set.of([1, 2, 3, 4]))
 }

@@ -1,0 +1,132 @@
+// Three members send random commands about a small hall. The model keeps a whole copy of the plan
+// for each draft, where the server keeps only changes.
+import random
+import ./cursors { Cursor, Order }
+import ./helpers { send_as }
+import ./layout { Layout }
+import ./plan { Plan }
+
+const members = ["ada", "bola", "chidi"]
+
+data ModelDraft { base: Layout, view: Layout }
+
+type Model { latest: Layout = Layout {}, drafts: Map<Text, ModelDraft> = Map() }
+
+fn Model.draft(self, member: Str) -> ModelDraft {
+  @drafts.get(member) else ModelDraft { base: @latest, view: @latest }
+}
+
+fn Model.set_draft(edit self, member: Str, base: Layout, view: Layout) {
+  if base == view {
+    @drafts.swap_remove(member)
+  } else {
+    @drafts[member] = ModelDraft { base, view }
+  }
+}
+
+// Returns what a commit should save, or none if it should be refused.
+fn Model.merged(self, member: Str) -> Layout? {
+  ModelDraft { base, view } = @draft(member)
+  merged = Layout {
+    tables: try three_way(base.tables, view.tables, @latest.tables),
+    households: try three_way(base.households, view.households, @latest.households),
+    seats: try three_way(base.seats, view.seats, @latest.seats),
+    wishes: try three_way(base.wishes, view.wishes, @latest.wishes),
+  }
+
+  _ = Plan.of(merged) catch _ { return none }
+  merged
+}
+
+fn three_way<K: Key + Copy + Owned, V: Equal + Copy + Owned>(
+  base: Map<K, V>,
+  mine: Map<K, V>,
+  theirs: Map<K, V>,
+) -> Map<K, V>? {
+  var merged = Map<K, V>()
+  for key in mine.keys() + theirs.keys() {
+    (was, my, their) = (base.get(key), mine.get(key), theirs.get(key))
+    if my != was and their != was and my != their { return none }
+    if (if my == was { their } else { my }) is some(value) { merged[key] = value }
+  }
+
+  merged
+}
+
+fn random_line(edit rng: random.Rng) -> Text {
+  (one, other, table) = ("h{rng.below(5)}", "h{rng.below(5)}", "t{rng.below(3)}")
+  verb = ["ADD", "SET"][rng.below(2)]
+  option = ["honor", "bride=1", "groom=2", "", "", ""][rng.below(6)]
+  kind = ["bride", "groom", "bride honored"][rng.below(3)]
+  guests = List.filled_by(1 + rng.below(2), _ => "guest {rng.below(20)}").join("; ")
+  match rng.below(32) {
+    0..=2 => "{verb} TABLE {table} {2 + rng.below(3)} {option}"
+    3..=7 => "{verb} HOUSEHOLD {one} {kind}: {guests}"
+    8 => "DROP TABLE {table}"
+    9 => "DROP HOUSEHOLD {one}"
+    10 => "DROP REQUEST {one} {other}"
+    11 => "TOGETHER {one} {other}"
+    12..=13 => "APART {one} {other}"
+    14 => "PIN {one}"
+    15 => "UNPIN {one}"
+    16 => "UNSEAT {one}"
+    17..=19 => "COMMIT"
+    20..=21 => "REBASE"
+    22 => "DISCARD"
+    else => "SEAT {one} {table}"
+  }
+}
+
+fn take_step(edit state: State, edit model: Model, member: Str, line: Str) {
+  before = model.draft(member)
+  merged = model.merged(member)
+  reply = send_as(edit state, member, line)
+  match line {
+    "COMMIT" => {
+      expect reply.starts_with("OK") == (merged is not none)
+      model.latest = merged else return
+      model.drafts.swap_remove(member)
+    }
+    "REBASE" => {
+      // It gives something up exactly when a commit would be refused, and what's left can commit.
+      expect (reply == "OK 0") == (merged is not none)
+      model.set_draft(member, copy model.latest, merged else state.draft(member).view())
+      expect model.merged(member) is not none
+    }
+    "DISCARD" => _ = model.drafts.swap_remove(member)
+    else => if reply == "OK" {
+      :command(:change(request)) = protocol.parse(line) else panic("not an edit")
+      view = before.view.changed_by(edits.changes_for(before.view, request))
+      _ = Plan.of(view)
+      model.set_draft(member, before.base, view)
+    }
+  }
+}
+
+fn expected_list(layout: Layout) -> List<Text> {
+  var rows = List<Text>()
+  for id, household in layout.households {
+    for guest in household.guests {
+      rows.push("{layout.seats.get(id)?.table else "-"} {id} {guest.name}")
+    }
+  }
+
+  rows.sorted()
+}
+
+test "drafts, commits and lists agree with a model that keeps whole copies" (seed: u64) {
+  set_time_limit(120s)
+  var rng = random.new(seed), state = State.new(), model = Model {}
+  for _ in 0..300 {
+    take_step(edit state, edit model, members[rng.below(members.size)], random_line(edit rng))
+    expect state.latest().layout == model.latest
+    for member in members {
+      expect state.draft(member).view() == model.draft(member).view
+    }
+  }
+
+  for order in Order.all {
+    var cursor = Cursor(state.latest(), order)
+    expect cursor.fetch(100).sorted() == expected_list(model.latest)
+  }
+}
