@@ -45,6 +45,12 @@ pub fn Layout.table_of(self, household: Id) -> read Id? { @seats.get(household)?
 
 pub fn Layout.is_pinned(self, household: Id) -> Bool { @seats.get(household)?.is_pinned else false }
 
+pub fn Layout.guest_count(self) -> Int {
+  var count = 0
+  for _, household in @households { count += household.guests.size }
+  count
+}
+
 // Returns the households at each table that has any.
 pub fn Layout.occupants(self) -> Map<Id, List<Id>> {
   var occupants = Map<Id, List<Id>>()

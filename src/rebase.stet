@@ -7,14 +7,25 @@ import ./plan { Fault, Plan }
 
 pub data Rebased { plan: Plan, kept: List<Change>, dropped: List<Change> }
 
-pub fn rebase(draft: Draft, latest: Layout) -> Rebased {
+// Each round checks the whole plan while other writers wait, so the work has a limit. It's counted
+// in entries checked, and comes to a few seconds.
+const usual_max_work = 15_000_000
+
+// Returns none if the conflicts run too deep to undo in that time.
+pub fn rebase(draft: Draft, latest: Layout, max_work: Int = usual_max_work) -> Rebased? {
   var kept = draft.changes.filter(change => change != latest.entry(change.slot()))
   var dropped = List<Change>(), culprits = Set.of(draft.clashes_with(latest))
 
   // Giving up one change can break a rule that another relied on, so it may take several rounds.
-  loop {
+  var work = 0
+  while work < max_work {
     dropped.append(give_up(edit kept, culprits, draft.base.layout))
     merged = latest.changed_by(kept)
+    work += kept.size
+      + merged.tables.size
+      + merged.seats.size
+      + merged.wishes.size
+      + merged.guest_count()
     plan = Plan.of(merged) catch e {
       culprits = culprits_of(e.faults, merged, latest)
       continue
@@ -22,6 +33,8 @@ pub fn rebase(draft: Draft, latest: Layout) -> Rebased {
 
     return Rebased { plan, kept, dropped }
   }
+
+  none
 }
 
 // Removes the changes to these slots, and returns them. If one added or dropped a household, then

@@ -68,3 +68,8 @@ test "a household whose id was taken doesn't leave its seat or its requests to t
   expect send(edit state, "REBASE")
     == "* household bank bride: Ojo\n* request bank obi apart\n* seat bank at t2\nOK 3"
 }
+
+test "a rebase stops when its work is used up" {
+  state = overtaken(["SEAT ade t2", "SEAT eze t1"], ["PIN ade"])
+  expect rebase(state.draft("ada"), state.latest().layout, max_work: 1) is none
+}

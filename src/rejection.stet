@@ -20,6 +20,7 @@ pub type Rejection =
   | unseated(household: Id)
   | breaks_rule(Fault)
   | conflict(List<Conflict>)
+  | tangled  // A rebase would take too long.
   | no_chain(search.Failure)
   | no_suggestion
   | stale  // The draft has changed, so the suggested moves no longer apply.

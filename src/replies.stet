@@ -57,6 +57,7 @@ pub fn rejected(reason: Rejection) -> Text {
     :breaks_rule(fault) => "ERR {fault_words(fault)}"
     :conflict(conflicts) =>
       with_rows(conflicts.map(conflict => conflict_words(conflict)), "ERR conflict")
+    :tangled => "ERR tangled"
     :no_chain(failure) => "ERR {failure.name}"
     :no_suggestion => "ERR no_suggestion"
     :stale => "ERR stale"

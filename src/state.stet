@@ -80,7 +80,7 @@ pub fn State.edit_draft(
 
 // Moves a member's draft onto the latest plan, and returns the changes that it had to give up.
 pub fn State.rebase(edit self, member: Str) -> List<Change> {
-  rebased = rebase.rebase(@draft(member), @latest().layout)
+  rebased = rebase.rebase(@draft(member), @latest().layout) else fail Rejection.tangled
   check_quotas(rebased.plan.layout)
   @discard(member)
   @save_changes(member, rebased.kept)
@@ -123,8 +123,5 @@ fn check_quotas(layout: Layout) {
   if layout.tables.size > max_tables { fail Rejection.full("tables") }
   if layout.households.size > max_households { fail Rejection.full("households") }
   if layout.wishes.size > max_wishes { fail Rejection.full("requests") }
-
-  var guests = 0
-  for _, household in layout.households { guests += household.guests.size }
-  if guests > max_guests { fail Rejection.full("guests") }
+  if layout.guest_count() > max_guests { fail Rejection.full("guests") }
 }

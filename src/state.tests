@@ -1,4 +1,5 @@
 import ./helpers { household, send, send_as, state_after }
+import ./names
 
 fn committed_hall() -> State {
   var state = state_after([
@@ -82,4 +83,25 @@ test "a change that loses a plan that's in use isn't saved" {
   after.plans.remove(1)
   saved_state.run_rules(before, after, edit tx)
   expect tx.broken_rule is not none
+}
+
+fn quota_refusal(layout: Layout) -> Rejection? {
+  check_quotas(layout) catch e { return e }
+  none
+}
+
+// test/largest.py reaches the quotas on tables and guests.
+test "a plan holds 10,000 households and 10,000 requests" {
+  guests: layout.Guests = [names.Guest { name: "A", key: "a" }]
+  one = layout.Household { side: :bride, is_honored: false, guests }
+  var full = Layout {}
+  for i in 0..10_000 {
+    full.households["h{i}"] = one
+    full.wishes[layout.Pair { first: "a", second: "h{i}" }] = :apart
+  }
+
+  expect quota_refusal(full) is none
+  expect quota_refusal(full.changed_by([:household("more", one)])) == :full("households")
+  expect quota_refusal(full.changed_by([:wish(layout.Pair { first: "a", second: "b" }, :apart)]))
+    == :full("requests")
 }

@@ -1,0 +1,109 @@
+#!/usr/bin/env python3
+# Runs the largest wedding that the quotas allow through the built server: 2,000 full tables and
+# 20,000 guests, with the longest ids and names. The test runner sets PROGRAM and PORT.
+import os
+import socket
+import subprocess
+import sys
+
+TABLES = 2000
+PORT = int(os.environ["PORT"])
+
+
+def token(name):
+    return f"{name}-token-that-is-only-for-tests"
+
+
+def start_server():
+    committee = ",".join(f"{name}:{token(name)}" for name in ["ada", "bola"])
+    server = subprocess.Popen(
+        [os.environ["PROGRAM"], "--listen", f"127.0.0.1:{PORT}", "--data", "data"],
+        env=dict(os.environ, COMMITTEE=committee),
+        stdout=subprocess.PIPE,
+    )
+    assert server.stdout.readline().startswith(b"listening"), "the server didn't start"
+    return server
+
+
+class Client:
+    def __init__(self, name):
+        connection = socket.create_connection(("127.0.0.1", PORT), timeout=120)
+        self.stream = connection.makefile("rw", encoding="utf-8")
+        self.check(f"LOGIN {token(name)}", f"OK {name}")
+
+    # Sends a request, checks the last line of the reply, and returns the rows before it.
+    def check(self, request, expected="OK"):
+        print(request, file=self.stream, flush=True)
+        rows = []
+        while (line := self.stream.readline().rstrip("\n")).startswith("* "):
+            rows.append(line[2:])
+        assert line == expected, f"{request[:100]} gave {line!r} and not {expected!r}"
+        return rows
+
+
+def table(number):
+    return f"t{number:039}"
+
+
+def household(number):
+    return f"h{number:039}"
+
+
+def guests(number):
+    return [f"{'Ọ̀' * 22} {number:07} {seat}" for seat in range(10)]
+
+
+def load(ada):
+    for number in range(TABLES):
+        ada.check(f"ADD TABLE {table(number)} 10")
+        ada.check(f"ADD HOUSEHOLD {household(number)} bride: {'; '.join(guests(number))}")
+        ada.check(f"SEAT {household(number)} {table(number)}")
+    ada.check("ADD TABLE more 10", "ERR full tables")
+    ada.check("ADD HOUSEHOLD more bride: One More", "ERR full guests")
+    ada.check("DIFF", f"OK {3 * TABLES}")
+    ada.check("COMMIT", "OK 1")
+
+
+def read_lists(client):
+    client.check("TABLES", f"OK {TABLES}")
+    client.check("HOUSEHOLDS", f"OK {TABLES}")
+    expected = [f"{table(n)} {household(n)} {name}" for n in range(TABLES) for name in guests(n)]
+    for cursor, order in enumerate(["name", "table"] * 4, start=1):
+        client.check(f"OPEN {order}", f"OK {cursor} version=1 guests=20000")
+        rows = []
+        for left in range(19000, -1, -1000):
+            rows += client.check(f"FETCH {cursor} 1000", f"OK 1000 left={left}")
+        assert rows == expected, f"the list by {order} is wrong"
+
+
+def swap(ada):
+    ada.check(f"SUGGEST {household(0)} {table(TABLES - 1)}", "OK 2")
+    ada.check("ACCEPT")
+    ada.check("DISCARD")
+
+
+# Every move in Ada's draft relies on the one before, and then Bola pins the first household.
+def tangle(ada, bola):
+    ada.check(f"UNSEAT {household(0)}")
+    for number in range(1, TABLES):
+        ada.check(f"SEAT {household(number)} {table(number - 1)}")
+    bola.check(f"PIN {household(0)}")
+    bola.check("COMMIT", "OK 2")
+    ada.check("COMMIT", "ERR conflict")
+    ada.check("REBASE", "ERR tangled")
+    ada.check("STATUS", f"OK latest=2 base=1 changes={TABLES}")
+
+
+server = start_server()
+try:
+    load(Client("ada"))
+    server.kill()
+    server.wait()
+    server = start_server()
+    read_lists(Client("bola"))
+    swap(Client("ada"))
+    if "--tangle" in sys.argv:  # slow/tangle.sh passes this.
+        tangle(Client("ada"), Client("bola"))
+finally:
+    server.kill()
+    server.wait()
