@@ -17,3 +17,21 @@ SPEC.md is a brief, so these are our readings of it. The owner may want others.
 5. A suggestion never splits a household, shifts a pinned elder, takes anyone's place of honor or leaves anyone without a seat.
 6. A commit saves all of my draft or none of it, never overwrites what someone else committed meanwhile, and isn't lost once it's confirmed.
 7. Nobody else sees my draft, and an usher's list shows one committed plan, with each guest on it once.
+
+## Other rules
+- Every member may change every household and table, on either side. Each has one draft, which all their connections share.
+- A draft doesn't see later commits until it's rebased. One whose changes are all undone ends, and its owner sees the latest plan again.
+- Only a draft's net changes are merged. Two drafts that make the same change agree, and a pin counts as a change to the seat.
+- A `COMMIT` with no draft changes nothing, and returns the latest version.
+- In a `REBASE`, what's committed wins. Where a rule is broken, it gives up a move before a request, a table or a household. If it gives up adding or dropping a household, the changes to that household's seat and requests go too.
+- A `REBASE` that would take more than a few seconds gets `ERR tangled`, and changes nothing. That takes hundreds of moves that each rely on the last.
+- Companions of companions move as one party. Households can become companions only while they're at one table or both waiting.
+- A pair's request has to be dropped before it can ask for the opposite.
+- A pinned household can't be moved, unseated or dropped, even by hand, and it holds its companions too. Any member may unpin it.
+- A member may move an honored household to an ordinary table by hand.
+- A suggestion moves up to four other parties, each once. `ERR no_room` means that there's no such chain, and `ERR gave_up` that the search was cut short. In a big hall, the chain may not be the shortest.
+- With no table named, `SUGGEST` looks among the tables of honor for a party that's all honored, if the hall has any, and otherwise among the ordinary ones. For a household that's seated, it looks for a different table.
+- `ACCEPT` gets one try at the connection's last suggestion.
+- The lists include guests who have no table yet, last in the list by table. Tables sort as people count, with t2 before t10.
+- A connection has up to eight cursors, which end with it. It's closed after a bad `LOGIN`, a minute without one, an idle hour, `ERR down` or a line of over 16 KB.
+- A guest's name has up to 120 bytes, with at least one letter or digit, and no semicolon or control character.

@@ -68,6 +68,7 @@ pub type Change =
 // Names one entry of a Layout.
 pub type Slot = table(Id) | household(Id) | seat(Id) | wish(Pair)
 
+// Saved drafts use these words as keys, so changing them takes a migration.
 pub fn Slot.words(self) -> Text {
   match self {
     :table(id) => "table {id}"

@@ -1,6 +1,6 @@
 // These tests run the real main on a simulated network, disk and clock.
 import tasks
-import server/scenarios { power_loss, set_disk_fault, start, write_bytes }
+import server/scenarios { power_loss, set_disk_fault, start, wait, write_bytes }
 import ./helpers { household }
 
 with scenarios
@@ -286,5 +286,15 @@ test "a typing mistake keeps the connection, and QUIT ends it but keeps the draf
     expect reply.is_closed()
     log_in("ada", "later")
     expect send("later", "STATUS") == "OK latest=0 base=0 changes=1"
+  })
+}
+
+test "a silent stranger is dropped, while a member may take a break" {
+  with_server(() => {
+    log_in("ada")
+    expect not write_bytes("stranger", "", 1s).is_closed()
+    wait(2m)
+    expect write_bytes("stranger", "", 1s).is_closed()
+    expect send("ada", "WAITING") == "OK 0"
   })
 }

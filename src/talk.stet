@@ -12,7 +12,9 @@ const max_line_size = 16_384
 
 pub const options: listener.Options = listener.Options {
   idle_timeout: 1h,  // Committees talk things over.
-  request_read_timeout: 30s,
+  read_timeout: 1m,  // This covers the wait for LOGIN.
+  request_read_timeout: 1m,
+  memory_per_connection: 4 << 20,  // for its cursors, and a copy of the plan
   shutdown_timeout: 4s,
 }
 
