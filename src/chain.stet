@@ -52,12 +52,6 @@ proof fn allowed_changes_are_considerate(before: Layout, after: Layout, changes:
   require every change in changes { is_allowed_change(before, change) }
   claim is_considerate(before, after)
 
-  prove every slot: Slot {
-    after.entry(slot) == before.entry(slot)
-      or (changes.has(after.entry(slot)) and after.entry(slot).slot() == slot)
-  }
-
-  prove every slot: Slot { slot is :seat(_) or after.entry(slot) == before.entry(slot) }
   prove every id, seat in before.seats { keeps_place(before, seat, after.seats.get(id)) } by {
     prove after.entry(:seat(id)) == before.entry(:seat(id))
       or is_allowed_change(before, after.entry(:seat(id)))
