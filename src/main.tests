@@ -292,9 +292,9 @@ test "a typing mistake keeps the connection, and QUIT ends it but keeps the draf
 test "a silent stranger is dropped, while a member may take a break" {
   with_server(() => {
     log_in("ada")
-    expect not write_bytes("stranger", "", 1s).is_closed()
-    wait(2m)
-    expect write_bytes("stranger", "", 1s).is_closed()
+    expect not write_bytes("stranger", "", 50s).is_closed()
+    expect write_bytes("stranger", "", 20s).is_closed()
+    wait(5m)
     expect send("ada", "WAITING") == "OK 0"
   })
 }

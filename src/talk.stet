@@ -1,18 +1,19 @@
 // Handles one connection: it signs the client in, and then reads lines and sends the replies.
 import error
 import net
+import tasks
 import server/listener
 import ./rejection { Rejection }
 import ./replies
 import ./session { Session }
 import ./sign_in { Roster }
 
+const login_timeout = 1m
 const max_login_size = 1_024
 const max_line_size = 16_384
 
 pub const options: listener.Options = listener.Options {
   idle_timeout: 1h,  // Committees talk things over.
-  read_timeout: 1m,  // This covers the wait for LOGIN.
   request_read_timeout: 1m,
   memory_per_connection: 4 << 20,  // for its cursors, and a copy of the plan
   shutdown_timeout: 4s,
@@ -20,7 +21,7 @@ pub const options: listener.Options = listener.Options {
 
 pub fn handle_connection(edit connection: listener.Connection, roster: Roster) {
   // A stranger gets one line, since it may be guessing tokens or speaking another protocol.
-  greeting = connection.read_line(max_login_size)
+  greeting = tasks.limit_waits(login_timeout, () => connection.read_line(max_login_size))
   caller = roster.admit(connection.socket, greeting) catch refusal {
     return connection.send("ERR {refusal.name}\n")
   }
