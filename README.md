@@ -42,7 +42,7 @@ Connect with any line-based TCP client, such as `nc 127.0.0.1 7000`. Here `>` ma
     OK 3 left=2
 
 ## The protocol
-A request is one line of UTF-8, and the first has to be `LOGIN token`. A reply is any number of rows that begin with `* `, and then a line that begins with `OK` or `ERR`. Commands and ids may be in either case. An id has up to 40 letters, digits and hyphens, and doesn't begin with a hyphen. Lists sort by a guest's name as it's written, so put the surname first.
+A request is one line of UTF-8, and the first has to be `LOGIN token`, or the client gets `ERR login` or `ERR denied`. A reply is any number of rows that begin with `* `, and then a line that begins with `OK` or `ERR`. Commands and ids may be in either case. An id has up to 40 letters, digits and hyphens, and doesn't begin with a hyphen. Lists sort by a guest's name as it's written, so put the surname first.
 
 | Command | What it does |
 |-|-|
@@ -70,8 +70,8 @@ A plan holds up to 2,000 tables of 100 chairs, 10,000 households, 20,000 guests 
 
 ## What's proved
 - **Every committed plan keeps the seating rules.** No table exceeds its chairs or a side's share, and no guest is listed twice. Keep-apart pairs don't share a table, companions do, and only honored households sit at a table of honor. The rules are checked on every commit, and the check is proved to accept exactly the plans that keep them. Which spellings count as the same guest is only tested.
-- **A merge takes all of a draft's changes, and overwrites nothing that was committed since the draft began.** It's refused exactly when both changed one thing differently, or the result would break a rule. Storing a draft's changes, and finding the plan that it began from, are only tested.
-- **A suggestion keeps those rules, and changes only seats.** It never unseats anyone, moves a pinned household or takes one from a table of honor to an ordinary one. Each suggestion is checked for this before it's shown, and that check is proved. A household has just one seat, so it can't be split.
+- **A merge takes all of a draft's changes, and overwrites nothing that was committed since the draft began.** It's refused exactly when both changed one thing differently, or the result would break a rule. Storing a draft's changes, finding the plan that it began from, and the quotas that can also refuse a commit are only tested.
+- **A suggestion keeps those rules, and changes only seats.** It never unseats anyone, moves a pinned household or takes one from a table of honor to an ordinary one. Each suggestion is checked for this before it's shown, and that check is proved. A household has just one seat, so it can't be split. That the moves seat the household where you asked is only tested.
 
 ## What's only tested or checked
 - A draft goes through the same check of the rules at every edit, and a suggestion is checked again at `ACCEPT`.
