@@ -298,3 +298,49 @@ test "a silent stranger is dropped, while a member may take a break" {
     expect send("ada", "WAITING") == "OK 0"
   })
 }
+
+test "a guest gets one place, however the name is punctuated or spaced" {
+  with_server(() => {
+    for name in ["ada", "bola"] { log_in(name) }
+    send_all("ada", ["ADD TABLE t1 10", "ADD TABLE t2 10"])
+    expect send("ada", "COMMIT") == "OK 1"
+
+    // Between drafts.
+    send_all("ada", ["ADD HOUSEHOLD family bride: Abdul-Rahman, Musa", "SEAT family t1"])
+    send_all("bola", ["ADD HOUSEHOLD office groom: Abdulrahman, Musa", "SEAT office t2"])
+    expect send("ada", "COMMIT") == "OK 2"
+    expect send("bola", "COMMIT") == "* duplicate family office Abdulrahman, Musa\nERR conflict"
+    expect send("bola", "REBASE")
+      == "* household office groom: Abdulrahman, Musa\n* seat office at t2\nOK 2"
+    expect send("bola", "HOUSEHOLDS") == "* family bride 1 at t1\nOK 1"
+
+    // Within a household.
+    expect send("ada", "ADD HOUSEHOLD okafor groom: Okafor, J.C.; Okafor, JC")
+      == "ERR duplicate okafor okafor Okafor, JC"
+    expect send("ada", "ADD HOUSEHOLD bello bride: Bello, Sa'adatu; Bello, Sa‘adatu")
+      == "ERR duplicate bello bello Bello, Sa‘adatu"
+
+    // Between households.
+    send_all("ada", ["ADD HOUSEHOLD ade bride: Ade, Oluwa Seun"])
+    expect send("ada", "SET HOUSEHOLD family bride: Abdul-Rahman, Musa; Ade, Olúwaṣeun")
+      == "ERR duplicate family ade Ade, Oluwa Seun"
+    send_all("ada", ["SET HOUSEHOLD ade bride: Ade, Oluwaseun"])
+
+    // A namesake can be told apart, and the list still goes word by word.
+    send_all("ada", [
+      "ADD HOUSEHOLD kano groom: Abdulrahman, Musa (Kano)",
+      "ADD HOUSEHOLD eze groom: Ezeani, Ada; Eze-Obi, Ada; Eze, Ngozi",
+    ])
+    expect send("ada", "COMMIT") == "OK 3"
+    expect send("ada", "OPEN name") == "OK 1 version=3 guests=6"
+    expect send("ada", "FETCH 1 9") == """
+      * t1 family Abdul-Rahman, Musa
+      * - kano Abdulrahman, Musa (Kano)
+      * - ade Ade, Oluwaseun
+      * - eze Eze, Ngozi
+      * - eze Eze-Obi, Ada
+      * - eze Ezeani, Ada
+      OK 6 left=0
+      """
+  })
+}
