@@ -1,0 +1,113 @@
+// Which spellings are one guest. These tests choose a name's letters first and then type them in
+// different ways, so they know the answer without working it out as the server does.
+import random
+import ./helpers { send_as }
+import ./state { State }
+
+// Each row has ways to type one letter or digit. No row is the same letter as another.
+const letters: List<Text> = [
+  "a A á À ā a\u{301} Ａ",
+  "b B ɓ Ɓ",
+  "d D ɗ Ɗ ɖ Ɖ đ",
+  "e E é Ẹ ẹ̀ e\u{323}\u{301}",
+  "f F ƒ Ƒ",
+  "i I ị Í ı İ ɨ",
+  "k K ƙ Ƙ",
+  "l L ł Ł",
+  "n N ń Ṅ ɲ Ɲ",
+  "o O ọ Ọ̀ ô ø",
+  "r R ɍ ɽ r̃",
+  "s S ṣ Ṣ ş",
+  "v V ʋ Ʋ",
+  "y Y ƴ Ƴ",
+  "ɛ Ɛ ɛ́",
+  "ɔ Ɔ ɔ̀",
+  "ŋ Ŋ",
+  "σ Σ ς",
+  "李",
+  "1 １",
+  "2 ２",
+]
+
+const spacing = " |  |\t|\u{a0}|\u{200b}|\u{ad}"
+const punctuation = "-|–|, |.|_|/|(|)|:|'|‘|’|`|´|ʼ|ʻ|ʿ|ʾ|ˈ|ˊ|ꞌ"
+const fillers: List<Text> = "{spacing}|{punctuation}".split('|').map(filler => copy filler)
+
+// Types the letters in these rows, with punctuation or spacing here and there.
+fn spelling_of(rows: [Int], edit rng: random.Rng) -> Text {
+  var name = ""
+  for row in rows {
+    if rng.below(3) == 0 { name.add(fillers[rng.below(fillers.size)]) }
+    ways = letters[row].words().list()
+    name.add(ways[rng.below(ways.size)])
+  }
+
+  if rng.below(3) == 0 { name.add(fillers[rng.below(fillers.size)]) }
+  name
+}
+
+// Returns the same rows, or ones with a letter changed, added or swapped with the first.
+fn perhaps_altered(take rows: List<Int>, edit rng: random.Rng) -> List<Int> {
+  at = rng.below(rows.size)
+  match rng.below(6) {
+    0 => rows[at] = rng.below(letters.size)
+    1 => rows.insert(at, rng.below(letters.size))
+    2 => rows.swap(0, at)
+    else => {}
+  }
+
+  rows
+}
+
+type Meeting = in_a_household | between_households | between_drafts
+
+// Loads both names and commits them. Returns whether either was refused as a duplicate.
+fn is_one_guest(one: Str, other: Str, meeting: Meeting = :in_a_household) -> Bool {
+  (first, second) = ("ADD HOUSEHOLD a bride: {one}", "ADD HOUSEHOLD b groom: {other}")
+  steps: List<(Text, Text)> = match meeting {
+    :in_a_household => [("ada", "{first}; {other}")]
+    :between_households => [("ada", first), ("ada", second)]
+    :between_drafts => [("ada", first), ("bola", second), ("bola", "COMMIT")]
+  }
+
+  var state = State.new()
+  for (member, line) in steps + [("ada", "COMMIT")] {
+    reply = send_as(edit state, member, line)
+    if reply.starts_with("ERR duplicate ") or reply.starts_with("* duplicate ") { return true }
+    expect reply.starts_with("OK")
+  }
+
+  false
+}
+
+test "two names are one guest exactly when they have the same letters and digits" (seed: u64) {
+  var rng = random.new(seed)
+  rows: List<Int> = List.filled_by(1 + rng.below(6), _ => rng.below(letters.size))
+  other_rows = perhaps_altered(rows, edit rng)
+  (one, other) = (spelling_of(rows, edit rng), spelling_of(other_rows, edit rng))
+  for meeting in Meeting.all {
+    expect (one, other, is_one_guest(one, other, meeting)) == (one, other, rows == other_rows)
+  }
+}
+
+test "each way to type a letter is that letter, and no other" {
+  for row, ways in letters {
+    for way in ways.words() {
+      same = letters.filter(other => is_one_guest(way, other.cut(' ').0))
+      expect same == [letters[row]]
+    }
+  }
+}
+
+test "no punctuation or space in Unicode makes a second guest" {
+  for code in 0..0x2_0000 {
+    c = Char.of(u32(code)) else continue
+    label = unicode.category(c).label
+    if c == ';' or not (label.starts_with("P") or label == "Zs") { continue }
+    expect is_one_guest("Saadatu", "Sa{c}adatu")
+  }
+}
+
+test "a title, a nickname or words in another order make a different name" {
+  expect not is_one_guest("Eze, Ngozi", each("Eze, Dr Ngozi", "Eze, Ngo", "Ngozi Eze"))
+}
