@@ -18,6 +18,9 @@ pub fn Draft.merge_into(self, latest: Layout) -> Plan fails Conflicts {
   // The result has the whole draft, and is otherwise the latest plan.
   claim if succeeds { layout.holds_changes(result.layout, latest, @changes) }
 
+  // It keeps every rule, even if the plans that it came from have twins.
+  claim if succeeds { plan.is_sound(result.layout) }
+
   // What someone else has committed is never overwritten.
   claim if succeeds {
     every slot: Slot {

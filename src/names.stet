@@ -28,15 +28,15 @@ test "ids sort by their stem, and then by their number" {
   expect ids.sorted_by(id => id_order(id)).join(" ") == "3 12 high t t2 t10"
 }
 
-// Two guests with the same key are taken for one person. Lists are sorted by it too.
+// Lists are sorted by the key, which keeps a name's words apart so that Eze comes before Ezeani.
 pub data Guest { name: Text, key: Text }
 
 // Returns none unless the name has a letter or a digit, and is safe to print on one line.
 pub fn guest_named(typed: Str) -> Guest? {
   name: Text = unicode.words(typed).join(" ")
   if name.size > max_name_size or name.char_list().any(c => c.is_unsafe_to_print()) { return none }
-  key = name_key(name)
-  if key.is_empty() { none } else { Guest { name, key } }
+  guest = Guest { name, key: name_key(name) }
+  if guest.identity().is_empty() { none } else { guest }
 }
 
 // One member types tone marks and another doesn't, so the key has just a name's words, in plain
@@ -63,9 +63,68 @@ table unhooked(c: Char) -> Char {
   else => c
 }
 
+// Returns just the name's letters and digits. Two guests who have the same ones are one person.
+pub fn Guest.identity(self) -> Text {
+  var identity = ""
+  identity.reserve(@key.size)
+  for word in @key.split(' ') {
+    // Every edit asks this of every guest, and most words are already plain.
+    if word.is_ascii() {
+      identity.add(word)
+      continue
+    }
+
+    for c in word.chars {
+      if not is_mark_or_apostrophe(c) { identity.push_char(plain_letter(c)) }
+    }
+  }
+
+  identity
+}
+
+// Unicode counts these as letters, though they're apostrophes such as ʻ, ʿ and ꞌ, tone marks such
+// as ˊ, and the line that stretches an Arabic word.
+fn is_mark_or_apostrophe(c: Char) -> Bool {
+  c is '\u{2b9}'..='\u{2ff}' | '\u{a717}'..='\u{a71f}' | '\u{a788}'..='\u{a78c}' | '\u{640}'
+}
+
+// Unicode doesn't take the hooks and strokes off these letters. The dotless ı is a lower-case I.
+// `unhooked` has only a few of them, since more would change the saved keys and the lists' order.
+fn plain_letter(c: Char) -> Char {
+  match c {
+    'ᶏ' | 'ⱥ' => 'a'
+    'ƀ' | 'ƃ' | 'ɓ' | 'ᵬ' | 'ᶀ' | 'ꞗ' => 'b'
+    'ƈ' | 'ȼ' | 'ɕ' | 'ꞓ' | 'ꞔ' => 'c'
+    'đ' | 'ƌ' | 'ȡ' | 'ɖ' | 'ɗ' | 'ᵭ' | 'ᶁ' | 'ᶑ' | 'ꟈ' => 'd'
+    'ɇ' | 'ᶒ' | 'ⱸ' | 'ꬴ' => 'e'
+    'ƒ' | 'ᵮ' | 'ᶂ' | 'ꞙ' => 'f'
+    'ǥ' | 'ɠ' | 'ᶃ' | 'ꞡ' => 'g'
+    'ħ' | 'ɦ' | 'ⱨ' | 'ꞕ' => 'h'
+    'ı' | 'ɨ' | 'ᶖ' => 'i'
+    'ɉ' | 'ʝ' => 'j'
+    'ƙ' | 'ᶄ' | 'ⱪ' | 'ꝁ' | 'ꝃ' | 'ꝅ' | 'ꞣ' => 'k'
+    'ł' | 'ƚ' | 'ȴ' | 'ɫ' | 'ɬ' | 'ɭ' | 'ᶅ' | 'ⱡ' | 'ꝉ' | 'ꞎ' | 'ꬷ' | 'ꬸ' | 'ꬹ' => 'l'
+    'ɱ' | 'ᵯ' | 'ᶆ' | 'ꬺ' => 'm'
+    'ƞ' | 'ȵ' | 'ɲ' | 'ɳ' | 'ᵰ' | 'ᶇ' | 'ꞑ' | 'ꞥ' | 'ꬻ' => 'n'
+    'ø' | 'ⱺ' | 'ꝋ' | 'ꝍ' | 'ɵ' => 'o'
+    'ƥ' | 'ᵱ' | 'ᵽ' | 'ᶈ' | 'ꝑ' | 'ꝓ' | 'ꝕ' => 'p'
+    'ɋ' | 'ʠ' | 'ꝗ' | 'ꝙ' => 'q'
+    'ɍ' | 'ɼ' | 'ɽ' | 'ɾ' | 'ᵲ' | 'ᵳ' | 'ᶉ' | 'ꞧ' | 'ꭉ' => 'r'
+    'ȿ' | 'ʂ' | 'ᵴ' | 'ᶊ' | 'ꞩ' | 'ꟊ' => 's'
+    'ŧ' | 'ƫ' | 'ƭ' | 'ȶ' | 'ʈ' | 'ᵵ' | 'ⱦ' => 't'
+    'ʉ' | 'ᶙ' | 'ꞹ' | 'ꭎ' | 'ꭒ' => 'u'
+    'ʋ' | 'ᶌ' | 'ⱱ' | 'ⱴ' | 'ꝟ' => 'v'
+    'ⱳ' => 'w'
+    'ᶍ' | 'ꭖ' | 'ꭗ' | 'ꭘ' | 'ꭙ' => 'x'
+    'ƴ' | 'ɏ' | 'ỿ' | 'ꭚ' => 'y'
+    'ƶ' | 'ȥ' | 'ɀ' | 'ʐ' | 'ʑ' | 'ᵶ' | 'ᶎ' | 'ⱬ' => 'z'
+    else => c
+  }
+}
+
 expect name_key("ADÉBÁYỌ̀,  Ọlá") == "adebayo ola"
 expect name_key("Ɗanjuma-Bello, Sa’adatu") == "danjuma bello saadatu"
 expect guest_named(" Eze,\tNgozi ") == Guest { name: "Eze, Ngozi", key: "eze ngozi" }
-expect guest_named("...") is none
+expect guest_named("...") is none and guest_named("ʻ") is none
 expect guest_named("Eze\u{1b}[2J") is none
 expect guest_named("a".repeat(120)) is not none and guest_named("a".repeat(121)) is none

@@ -2,8 +2,10 @@
 import ./layout { Household, Layout, Pair, Seat, Side, Table }
 import ./names { Id }
 
-pub type Plan { pub readonly layout: Layout }
-  claim is_sound(@layout)
+// There's one exception: what an earlier release saved may have twins (see twins.stet).
+pub type Plan { pub readonly layout: Layout, pub readonly has_twins: Bool = false }
+  claim is_well_seated(@layout)
+  claim @has_twins != lists_each_guest_once(@layout.households)
 
 // One place where a Layout breaks a rule.
 pub type Fault =
@@ -26,29 +28,35 @@ pub fn Plan.of(take layout: Layout) -> Plan fails Unsound {
   claim succeeds == is_sound(old layout)
   claim if succeeds { identical(result.layout, old layout) }
 
-  faults = repeated_guests(layout.households)
-    + wrong_seats(layout)
-    + crowded_tables(layout)
-    + broken_wishes(layout)
+  faults = faults_of(layout)
   if not faults.is_empty() { fail Unsound { faults } }
   Plan { layout }
+}
+
+// Returns none if the layout breaks any rule but the one against listing a guest twice.
+pub fn Plan.allowing_twins(take layout: Layout) -> Plan? {
+  claim (result is not none) == is_well_seated(old layout)
+  claim if result is some(plan) { identical(plan.layout, old layout) }
+
+  if not seating_faults(layout).is_empty() { return none }
+  has_twins = not repeated_guests(layout.households).is_empty()
+  Plan { layout, has_twins }
 }
 
 // A Plan is saved as its Layout, and checked again when it's read.
 pub Plan is StandIn {
   fn stand_in(self) -> Layout { @layout }
-  fn from_stand_in(take value: Layout) -> Plan? {
-    Plan.of(value) catch _ { none }
-  }
+  fn from_stand_in(take value: Layout) -> Plan? { Plan.allowing_twins(value) }
 }
 
 // ## The rules
 
 pub spec fn is_sound(layout: Layout) -> Bool {
-  lists_each_guest_once(layout.households)
-    and seats_are_proper(layout)
-    and tables_have_room(layout)
-    and wishes_are_met(layout)
+  lists_each_guest_once(layout.households) and is_well_seated(layout)
+}
+
+pub spec fn is_well_seated(layout: Layout) -> Bool {
+  seats_are_proper(layout) and tables_have_room(layout) and wishes_are_met(layout)
 }
 
 // Each seat is a real household's at a real table, and a table of honor is for the honored.
@@ -83,7 +91,9 @@ spec fn lists_each_guest_once(households: Map<Id, Household>) -> Bool {
     every other_id, other in households {
       every i in 0..household.guests.size {
         every j in 0..other.guests.size {
-          if household.guests[i].key == other.guests[j].key { id == other_id and i == j }
+          if household.guests[i].identity() == other.guests[j].identity() {
+            id == other_id and i == j
+          }
         }
       }
     }
@@ -104,6 +114,18 @@ spec fn wishes_are_met(layout: Layout) -> Bool {
 }
 
 // ## Finding where they're broken
+
+pub fn faults_of(layout: Layout) -> List<Fault> {
+  claim result.is_empty() == is_sound(layout)
+
+  repeated_guests(layout.households) + seating_faults(layout)
+}
+
+fn seating_faults(layout: Layout) -> List<Fault> {
+  claim result.is_empty() == is_well_seated(layout)
+
+  wrong_seats(layout) + crowded_tables(layout) + broken_wishes(layout)
+}
 
 fn broken_wishes(layout: Layout) -> List<Fault> {
   claim result.is_empty() == wishes_are_met(layout)
@@ -203,10 +225,10 @@ pub fn loads_of(layout: Layout) -> Map<Id, Load> {
 fn repeated_guests(households: Map<Id, Household>) -> List<Fault> {
   claim result.is_empty() == lists_each_guest_once(households)
 
-  var faults = List<Fault>(), seen = Map<Str, Listing>()
+  var faults = List<Fault>(), seen = Map<Text, Listing>()
   for id, household in households {
-    invariant every key, listing in seen {
-      is_listing(households, listing, key) and not _rest.has(listing.household)
+    invariant every identity, listing in seen {
+      is_listing(households, listing, identity) and not _rest.has(listing.household)
     }
 
     invariant faults.is_empty() or not lists_each_guest_once(households)
@@ -218,8 +240,8 @@ fn repeated_guests(households: Map<Id, Household>) -> List<Fault> {
 
     spec later = _rest
     for position, guest in household.guests {
-      invariant every key, listing in seen {
-        is_listing(households, listing, key)
+      invariant every identity, listing in seen {
+        is_listing(households, listing, identity)
           and if listing.household == id {
             listing.position < position
           } else {
@@ -238,10 +260,11 @@ fn repeated_guests(households: Map<Id, Household>) -> List<Fault> {
 
       invariant if faults.is_empty() { has_seen(seen, id, household, position) }
 
-      if seen.get(guest.key) is some(first) {
+      identity = guest.identity()
+      if seen.get(identity) is some(first) {
         faults.push(:duplicate(first.household, id, guest.name))
       } else {
-        seen[guest.key] = Listing { household: id, position }
+        seen.put(identity, Listing { household: id, position })
       }
     }
   }
@@ -252,16 +275,16 @@ fn repeated_guests(households: Map<Id, Household>) -> List<Fault> {
 // Where a guest is listed.
 data Listing { household: read Id, position: Int }
 
-spec fn is_listing(households: Map<Id, Household>, listing: Listing, key: Str) -> Bool {
+spec fn is_listing(households: Map<Id, Household>, listing: Listing, identity: Str) -> Bool {
   households.get(listing.household) is some(household)
     and 0 <= listing.position < household.guests.size
-    and household.guests[listing.position].key == key
+    and household.guests[listing.position].identity() == identity
 }
 
 // Whether `seen` has the first `count` guests of a household.
-spec fn has_seen(seen: Map<Str, Listing>, id: Id, household: Household, count: Int) -> Bool {
+spec fn has_seen(seen: Map<Text, Listing>, id: Id, household: Household, count: Int) -> Bool {
   every i in 0..min(count, household.guests.size) {
-    seen.get(household.guests[i].key) is some(listing)
+    seen.get(household.guests[i].identity()) is some(listing)
       and listing.household == id
       and listing.position == i
   }

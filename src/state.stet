@@ -6,6 +6,7 @@ import ./merge { Draft }
 import ./plan { Plan }
 import ./rebase
 import ./rejection { Rejection }
+import ./twins
 
 // These are several times what the largest weddings need.
 const max_tables = 2_000
@@ -73,7 +74,13 @@ pub fn State.edit_draft(
   changes = changes_for(view)
   for change in changes { view.apply(change) }
   check_quotas(view)
-  _ = Plan.of(view) catch e { fail Rejection.breaks_rule(e.faults[0]) }
+
+  var faults = plan.faults_of(view)
+  if faults.any(fault => fault is :duplicate(_, _, _)) {
+    faults = twins.excuse(faults, view, [@draft(member).view()])
+  }
+
+  if faults.first() is some(fault) { fail Rejection.breaks_rule(fault) }
 
   @save_changes(member, changes)
 }

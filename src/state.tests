@@ -1,5 +1,7 @@
 import ./helpers { household, send, send_as, state_after }
+import ./edits
 import ./names
+import ./protocol
 
 fn committed_hall() -> State {
   var state = state_after([
@@ -104,4 +106,26 @@ test "a plan holds 10,000 households and 10,000 requests" {
   expect quota_refusal(full.changed_by([:household("more", one)])) == :full("households")
   expect quota_refusal(full.changed_by([:wish(layout.Pair { first: "a", second: "b" }, :apart)]))
     == :full("requests")
+}
+
+// Runs members' edits and commits unchecked, to get what an earlier release could have saved.
+pub fn saved_earlier(steps: [(Str, Str)]) -> State {
+  var state = State.new()
+  for (member, line) in steps {
+    draft = state.draft(member)
+    match protocol.parse(line) {
+      :command(:change(request)) =>
+        state.save_changes(member, edits.changes_for(draft.view(), request))
+      :command(:commit) => {
+        merged = state.latest().layout.changed_by(draft.changes)
+        saved = Plan.allowing_twins(merged) else panic("the steps break a seating rule")
+        state.version += 1
+        state.plans.insert(state.version, Frozen.of(saved))
+        state.discard(member)
+      }
+      else => panic("not an edit or a commit")
+    }
+  }
+
+  state
 }

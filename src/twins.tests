@@ -1,0 +1,85 @@
+import ./helpers { send, send_as }
+import ./state { State, saved_earlier }
+
+const hall: [(Str, Str)] = [
+  ("ada", "ADD TABLE t1 4"),
+  ("ada", "ADD TABLE t2 4"),
+  ("ada", "ADD HOUSEHOLD family bride: Abdul-Rahman, Musa; Abdul-Rahman, Amina"),
+  ("ada", "SEAT family t1"),
+  ("ada", "COMMIT"),
+]
+
+const office: [(Str, Str)] = [
+  ("ada", "ADD HOUSEHOLD office groom: Abdulrahman, Musa; Eze, Obi"),
+  ("ada", "SEAT office t2"),
+]
+
+const refusal = "* duplicate family office Abdulrahman, Musa\nERR conflict"
+
+// Musa is in both households, either in the committed plan or in Ada's draft.
+fn with_twins(is_committed: Bool) -> State {
+  saved_earlier(if is_committed { hall + office + [("ada", "COMMIT")] } else { hall + office })
+}
+
+fn send_all(edit state: State, member: Str, lines: [Str]) {
+  for line in lines { expect send_as(edit state, member, line) == "OK" }
+}
+
+test "both twins stay, and nothing is committed until either is dropped or told apart" {
+  var state = with_twins(each(true, false))
+  expect send(edit state, "HOUSEHOLDS") == "* family bride 2 at t1\n* office groom 2 at t2\nOK 2"
+  send_all(edit state, "ada", ["ADD TABLE t3 4"])
+  expect send(edit state, "COMMIT") == refusal
+
+  send_all(edit state, "ada", [
+    each(
+      "DROP HOUSEHOLD family",
+      "DROP HOUSEHOLD office",
+      "SET HOUSEHOLD family bride: Abdul-Rahman, Amina",
+      "SET HOUSEHOLD office groom: Eze, Obi",
+      "SET HOUSEHOLD office groom: Abdulrahman, Musa (Kano); Eze, Obi",
+    ),
+  ])
+  expect send(edit state, "COMMIT").starts_with("OK")
+}
+
+test "several twins can be dropped one at a time, even if they're pinned" {
+  var state = saved_earlier(
+    hall + office + [
+      ("ada", "ADD HOUSEHOLD club groom: Abdul Rah Man, Musa; Okafor, J.C.; Okafor, JC"),
+      ("ada", "PIN family"),
+      ("ada", "COMMIT"),
+    ]
+  )
+  send_all(edit state, "ada", ["UNPIN family", "DROP HOUSEHOLD family"])
+  expect send(edit state, "COMMIT")
+    == "* duplicate office club Abdul Rah Man, Musa\n* duplicate club club Okafor, JC\nERR conflict"
+  send_all(edit state, "ada", [
+    "SET HOUSEHOLD club groom: Okafor, JC; Okafor, J.C.",
+    "SET HOUSEHOLD club groom: Okafor, JC",
+  ])
+  expect send(edit state, "COMMIT") == "OK 3"
+}
+
+test "twins excuse no other duplicate, and no other fault" {
+  var state = with_twins(each(true, false))
+  for (line, fault) in [
+    ("ADD HOUSEHOLD club groom: Abdulrahman, Musa", "duplicate family club Abdulrahman, Musa"),
+    ("ADD HOUSEHOLD club groom: Ezeobi", "duplicate office club Ezeobi"),
+    ("SET HOUSEHOLD office groom: AbdulrahmanMusa", "duplicate family office AbdulrahmanMusa"),
+    (
+      "SET HOUSEHOLD office groom: Abdulrahman, Musa; Abdulrahman, Musa",
+      "duplicate office office Abdulrahman, Musa",
+    ),
+    ("SET TABLE t2 1", "chairs t2 2/1"),
+  ] {
+    expect send(edit state, line) == "ERR {fault}"
+  }
+}
+
+test "a twin that's been dropped can't be added again, and the other still counts" {
+  var state = with_twins(true)
+  send_all(edit state, "ada", ["DROP HOUSEHOLD family"])
+  expect send(edit state, "ADD HOUSEHOLD family bride: Abdul-Rahman, Musa")
+    == "ERR duplicate office family Abdul-Rahman, Musa"
+}
