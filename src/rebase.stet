@@ -3,9 +3,10 @@
 import ./layout { Change, Layout, Slot }
 import ./merge { Draft }
 import ./names { Id }
-import ./plan { Fault, Plan }
+import ./plan { Fault }
+import ./twins
 
-pub data Rebased { plan: Plan, kept: List<Change>, dropped: List<Change> }
+pub data Rebased { layout: Layout, kept: List<Change>, dropped: List<Change> }
 
 // Each round checks the whole plan while other writers wait, so the work has a limit. It's counted
 // in entries checked, and comes to a few seconds.
@@ -15,6 +16,9 @@ const usual_max_work = 15_000_000
 pub fn rebase(draft: Draft, latest: Layout, max_work: Int = usual_max_work) -> Rebased? {
   var kept = draft.changes.filter(change => change != latest.entry(change.slot()))
   var dropped = List<Change>(), culprits = Set.of(draft.clashes_with(latest))
+
+  // Twins that either side already has are no conflict, and giving one up would lose a guest.
+  earlier = [draft.view(), latest]
 
   // Giving up one change can break a rule that another relied on, so it may take several rounds.
   var work = 0
@@ -26,12 +30,9 @@ pub fn rebase(draft: Draft, latest: Layout, max_work: Int = usual_max_work) -> R
       + merged.seats.size
       + merged.wishes.size
       + merged.guest_count()
-    plan = Plan.of(merged) catch e {
-      culprits = culprits_of(e.faults, merged, latest)
-      continue
-    }
-
-    return Rebased { plan, kept, dropped }
+    faults = twins.excuse(plan.faults_of(merged), merged, earlier)
+    if faults.is_empty() { return Rebased { layout: merged, kept, dropped } }
+    culprits = culprits_of(faults, merged, latest)
   }
 
   none
@@ -67,7 +68,7 @@ fn culprits_of(faults: [Fault], merged: Layout, latest: Layout) -> Set<Slot> {
   occupants = merged.occupants()
   Set.of(faults.map(fault => {
     suspects(fault, merged, occupants).first_where(slot => differs(slot, merged, latest))
-      else panic("the latest plan keeps the rules, so the draft has a part in each fault")
+      else panic("the latest plan's only faults are twins, so the draft has a part in this one")
   }))
 }
 

@@ -88,7 +88,7 @@ pub fn State.edit_draft(
 // Moves a member's draft onto the latest plan, and returns the changes that it had to give up.
 pub fn State.rebase(edit self, member: Str) -> List<Change> {
   rebased = rebase.rebase(@draft(member), @latest().layout) else fail Rejection.tangled
-  check_quotas(rebased.plan.layout)
+  check_quotas(rebased.layout)
   @discard(member)
   @save_changes(member, rebased.kept)
   rebased.dropped

@@ -83,3 +83,33 @@ test "a twin that's been dropped can't be added again, and the other still count
   expect send(edit state, "ADD HOUSEHOLD family bride: Abdul-Rahman, Musa")
     == "ERR duplicate office family Abdul-Rahman, Musa"
 }
+
+test "a rebase keeps the twins that the draft already has" {
+  var state = with_twins(false)
+  send_all(edit state, "bola", ["ADD TABLE t3 4"])
+  expect send_as(edit state, "bola", "COMMIT") == "OK 2"
+  expect send(edit state, "REBASE") == "OK 0"
+  expect send(edit state, "STATUS") == "OK latest=2 base=2 changes=2"
+  expect send(edit state, "COMMIT") == refusal
+}
+
+test "a rebase onto a plan with twins gives up only what conflicts" {
+  bolas: [(Str, Str)] = [
+    ("bola", "ADD HOUSEHOLD club groom: Ezeobi"),
+    ("bola", "SET HOUSEHOLD family bride honored: Abdul-Rahman, Musa"),
+  ]
+  var state = saved_earlier(hall + bolas + office + [("ada", "COMMIT")])
+  expect send_as(edit state, "bola", "REBASE") == "* household club groom: Ezeobi\nOK 1"
+  expect send_as(edit state, "bola", "HOUSEHOLDS")
+    == "* family bride 1 honored at t1\n* office groom 2 at t2\nOK 2"
+}
+
+test "once one member has dropped a twin, the others' drafts can be committed" {
+  var state = with_twins(true)
+  send_all(edit state, "bola", ["SEAT family t2"])
+  send_all(edit state, "ada", ["DROP HOUSEHOLD office"])
+  expect send(edit state, "COMMIT") == "OK 3"
+  if each(true, false) { expect send_as(edit state, "bola", "REBASE") == "OK 0" }
+  expect send_as(edit state, "bola", "COMMIT") == "OK 4"
+  expect send(edit state, "HOUSEHOLDS") == "* family bride 2 at t2\nOK 1"
+}
