@@ -113,6 +113,15 @@ spec fn wishes_are_met(layout: Layout) -> Bool {
   }
 }
 
+pub proof fn moves_make_no_twins(before: Layout, after: Layout) {
+  require every id: Id { after.entry(:household(id)) == before.entry(:household(id)) }
+  claim if lists_each_guest_once(before.households) { lists_each_guest_once(after.households) }
+
+  prove every id, household in after.households { before.households.get(id) == household } by {
+    prove after.entry(:household(id)) == before.entry(:household(id))
+  }
+}
+
 // ## Finding where they're broken
 
 pub fn faults_of(layout: Layout) -> List<Fault> {

@@ -8,23 +8,26 @@ import ./rejection { Rejection }
 import ./search
 
 pub fn suggest(view: Layout, household: Id, table: Id?) -> List<Move> {
-  // What's shown keeps every rule, because it's checked first.
+  // What's shown keeps every rule, because it's checked first. It can't mend a draft's twins.
   claim if succeeds {
-    chain.changes_for(view, result) is some(changes) and plan.is_sound(view.changed_by(changes))
+    chain.changes_for(view, result) is some(changes)
+      and plan.is_well_seated(view.changed_by(changes))
+      and if plan.is_sound(view) { plan.is_sound(view.changed_by(changes)) }
   }
 
   edits.check_household(view, household)
   if table is some(id) { edits.check_table(view, id) }
   moves = find_moves(view, household, table)
   changes = chain.changes_for(view, moves) else panic("the search made a move that isn't allowed")
-  _ = Plan.of(view.changed_by(changes)) catch _ { panic("the search broke a seating rule") }
+  _ = Plan.allowing_twins(view.changed_by(changes)) else panic("the search broke a seating rule")
+  proof if view.changed_by(changes) returns after { plan.moves_make_no_twins(view, after) }
   moves
 }
 
 fn find_moves(view: Layout, household: Id, table: Id?) -> List<Move> {
   if table is not none and view.table_of(household) == table { return [] }
   _ = edits.movable_party(view, household)
-  plan = Plan.of(view) catch _ { panic("a draft keeps the rules") }
+  plan = Plan.allowing_twins(view) else panic("a draft keeps the seating rules")
   search.find_chain(plan, household, table) catch e { fail Rejection.no_chain(e) }
 }
 

@@ -1,5 +1,6 @@
 import ./helpers { send, send_as }
 import ./state { State, saved_earlier }
+import ./suggestions
 
 const hall: [(Str, Str)] = [
   ("ada", "ADD TABLE t1 4"),
@@ -112,4 +113,12 @@ test "once one member has dropped a twin, the others' drafts can be committed" {
   if each(true, false) { expect send_as(edit state, "bola", "REBASE") == "OK 0" }
   expect send_as(edit state, "bola", "COMMIT") == "OK 4"
   expect send(edit state, "HOUSEHOLDS") == "* family bride 2 at t2\nOK 1"
+}
+
+test "a draft with twins gets suggestions, and can follow them" {
+  var state = with_twins(each(true, false))
+  send_all(edit state, "ada", ["SET TABLE t2 2"])
+  moves = suggestions.suggest(state.draft("ada").view(), "family", "t2")
+  state.edit_draft("ada", view => suggestions.follow(view, moves))
+  expect send(edit state, "HOUSEHOLDS") == "* family bride 2 at t2\n* office groom 2 at t1\nOK 2"
 }
