@@ -1,6 +1,7 @@
 // Combines a member's draft with whatever others have committed since it began.
 import ./layout { Change, Layout, Slot }
 import ./plan { Fault, Plan }
+import ./twins
 
 // A draft has at most one change for each slot.
 pub data Draft { base: Frozen<Plan>, changes: List<Change> }
@@ -9,7 +10,7 @@ pub data Draft { base: Frozen<Plan>, changes: List<Change> }
 pub fn Draft.view(self) -> Layout { @base.layout.changed_by(@changes) }
 
 pub type Conflict =
-  | clash(Slot)   // Someone else changed this too, and to something else.
+  | clash(Slot)   // Someone else changed this too, and to something else, or dropped its twin.
   | fault(Fault)  // Each side's changes keep this rule, but together they don't.
 
 pub data Conflicts { list: List<Conflict> }
@@ -35,7 +36,9 @@ pub fn Draft.merge_into(self, latest: Layout) -> Plan fails Conflicts {
     == (@changes.all(
       change => latest.entry(change.slot()) == @base.layout.entry(change.slot())
         or latest.entry(change.slot()) == change
-    ) and plan.is_sound(latest.changed_by(@changes)))
+    )
+      and @disputes_with(latest).is_empty()
+      and plan.is_sound(latest.changed_by(@changes)))
 
   clashes = @clashes_with(latest)
   if not clashes.is_empty() {
@@ -55,5 +58,14 @@ pub fn Draft.clashes_with(self, latest: Layout) -> List<Slot> {
     if theirs != @base.layout.entry(slot) and theirs != change { slots.push(slot) }
   }
 
+  for slot in @disputes_with(latest) { slots.push_unique(slot) }
+
   slots
+}
+
+fn Draft.disputes_with(self, latest: Layout) -> List<Slot> {
+  claim @base.has_twins or result.is_empty()
+
+  if not @base.has_twins { return [] }
+  twins.disputed(@base.layout, @view(), latest).map(id => Slot.household(id))
 }

@@ -42,3 +42,27 @@ fn Spelling.is_in(self, layout: Layout) -> Bool {
   household = layout.households.get(@household) else return false
   household.guests.any(guest => guest.name == @name)
 }
+
+// Two members who each drop a different twin would lose the guest between them. Returns the
+// households where `mine` has dropped a twin that `theirs` kept, if `theirs` has dropped another.
+pub fn disputed(base: Layout, mine: Layout, theirs: Layout) -> Set<Id> {
+  var homes = Map<Text, List<Id>>()
+  for id, household in base.households {
+    for guest in household.guests { homes.get_or_insert(guest.identity(), []).push(id) }
+  }
+
+  var households = Set<Id>()
+  for identity, ids in homes {
+    if ids.size == 1 { continue }
+    kept = ids.filter(id => has_guest(theirs, id, identity))
+    if kept.size == ids.size { continue }
+    households.extend(kept.filter(id => not has_guest(mine, id, identity)))
+  }
+
+  households
+}
+
+fn has_guest(layout: Layout, id: Id, identity: Str) -> Bool {
+  household = layout.households.get(id) else return false
+  household.guests.any(guest => guest.identity() == identity)
+}

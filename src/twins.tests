@@ -1,3 +1,4 @@
+import random
 import ./helpers { send, send_as }
 import ./state { State, saved_earlier }
 import ./suggestions
@@ -121,4 +122,71 @@ test "a draft with twins gets suggestions, and can follow them" {
   moves = suggestions.suggest(state.draft("ada").view(), "family", "t2")
   state.edit_draft("ada", view => suggestions.follow(view, moves))
   expect send(edit state, "HOUSEHOLDS") == "* family bride 2 at t2\n* office groom 2 at t1\nOK 2"
+}
+
+test "two members who each drop a different twin don't lose the guest between them" {
+  var state = with_twins(true)
+  send_all(edit state, "ada", [
+    each("DROP HOUSEHOLD office", "SET HOUSEHOLD office groom: Eze, Obi"),
+  ])
+  send_all(edit state, "bola", [
+    each("DROP HOUSEHOLD family", "SET HOUSEHOLD family bride: Abdul-Rahman, Amina"),
+  ])
+  expect send(edit state, "COMMIT") == "OK 3"
+  expect send_as(edit state, "bola", "COMMIT") == "* clash household family\nERR conflict"
+  expect send_as(edit state, "bola", "REBASE").starts_with("* household family ")
+  expect send_as(edit state, "bola", "SHOW family")
+    == "* family bride 2 at t1\n* guest Abdul-Rahman, Musa\n* guest Abdul-Rahman, Amina\nOK 3"
+}
+
+test "two members who drop the same twin agree" {
+  var state = with_twins(true)
+  for member in ["ada", "bola"] { send_all(edit state, member, ["DROP HOUSEHOLD office"]) }
+  expect send(edit state, "COMMIT") == "OK 3"
+  expect send_as(edit state, "bola", "COMMIT") == "OK 4"
+}
+
+// Each household breaks its guests' names in a different place. The number says who a guest is.
+fn random_household(number: Int, edit rng: random.Rng) -> Text {
+  surname = "{"abcdef"[..number]} {"abcdef"[number..]}"
+  first = rng.below(6)
+  guests = List.filled_by(1 + rng.below(2), i => "{surname} {first + i}")
+  "HOUSEHOLD h{number} bride: {guests.join("; ")}"
+}
+
+fn guest_numbers(layout: Layout) -> List<u8> {
+  layout.households.values()
+    .flat_map(home => home.guests.map(guest => guest.name[guest.name.size - 1]))
+}
+
+test "whatever members do with twins, a commit lists once each guest that both sides kept" (
+  seed: u64,
+) {
+  var rng = random.new(seed), steps = List<(Text, Text)>()
+  for number in 0..4 {
+    steps.push(("ada", "ADD {random_household(number, edit rng)}"))
+  }
+
+  steps.extend([("ada", "COMMIT"), ("bola", "ADD {random_household(4, edit rng)}")])
+  var state = saved_earlier(steps.map(((member, line)) => (member[..], line[..])))
+
+  for _ in 0..40 {
+    (member, number) = (["ada", "bola", "chidi"][rng.below(3)], rng.below(5))
+    line: Text = match rng.below(8) {
+      0 => "ADD {random_household(number, edit rng)}"
+      1..=2 => "SET {random_household(number, edit rng)}"
+      3..=4 => "DROP HOUSEHOLD h{number}"
+      5 => "REBASE"
+      else => "COMMIT"
+    }
+
+    (version, mine) = (state.version, guest_numbers(state.draft(member).view()))
+    theirs = guest_numbers(state.latest().layout)
+    _ = send_as(edit state, member, line)
+    if state.version == version { continue }
+
+    listed = guest_numbers(state.latest().layout)
+    expect Set.of(listed).size == listed.size
+    expect mine.all(guest => listed.has(guest) or not theirs.has(guest))
+  }
 }
