@@ -32,9 +32,12 @@ pub fn State.new() -> State { State {} }
 
 pub State is saved_state.Stored {
   // This runs after every change, and nothing is saved if a rule is broken.
-  fn rules(_before: State, after: State, edit tx: saved_state.Tx) {
+  fn rules(before: State, after: State, edit tx: saved_state.Tx) {
     are_kept = after.versions_in_use().all(version => version == 0 or after.plans.has(version))
     tx.guard_rule("the latest plan and each draft's base are kept", are_kept)
+
+    adds_twins = after.version != before.version and after.latest().has_twins
+    tx.guard_rule("a new version lists each guest once", not adds_twins)
   }
 }
 

@@ -87,6 +87,14 @@ test "a change that loses a plan that's in use isn't saved" {
   expect tx.broken_rule is not none
 }
 
+test "a new version with twins isn't saved, though an old one may stay" {
+  after = saved_earlier([("ada", "ADD HOUSEHOLD okafor groom: J.C.; JC"), ("ada", "COMMIT")])
+  is_new = each(true, false)
+  var tx = saved_state.fake_tx("", Moment.epoch())
+  saved_state.run_rules(if is_new { State.new() } else { copy after }, after, edit tx)
+  expect (tx.broken_rule is not none) == is_new
+}
+
 fn quota_refusal(layout: Layout) -> Rejection? {
   check_quotas(layout) catch e { return e }
   none
