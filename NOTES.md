@@ -7,16 +7,17 @@ SPEC.md is a brief, so these are our readings of it. The owner may want others.
 - **What is a place of honor?** We take it as a table that only honored households may sit at. Pinning is separate, and holds any household at its table.
 - **Are requests to sit together wishes or rules?** We take them as rules, like requests to sit apart.
 - **May a member split a household by hand?** No. An association that needs several tables is loaded as several households.
-- **When are two guests the same person?** When their names differ only in case, accents, tone marks, punctuation or spacing. Namesakes need something to tell them apart, such as a town. One person who is loaded under two different names isn't noticed.
+- **Should a guest who is already saved under two spellings hold up other work?** We take it that no new version may give a guest two places, so every commit waits until a member has dropped one.
 
 ## Rules that must always hold
 1. No table has more guests than chairs, or more of one side than that side's share.
-2. No guest has two places.
+2. No guest has two places, however the name is punctuated or spaced. The one exception is a guest who is already saved under two spellings, until a member drops one. Names that differ in a letter or a digit, once case and marks are set aside, are different guests.
 3. Households that asked to be apart never share a table, even if two drafts each seat one of them. Companions always share one.
 4. Only honored households sit at a table of honor.
 5. A suggestion never splits a household, shifts a pinned elder, takes anyone's place of honor or leaves anyone without a seat.
 6. A commit saves all of my draft or none of it, never overwrites what someone else committed meanwhile, and isn't lost once it's confirmed.
-7. Nobody else sees my draft, and an usher's list shows one committed plan, with each guest on it once.
+7. Nobody else sees my draft, and an usher's list shows one committed plan, with each guest on it once (but see rule 2).
+8. No guest, seat or draft that an earlier release saved is lost.
 
 ## Other rules
 - Every member may change every household and table, on either side. Each has one draft, which all their connections share.
@@ -24,6 +25,7 @@ SPEC.md is a brief, so these are our readings of it. The owner may want others.
 - Only a draft's net changes are merged. Two drafts that make the same change agree, and a pin counts as a change to the seat.
 - A `COMMIT` with no draft changes nothing, and returns the latest version.
 - In a `REBASE`, what's committed wins. Where a rule is broken, it gives up a move before a request, a table or a household. If it gives up adding or dropping a household, the changes to that household's seat and requests go too.
+- A `REBASE` keeps both spellings of a guest if the draft or the latest plan already has both. If each has one, the draft's is given up like any other duplicate.
 - A `REBASE` that would take more than a few seconds gets `ERR tangled`, and changes nothing. That takes hundreds of moves that each rely on the last.
 - Companions of companions move as one party. Households can become companions only while they're at one table or both waiting.
 - A pair's request has to be dropped before it can ask for the opposite.
@@ -32,6 +34,8 @@ SPEC.md is a brief, so these are our readings of it. The owner may want others.
 - A suggestion moves up to four other parties, each once. `ERR no_room` means that there's no such chain, and `ERR gave_up` that the search was cut short. In a big hall, the chain may not be the shortest.
 - With no table named, `SUGGEST` looks among the tables of honor for a party that's all honored, if the hall has any, and otherwise among the ordinary ones. For a household that's seated, it looks for a different table.
 - `ACCEPT` gets one try at the connection's last suggestion.
+- The list by name goes word by word, so every Eze comes before any Ezeani.
+- Letters such as ɛ, ɔ and ŋ are letters of their own, and not e, o and n with a mark.
 - The lists include guests who have no table yet, last in the list by table. Tables sort as people count, with t2 before t10.
 - A connection has up to eight cursors, which end with it. It's closed after a bad `LOGIN`, a minute without one, an idle hour, `ERR down` or a line of over 16 KB.
 - A guest's name has up to 120 bytes, with at least one letter or digit, and no semicolon or control character.

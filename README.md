@@ -66,15 +66,22 @@ Ushers may use only the last two rows. Your draft begins with your first edit, a
 
 `ERR` is followed by a reason, which src/rejection.stet explains, or by the rule that would be broken: `chairs`, `share`, `honor`, `apart`, `together`, `duplicate`, `stray_seat` or `stray_request`. A rejected request changes no plan or draft. After `ERR down` or no reply, a write may or may not have been saved, so reconnect and look. It's safe to repeat a `COMMIT`.
 
-A plan holds up to 2,000 tables of 100 chairs, 10,000 households, 20,000 guests and 10,000 requests. An edit takes 1 or 2 ms with 3,000 guests, and about 15 ms at those limits.
+A plan holds up to 2,000 tables of 100 chairs, 10,000 households, 20,000 guests and 10,000 requests. An edit takes 1 or 2 ms with 3,000 guests, and about 15 to 20 ms at those limits.
+
+## Who counts as one guest
+Two names are the same guest exactly when they have the same letters and digits in the same order, whatever their case, accents, tone marks, hooks, punctuation or spacing. So `Abdulrahman, Musa` is a `duplicate` of `Abdul-Rahman, Musa`. If they're really two people, add something to tell them apart, as in `Abdulrahman, Musa (Kano)`. A title, a nickname or words in another order make a different name, so the server won't notice that `Eze, Dr Ngozi` or `Ngozi Eze` is `Eze, Ngozi`.
+
+An earlier release may have saved one guest under two such spellings, in the plan or in a draft. **Both stay, with their seats, until a member drops either, and no commit that would keep both is accepted.** Meanwhile the lists show both, and drafts can be edited as usual. `COMMIT` names each such guest in a `duplicate` row. Use `DROP HOUSEHOLD` or `SET HOUSEHOLD` to drop one spelling or tell the two apart, and commit again. If two members each drop a different one, the second gets a `clash`, so that the guest isn't lost.
 
 ## What's proved
-- **Every committed plan keeps the seating rules.** No table exceeds its chairs or a side's share, and no guest is listed twice. Keep-apart pairs don't share a table, companions do, and only honored households sit at a table of honor. The rules are checked on every commit, and the check is proved to accept exactly the plans that keep them. Which spellings count as the same guest is only tested.
-- **A merge takes all of a draft's changes, and overwrites nothing that was committed since the draft began.** It's refused exactly when both changed one thing differently, or the result would break a rule. Storing a draft's changes, finding the plan that it began from, and the quotas that can also refuse a commit are only tested.
-- **A suggestion keeps those rules, and changes only seats.** It never unseats anyone, moves a pinned household or takes one from a table of honor to an ordinary one. Each suggestion is checked for this before it's shown, and that check is proved. A household has just one seat, so it can't be split. That the moves seat the household where you asked is only tested.
+- **Every commit makes a plan that keeps the seating rules.** No table exceeds its chairs or a side's share, and no guest is listed twice. Keep-apart pairs don't share a table, companions do, and only honored households sit at a table of honor. The rules are checked on every commit, and the check is proved to accept exactly the plans that keep them. A plan that an earlier release saved is checked when it's read, for every rule but the one against listing a guest twice. Which spellings count as the same guest is only tested.
+- **A merge takes all of a draft's changes, and overwrites nothing that was committed since the draft began.** It's refused exactly when both changed one thing differently, or the result would break a rule. If the draft began from a plan with a guest under two spellings, it's also refused when each side dropped a different one, and finding those is only tested. Storing a draft's changes, finding the plan that it began from, and the quotas that can also refuse a commit are only tested.
+- **A suggestion keeps those rules, and changes only seats.** A guest whom the draft already has under two spellings stays so. It never unseats anyone, moves a pinned household or takes one from a table of honor to an ordinary one. Each suggestion is checked for this before it's shown, and that check is proved. A household has just one seat, so it can't be split. That the moves seat the household where you asked is only tested.
 
 ## What's only tested or checked
-- A draft goes through the same check of the rules at every edit, and a suggestion is checked again at `ACCEPT`.
+- A draft goes through the same check of the rules at every edit, and a suggestion is checked again at `ACCEPT`. Two spellings that were already saved are let through.
+- Names are typed with random case, marks, punctuation and spacing, to test which are one guest.
+- Saved guests with two spellings are tested by examples and random commands, and test/restart.sh opens data that the first release wrote.
 - The search is compared with trying every seating in small halls, where it finds a shortest chain whenever there is one.
 - Drafts, commits, rebases and the lists' contents are compared with a plain model, on random commands from three members.
 - Simulations cover commits that race, crashes, power failures and a full disk.
