@@ -117,9 +117,7 @@ pub proof fn moves_make_no_twins(before: Layout, after: Layout) {
   require every id: Id { after.entry(:household(id)) == before.entry(:household(id)) }
   claim if lists_each_guest_once(before.households) { lists_each_guest_once(after.households) }
 
-  prove every id, household in after.households { before.households.get(id) == household } by {
-    prove after.entry(:household(id)) == before.entry(:household(id))
-  }
+  prove every id, household in after.households { before.households.get(id) == household }
 }
 
 // ## Finding where they're broken
@@ -236,6 +234,7 @@ fn repeated_guests(households: Map<Id, Household>) -> List<Fault> {
 
   var faults = List<Fault>(), seen = Map<Text, Listing>()
   for id, household in households {
+    // Everyone in `seen` is in an earlier household, so to meet one again is a real duplicate.
     invariant every identity, listing in seen {
       is_listing(households, listing, identity) and not _rest.has(listing.household)
     }
