@@ -9,13 +9,18 @@ pub data Move { household: Id, from: Id?, to: Id }
 // plan.stet.
 pub fn changes_for(before: Layout, moves: [Move]) -> List<Change>? {
   claim if result is some(changes) { is_considerate(before, before.changed_by(changes)) }
+  claim if result is some(changes) { makes_just(moves, before, before.changed_by(changes)) }
 
-  if not moves.all(move => move.is_allowed(before)) { return none }
+  if not moves.all(move => move.is_allowed(before) and not move.is_contradicted_by(moves)) {
+    return none
+  }
+
   changes = moves.map(move => Change.seat(move.household, Seat { table: move.to }))
 
   prove every change in changes { is_allowed_change(before, change) }
   proof if before.changed_by(changes) returns after {
     allowed_changes_are_considerate(before, after, changes)
+    changes_make_the_moves(before, after, changes, moves)
   }
 
   changes
@@ -26,10 +31,25 @@ fn Move.is_allowed(self, before: Layout) -> Bool {
   if @from is some(from) and is_honor(before, from) { is_honor(before, @to) } else { true }
 }
 
+fn Move.is_contradicted_by(self, moves: [Move]) -> Bool {
+  moves.any(other => other.household == @household and other.to != @to)
+}
+
 fn is_honor(before: Layout, table: Id) -> Bool { before.tables.get(table)?.is_honor else false }
 
+// Each household goes from and to the tables that its move names, and nobody else's seat changes.
+pub spec fn makes_just(moves: [Move], before: Layout, after: Layout) -> Bool {
+  (every move in moves {
+    before.seats.get(move.household)?.table == move.from
+      and after.seats.get(move.household)?.table == move.to
+  })
+    and every id: Id {
+      moves.any(move => move.household == id) or after.seats.get(id) == before.seats.get(id)
+    }
+}
+
 // Only seats change, so no household is split. Nobody loses a seat, a pin or a place of honor.
-spec fn is_considerate(before: Layout, after: Layout) -> Bool {
+pub spec fn is_considerate(before: Layout, after: Layout) -> Bool {
   (every slot: Slot { slot is :seat(_) or after.entry(slot) == before.entry(slot) })
     and every id, seat in before.seats { keeps_place(before, seat, after.seats.get(id)) }
 }
@@ -55,5 +75,27 @@ proof fn allowed_changes_are_considerate(before: Layout, after: Layout, changes:
   prove every id, seat in before.seats { keeps_place(before, seat, after.seats.get(id)) } by {
     prove after.entry(:seat(id)) == before.entry(:seat(id))
       or is_allowed_change(before, after.entry(:seat(id)))
+  }
+}
+
+proof fn changes_make_the_moves(before: Layout, after: Layout, changes: [Change], moves: [Move]) {
+  require layout.holds_changes(after, before, changes)
+  require changes.size == moves.size
+  require every i, move in moves { changes[i] == :seat(move.household, Seat { table: move.to }) }
+  require every move in moves {
+    move.is_allowed(before) and not move.is_contradicted_by(moves)
+  }
+
+  claim makes_just(moves, before, after)
+
+  prove every i, move in moves { after.seats.get(move.household)?.table == move.to } by {
+    prove changes[i].slot() == :seat(move.household)
+    prove changes.has(after.entry(:seat(move.household)))
+  }
+
+  prove every id: Id {
+    moves.any(move => move.household == id) or after.seats.get(id) == before.seats.get(id)
+  } by {
+    prove after.entry(:seat(id)) == layout.last_change(changes, :seat(id), before.entry(:seat(id)))
   }
 }

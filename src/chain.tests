@@ -1,6 +1,8 @@
 import ./helpers { household, state_after }
 
-fn is_allowed(move: Move) -> Bool {
+fn is_allowed(move: Move) -> Bool { are_allowed([move]) }
+
+fn are_allowed(moves: [Move]) -> Bool {
   hall = state_after([
     "ADD TABLE high 9 honor",
     "ADD TABLE dais 9 honor",
@@ -17,7 +19,7 @@ fn is_allowed(move: Move) -> Bool {
   ])
     .draft("ada")
     .view()
-  changes_for(hall, [move]) is not none
+  changes_for(hall, moves) is not none
 }
 
 expect is_allowed(Move { household: "ade", from: "t1", to: "t2" })
@@ -29,4 +31,10 @@ test "a move can't shift a pinned elder, take a place of honor or start from the
   expect not is_allowed(Move { household: "oba", from: "high", to: "t2" })
   expect not is_allowed(Move { household: "oba", from: none, to: "t2" })
   expect not is_allowed(Move { household: "ade", from: "t2", to: "t1" })
+}
+
+test "a chain can't send one household to two tables" {
+  first = Move { household: "eze", from: none, to: "t1" }
+  expect are_allowed([first, Move { household: "ade", from: "t1", to: "t2" }])
+  expect not are_allowed([first, Move { household: "eze", from: none, to: "t2" }])
 }

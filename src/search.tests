@@ -1,6 +1,7 @@
 import random
 import ./helpers { household, send, state_after }
 import ./layout { Pair }
+import ./suggestions
 
 // Each entry of `seated` is a household's id, size and table. It's on the bride's side.
 fn hall(tables: [Str], seated: [(Str, Size, Str)], more: [Str]) -> Plan {
@@ -218,4 +219,28 @@ test "in a small hall, the search finds a chain whenever there is one, and it's 
   }
 
   expect lengths_seen.has_all(Set.of([1, 2, 3, 4]))
+}
+
+// `suggest` panics if the search's answer fails its checks, which the claims don't rule out.
+test "with no table named, a party goes to a new table of the kind that it's due" (seed: u64) {
+  before = small_hall(seed)
+  has_honor = before.tables.any((_, table) => table.is_honor)
+  for id, _ in before.households {
+    party = party_of(before.links(:together), id)
+    moves = suggestions.suggest(before, id, none) catch e {
+      expect if party.any(member => before.is_pinned(member)) {
+        e is :pinned(_)
+      } else {
+        e is :no_chain(:no_room)
+      }
+
+      continue
+    }
+
+    after = before.changed_by(suggestions.follow(before, moves))
+    to = after.table_of(id) else panic("it has no seat")
+    expect to != before.table_of(id) and party.all(member => after.table_of(member) == to)
+    expect after.tables[to].is_honor
+      == (has_honor and party.all(member => before.households[member].is_honored))
+  }
 }

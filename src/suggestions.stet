@@ -15,12 +15,28 @@ pub fn suggest(view: Layout, household: Id, table: Id?) -> List<Move> {
       and if plan.is_sound(view) { plan.is_sound(view.changed_by(changes)) }
   }
 
+  // It does what was asked. With no table named, any will do but the household's present one.
+  claim if succeeds {
+    chain.changes_for(view, result) is some(changes)
+      and view.changed_by(changes).seats.get(household) is some(seat)
+      and if table is some(asked) {
+        seat.table == asked
+      } else {
+        seat.table != view.seats.get(household)?.table
+      }
+  }
+
   edits.check_household(view, household)
   if table is some(id) { edits.check_table(view, id) }
   moves = find_moves(view, household, table)
   changes = chain.changes_for(view, moves) else panic("the search made a move that isn't allowed")
-  _ = Plan.allowing_twins(view.changed_by(changes)) else panic("the search broke a seating rule")
-  proof if view.changed_by(changes) returns after { plan.moves_make_no_twins(view, after) }
+  after =
+    Plan.allowing_twins(view.changed_by(changes)) else panic("the search broke a seating rule")
+  to = after.layout.table_of(household) else panic("the search left the household waiting")
+  is_as_asked = if table is some(asked) { to == asked } else { to != view.table_of(household) }
+  if not is_as_asked { panic("the search chose the wrong table") }
+
+  proof plan.moves_make_no_twins(view, after.layout)
   moves
 }
 
@@ -33,5 +49,8 @@ fn find_moves(view: Layout, household: Id, table: Id?) -> List<Move> {
 
 // The draft may have changed since the moves were suggested.
 pub fn follow(view: Layout, moves: [Move]) -> List<Change> {
+  claim if succeeds { chain.makes_just(moves, view, view.changed_by(result)) }
+  claim if succeeds { chain.is_considerate(view, view.changed_by(result)) }
+
   chain.changes_for(view, moves) else fail Rejection.stale
 }
