@@ -1,5 +1,6 @@
 // The short ids that commands use, and the names of guests.
 import unicode
+import server/store
 
 const max_id_size = 40
 const max_name_size = 120
@@ -29,13 +30,19 @@ test "ids sort by their stem, and then by their number" {
 }
 
 // Lists are sorted by the key, which keeps a name's words apart so that Eze comes before Ezeani.
-pub data Guest { name: Text, key: Text }
+// It's saved with the name, and checked when it's read, so changing a name's key takes a migration.
+pub type Guest { pub readonly name: Text, pub readonly key: Text }
+  claim @key == name_key(@name)
+
+pub Guest is Equal, store.Row
+
+pub fn Guest.new(take name: Text) -> Guest { Guest { key: name_key(name), name } }
 
 // Returns none unless the name has a letter or a digit, and is safe to print on one line.
 pub fn guest_named(typed: Str) -> Guest? {
   name: Text = unicode.words(typed).join(" ")
   if name.size > max_name_size or name.char_list().any(c => c.is_unsafe_to_print()) { return none }
-  guest = Guest { name, key: name_key(name) }
+  guest = Guest(name)
   if guest.identity().is_empty() { none } else { guest }
 }
 

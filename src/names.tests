@@ -1,6 +1,8 @@
 // Which spellings are one guest. These tests choose a name's letters first and then type them in
 // different ways, so they know the answer without working it out as the server does.
+import codec
 import random
+import sha256
 import ./helpers { send_as }
 import ./state { State }
 
@@ -110,4 +112,17 @@ test "no punctuation or space in Unicode makes a second guest" {
 
 test "a title, a nickname or words in another order make a different name" {
   expect not is_one_guest("Eze, Ngozi", each("Eze, Dr Ngozi", "Eze, Ngo", "Ngozi Eze"))
+}
+
+// If this fails, as it may with a later version of Unicode, a saved guest may no longer be
+// readable. Give Guest a new version, whose upgrade works the key out again.
+test "every character has the key that earlier releases saved" {
+  set_time_limit(120s)
+  var keys = ""
+  for code in 0..0x11_0000 {
+    if Char.of(u32(code)) is some(c) { keys.add(name_key("a{c}b")) }
+  }
+
+  expect codec.hex(sha256.sha256(keys))
+    == "76f21f6b9613607e65f2d96931f9e2a18f03bea4c5c9774d7285aeaaab5587d4"
 }

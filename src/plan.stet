@@ -1,6 +1,6 @@
 // The seating rules. A Plan is a Layout that keeps them all, and only this module can make one.
 import ./layout { Household, Layout, Pair, Seat, Side, Table }
-import ./names { Id }
+import ./names { Guest, Id }
 
 // There's one exception: what an earlier release saved may have twins (see twins.stet).
 pub type Plan { pub readonly layout: Layout, pub readonly has_twins: Bool = false }
@@ -86,7 +86,7 @@ spec fn guests_in(layout: Layout, id: Id, seat: Seat, table: Str, side: Side) ->
   if seat.table == table and household.side == side { household.guests.size } else { 0 }
 }
 
-spec fn lists_each_guest_once(households: Map<Id, Household>) -> Bool {
+pub spec fn lists_each_guest_once(households: Map<Id, Household>) -> Bool {
   every id, household in households {
     every other_id, other in households {
       every i in 0..household.guests.size {
@@ -110,6 +110,16 @@ spec fn wishes_are_met(layout: Layout) -> Bool {
         (none, none) => true
         else => wish is :apart
       }
+  }
+}
+
+// The same rule in the words that a list shows, with no reliance on the keys that were saved.
+pub proof fn no_name_has_two_places(layout: Layout, one: Id, i: Int, other: Id, j: Int) {
+  require is_sound(layout)
+  claim if layout.households.get(one)?.guests.get(i) is some(first)
+      and layout.households.get(other)?.guests.get(j) is some(second)
+      and Guest(first.name).identity() == Guest(second.name).identity() {
+    one == other and i == j
   }
 }
 
