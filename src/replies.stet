@@ -7,7 +7,11 @@ import ./rejection { Rejection }
 
 pub fn listing(rows: [Text]) -> Text { with_rows(rows, "OK {rows.size}") }
 
-pub fn with_rows(rows: [Text], last_line: Str) -> Text {
+pub fn page(rows: [Text], left: Size) -> Text { with_rows(rows, "OK {rows.size} left={left}") }
+
+fn with_rows(rows: [Text], last_line: Str) -> Text {
+  claim result.bytes == rows.flat_map(row => "* " + row.bytes + "\n") + last_line.bytes
+
   var reply = ""
   for row in rows { reply.add("* {row}\n") }
   reply + last_line

@@ -5,12 +5,12 @@ import ./chain { Move }
 import ./commands
 import ./cursors { Cursor, Order }
 import ./names { Id }
-import ./protocol { Command }
+import ./protocol { Command, PageSize }
 import ./queries
 import ./rejection { Rejection }
 import ./replies
 import ./sign_in { Caller, Member }
-import ./state { database }
+import ./state { State, database }
 import ./suggestions
 
 const max_cursors = 8
@@ -22,6 +22,7 @@ pub type Session {
   cursors_opened: Int = 0,
   pub readonly has_quit: Bool = false,
 }
+  claim every number, _ in @cursors { number <= @cursors_opened }
 
 pub fn Session.new(take caller: Caller) -> Session { Session { caller } }
 
@@ -32,17 +33,19 @@ fn Session.member(self) -> Member {
 }
 
 pub fn Session.respond(edit self, line: [u8]) -> Text {
+  // Nothing disturbs a cursor but a FETCH or a CLOSE that names it.
+  claim every number, cursor in old @cursors {
+    identical(@cursors.get(number), some(cursor))
+      or protocol.parse(line) is :fetch(named, _) | :close(named) and named == number
+  }
+
   match protocol.parse(line) {
     :query(query) => queries.run(database.state(), @member().name, query)
     :command(command) => save(@member(), command)
     :suggest(household, table) => @suggest(household, table)
     :accept => save(@member(), :follow(@suggestion.take() else fail Rejection.no_suggestion))
-    :open(order) => @open(order)
-    :fetch(number, count) => {
-      edit cursor = @cursors.get(number) else fail Rejection.no_cursor
-      rows = cursor.fetch(count)
-      replies.with_rows(rows, "OK {rows.size} left={cursor.remaining()}")
-    }
+    :open(order) => @open(database.state(), order)
+    :fetch(number, count) => @fetch(number, count)
     :close(number) => {
       if @cursors.swap_remove(number) is none { fail Rejection.no_cursor }
       "OK"
@@ -55,14 +58,38 @@ pub fn Session.respond(edit self, line: [u8]) -> Text {
   }
 }
 
-fn Session.open(edit self, order: Order) -> Text {
+fn Session.open(edit self, state: State, order: Order) -> Text {
+  claim succeeds == (old @cursors.size < max_cursors)
+  claim if succeeds {
+    @cursors.get(@cursors_opened) is some(cursor)
+      and identical(cursor.plan, state.latest())
+      and cursor.position == 0
+      and result == "OK {@cursors_opened} version={state.version} guests={cursor.remaining()}"
+  }
+
   if @cursors.size >= max_cursors { fail Rejection.full("cursors") }
-  state = database.state()
   cursor = Cursor(state.latest(), order)
   guests = cursor.remaining()
   @cursors_opened += 1
   @cursors[@cursors_opened] = cursor
   "OK {@cursors_opened} version={state.version} guests={guests}"
+}
+
+fn Session.fetch(edit self, number: Int, count: PageSize) -> Text {
+  claim succeeds == (old @cursors).has(number)
+  claim if succeeds {
+    (old @cursors).get(number) is some(before)
+      and @cursors.get(number) is some(after)
+      and any rows: List<Text> {
+        rows.size == min(count, before.remaining())
+          and cursors.is_next_page(rows, before, after)
+          and result == replies.page(rows, after.remaining())
+      }
+  }
+
+  edit cursor = @cursors.get(number) else fail Rejection.no_cursor
+  rows = cursor.fetch(count)
+  replies.page(rows, cursor.remaining())
 }
 
 fn Session.suggest(edit self, household: Id, table: Id?) -> Text {
