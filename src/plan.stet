@@ -134,12 +134,40 @@ pub proof fn moves_make_no_twins(before: Layout, after: Layout) {
 
 pub fn faults_of(layout: Layout) -> List<Fault> {
   claim result.is_empty() == is_sound(layout)
+  claim explains(result, layout)
 
   repeated_guests(layout.households) + seating_faults(layout)
 }
 
+// The duplicates name each household that has a repeated guest, and other faults are the seating's.
+pub spec fn explains(faults: [Fault], layout: Layout) -> Bool {
+  names_every_repeat(faults, layout.households)
+    and faults.all(fault => fault is :duplicate(_, _, _)) == is_well_seated(layout)
+}
+
+spec fn names_every_repeat(faults: [Fault], households: Map<Id, Household>) -> Bool {
+  every id, household in households {
+    every other_id, other in households {
+      every i in 0..household.guests.size {
+        every j in 0..other.guests.size {
+          if household.guests[i].identity() == other.guests[j].identity() {
+            (id == other_id and i == j) or has_duplicate_in(faults, id)
+          }
+        }
+      }
+    }
+  }
+}
+
+pub spec fn has_duplicate_in(faults: [Fault], id: Id) -> Bool {
+  any fault in faults {
+    fault is :duplicate(first, second, _) and (first == id or second == id)
+  }
+}
+
 fn seating_faults(layout: Layout) -> List<Fault> {
   claim result.is_empty() == is_well_seated(layout)
+  claim every fault in result { fault is not :duplicate(_, _, _) }
 
   wrong_seats(layout) + crowded_tables(layout) + broken_wishes(layout)
 }
@@ -241,6 +269,8 @@ pub fn loads_of(layout: Layout) -> Map<Id, Load> {
 
 fn repeated_guests(households: Map<Id, Household>) -> List<Fault> {
   claim result.is_empty() == lists_each_guest_once(households)
+  claim names_every_repeat(result, households)
+  claim every fault in result { fault is :duplicate(_, _, _) }
 
   var faults = List<Fault>(), seen = Map<Text, Listing>()
   for id, household in households {
@@ -250,10 +280,8 @@ fn repeated_guests(households: Map<Id, Household>) -> List<Fault> {
     }
 
     invariant faults.is_empty() or not lists_each_guest_once(households)
-    invariant if faults.is_empty() {
-      every other_id, other in households {
-        _rest.has(other_id) or has_seen(seen, other_id, other, other.guests.size)
-      }
+    invariant every other_id, other in households {
+      _rest.has(other_id) or has_seen(seen, faults, other_id, other, other.guests.size)
     }
 
     spec later = _rest
@@ -268,15 +296,13 @@ fn repeated_guests(households: Map<Id, Household>) -> List<Fault> {
       }
 
       invariant faults.is_empty() or not lists_each_guest_once(households)
-      invariant if faults.is_empty() {
-        every other_id, other in households {
-          other_id == id
-            or later.has(other_id)
-            or has_seen(seen, other_id, other, other.guests.size)
-        }
+      invariant every other_id, other in households {
+        other_id == id
+          or later.has(other_id)
+          or has_seen(seen, faults, other_id, other, other.guests.size)
       }
 
-      invariant if faults.is_empty() { has_seen(seen, id, household, position) }
+      invariant has_seen(seen, faults, id, household, position)
 
       identity = guest.identity()
       if seen.get(identity) is some(first) {
@@ -299,12 +325,18 @@ spec fn is_listing(households: Map<Id, Household>, listing: Listing, identity: S
     and household.guests[listing.position].identity() == identity
 }
 
-// Whether `seen` has the first `count` guests of a household.
-spec fn has_seen(seen: Map<Text, Listing>, id: Id, household: Household, count: Int) -> Bool {
+// Whether each of a household's first `count` guests is in `seen`, or was reported as a duplicate.
+spec fn has_seen(
+  seen: Map<Text, Listing>,
+  faults: [Fault],
+  id: Id,
+  household: Household,
+  count: Int,
+) -> Bool {
   every i in 0..min(count, household.guests.size) {
     seen.get(household.guests[i].identity()) is some(listing)
-      and listing.household == id
-      and listing.position == i
+      and ((listing.household == id and listing.position == i)
+        or (has_duplicate_in(faults, id) and has_duplicate_in(faults, listing.household)))
   }
 }
 

@@ -14,6 +14,12 @@ const usual_max_work = 15_000_000
 
 // Returns none if the conflicts run too deep to undo in that time.
 pub fn rebase(draft: Draft, latest: Layout, max_work: Int = usual_max_work) -> Rebased? {
+  claim if result is some(rebased) {
+    layout.holds_changes(rebased.layout, latest, rebased.kept)
+      and plan.is_well_seated(rebased.layout)
+      and twins.has_no_new_twins(rebased.layout, [draft.view(), latest])
+  }
+
   var kept = draft.changes.filter(change => change != latest.entry(change.slot()))
   var dropped = List<Change>(), culprits = Set.of(draft.clashes_with(latest))
 

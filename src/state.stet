@@ -73,19 +73,25 @@ pub fn State.edit_draft(
   member: Str,
   changes_for: fn(Layout) -> List<Change> fails Rejection,
 ) {
-  var view = @draft(member).view()
+  draft = @draft(member)
+  var view = draft.view()
   changes = changes_for(view)
   for change in changes { view.apply(change) }
   check_quotas(view)
+  check_rules(view, draft)
+  @save_changes(member, changes)
+}
 
-  var faults = plan.faults_of(view)
+// Checks what an edit would make of a draft.
+fn check_rules(edited: Layout, draft: Draft) {
+  claim succeeds == (plan.is_well_seated(edited) and twins.has_no_new_twins(edited, [draft.view()]))
+
+  var faults = plan.faults_of(edited)
   if faults.any(fault => fault is :duplicate(_, _, _)) {
-    faults = twins.excuse(faults, view, [@draft(member).view()])
+    faults = twins.excuse(faults, edited, [draft.view()])
   }
 
   if faults.first() is some(fault) { fail Rejection.breaks_rule(fault) }
-
-  @save_changes(member, changes)
 }
 
 // Moves a member's draft onto the latest plan, and returns the changes that it had to give up.
