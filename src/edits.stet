@@ -5,6 +5,19 @@ import ./protocol { Edit }
 import ./rejection { Rejection }
 
 pub fn changes_for(layout: Layout, request: Edit) -> List<Change> {
+  // No edit moves, unseats or drops a pinned household, and only UNPIN lets it go.
+  claim if succeeds {
+    every change in result {
+      match change {
+        :seat(id, after) => if layout.seats.get(id) is some(seat) and seat.is_pinned {
+          after?.table == seat.table and (after?.is_pinned == true or request == :pin(id, false))
+        }
+        :household(id, none) => layout.seats.get(id)?.is_pinned != true
+        else => true
+      }
+    }
+  }
+
   match request {
     :add_table(id, table) => {
       if layout.tables.has(id) { fail Rejection.exists(id) }

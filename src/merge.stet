@@ -51,6 +51,12 @@ pub fn Draft.merge_into(self, latest: Layout) -> Plan fails Conflicts {
 }
 
 pub fn Draft.clashes_with(self, latest: Layout) -> List<Slot> {
+  claim every change in @changes {
+    result.has(change.slot())
+      or latest.entry(change.slot()) == @base.layout.entry(change.slot())
+      or latest.entry(change.slot()) == change
+  }
+
   var slots = List<Slot>()
   for change in @changes {
     slot = change.slot()

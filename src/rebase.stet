@@ -20,6 +20,23 @@ pub fn rebase(draft: Draft, latest: Layout, max_work: Int = usual_max_work) -> R
       and twins.has_no_new_twins(rebased.layout, [draft.view(), latest])
   }
 
+  // What's kept is the member's own work, and overwrites nothing that was committed meanwhile.
+  claim if result is some(rebased) {
+    every change in rebased.kept {
+      draft.changes.has(change)
+        and latest.entry(change.slot()) == draft.base.layout.entry(change.slot())
+    }
+  }
+
+  // No change is lost without its owner being told.
+  claim if result is some(rebased) {
+    every change in draft.changes {
+      rebased.kept.has(change)
+        or rebased.dropped.has(change)
+        or latest.entry(change.slot()) == change
+    }
+  }
+
   var kept = draft.changes.filter(change => change != latest.entry(change.slot()))
   var dropped = List<Change>(), culprits = Set.of(draft.clashes_with(latest))
 
@@ -29,6 +46,16 @@ pub fn rebase(draft: Draft, latest: Layout, max_work: Int = usual_max_work) -> R
   // Giving up one change can break a rule that another relied on, so it may take several rounds.
   var work = 0
   while work < max_work {
+    invariant every change in kept {
+      draft.changes.has(change)
+        and (culprits.has(change.slot())
+          or latest.entry(change.slot()) == draft.base.layout.entry(change.slot()))
+    }
+
+    invariant every change in draft.changes {
+      kept.has(change) or dropped.has(change) or latest.entry(change.slot()) == change
+    }
+
     dropped.append(give_up(edit kept, culprits, draft.base.layout))
     merged = latest.changed_by(kept)
     work += kept.size
@@ -48,6 +75,9 @@ pub fn rebase(draft: Draft, latest: Layout, max_work: Int = usual_max_work) -> R
 // so go the changes to its seat and its requests. Otherwise a household that's brought back would
 // have lost its keep-apart requests, and one whose id was taken would pass its own to a stranger.
 fn give_up(edit changes: List<Change>, slots: Set<Slot>, base: Layout) -> List<Change> {
+  claim every change in changes { (old changes).has(change) and not slots.has(change.slot()) }
+  claim every change in old changes { changes.has(change) or result.has(change) }
+
   var households = Set<Id>()
   for change in changes {
     :household(id, household) = change else continue
