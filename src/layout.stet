@@ -14,6 +14,10 @@ pub type Guests = List<Guest> where 1 <= it.size <= max_chairs
 
 pub data Household { side: Side, is_honored: Bool, guests: Guests }
 
+pub spec fn Household.has_true_keys(self) -> Bool {
+  every guest in @guests { guest.has_true_key() }
+}
+
 // A whole household's place. Nobody can move one that's pinned until it's unpinned.
 pub data Seat { table: Id, is_pinned: Bool = false }
 
@@ -39,6 +43,10 @@ pub data Layout {
   households: Map<Id, Household> = Map(),
   seats: Map<Id, Seat> = Map(),  // by household
   wishes: Map<Pair, Wish> = Map(),
+}
+
+pub spec fn Layout.has_true_keys(self) -> Bool {
+  every _, household in @households { household.has_true_keys() }
 }
 
 pub fn Layout.table_of(self, household: Id) -> read Id? { @seats.get(household)?.table }

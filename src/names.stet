@@ -1,6 +1,5 @@
 // The short ids that commands use, and the names of guests.
 import unicode
-import server/store
 
 const max_id_size = 40
 const max_name_size = 120
@@ -30,19 +29,30 @@ test "ids sort by their stem, and then by their number" {
 }
 
 // Lists are sorted by the key, which keeps a name's words apart so that Eze comes before Ezeani.
-// It's saved with the name, and checked when it's read, so changing a name's key takes a migration.
-pub type Guest { pub readonly name: Text, pub readonly key: Text }
-  claim @key == name_key(@name)
+// It's saved with the name, so changing a name's key takes a migration.
+pub data Guest { name: Text, key: Text }
 
-pub Guest is Equal, store.Row
+// This isn't a claim on Guest, which would change the saved types and hide the stored rows from
+// proofs.
+pub fn Guest.has_true_key(self) -> Bool { key_of(@name) == @key }
 
-pub fn Guest.new(take name: Text) -> Guest { Guest { key: name_key(name), name } }
+// The result is optional so that a proof can use it without knowing that `name_key` returns.
+fn key_of(name: Str) -> Text? { name_key(name) }
+
+// Whether two names, as they're shown, are the same guest's.
+pub spec fn are_one_guest(name: Text, other: Text) -> Bool {
+  key_of(name) is some(key)
+    and key_of(other) is some(other_key)
+    and Guest { name, key }.identity() == Guest { name: other, key: other_key }.identity()
+}
 
 // Returns none unless the name has a letter or a digit, and is safe to print on one line.
 pub fn guest_named(typed: Str) -> Guest? {
+  claim if result is some(guest) { guest.has_true_key() }
+
   name: Text = unicode.words(typed).join(" ")
   if name.size > max_name_size or name.char_list().any(c => c.is_unsafe_to_print()) { return none }
-  guest = Guest(name)
+  guest = Guest { name, key: name_key(name) }
   if guest.identity().is_empty() { none } else { guest }
 }
 
@@ -72,16 +82,26 @@ table unhooked(c: Char) -> Char {
 
 // Returns just the name's letters and digits. Two guests who have the same ones are one person.
 pub fn Guest.identity(self) -> Text {
+  // Plan's claim calls this, and a proof can follow stored plans only if it's known to return.
+  claim never panics
+  claim terminates
+  claim result.size <= @key.size
+
   var identity = ""
   identity.reserve(@key.size)
   for word in @key.split(' ') {
+    invariant identity.size + _rest.remaining().sum(part => part.size) <= @key.size
+
     // Every edit asks this of every guest, and most words are already plain.
     if word.is_ascii() {
       identity.add(word)
       continue
     }
 
+    spec limit = identity.size + word.size
     for c in word.chars {
+      invariant identity.size + _rest.size <= limit
+
       if not is_mark_or_apostrophe(c) { identity.push_char(plain_letter(c)) }
     }
   }
@@ -98,6 +118,8 @@ fn is_mark_or_apostrophe(c: Char) -> Bool {
 // Unicode doesn't take the hooks and strokes off these letters. The dotless ı is a lower-case I.
 // `unhooked` has only a few of them, since more would change the saved keys and the lists' order.
 fn plain_letter(c: Char) -> Char {
+  claim result == c or Int(result) < 128
+
   match c {
     'ᶏ' | 'ⱥ' => 'a'
     'ƀ' | 'ƃ' | 'ɓ' | 'ᵬ' | 'ᶀ' | 'ꞗ' => 'b'

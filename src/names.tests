@@ -114,8 +114,8 @@ test "a title, a nickname or words in another order make a different name" {
   expect not is_one_guest("Eze, Ngozi", each("Eze, Dr Ngozi", "Eze, Ngo", "Ngozi Eze"))
 }
 
-// If this fails, as it may with a later version of Unicode, a saved guest may no longer be
-// readable. Give Guest a new version, whose upgrade works the key out again.
+// If this fails, as it may with a later version of Unicode, a saved key may no longer be its
+// name's. Give Guest a new version, whose upgrade works the key out again.
 test "every character has the key that earlier releases saved" {
   set_time_limit(120s)
   var keys = ""

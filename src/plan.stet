@@ -1,6 +1,6 @@
 // The seating rules. A Plan is a Layout that keeps them all, and only this module can make one.
 import ./layout { Household, Layout, Pair, Seat, Side, Table }
-import ./names { Guest, Id }
+import ./names { Id }
 
 // There's one exception: what an earlier release saved may have twins (see twins.stet).
 pub type Plan { pub readonly layout: Layout, pub readonly has_twins: Bool = false }
@@ -55,6 +55,8 @@ pub spec fn is_sound(layout: Layout) -> Bool {
   lists_each_guest_once(layout.households) and is_well_seated(layout)
 }
 
+pub spec fn has_no_twins(layout: Layout) -> Bool { lists_each_guest_once(layout.households) }
+
 pub spec fn is_well_seated(layout: Layout) -> Bool {
   seats_are_proper(layout) and tables_have_room(layout) and wishes_are_met(layout)
 }
@@ -86,7 +88,7 @@ spec fn guests_in(layout: Layout, id: Id, seat: Seat, table: Str, side: Side) ->
   if seat.table == table and household.side == side { household.guests.size } else { 0 }
 }
 
-pub spec fn lists_each_guest_once(households: Map<Id, Household>) -> Bool {
+spec fn lists_each_guest_once(households: Map<Id, Household>) -> Bool {
   every id, household in households {
     every other_id, other in households {
       every i in 0..household.guests.size {
@@ -113,12 +115,12 @@ spec fn wishes_are_met(layout: Layout) -> Bool {
   }
 }
 
-// The same rule in the words that a list shows, with no reliance on the keys that were saved.
+// The same rule, of the names that a list shows and not of the keys that were saved with them.
 pub proof fn no_name_has_two_places(layout: Layout, one: Id, i: Int, other: Id, j: Int) {
-  require is_sound(layout)
+  require is_sound(layout), layout.has_true_keys()
   claim if layout.households.get(one)?.guests.get(i) is some(first)
       and layout.households.get(other)?.guests.get(j) is some(second)
-      and Guest(first.name).identity() == Guest(second.name).identity() {
+      and names.are_one_guest(first.name, second.name) {
     one == other and i == j
   }
 }

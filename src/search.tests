@@ -112,7 +112,7 @@ fn scattered_hall() -> Plan {
 }
 
 fn household_of(id: Str, size: Int) -> layout.Household {
-  guests = List.filled_by(size, i => names.Guest("{id} {i}"))
+  guests = List.filled_by(size, i => names.Guest { name: "{id} {i}", key: "{id} {i}" })
   layout.Household { side: :bride, is_honored: false, guests }
 }
 

@@ -102,7 +102,7 @@ fn quota_refusal(layout: Layout) -> Rejection? {
 
 // test/largest.py reaches the quotas on tables and guests.
 test "a plan holds 10,000 households and 10,000 requests" {
-  guests: layout.Guests = [names.Guest("A")]
+  guests: layout.Guests = [names.Guest { name: "A", key: "a" }]
   one = layout.Household { side: :bride, is_honored: false, guests }
   var full = Layout {}
   for i in 0..10_000 {

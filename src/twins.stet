@@ -35,9 +35,10 @@ spec fn lists(layout: Layout, id: Id, name: Str) -> Bool {
 
 // So twins only ever come from what an earlier release saved.
 pub proof fn twins_come_from_twins(layout: Layout, earlier: [Layout]) {
-  require has_no_new_twins(layout, earlier)
-  require every one in earlier { plan.lists_each_guest_once(one.households) }
-  claim plan.lists_each_guest_once(layout.households)
+  require has_no_new_twins(layout, earlier), layout.has_true_keys()
+  require every one in earlier { plan.has_no_twins(one) and one.has_true_keys() }
+
+  claim plan.has_no_twins(layout)
 }
 
 // Returns a layout's faults, without the twins that one of the earlier layouts already had.
