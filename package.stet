@@ -5,3 +5,5 @@ limits src/main.stet
   may listen on $--listen
   may read $BACKUP_SENT
   may edit $--data, data
+  // Only a test may excuse a change from the proof in `State.rules`.
+  nobody may use saved_state.Tx.skip_proof

@@ -7,6 +7,13 @@ import ./suggestions
 
 // Returns the reply.
 pub fn run(edit state: State, member: Str, command: Command) -> Text {
+  claim if (old state).is_valid() {
+    state.is_valid() and state.keeps_other_drafts(old state, member)
+  }
+
+  claim command is :commit or state.keeps_plan(old state)
+  claim if fails { identical(state, old state) }
+
   match command {
     :change(request) => {
       state.edit_draft(member, view => edits.changes_for(view, request))

@@ -7,9 +7,13 @@ import system
 import tasks
 import server/listener
 import server/saved_state
+import ./session
 import ./sign_in { Roster }
 import ./state { database }
 import ./talk
+
+// Every change to the stored data is one of `commands.run`'s, so its claims cover them all.
+claim never uses saved_state.Database.change except [session.save]
 
 data Options is cli.Cli {
   listen: net.Address,  // where clients connect

@@ -33,6 +33,10 @@ fn Session.member(self) -> Member {
 }
 
 pub fn Session.respond(edit self, line: [u8]) -> Text {
+  // A request reaches no draft but that of the member who signed in.
+  claim before commands.run(_, member, _) { old @caller is :member(me) and member == me.name }
+  claim before State.draft(_, member) { old @caller is :member(me) and member == me.name }
+
   // Nothing disturbs a cursor but a FETCH or a CLOSE that names it.
   claim every number, cursor in old @cursors {
     identical(@cursors.get(number), some(cursor))

@@ -1,7 +1,9 @@
 // The stored data: the committed plan, and each member's draft.
+part state_terms
+
 import server/saved_state
 import server/store
-import ./layout { Change, Layout }
+import ./layout { Change, Layout, Slot }
 import ./merge { Draft }
 import ./plan { Plan }
 import ./rebase
@@ -38,6 +40,11 @@ pub State is saved_state.Stored {
 
     adds_twins = after.version != before.version and after.latest().has_twins
     tx.guard_rule("a new version lists each guest once", not adds_twins)
+
+    // Some tests break the rules on purpose.
+    if not tx.skips_proof {
+      proved require if before.is_valid() { after.is_valid() }
+    }
   }
 }
 
@@ -50,9 +57,20 @@ fn State.plan_at(self, version: Int) -> Frozen<Plan> {
   @plans.get(version) else panic("a plan is kept while it's in use")
 }
 
-fn State.versions_in_use(self) -> List<Int> { @bases.all().values() + [@version] }
+fn State.versions_in_use(self) -> List<Int> {
+  claim result.has(@version)
+  claim every member: Text {
+    if @bases.row(member) is some(base) { result.has(base) }
+  }
+
+  @bases.all().values() + [@version]
+}
 
 fn State.forget_unused_plans(edit self) {
+  claim identical(self, State { ..old self, plans: @plans })
+  claim @keeps_plan(old self)
+  claim every member: Text { @keeps_draft(old self, member) }
+
   in_use = @versions_in_use()
   for version in @plans.all().keys() {
     if not in_use.has(version) { @plans.remove(version) }
@@ -73,6 +91,9 @@ pub fn State.edit_draft(
   member: Str,
   changes_for: fn(Layout) -> List<Change> fails Rejection,
 ) {
+  claim if (old self).is_valid() { @is_valid() }
+  claim @keeps_plan(old self) and @keeps_other_drafts(old self, member)
+
   draft = @draft(member)
   var view = draft.view()
   changes = changes_for(view)
@@ -96,6 +117,9 @@ fn check_rules(edited: Layout, draft: Draft) {
 
 // Moves a member's draft onto the latest plan, and returns the changes that it had to give up.
 pub fn State.rebase(edit self, member: Str) -> List<Change> {
+  claim if (old self).is_valid() { @is_valid() }
+  claim @keeps_plan(old self) and @keeps_other_drafts(old self, member)
+
   rebased = rebase.rebase(@draft(member), @latest().layout) else fail Rejection.tangled
   check_quotas(rebased.layout)
   @discard(member)
@@ -104,8 +128,12 @@ pub fn State.rebase(edit self, member: Str) -> List<Change> {
 }
 
 fn State.save_changes(edit self, member: Str, changes: [Change]) {
+  claim if (old self).is_valid() { @is_valid() }
+  claim @keeps_plan(old self) and @keeps_other_drafts(old self, member)
+
   version = @base_version(member)
   base = @plan_at(version)
+  @bases.put(member, version)
   for change in changes {
     key = (member, change.slot().words())
     if change == base.layout.entry(change.slot()) {
@@ -115,11 +143,13 @@ fn State.save_changes(edit self, member: Str, changes: [Change]) {
     }
   }
 
-  if @changes.count_under(member) == 0 { @discard(member) } else { @bases.put(member, version) }
+  if @changes.count_under(member) == 0 { @discard(member) }
 }
 
 // Does nothing if there's no draft, so it's safe to repeat after a lost reply.
 pub fn State.commit(edit self, member: Str) {
+  claim if (old self).is_valid() { @is_valid() and @keeps_other_drafts(old self, member) }
+
   if not @bases.has(member) { return }
   merged = @draft(member).merge_into(@latest().layout) catch e { fail Rejection.conflict(e.list) }
   check_quotas(merged.layout)
@@ -130,6 +160,10 @@ pub fn State.commit(edit self, member: Str) {
 }
 
 pub fn State.discard(edit self, member: Str) {
+  claim if (old self).is_valid() { @is_valid() }
+  claim @keeps_plan(old self) and @keeps_other_drafts(old self, member)
+  claim not @has_draft(member)
+
   for key in @changes.all().under(member).keys() { @changes.remove(key) }
   @bases.remove(member)
   @forget_unused_plans()
