@@ -14,6 +14,33 @@ pub fn run(edit state: State, member: Str, command: Command) -> Text {
   claim command is :commit or state.keeps_plan(old state)
   claim if fails { identical(state, old state) }
 
+  // Whatever the command, the member's draft keeps the seating rules and has no new twins.
+  claim if succeeds
+      and (old state).is_valid()
+      and state.has_draft(member)
+      and (old state).view(member) returns before
+      and (old state).latest() returns latest {
+    if command is :rebase {
+      state.keeps_rules(member, [before, latest.layout])
+    } else {
+      state.keeps_rules(member, [before])
+    }
+  }
+
+  // COMMIT stores the merge of the member's own draft, and replies with its version.
+  claim if command is :commit and succeeds and (old state).is_valid() {
+    result == "OK {state.version}"
+      and if (old state).has_draft(member) {
+        state.version == (old state).version + 1
+          and identical(
+            state.latest().value,
+            (old state).draft(member).merge_into((old state).latest().layout),
+          )
+      } else {
+        identical(state, old state)
+      }
+  }
+
   match command {
     :change(request) => {
       state.edit_draft(member, view => edits.changes_for(view, request))

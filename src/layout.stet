@@ -86,6 +86,10 @@ pub fn Slot.words(self) -> Text {
   }
 }
 
+pub proof fn words_name_one_slot(one: Slot, other: Slot) {
+  claim if one.words() == other.words() { one == other }
+}
+
 pub fn Change.slot(self) -> Slot {
   match self {
     :table(id, _) => :table(id)
@@ -126,13 +130,18 @@ pub fn Layout.changed_by(self, changes: [Change]) -> Layout {
   claim holds_changes(result, self, changes)
 
   var changed = copy self
-  for at, change in changes {
-    invariant holds_changes(changed, self, changes[..at])
-
-    changed.apply(change)
-  }
-
+  changed.apply_all(changes)
   changed
+}
+
+pub fn Layout.apply_all(edit self, changes: [Change]) {
+  claim holds_changes(self, old self, changes)
+
+  for at, change in changes {
+    invariant holds_changes(self, old self, changes[..at])
+
+    @apply(change)
+  }
 }
 
 // Each slot holds the last change to it, or else what it held before.
@@ -151,6 +160,10 @@ pub spec fn last_change(changes: [Change], slot: Slot, otherwise: Change) -> Cha
 
   last = changes.last() else return otherwise
   if last.slot() == slot { last } else { last_change(changes[..changes.size - 1], slot, otherwise) }
+}
+
+pub spec fn Layout.has_same_entries(self, other: Layout) -> Bool {
+  every slot: Slot { @entry(slot) == other.entry(slot) }
 }
 
 // For each household, the others that it has this wish with.

@@ -125,6 +125,34 @@ pub proof fn no_name_has_two_places(layout: Layout, one: Id, i: Int, other: Id, 
   }
 }
 
+// A draft's entries may come back from the store in another order.
+pub proof fn seating_ignores_order(one: Layout, other: Layout) {
+  require one.has_same_entries(other), is_well_seated(one)
+  claim is_well_seated(other)
+
+  prove every id: Id { one.entry(:seat(id)) == other.entry(:seat(id)) }
+  prove every id: Id { one.entry(:table(id)) == other.entry(:table(id)) }
+  prove every id: Id { one.entry(:household(id)) == other.entry(:household(id)) }
+  prove every pair: Pair { one.entry(:wish(pair)) == other.entry(:wish(pair)) }
+  prove one.seats == other.seats
+
+  permutation_of_equal_maps(one.seats, other.seats)
+  prove every id, _ in other.tables {
+    every side: Side { guests_at(one, id, side) == guests_at(other, id, side) }
+  } by {
+    permutation_sum(
+      one.seats.entry_list(),
+      other.seats.entry_list(),
+      entry => guests_in(one, entry.key, entry.value, id, side),
+    )
+    sum_same(
+      other.seats.entry_list(),
+      entry => guests_in(one, entry.key, entry.value, id, side),
+      entry => guests_in(other, entry.key, entry.value, id, side),
+    )
+  }
+}
+
 pub proof fn moves_make_no_twins(before: Layout, after: Layout) {
   require every id: Id { after.entry(:household(id)) == before.entry(:household(id)) }
   claim if lists_each_guest_once(before.households) { lists_each_guest_once(after.households) }

@@ -98,7 +98,7 @@ fn Session.fetch(edit self, number: Int, count: PageSize) -> Text {
 
 fn Session.suggest(edit self, household: Id, table: Id?) -> Text {
   @suggestion = none  // If this one fails, ACCEPT mustn't follow an earlier one.
-  view = database.state().draft(@member().name).view()
+  view = database.state().view(@member().name)
 
   // A search can take a while, so it runs beside the other clients' requests.
   moves = cores.compute(() => suggestions.suggest(view, household, table)) else fail Rejection.busy

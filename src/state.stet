@@ -50,9 +50,15 @@ pub State is saved_state.Stored {
 
 // ## Committed plans
 
-pub fn State.latest(self) -> Frozen<Plan> { @plan_at(@version) }
+pub fn State.latest(self) -> Frozen<Plan> {
+  claim every slot: Slot { result.layout.entry(slot) == @committed(@version, slot) }
+
+  @plan_at(@version)
+}
 
 fn State.plan_at(self, version: Int) -> Frozen<Plan> {
+  claim every slot: Slot { result.layout.entry(slot) == @committed(version, slot) }
+
   if version == 0 { return Frozen.of(Plan.empty()) }
   @plans.get(version) else panic("a plan is kept while it's in use")
 }
@@ -82,7 +88,38 @@ fn State.forget_unused_plans(edit self) {
 pub fn State.base_version(self, member: Str) -> Int { @bases.get(member) else @version }
 
 pub fn State.draft(self, member: Str) -> Draft {
+  claim every slot: Slot {
+    result.base.layout.entry(slot) == @committed(@base_of(member), slot)
+  }
+
+  claim if @is_valid() {
+    every change: Change {
+      result.changes.has(change) == (@changes.row((member, change.slot().words())) == change)
+    }
+  }
+
   Draft { base: @plan_at(@base_version(member)), changes: @changes.all().under(member).values() }
+}
+
+// What a member sees: their draft, or the latest plan if they have none.
+pub fn State.view(self, member: Str) -> Layout {
+  claim if @is_valid() {
+    every slot: Slot { result.entry(slot) == @drafted(member, slot) }
+  }
+
+  draft = @draft(member)
+  view = draft.view()
+  prove every slot: Slot {
+    if @is_valid() { view.entry(slot) == @drafted(member, slot) }
+  } by {
+    prove view.entry(slot) == layout.last_change(draft.changes, slot, draft.base.layout.entry(slot))
+    if @changes.row((member, slot.words())) is some(change) {
+      layout.words_name_one_slot(change.slot(), slot)
+      prove draft.changes.has(change)
+    }
+  }
+
+  view
 }
 
 // Adds changes to a member's draft. `changes_for` is given the draft as it stands.
@@ -94,22 +131,45 @@ pub fn State.edit_draft(
   claim if (old self).is_valid() { @is_valid() }
   claim @keeps_plan(old self) and @keeps_other_drafts(old self, member)
 
-  draft = @draft(member)
-  var view = draft.view()
+  // The edit is saved exactly when it keeps the rules, and the draft stays on its base.
+  claim if (old self).view(member) returns before {
+    if changes_for(before) returns changes and before.changed_by(changes) returns after {
+      succeeds
+          == (is_within_quotas(after)
+            and plan.is_well_seated(after)
+            and twins.has_no_new_twins(after, [before]))
+        and if succeeds and (old self).is_valid() {
+          @stores(member, after, old self, (old self).base_of(member))
+        }
+    }
+  }
+
+  claim if succeeds
+      and (old self).is_valid()
+      and @has_draft(member)
+      and (old self).view(member) returns before {
+    @keeps_rules(member, [before])
+  }
+
+  var view = @view(member)
+  spec before_edit = view
   changes = changes_for(view)
-  for change in changes { view.apply(change) }
+  view.apply_all(changes)
   check_quotas(view)
-  check_rules(view, draft)
+  @check_rules(member, view)
   @save_changes(member, changes)
+  proof stored_draft_keeps_rules(self, member, view, [before_edit])
 }
 
 // Checks what an edit would make of a draft.
-fn check_rules(edited: Layout, draft: Draft) {
-  claim succeeds == (plan.is_well_seated(edited) and twins.has_no_new_twins(edited, [draft.view()]))
+fn State.check_rules(self, member: Str, edited: Layout) {
+  claim if @view(member) returns before {
+    succeeds == (plan.is_well_seated(edited) and twins.has_no_new_twins(edited, [before]))
+  }
 
   var faults = plan.faults_of(edited)
   if faults.any(fault => fault is :duplicate(_, _, _)) {
-    faults = twins.excuse(faults, edited, [draft.view()])
+    faults = twins.excuse(faults, edited, [@view(member)])
   }
 
   if faults.first() is some(fault) { fail Rejection.breaks_rule(fault) }
@@ -120,10 +180,29 @@ pub fn State.rebase(edit self, member: Str) -> List<Change> {
   claim if (old self).is_valid() { @is_valid() }
   claim @keeps_plan(old self) and @keeps_other_drafts(old self, member)
 
+  // The draft becomes what `rebase.rebase` kept, on top of the latest plan.
+  claim if succeeds and (old self).is_valid() {
+    rebase.rebase((old self).draft(member), (old self).latest().layout) is some(rebased)
+      and @stores(member, rebased.layout, old self, @version)
+      and result == rebased.dropped
+  }
+
+  claim if succeeds
+      and (old self).is_valid()
+      and @has_draft(member)
+      and (old self).view(member) returns before
+      and (old self).latest() returns latest {
+    @keeps_rules(member, [before, latest.layout])
+  }
+
   rebased = rebase.rebase(@draft(member), @latest().layout) else fail Rejection.tangled
   check_quotas(rebased.layout)
   @discard(member)
   @save_changes(member, rebased.kept)
+  proof if (old self).view(member) returns before and (old self).latest() returns latest {
+    stored_draft_keeps_rules(self, member, rebased.layout, [before, latest.layout])
+  }
+
   rebased.dropped
 }
 
@@ -131,10 +210,37 @@ fn State.save_changes(edit self, member: Str, changes: [Change]) {
   claim if (old self).is_valid() { @is_valid() }
   claim @keeps_plan(old self) and @keeps_other_drafts(old self, member)
 
+  claim if (old self).is_valid() {
+    every slot: Slot {
+      layout.last_change(changes, slot, (old self).drafted(member, slot))
+        == if @has_draft(member) {
+          @drafted(member, slot)
+        } else {
+          (old self).committed((old self).base_of(member), slot)
+        }
+    }
+  }
+
+  claim if @has_draft(member) {
+    @base_of(member) == (old self).base_of(member)
+      and identical(@plans.row(@base_of(member)), (old self).plans.row(@base_of(member)))
+  }
+
   version = @base_version(member)
   base = @plan_at(version)
   @bases.put(member, version)
-  for change in changes {
+  for at, change in changes {
+    invariant every slot: Slot {
+      @drafted(member, slot)
+        == layout.last_change(changes[..at], slot, (old self).drafted(member, slot))
+    }
+
+    prove every slot: Slot {
+      if slot.words() == change.slot().words() { slot == change.slot() }
+    } by {
+      layout.words_name_one_slot(slot, change.slot())
+    }
+
     key = (member, change.slot().words())
     if change == base.layout.entry(change.slot()) {
       @changes.remove(key)
@@ -149,6 +255,24 @@ fn State.save_changes(edit self, member: Str, changes: [Change]) {
 // Does nothing if there's no draft, so it's safe to repeat after a lost reply.
 pub fn State.commit(edit self, member: Str) {
   claim if (old self).is_valid() { @is_valid() and @keeps_other_drafts(old self, member) }
+  claim if fails or not (old self).has_draft(member) { identical(self, old self) }
+
+  // The next version is the merge of this member's draft into the latest plan, and the draft ends.
+  claim if succeeds and (old self).is_valid() and (old self).has_draft(member) {
+    @version == old @version + 1
+      and not @has_draft(member)
+      and identical(
+        @latest().value,
+        (old self).draft(member).merge_into((old self).latest().layout),
+      )
+  }
+
+  // It's refused only if the merge is, or would be too large.
+  claim if (old self).has_draft(member) {
+    succeeds
+      == ((old self).draft(member).merge_into((old self).latest().layout) returns merged
+        and is_within_quotas(merged.layout))
+  }
 
   if not @bases.has(member) { return }
   merged = @draft(member).merge_into(@latest().layout) catch e { fail Rejection.conflict(e.list) }
@@ -169,7 +293,16 @@ pub fn State.discard(edit self, member: Str) {
   @forget_unused_plans()
 }
 
+spec fn is_within_quotas(layout: Layout) -> Bool {
+  layout.tables.size <= max_tables
+    and layout.households.size <= max_households
+    and layout.wishes.size <= max_wishes
+    and layout.households.values().sum(household => household.guests.size) <= max_guests
+}
+
 fn check_quotas(layout: Layout) {
+  claim succeeds == is_within_quotas(layout)
+
   if layout.tables.size > max_tables { fail Rejection.full("tables") }
   if layout.households.size > max_households { fail Rejection.full("households") }
   if layout.wishes.size > max_wishes { fail Rejection.full("requests") }

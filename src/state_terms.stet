@@ -41,3 +41,61 @@ pub spec fn State.keeps_draft(self, before: State, member: Str) -> Bool {
 pub spec fn State.keeps_other_drafts(self, before: State, member: Str) -> Bool {
   every other: Text { other == member or @keeps_draft(before, other) }
 }
+
+// The version that a member's draft began from, or that their next one will.
+pub spec fn State.base_of(self, member: Str) -> Int { @bases.row(member) else @version }
+
+pub spec fn State.committed(self, version: Int, slot: Slot) -> Change {
+  if version != 0 and @plans.row(version) is some(saved) {
+    saved.layout.entry(slot)
+  } else {
+    Layout {}.entry(slot)
+  }
+}
+
+// What a member has put in a slot, or else what their draft's base has there.
+pub spec fn State.drafted(self, member: Str, slot: Slot) -> Change {
+  @changes.row((member, slot.words())) else @committed(@base_of(member), slot)
+}
+
+pub spec fn State.holds_draft(self, member: Str, view: Layout) -> Bool {
+  every slot: Slot { @drafted(member, slot) == view.entry(slot) }
+}
+
+// Whether a member's draft is stored as this layout, on top of this version. If the layout is just
+// that version's, they're left with no draft.
+pub spec fn State.stores(self, member: Str, view: Layout, before: State, base: Int) -> Bool {
+  if @has_draft(member) {
+    @base_of(member) == base
+      and (every slot: Slot { @committed(base, slot) == before.committed(base, slot) })
+      and @holds_draft(member, view)
+  } else {
+    every slot: Slot { before.committed(base, slot) == view.entry(slot) }
+  }
+}
+
+// A member's draft, in whatever order it's read back, keeps the seating rules and has no twins but
+// those of the earlier layouts.
+pub spec fn State.keeps_rules(self, member: Str, earlier: [Layout]) -> Bool {
+  every view: Layout {
+    if @holds_draft(member, view) {
+      plan.is_well_seated(view) and twins.has_no_new_twins(view, earlier)
+    }
+  }
+}
+
+proof fn stored_draft_keeps_rules(state: State, member: Str, checked: Layout, earlier: [Layout]) {
+  require plan.is_well_seated(checked), twins.has_no_new_twins(checked, earlier)
+  claim if state.holds_draft(member, checked) { state.keeps_rules(member, earlier) }
+
+  if state.holds_draft(member, checked) {
+    prove every view: Layout {
+      if state.holds_draft(member, view) {
+        plan.is_well_seated(view) and twins.has_no_new_twins(view, earlier)
+      }
+    } by {
+      plan.seating_ignores_order(checked, view)
+      twins.twins_ignore_order(checked, view, earlier)
+    }
+  }
+}

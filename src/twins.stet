@@ -41,6 +41,14 @@ pub proof fn twins_come_from_twins(layout: Layout, earlier: [Layout]) {
   claim plan.has_no_twins(layout)
 }
 
+pub proof fn twins_ignore_order(one: Layout, other: Layout, earlier: [Layout]) {
+  require one.has_same_entries(other), has_no_new_twins(one, earlier)
+  claim has_no_new_twins(other, earlier)
+
+  prove every id: Id { one.entry(:household(id)) == other.entry(:household(id)) }
+  prove every id, household in other.households { one.households.get(id) == household }
+}
+
 // Returns a layout's faults, without the twins that one of the earlier layouts already had.
 pub fn excuse(faults: [Fault], layout: Layout, earlier: [Layout]) -> List<Fault> {
   proved require plan.explains(faults, layout)
