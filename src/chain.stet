@@ -10,6 +10,9 @@ pub data Move { household: Id, from: Id?, to: Id }
 pub fn changes_for(before: Layout, moves: [Move]) -> List<Change>? {
   claim if result is some(changes) { is_considerate(before, before.changed_by(changes)) }
   claim if result is some(changes) { makes_just(moves, before, before.changed_by(changes)) }
+  claim if result is some(changes) {
+    every change in changes { change is :seat(_, _) }
+  }
 
   if not moves.all(move => move.is_allowed(before) and not move.is_contradicted_by(moves)) {
     return none

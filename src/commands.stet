@@ -11,6 +11,7 @@ pub fn run(edit state: State, member: Str, command: Command) -> Text {
     state.is_valid() and state.keeps_other_drafts(old state, member)
   }
 
+  claim if (old state).is_valid() and (old state).has_true_keys() { state.has_true_keys() }
   claim command is :commit or state.keeps_plan(old state)
   claim if fails { identical(state, old state) }
 

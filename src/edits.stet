@@ -18,6 +18,10 @@ pub fn changes_for(layout: Layout, request: Edit) -> List<Change> {
     }
   }
 
+  claim if succeeds {
+    every change in result { change.has_true_keys() }
+  }
+
   match request {
     :add_table(id, table) => {
       if layout.tables.has(id) { fail Rejection.exists(id) }
@@ -32,13 +36,13 @@ pub fn changes_for(layout: Layout, request: Edit) -> List<Change> {
       if layout.seats.any((_, seat) => seat.table == id) { fail Rejection.occupied(id) }
       [:table(id, none)]
     }
-    :add_household(id, household) => {
+    :add_household(id, typed) => {
       if layout.households.has(id) { fail Rejection.exists(id) }
-      [:household(id, household)]
+      [:household(id, typed.household)]
     }
-    :set_household(id, household) => {
+    :set_household(id, typed) => {
       check_household(layout, id)
-      [:household(id, household)]
+      [:household(id, typed.household)]
     }
     :drop_household(id) => {
       check_household(layout, id)

@@ -99,6 +99,10 @@ pub fn Change.slot(self) -> Slot {
   }
 }
 
+pub spec fn Change.has_true_keys(self) -> Bool {
+  if self is :household(_, some(household)) { household.has_true_keys() }
+}
+
 // Returns what's in a slot, as the change that would put it there.
 pub fn Layout.entry(self, slot: Slot) -> Change {
   match slot {
@@ -160,6 +164,17 @@ pub spec fn last_change(changes: [Change], slot: Slot, otherwise: Change) -> Cha
 
   last = changes.last() else return otherwise
   if last.slot() == slot { last } else { last_change(changes[..changes.size - 1], slot, otherwise) }
+}
+
+pub proof fn changes_keep_true_keys(after: Layout, before: Layout, changes: [Change]) {
+  require holds_changes(after, before, changes)
+  require before.has_true_keys(), every change in changes { change.has_true_keys() }
+  claim after.has_true_keys()
+
+  prove every id, household in after.households { household.has_true_keys() } by {
+    prove after.entry(:household(id)) == before.entry(:household(id))
+      or changes.has(after.entry(:household(id)))
+  }
 }
 
 pub spec fn Layout.has_same_entries(self, other: Layout) -> Bool {

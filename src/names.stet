@@ -34,23 +34,28 @@ pub data Guest { name: Text, key: Text }
 
 // This isn't a claim on Guest, which would change the saved types and hide the stored rows from
 // proofs.
-pub fn Guest.has_true_key(self) -> Bool { key_of(@name) == @key }
-
-// The result is optional so that a proof can use it without knowing that `name_key` returns.
-fn key_of(name: Str) -> Text? { name_key(name) }
+pub spec fn Guest.has_true_key(self) -> Bool {
+  opaque
+  guest_shown_as(@name) is some(guest) and guest == self
+}
 
 // Whether two names, as they're shown, are the same guest's.
-pub spec fn are_one_guest(name: Text, other: Text) -> Bool {
-  key_of(name) is some(key)
-    and key_of(other) is some(other_key)
-    and Guest { name, key }.identity() == Guest { name: other, key: other_key }.identity()
+pub spec fn are_one_guest(name: Str, other: Str) -> Bool {
+  guest_shown_as(name) is some(one)
+    and guest_shown_as(other) is some(two)
+    and one.identity() == two.identity()
 }
 
 // Returns none unless the name has a letter or a digit, and is safe to print on one line.
 pub fn guest_named(typed: Str) -> Guest? {
   claim if result is some(guest) { guest.has_true_key() }
 
-  name: Text = unicode.words(typed).join(" ")
+  guest_shown_as(unicode.words(typed).join(" "))
+}
+
+fn guest_shown_as(name: Str) -> Guest? {
+  claim if result is some(guest) { guest.name == name }
+
   if name.size > max_name_size or name.char_list().any(c => c.is_unsafe_to_print()) { return none }
   guest = Guest { name, key: name_key(name) }
   if guest.identity().is_empty() { none } else { guest }

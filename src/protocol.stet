@@ -22,12 +22,18 @@ pub type Command = change(Edit) | follow(List<Move>) | commit | rebase | discard
 
 pub type Query = tables | households(table: Id?) | waiting | show(Id) | requests | status | diff
 
+// The only way that a guest gets into a draft.
+pub type TypedHousehold { pub readonly household: Household }
+  claim @household.has_true_keys()
+
+pub TypedHousehold is Equal
+
 pub type Edit =
   | add_table(Id, Table)
   | set_table(Id, Table)
   | drop_table(Id)
-  | add_household(Id, Household)
-  | set_household(Id, Household)
+  | add_household(Id, TypedHousehold)
+  | set_household(Id, TypedHousehold)
   | drop_household(Id)
   | seat(household: Id, table: Id)
   | unseat(household: Id)
@@ -135,14 +141,16 @@ fn parse_listing(verb: Verb, words: [Str], guests: Str) -> Request? {
 
 fn edit_of(take request: Edit) -> Request { :command(:change(request)) }
 
-fn parse_household(side: Str, options: [Str], list: Str) -> Household {
+fn parse_household(side: Str, options: [Str], list: Str) -> TypedHousehold {
   if options is not [] | ["honored"] { fail Rejection.bad("option") }
   guests = list.split(';').map(name => names.guest_named(name) else fail Rejection.bad("name"))
-  Household {
+  household = Household {
     side: Side.from_name(side) else fail Rejection.bad("side"),
     is_honored: not options.is_empty(),
     guests: Guests.of(guests) else fail Rejection.bad("size"),
   }
+
+  TypedHousehold { household }
 }
 
 fn parse_id(word: Str) -> Id { Id.of(word) else fail Rejection.bad("id") }

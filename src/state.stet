@@ -51,6 +51,7 @@ pub State is saved_state.Stored {
 // ## Committed plans
 
 pub fn State.latest(self) -> Frozen<Plan> {
+  claim if @has_true_keys() { result.layout.has_true_keys() }
   claim every slot: Slot { result.layout.entry(slot) == @committed(@version, slot) }
 
   @plan_at(@version)
@@ -76,6 +77,7 @@ fn State.forget_unused_plans(edit self) {
   claim identical(self, State { ..old self, plans: @plans })
   claim @keeps_plan(old self)
   claim every member: Text { @keeps_draft(old self, member) }
+  claim if (old self).has_true_keys() { @has_true_keys() }
 
   in_use = @versions_in_use()
   for version in @plans.all().keys() {
@@ -131,6 +133,10 @@ pub fn State.edit_draft(
   claim if (old self).is_valid() { @is_valid() }
   claim @keeps_plan(old self) and @keeps_other_drafts(old self, member)
 
+  claim if (old self).has_true_keys() and (old self).view(member) returns before {
+    if fails or changes_for(before).all(change => change.has_true_keys()) { @has_true_keys() }
+  }
+
   // The edit is saved exactly when it keeps the rules, and the draft stays on its base.
   claim if (old self).view(member) returns before {
     if changes_for(before) returns changes and before.changed_by(changes) returns after {
@@ -177,6 +183,7 @@ fn State.check_rules(self, member: Str, edited: Layout) {
 
 // Moves a member's draft onto the latest plan, and returns the changes that it had to give up.
 pub fn State.rebase(edit self, member: Str) -> List<Change> {
+  claim if (old self).is_valid() and (old self).has_true_keys() { @has_true_keys() }
   claim if (old self).is_valid() { @is_valid() }
   claim @keeps_plan(old self) and @keeps_other_drafts(old self, member)
 
@@ -207,6 +214,10 @@ pub fn State.rebase(edit self, member: Str) -> List<Change> {
 }
 
 fn State.save_changes(edit self, member: Str, changes: [Change]) {
+  claim if (old self).has_true_keys() and changes.all(change => change.has_true_keys()) {
+    @has_true_keys()
+  }
+
   claim if (old self).is_valid() { @is_valid() }
   claim @keeps_plan(old self) and @keeps_other_drafts(old self, member)
 
@@ -254,6 +265,7 @@ fn State.save_changes(edit self, member: Str, changes: [Change]) {
 
 // Does nothing if there's no draft, so it's safe to repeat after a lost reply.
 pub fn State.commit(edit self, member: Str) {
+  claim if (old self).is_valid() and (old self).has_true_keys() { @has_true_keys() }
   claim if (old self).is_valid() { @is_valid() and @keeps_other_drafts(old self, member) }
   claim if fails or not (old self).has_draft(member) { identical(self, old self) }
 
@@ -275,8 +287,12 @@ pub fn State.commit(edit self, member: Str) {
   }
 
   if not @bases.has(member) { return }
-  merged = @draft(member).merge_into(@latest().layout) catch e { fail Rejection.conflict(e.list) }
+  (draft, latest) = (@draft(member), @latest())
+  merged = draft.merge_into(latest.layout) catch e { fail Rejection.conflict(e.list) }
   check_quotas(merged.layout)
+  proof if @is_valid() and @has_true_keys() {
+    layout.changes_keep_true_keys(merged.layout, latest.layout, draft.changes)
+  }
 
   @version += 1
   @plans.insert(@version, Frozen.of(merged))
@@ -287,6 +303,7 @@ pub fn State.discard(edit self, member: Str) {
   claim if (old self).is_valid() { @is_valid() }
   claim @keeps_plan(old self) and @keeps_other_drafts(old self, member)
   claim not @has_draft(member)
+  claim if (old self).has_true_keys() { @has_true_keys() }
 
   for key in @changes.all().under(member).keys() { @changes.remove(key) }
   @bases.remove(member)

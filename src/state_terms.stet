@@ -14,7 +14,17 @@ pub spec fn State.is_valid(self) -> Bool {
     }
 }
 
-pub proof fn new_state_is_valid() { claim State {}.is_valid() }
+// Each guest in each plan and draft has the key that their name gives.
+pub spec fn State.has_true_keys(self) -> Bool {
+  (every version: Int {
+    if @plans.row(version) is some(saved) { saved.layout.has_true_keys() }
+  })
+    and every key: (Text, Text) {
+      if @changes.row(key) is some(change) { change.has_true_keys() }
+    }
+}
+
+pub proof fn new_state_is_valid() { claim State {}.is_valid() and State {}.has_true_keys() }
 
 spec fn State.has_plan(self, version: Int) -> Bool {
   0 <= version <= @version and (version == 0 or @plans.row(version) is not none)

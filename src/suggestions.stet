@@ -51,6 +51,9 @@ fn find_moves(view: Layout, household: Id, table: Id?) -> List<Move> {
 pub fn follow(view: Layout, moves: [Move]) -> List<Change> {
   claim if succeeds { chain.makes_just(moves, view, view.changed_by(result)) }
   claim if succeeds { chain.is_considerate(view, view.changed_by(result)) }
+  claim if succeeds {
+    every change in result { change is :seat(_, _) }
+  }
 
   chain.changes_for(view, moves) else fail Rejection.stale
 }
