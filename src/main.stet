@@ -7,6 +7,7 @@ import system
 import tasks
 import server/listener
 import server/saved_state
+import ./privacy
 import ./session
 import ./sign_in { Roster }
 import ./state { database }

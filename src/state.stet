@@ -90,6 +90,7 @@ fn State.forget_unused_plans(edit self) {
 pub fn State.base_version(self, member: Str) -> Int { @bases.get(member) else @version }
 
 pub fn State.draft(self, member: Str) -> Draft {
+  claim identical(result.base, @plan_at(@base_of(member)))
   claim every slot: Slot {
     result.base.layout.entry(slot) == @committed(@base_of(member), slot)
   }
@@ -100,7 +101,25 @@ pub fn State.draft(self, member: Str) -> Draft {
     }
   }
 
-  Draft { base: @plan_at(@base_version(member)), changes: @changes.all().under(member).values() }
+  claim if @is_valid() {
+    result.changes.strictly_sorted((a, b) => a.slot().words() < b.slot().words())
+  }
+
+  rows = @changes.all().under(member).to_list()
+  changes = rows.map(row => row.1)
+  proof if @is_valid() {
+    keys = rows.map(row => row.0)
+    prove every i in 0..rows.size { keys[i] == (member, changes[i].slot().words()) }
+    prove every j in 0..rows.size {
+      every i in 0..j { keys[i] < keys[j] }
+    }
+
+    prove every j in 0..rows.size {
+      every i in 0..j { changes[i].slot().words() < changes[j].slot().words() }
+    }
+  }
+
+  Draft { base: @plan_at(@base_version(member)), changes }
 }
 
 // What a member sees: their draft, or the latest plan if they have none.

@@ -109,3 +109,21 @@ proof fn stored_draft_keeps_rules(state: State, member: Str, checked: Layout, ea
     }
   }
 }
+
+// Whether two states differ only in other members' drafts, and in the old plans that those need.
+pub spec fn State.looks_the_same(self, other: State, member: Str) -> Bool {
+  @keeps_plan(other) and @keeps_draft(other, member)
+}
+
+pub proof fn only_own_rows_are_read(one: State, other: State, member: Str) {
+  require one.is_valid(), other.is_valid(), one.looks_the_same(other, member)
+  claim if one.draft(member) returns a and other.draft(member) returns b { identical(a, b) }
+  claim if one.view(member) returns a and other.view(member) returns b { identical(a, b) }
+  claim if one.latest() returns a and other.latest() returns b { identical(a, b) }
+
+  if one.draft(member) returns a and other.draft(member) returns b {
+    prove every change in a.changes { b.changes.has(change) }
+    prove every change in b.changes { a.changes.has(change) }
+    same_members_sorted(a.changes, b.changes, (x, y) => x.slot().words() < y.slot().words())
+  }
+}
