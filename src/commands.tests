@@ -53,7 +53,7 @@ fn three_way<K: Key + Copy + Owned, V: Equal + Copy + Owned>(
   merged
 }
 
-fn random_line(edit rng: random.Rng) -> Text {
+pub fn random_line(edit rng: random.Rng) -> Text {
   (one, other, table) = ("h{rng.below(5)}", "h{rng.below(5)}", "t{rng.below(3)}")
   verb = ["ADD", "SET"][rng.below(2)]
   option = ["honor", "bride=1", "groom=2", "", "", ""][rng.below(6)]

@@ -1,6 +1,8 @@
 // These tests run the real main on a simulated network, disk and clock.
+import random
 import tasks
 import server/scenarios { power_loss, set_disk_fault, start, wait, write_bytes }
+import ./commands { random_line }
 import ./helpers { household }
 
 with scenarios
@@ -343,4 +345,52 @@ test "a guest gets one place, however the name is punctuated or spaced" {
       OK 6 left=0
       """
   })
+}
+
+fn random_request(edit rng: random.Rng) -> Text {
+  match rng.below(12) {
+    0..=1 => ["TABLES", "HOUSEHOLDS", "WAITING", "REQUESTS", "STATUS", "DIFF"][rng.below(6)]
+    2 => "SHOW h{rng.below(5)}"
+    3 => "SUGGEST h{rng.below(5)}"
+    4 => "ACCEPT"
+    5 => random_list_request(edit rng)
+    else => random_line(edit rng)
+  }
+}
+
+fn random_list_request(edit rng: random.Rng) -> Text {
+  match rng.below(6) {
+    0 => "OPEN name"
+    1 => "OPEN table"
+    else => "FETCH {1 + rng.below(4)} {1 + rng.below(4)}"
+  }
+}
+
+// Returns all that Bola and an usher are told, while Ada works in a draft or does nothing.
+fn replies_to_others(seed: u64, is_ada_working: Bool) -> List<Text> {
+  var rng = random.new(seed), replies = List<Text>()
+  with_server(() => {
+    for name in ["ada", "bola", "door"] { log_in(name) }
+    send_all("ada", ["ADD TABLE t0 3", "ADD TABLE t1 3", household("h0", 2), household("h1", 2)])
+    expect send("ada", "COMMIT") == "OK 1"
+    if is_ada_working {
+      send_all("ada", ["ADD HOUSEHOLD h2 bride: guest 1", "SEAT h2 t0"])
+    }
+
+    for _ in 0..30 {
+      secret = random_request(edit rng)
+      if is_ada_working and secret != "COMMIT" { expect send("ada", secret) != "" }
+      replies.push(send("bola", random_request(edit rng)))
+      replies.push(send("door", random_list_request(edit rng)))
+    }
+  })
+
+  replies
+}
+
+test "whatever they send, nobody else can tell whether Ada has a draft" (seed: u64) {
+  set_time_limit(120s)
+  replies = replies_to_others(seed, true)
+  expect not replies.has("")
+  expect replies == replies_to_others(seed, false)
 }
