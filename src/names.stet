@@ -128,24 +128,24 @@ fn plain_letter(c: Char) -> Char {
   match c {
     'ᶏ' | 'ⱥ' => 'a'
     'ƀ' | 'ƃ' | 'ɓ' | 'ᵬ' | 'ᶀ' | 'ꞗ' => 'b'
-    'ƈ' | 'ȼ' | 'ɕ' | 'ꞓ' | 'ꞔ' => 'c'
+    'ƈ' | 'ȼ' | 'ɕ' | 'ꞓ' | 'ꞔ' | '𝼝' => 'c'
     'đ' | 'ƌ' | 'ȡ' | 'ɖ' | 'ɗ' | 'ᵭ' | 'ᶁ' | 'ᶑ' | 'ꟈ' => 'd'
     'ɇ' | 'ᶒ' | 'ⱸ' | 'ꬴ' => 'e'
     'ƒ' | 'ᵮ' | 'ᶂ' | 'ꞙ' => 'f'
     'ǥ' | 'ɠ' | 'ᶃ' | 'ꞡ' => 'g'
     'ħ' | 'ɦ' | 'ⱨ' | 'ꞕ' => 'h'
-    'ı' | 'ɨ' | 'ᶖ' => 'i'
+    'ı' | 'ɨ' | 'ᶖ' | '𝼚' => 'i'
     'ɉ' | 'ʝ' => 'j'
     'ƙ' | 'ᶄ' | 'ⱪ' | 'ꝁ' | 'ꝃ' | 'ꝅ' | 'ꞣ' => 'k'
-    'ł' | 'ƚ' | 'ȴ' | 'ɫ' | 'ɬ' | 'ɭ' | 'ᶅ' | 'ⱡ' | 'ꝉ' | 'ꞎ' | 'ꬷ' | 'ꬸ' | 'ꬹ' => 'l'
+    'ł' | 'ƚ' | 'ȴ' | 'ɫ' | 'ɬ' | 'ɭ' | 'ᶅ' | 'ⱡ' | 'ꝉ' | 'ꞎ' | 'ꬷ' | 'ꬸ' | 'ꬹ' | '𝼑' | '𝼓' => 'l'
     'ɱ' | 'ᵯ' | 'ᶆ' | 'ꬺ' => 'm'
     'ƞ' | 'ȵ' | 'ɲ' | 'ɳ' | 'ᵰ' | 'ᶇ' | 'ꞑ' | 'ꞥ' | 'ꬻ' => 'n'
-    'ø' | 'ⱺ' | 'ꝋ' | 'ꝍ' | 'ɵ' => 'o'
+    'ø' | 'ⱺ' | 'ꝋ' | 'ꝍ' | 'ɵ' | '𝼛' => 'o'
     'ƥ' | 'ᵱ' | 'ᵽ' | 'ᶈ' | 'ꝑ' | 'ꝓ' | 'ꝕ' => 'p'
     'ɋ' | 'ʠ' | 'ꝗ' | 'ꝙ' => 'q'
-    'ɍ' | 'ɼ' | 'ɽ' | 'ɾ' | 'ᵲ' | 'ᵳ' | 'ᶉ' | 'ꞧ' | 'ꭉ' => 'r'
-    'ȿ' | 'ʂ' | 'ᵴ' | 'ᶊ' | 'ꞩ' | 'ꟊ' => 's'
-    'ŧ' | 'ƫ' | 'ƭ' | 'ȶ' | 'ʈ' | 'ᵵ' | 'ⱦ' => 't'
+    'ɍ' | 'ɼ' | 'ɽ' | 'ɾ' | 'ᵲ' | 'ᵳ' | 'ᶉ' | 'ꞧ' | 'ꭉ' | '𝼖' => 'r'
+    'ȿ' | 'ʂ' | 'ᵴ' | 'ᶊ' | 'ꞩ' | 'ꟊ' | '𝼞' => 's'
+    'ŧ' | 'ƫ' | 'ƭ' | 'ȶ' | 'ʈ' | 'ᵵ' | 'ⱦ' | '𝼉' => 't'
     'ʉ' | 'ᶙ' | 'ꞹ' | 'ꭎ' | 'ꭒ' => 'u'
     'ʋ' | 'ᶌ' | 'ⱱ' | 'ⱴ' | 'ꝟ' => 'v'
     'ⱳ' => 'w'

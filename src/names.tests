@@ -101,6 +101,24 @@ test "each way to type a letter is that letter, and no other" {
   }
 }
 
+// Each word is a plain letter, and then all that Unicode 14 names as that letter "with" a hook, a
+// stroke or the like, and doesn't take apart.
+const hooked_letters = """
+  aᶏⱥ bƀƃɓᵬᶀꞗ cƈȼɕꞓꞔ𝼝 dđƌȡɖɗᵭᶁᶑꟈ eɇᶒⱸꬴ fƒᵮᶂꞙ gǥɠᶃꞡ hħɦⱨꞕ iɨᶖ𝼚 jɉʝ
+  kƙᶄⱪꝁꝃꝅꞣ lłƚȴɫɬɭᶅⱡꝉꞎꬷꬸꬹ𝼑𝼓 mɱᵯᶆꬺ nƞȵɲɳᵰᶇꞑꞥꬻ oøⱺꝋꝍ𝼛 pƥᵱᵽᶈꝑꝓꝕ qɋʠꝗꝙ
+  rɍɼɽɾᵲᵳᶉꞧꭉ𝼖 sȿʂᵴᶊꞩꟊ𝼞 tŧƫƭȶʈᵵⱦ𝼉 uᶙꞹꭎꭒ vʋᶌⱱⱴꝟ wⱳ xᶍꭖꭗꭘꭙ yƴɏỿꭚ zƶȥɀʐʑᵶᶎⱬ
+  """
+
+test "a letter with a hook or a stroke is the plain letter, in either case" {
+  for word in hooked_letters.words() {
+    letters_alike = word.char_list()
+    plain = letters_alike[0]
+    for c in letters_alike + letters_alike.map(small => unicode.upper_char(small)) {
+      expect (c, is_one_guest("Sa{plain}", "Sa{c}")) == (c, true)
+    }
+  }
+}
+
 test "no punctuation or space in Unicode makes a second guest" {
   for code in 0..0x2_0000 {
     c = Char.of(u32(code)) else continue
