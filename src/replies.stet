@@ -1,5 +1,6 @@
 // The wording of replies. A reply is any number of rows that begin with "* ", and then one line
 // that begins with "OK" or "ERR".
+import ./chain { Move }
 import ./layout { Change, Household, Table }
 import ./merge { Conflict }
 import ./plan { Fault }
@@ -8,6 +9,10 @@ import ./rejection { Rejection }
 pub fn listing(rows: [Text]) -> Text { with_rows(rows, "OK {rows.size}") }
 
 pub fn page(rows: [Text], left: Size) -> Text { with_rows(rows, "OK {rows.size} left={left}") }
+
+pub fn suggestion(moves: [Move]) -> Text {
+  listing(moves.map(move => "move {move.household} from {move.from else "-"} to {move.to}"))
+}
 
 fn with_rows(rows: [Text], last_line: Str) -> Text {
   claim result.bytes == rows.flat_map(row => "* " + row.bytes + "\n") + last_line.bytes

@@ -4,6 +4,7 @@ import server/rules
 import ./chain { Move }
 import ./commands
 import ./cursors { Cursor, Order }
+import ./layout { Layout }
 import ./names { Id }
 import ./protocol { Command, PageSize }
 import ./queries
@@ -37,6 +38,15 @@ pub fn Session.respond(edit self, line: [u8]) -> Text {
   claim before commands.run(_, member, _) { old @caller is :member(me) and member == me.name }
   claim before State.draft(_, member) { old @caller is :member(me) and member == me.name }
 
+  // ACCEPT follows the moves that were kept, and any other write is the one that was asked for.
+  claim before commands.run(_, _, command) {
+    match protocol.parse(line) {
+      :accept => old @suggestion is some(moves) and command == :follow(moves)
+      :command(asked) => command == asked
+      else => false
+    }
+  }
+
   // Nothing disturbs a cursor but a FETCH or a CLOSE that names it.
   claim every number, cursor in old @cursors {
     identical(@cursors.get(number), some(cursor))
@@ -46,7 +56,7 @@ pub fn Session.respond(edit self, line: [u8]) -> Text {
   match protocol.parse(line) {
     :query(query) => queries.run(database.state(), @member().name, query)
     :command(command) => save(@member(), command)
-    :suggest(household, table) => @suggest(household, table)
+    :suggest(household, table) => @suggest(database.state().view(@member().name), household, table)
     :accept => save(@member(), :follow(@suggestion.take() else fail Rejection.no_suggestion))
     :open(order) => @open(database.state(), order)
     :fetch(number, count) => @fetch(number, count)
@@ -96,14 +106,22 @@ fn Session.fetch(edit self, number: Int, count: PageSize) -> Text {
   replies.page(rows, cursor.remaining())
 }
 
-fn Session.suggest(edit self, household: Id, table: Id?) -> Text {
+fn Session.suggest(edit self, view: Layout, household: Id, table: Id?) -> Text {
+  // What's shown, and kept for ACCEPT, does what was asked.
+  claim if succeeds {
+    @suggestion is some(moves)
+      and suggestions.seats_as_asked(moves, view, household, table)
+      and result == replies.suggestion(moves)
+  } else {
+    @suggestion is none
+  }
+
   @suggestion = none  // If this one fails, ACCEPT mustn't follow an earlier one.
-  view = database.state().view(@member().name)
 
   // A search can take a while, so it runs beside the other clients' requests.
   moves = cores.compute(() => suggestions.suggest(view, household, table)) else fail Rejection.busy
   @suggestion = moves
-  replies.listing(moves.map(move => "move {move.household} from {move.from else "-"} to {move.to}"))
+  replies.suggestion(moves)
 }
 
 fn save(member: Member, command: Command) -> Text {

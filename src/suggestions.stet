@@ -26,6 +26,8 @@ pub fn suggest(view: Layout, household: Id, table: Id?) -> List<Move> {
       }
   }
 
+  claim if succeeds { seats_as_asked(result, view, household, table) }
+
   edits.check_household(view, household)
   if table is some(id) { edits.check_table(view, id) }
   moves = find_moves(view, household, table)
@@ -38,6 +40,18 @@ pub fn suggest(view: Layout, household: Id, table: Id?) -> List<Move> {
 
   proof plan.moves_make_no_twins(view, after.layout)
   moves
+}
+
+// The same, read from the moves as a member sees them. There are none only if there's nothing to
+// do.
+pub spec fn seats_as_asked(moves: [Move], view: Layout, household: Id, table: Id?) -> Bool {
+  present = view.seats.get(household)?.table
+  if table is some(asked) {
+    (present == asked or any move in moves { move.household == household })
+      and every move in moves { move.household != household or move.to == asked }
+  } else {
+    any move in moves { move.household == household and move.to != present }
+  }
 }
 
 fn find_moves(view: Layout, household: Id, table: Id?) -> List<Move> {
