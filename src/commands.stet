@@ -42,6 +42,22 @@ pub fn run(edit state: State, member: Str, command: Command) -> Text {
       }
   }
 
+  // An edit or an ACCEPT is stored as it was asked for, and DISCARD ends the draft.
+  claim if succeeds and (old state).is_valid() and (old state).view(member) returns before {
+    match command {
+      :change(request) => if edits.changes_for(before, request) returns changes
+          and before.changed_by(changes) returns after {
+        state.stores(member, after, old state, (old state).base_of(member))
+      }
+      :follow(moves) => if suggestions.follow(before, moves) returns changes
+          and before.changed_by(changes) returns after {
+        state.stores(member, after, old state, (old state).base_of(member))
+      }
+      :discard => not state.has_draft(member)
+      :commit | :rebase => true
+    }
+  }
+
   match command {
     :change(request) => {
       state.edit_draft(member, view => edits.changes_for(view, request))
