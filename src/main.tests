@@ -1,7 +1,7 @@
 // These tests run the real main on a simulated network, disk and clock.
 import random
 import tasks
-import server/scenarios { power_loss, set_disk_fault, start, wait, write_bytes }
+import server/scenarios { power_loss, run_command, set_disk_fault, start, wait, write_bytes }
 import ./commands { random_line }
 import ./helpers { household }
 
@@ -39,6 +39,7 @@ test "a client without a good token is turned away, and its later lines aren't r
     for (first_line, refusal) in [
       ("TABLES", "login"),
       ("LOGIN", "login"),
+      ("HELLO {token_of("ada")}", "login"),
       ("LOGIN ada", "denied"),
       ("LOGIN {token_of("ada").lower_ascii()}", "denied"),
     ] {
@@ -49,6 +50,15 @@ test "a client without a good token is turned away, and its later lines aren't r
 
     log_in("ada")
     expect send("ada", "TABLES") == "OK 0"
+  })
+}
+
+test "the server won't start if an usher's token is also a member's" {
+  settings = ["COMMITTEE=ada:{token_of("ada")}", "USHERS=door:{token_of("ada")}"]
+  scenarios.run(main, autostart: false, settings: settings.map(setting => setting[..]), () => {
+    ended = run_command("--listen 127.0.0.1:8090")
+    expect ended.exit_code == 2
+    expect ended.stderr.contains("USHERS and COMMITTEE can't share a token")
   })
 }
 
@@ -244,6 +254,44 @@ test "a cursor shows no draft, and keeps to its plan while others commit" {
     expect send("ada", "FETCH 2 1") == "* t1 obi obi 1\nOK 1 left=3"
     expect send("ada", "FETCH 1 9") == "* - eze eze 2\n* - obi obi 1\n* - obi obi 2\nOK 3 left=0"
     expect send("ada", "FETCH 1 9") == "OK 0 left=0"
+  })
+}
+
+// Returns the reply to OPEN, and then every guest's row.
+fn read_list(connection: Str, order: Str, page_size: Int) -> List<Text> {
+  var lines: List<Text> = [send(connection, "OPEN {order}")]
+  loop {
+    page = send(connection, "FETCH 1 {page_size}")
+    lines.extend(page.lines().filter(line => line.starts_with("* ")).map(line => copy line))
+    if page.ends_with(" left=0") { return lines }
+    expect page.starts_with("* ")
+  }
+}
+
+test "a list that's read during a commit is all of the version that it names" {
+  head_start = each(0ms, 1ms, 1s)
+  with_server(() => {
+    set_up_hall()
+    log_in("door")
+    send_all("ada", ["SEAT obi t1", "DROP HOUSEHOLD ade", household("uche", 1)])
+    (committed, by_name, by_table) = simulate(
+      only: [],
+      () => tasks.all(
+        () => send("ada", "COMMIT"),
+        () => read_list("door", "name", 1),
+        () => {
+          _ = tasks.sleep(head_start)
+          read_list("bola", "table", 4)
+        },
+      ),
+    )
+
+    (ade, eze) = ("* - ade ade 1|* - ade ade 2", "* - eze eze 1|* - eze eze 2")
+    (obi, uche) = ("* t1 obi obi 1|* t1 obi obi 2", "* - uche uche 1")
+    first = "OK 1 version=1 guests=6|{ade}|{eze}|* - obi obi 1|* - obi obi 2"
+    expect committed == "OK 2"
+    expect [first, "OK 1 version=2 guests=5|{eze}|{obi}|{uche}"].has(by_name.join("|"))
+    expect [first, "OK 1 version=2 guests=5|{obi}|{eze}|{uche}"].has(by_table.join("|"))
   })
 }
 
