@@ -105,18 +105,29 @@ pub fn State.draft(self, member: Str) -> Draft {
     result.changes.strictly_sorted((a, b) => a.slot().words() < b.slot().words())
   }
 
-  rows = @changes.all().under(member).to_list()
-  changes = rows.map(row => row.1)
-  proof if @is_valid() {
-    keys = rows.map(row => row.0)
-    prove every i in 0..rows.size { keys[i] == (member, changes[i].slot().words()) }
-    prove every j in 0..rows.size {
-      every i in 0..j { keys[i] < keys[j] }
+  // A proof can follow this loop's order. `to_list()` would do too, but it copies every key.
+  var changes = List<Change>()
+  for row in @changes.all().under(member) {
+    invariant if @is_valid() {
+      every done: Change {
+        key = (member, done.slot().words())
+        changes.has(done) == (@changes.row(key) == done and not _rest.rows_left().has(key))
+      }
     }
 
-    prove every j in 0..rows.size {
-      every i in 0..j { changes[i].slot().words() < changes[j].slot().words() }
+    invariant if @is_valid() {
+      changes.strictly_sorted((a, b) => a.slot().words() < b.slot().words())
     }
+
+    invariant if @is_valid() {
+      every key: (Text, Text) {
+        if _rest.rows_left().has(key) {
+          key.0 == member and every done in changes { done.slot().words() < key.1 }
+        }
+      }
+    }
+
+    changes.push(row.value())
   }
 
   Draft { base: @plan_at(@base_version(member)), changes }
