@@ -20,9 +20,7 @@ pub fn changes_for(before: Layout, moves: [Move]) -> List<Change>? {
 
   changes = moves.map(move => Change.seat(move.household, Seat { table: move.to }))
 
-  prove every change in changes { is_allowed_change(before, change) }
   proof if before.changed_by(changes) returns after {
-    allowed_changes_are_considerate(before, after, changes)
     changes_make_the_moves(before, after, changes, moves)
   }
 
@@ -65,22 +63,6 @@ spec fn keeps_place(before: Layout, seat: Seat, after: Seat?) -> Bool {
     })
 }
 
-spec fn is_allowed_change(before: Layout, change: Change) -> Bool {
-  change is :seat(id, after)
-    and if before.seats.get(id) is some(seat) { keeps_place(before, seat, after) }
-}
-
-proof fn allowed_changes_are_considerate(before: Layout, after: Layout, changes: [Change]) {
-  require layout.holds_changes(after, before, changes)
-  require every change in changes { is_allowed_change(before, change) }
-  claim is_considerate(before, after)
-
-  prove every id, seat in before.seats { keeps_place(before, seat, after.seats.get(id)) } by {
-    prove after.entry(:seat(id)) == before.entry(:seat(id))
-      or is_allowed_change(before, after.entry(:seat(id)))
-  }
-}
-
 proof fn changes_make_the_moves(before: Layout, after: Layout, changes: [Change], moves: [Move]) {
   require layout.holds_changes(after, before, changes)
   require changes.size == moves.size
@@ -93,7 +75,6 @@ proof fn changes_make_the_moves(before: Layout, after: Layout, changes: [Change]
 
   prove every i, move in moves { after.seats.get(move.household)?.table == move.to } by {
     prove changes[i].slot() == :seat(move.household)
-    prove changes.has(after.entry(:seat(move.household)))
   }
 
   prove every id: Id {

@@ -79,6 +79,7 @@ fn entries_of(layout: Layout, households: [Id]) -> List<Entry> {
 
   var entries = List<Entry>()
   for at, household in households {
+    // Each guest of the households so far has been listed as often as their household.
     invariant every entry: Entry {
       entries.count_of(entry)
         == if is_guest(entry, layout) { households[..at].count_of(entry.household) } else { 0 }

@@ -41,6 +41,8 @@ pub fn commands_keep_secrets(
   proof state.only_own_rows_are_read(one, other, member)
   first = outcome_of_command(edit one, member, command)
   second = outcome_of_command(edit other, member, command)
+
+  // One kind of command at a time, which keeps each search small.
   prove if command is :discard { identical(first, second) }
   prove if command is :commit { identical(first, second) }
   prove if command is :rebase { identical(first, second) }

@@ -115,6 +115,7 @@ pub fn State.draft(self, member: Str) -> Draft {
       }
     }
 
+    // The changes so far are in order, and come before each row that's left.
     invariant if @is_valid() {
       changes.strictly_sorted((a, b) => a.slot().words() < b.slot().words())
     }

@@ -122,8 +122,6 @@ pub proof fn only_own_rows_are_read(one: State, other: State, member: Str) {
   claim if one.latest() returns a and other.latest() returns b { identical(a, b) }
 
   if one.draft(member) returns a and other.draft(member) returns b {
-    prove every change in a.changes { b.changes.has(change) }
-    prove every change in b.changes { a.changes.has(change) }
     same_members_sorted(a.changes, b.changes, (x, y) => x.slot().words() < y.slot().words())
   }
 }

@@ -46,7 +46,6 @@ pub proof fn twins_ignore_order(one: Layout, other: Layout, earlier: [Layout]) {
   claim has_no_new_twins(other, earlier)
 
   prove every id: Id { one.entry(:household(id)) == other.entry(:household(id)) }
-  prove every id, household in other.households { one.households.get(id) == household }
 }
 
 // Returns a layout's faults, without the twins that one of the earlier layouts already had.
@@ -88,7 +87,6 @@ fn spellings_in(layout: Layout, involved: Set<Id>) -> List<Spelling> {
       is_listed(spelling, layout) and not _rest.has(spelling.household)
     }
 
-    invariant spellings.all_distinct(spelling => (spelling.household, spelling.position))
     invariant every other_id, other in layout.households {
       if involved.has(other_id) and not _rest.has(other_id) {
         has_guests(spellings, other_id, other, other.guests.size)
@@ -107,7 +105,6 @@ fn spellings_in(layout: Layout, involved: Set<Id>) -> List<Spelling> {
           }
       }
 
-      invariant spellings.all_distinct(spelling => (spelling.household, spelling.position))
       invariant every other_id, other in layout.households {
         if involved.has(other_id) and other_id != id and not later.has(other_id) {
           has_guests(spellings, other_id, other, other.guests.size)
