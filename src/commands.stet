@@ -1,6 +1,7 @@
 // The commands that write. Each runs as one change to the store, which is undone if it's rejected.
 import ./edits
 import ./protocol { Command }
+import ./rebase
 import ./replies
 import ./state { State }
 import ./suggestions
@@ -42,6 +43,13 @@ pub fn run(edit state: State, member: Str, command: Command) -> Text {
       }
   }
 
+  // REBASE stores what it kept, and replies with what it gave up.
+  claim if command is :rebase and succeeds and (old state).is_valid() {
+    rebase.rebase((old state).draft(member), (old state).latest().layout) is some(rebased)
+      and state.stores(member, rebased.layout, old state, state.version)
+      and result == replies.changes(rebased.dropped)
+  }
+
   // An edit or an ACCEPT is stored as it was asked for, and DISCARD ends the draft.
   claim if succeeds and (old state).is_valid() and (old state).view(member) returns before {
     match command {
@@ -71,7 +79,7 @@ pub fn run(edit state: State, member: Str, command: Command) -> Text {
       state.commit(member)
       "OK {state.version}"
     }
-    :rebase => replies.listing(state.rebase(member).map(change => replies.change_row(change)))
+    :rebase => replies.changes(state.rebase(member))
     :discard => {
       state.discard(member)
       "OK"

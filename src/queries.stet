@@ -14,7 +14,7 @@ pub fn run(state: State, member: Str, query: Query) -> Text {
   match query {
     :status =>
       "OK latest={state.version} base={state.base_version(member)} changes={draft.changes.size}"
-    :diff => listing(draft.changes.map(change => replies.change_row(change)))
+    :diff => replies.changes(draft.changes)
     :tables => listing(table_rows(layout))
     :households(none) => list_households(layout, _ => true)
     :households(some(table)) => {

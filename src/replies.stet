@@ -27,7 +27,9 @@ pub fn flag(word: Str, applies: Bool) -> Text {
   if applies { " {word}" } else { "" }
 }
 
-pub fn change_row(change: Change) -> Text {
+pub fn changes(list: [Change]) -> Text { listing(list.map(change => change_row(change))) }
+
+fn change_row(change: Change) -> Text {
   value: Text = match change {
     :table(_, some(table)) => table_words(table)
     :household(_, some(household)) => household_words(household)

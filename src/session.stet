@@ -47,6 +47,9 @@ pub fn Session.respond(edit self, line: [u8]) -> Text {
     }
   }
 
+  // Only a SUGGEST or an ACCEPT replaces them.
+  claim @suggestion == old @suggestion or protocol.parse(line) is :suggest(_, _) | :accept
+
   // Nothing disturbs a cursor but a FETCH or a CLOSE that names it.
   claim every number, cursor in old @cursors {
     identical(@cursors.get(number), some(cursor))
