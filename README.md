@@ -74,15 +74,28 @@ Two names are the same guest exactly when they have the same letters and digits 
 An earlier release may have saved one guest under two such spellings, in the plan or in a draft. **Both stay, with their seats, until a member drops either, and no commit that would keep both is accepted.** Meanwhile the lists show both, and drafts can be edited as usual. `COMMIT` names each such guest in a `duplicate` row. Use `DROP HOUSEHOLD` or `SET HOUSEHOLD` to drop one spelling or tell the two apart, and commit again. If two members each drop a different one, the second gets a `clash`, so that the guest isn't lost.
 
 ## What's proved
-- **Every commit makes a plan that keeps the seating rules.** No table exceeds its chairs or a side's share, and no guest is listed twice. Keep-apart pairs don't share a table, companions do, and only honored households sit at a table of honor. The rules are checked on every commit, and the check is proved to accept exactly the plans that keep them. A plan that an earlier release saved is checked when it's read, for every rule but the one against listing a guest twice. Which spellings count as the same guest is only tested.
-- **A merge takes all of a draft's changes, and overwrites nothing that was committed since the draft began.** It's refused exactly when both changed one thing differently, or the result would break a rule. If the draft began from a plan with a guest under two spellings, it's also refused when each side dropped a different one, and finding those is only tested. Storing a draft's changes, finding the plan that it began from, and the quotas that can also refuse a commit are only tested.
-- **A suggestion keeps those rules, and changes only seats.** A guest whom the draft already has under two spellings stays so. It never unseats anyone, moves a pinned household or takes one from a table of honor to an ordinary one. Each suggestion is checked for this before it's shown, and that check is proved. A household has just one seat, so it can't be split. That the moves seat the household where you asked is only tested.
+- **Every commit makes a plan that keeps the seating rules.** No table exceeds its chairs or a side's share, and no guest is listed twice. Keep-apart pairs don't share a table, companions do, and only honored households sit at a table of honor. The rules are checked on every commit, and the check is proved to accept exactly the plans that keep them.
+- **The rule against two places holds of the names that are shown.** Guests are compared by a key that's saved with each name, and no command stores a guest under any key but their name's. Which spellings give the same key is only tested.
+- **`COMMIT` stores all of your draft, and overwrites nothing that was committed since it began.** The next version is the merge of your own changes, from the plan that they were made to, into the latest plan. It's refused exactly when both sides changed one thing differently, or the result would break a rule or a quota. If the draft began from a plan with a guest under two spellings, it's also refused when each side dropped a different one, and finding those is only tested.
+- **No other command changes the committed plan, and none changes another member's draft.** A command that's refused changes nothing.
+- **A draft keeps the seating rules, and no edit, `ACCEPT` or `REBASE` brings in a new double.** A guest is listed twice only under two spellings that the draft already had, or in a `REBASE` that the latest plan had. An edit's changes are checked for this, and are saved exactly when they keep the rules and the quotas. No edit moves, unseats or drops a pinned household. That an edit makes the changes that its words describe is only tested.
+- **`REBASE` keeps only your own changes, and none that would overwrite a commit.** Each of the others is in its reply, unless it's already committed. That it gives up only what conflicts is only tested.
+- **A suggestion seats the household where you asked,** or with no table named, at one where it isn't already. It keeps the seating rules and changes only seats. It never unseats anyone, moves a pinned household or takes one from a table of honor to an ordinary one. A household has just one seat, so it can't be split. Each suggestion is checked for all this before it's shown, and that check is proved. `ACCEPT` makes just the moves that were shown, or none. That the search finds a chain when there is one is only tested.
+- **An usher's list has each guest of one committed plan exactly once, at their table,** whatever the pages' sizes and whatever is sent or committed in between. `OPEN` takes the latest plan, and each page begins where the last one ended. A guest who was saved under two spellings is listed under both. The lists' order is only tested.
+- **No reply to a query or a write depends on another member's draft,** and nor does a refusal. That's proved of one request at a time. No request, including `SUGGEST`, reads a draft but the sender's own, so an usher's reads none. Whole conversations are only tested, and nothing covers how long a reply takes.
+
+### Where the proofs stop
+- They take the store's word that it gives back the rows that were put in it. That a confirmed write survives a crash is only tested.
+- They assume that what an earlier release saved fits together, and that its guests have their names' keys. Every command is proved to keep that so.
+- They say nothing of a request that panics, which ends its connection and saves nothing.
+- Signing in, parsing a line, passing a read's arguments to the code that answers it, and the wording of most replies are only tested. So are the quotas' numbers.
 
 ## What's only tested or checked
-- A draft goes through the same check of the rules at every edit, and a suggestion is checked again at `ACCEPT`. Two spellings that were already saved are let through.
-- Names are typed with random case, marks, punctuation and spacing, to test which are one guest.
+- At run time, the store refuses a change that loses a plan that's in use, or adds a version with a guest twice. A saved plan is checked when it's read, for every rule but the one against listing a guest twice.
+- Names are typed with random case, marks, punctuation and spacing, to test which are one guest. So is each Latin letter with a hook or a stroke in Unicode 14. Another test fails if any character's saved key changes.
 - Saved guests with two spellings are tested by examples and random commands, and test/restart.sh opens data that the first release wrote.
 - The search is compared with trying every seating in small halls, where it finds a shortest chain whenever there is one.
 - Drafts, commits, rebases and the lists' contents are compared with a plain model, on random commands from three members.
-- Simulations cover commits that race, crashes, power failures and a full disk.
-- Examples cover parsing, sign-in, privacy, pins against moves by hand, the lists' order and the quotas. test/largest.py runs 20,000 guests through the built server.
+- A member and an usher send the same random requests with and without someone else's draft, and have to get the same replies.
+- Simulations cover commits that race each other or a list, crashes, power failures and a full disk.
+- Examples cover parsing, sign-in, each edit, the lists' order and the quotas. test/largest.py runs 20,000 guests through the built server.
