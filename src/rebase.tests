@@ -73,3 +73,23 @@ test "a rebase stops when its work is used up" {
   state = overtaken(["SEAT ade t2", "SEAT eze t1"], ["PIN ade"])
   expect rebase(state.draft("ada"), state.latest().layout, max_work: 1) is none
 }
+
+test "a guest whose move to another household is given up stays in the old one" {
+  var state = overtaken(
+    ["SET HOUSEHOLD eze bride: eze 1; eze 2", "SET HOUSEHOLD uche bride: uche 1; eze 3"],
+    ["SET HOUSEHOLD uche groom: uche 1"],
+  )
+  expect send(edit state, "REBASE")
+    == "* household uche bride: uche 1; eze 3\n* household eze bride: eze 1; eze 2\nOK 2"
+  expect send(edit state, "SHOW eze").contains("\n* guest eze 3\n")
+}
+
+test "a household whose new id was taken keeps its old one, with its seat and its requests" {
+  var state = overtaken(
+    ["DROP HOUSEHOLD ade", "ADD HOUSEHOLD bank bride: ade 1; ade 2", "SEAT bank t1"],
+    ["ADD HOUSEHOLD bank groom: Musa"],
+  )
+  expect send(edit state, "REBASE").ends_with("OK 5")
+  expect send(edit state, "HOUSEHOLDS t1") == "* ade bride 2 at t1\nOK 1"
+  expect send(edit state, "REQUESTS") == "* apart ade uche\nOK 1"
+}
