@@ -130,3 +130,27 @@ test "drafts, commits and lists agree with a model that keeps whole copies" (see
     expect cursor.fetch(100).sorted() == expected_list(model.latest)
   }
 }
+
+fn guests_of(layout: Layout) -> Set<Text> {
+  Set.of(layout.households.values().flat_map(home => home.guests.map(guest => copy guest.name)))
+}
+
+// There are few guests, so they often pass from one household to another.
+fn random_listing(edit rng: random.Rng) -> Text {
+  guests = List.filled_by(1 + rng.below(3), _ => "guest {rng.below(8)}").join("; ")
+  "{["ADD", "SET", "SET"][rng.below(3)]} HOUSEHOLD h{rng.below(5)} bride: {guests}"
+}
+
+test "no commit or rebase loses a guest who is in both the draft and the latest plan" (seed: u64) {
+  set_time_limit(120s)
+  var rng = random.new(seed), state = State.new()
+  for _ in 0..300 {
+    member = members[rng.below(members.size)]
+    line = if rng.below(2) == 0 { random_listing(edit rng) } else { random_line(edit rng) }
+    in_both = guests_of(state.view(member)).intersection(guests_of(state.latest().layout))
+    _ = send_as(edit state, member, line)
+    if line is "COMMIT" | "REBASE" {
+      expect (line, in_both.difference(guests_of(state.view(member))).keys()) == (line, [])
+    }
+  }
+}

@@ -49,6 +49,12 @@ pub spec fn Layout.has_true_keys(self) -> Bool {
   every _, household in @households { household.has_true_keys() }
 }
 
+pub spec fn Layout.lists_guest(self, identity: Str) -> Bool {
+  any _, household in @households {
+    any guest in household.guests { guest.identity() == identity }
+  }
+}
+
 pub fn Layout.table_of(self, household: Id) -> read Id? { @seats.get(household)?.table }
 
 pub fn Layout.is_pinned(self, household: Id) -> Bool { @seats.get(household)?.is_pinned else false }

@@ -28,6 +28,17 @@ pub fn rebase(draft: Draft, latest: Layout, max_work: Int = usual_max_work) -> R
     }
   }
 
+  // A guest who is in both the draft and the latest plan is still listed, in whatever household.
+  claim if result is some(rebased) {
+    every _, household in latest.households {
+      every guest in household.guests {
+        if draft.view().lists_guest(guest.identity()) {
+          rebased.layout.lists_guest(guest.identity())
+        }
+      }
+    }
+  }
+
   // No change is lost without its owner being told.
   claim if result is some(rebased) {
     every change in draft.changes {
