@@ -17,14 +17,15 @@ SPEC.md is a brief, so these are our readings of it. The owner may want others.
 5. A suggestion never splits a household, shifts a pinned elder, takes anyone's place of honor or leaves anyone without a seat.
 6. A commit saves all of my draft or none of it, never overwrites what someone else committed meanwhile, and isn't lost once it's confirmed.
 7. Nobody else sees my draft, and an usher's list shows one committed plan, with each guest on it once (but see rule 2).
-8. No guest, seat or draft that an earlier release saved is lost.
+8. Neither a commit nor a rebase removes a guest who is in both my draft and the latest plan.
+9. No guest, seat or draft that an earlier release saved is lost.
 
 ## Other rules
 - Every member may change every household and table, on either side. Each has one draft, which all their connections share.
 - A draft doesn't see later commits until it's rebased. One whose changes are all undone ends, and its owner sees the latest plan again.
 - Only a draft's net changes are merged. Two drafts that make the same change agree, and a pin counts as a change to the seat.
 - A `COMMIT` with no draft changes nothing, and returns the latest version.
-- In a `REBASE`, what's committed wins. Where a rule is broken, it gives up a move before a request, a table or a household. If it gives up adding or dropping a household, the changes to that household's seat and requests go too.
+- In a `REBASE`, what's committed wins. Where a rule is broken, it gives up a move before a request, a table or a household. If it gives up adding or dropping a household, the changes to that household's seat and requests go too. If it gives up a guest's move into one household, it gives up the change that took them out of the other.
 - A `REBASE` keeps both spellings of a guest if the draft or the latest plan already has both. If each has one, the draft's is given up like any other duplicate.
 - A `REBASE` that would take more than a few seconds gets `ERR tangled`, and changes nothing. That takes hundreds of moves that each rely on the last.
 - Companions of companions move as one party. Households can become companions only while they're at one table or both waiting.

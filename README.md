@@ -79,7 +79,7 @@ An earlier release may have saved one guest under two such spellings, in the pla
 - **`COMMIT` stores all of your draft, and overwrites nothing that was committed since it began.** The next version is the merge of your own changes, from the plan that they were made to, into the latest plan. It's refused exactly when both sides changed one thing differently, or the result would break a rule or a quota. If the draft began from a plan with a guest under two spellings, it's also refused when each side dropped a different one, and finding those is only tested.
 - **No other command changes the committed plan, and none changes another member's draft.** A command that's refused changes nothing.
 - **A draft keeps the seating rules, and no edit, `ACCEPT` or `REBASE` brings in a new double.** A guest is listed twice only under two spellings that the draft already had, or in a `REBASE` that the latest plan had. An edit's changes are checked for this, and are saved exactly when they keep the rules and the quotas. No edit moves, unseats or drops a pinned household. That an edit makes the changes that its words describe is only tested.
-- **`REBASE` keeps only your own changes, and none that would overwrite a commit.** Each of the others is in its reply, unless it's already committed. That it gives up only what conflicts is only tested.
+- **`REBASE` keeps only your own changes, and none that would overwrite a commit.** Each of the others is in its reply, unless it's already committed. A guest who is in both your draft and the latest plan is still listed afterward, even if you were moving them to another household. That it gives up only what conflicts is only tested.
 - **A suggestion seats the household where you asked,** or with no table named, at one where it isn't already. It keeps the seating rules and changes only seats. It never unseats anyone, moves a pinned household or takes one from a table of honor to an ordinary one. A household has just one seat, so it can't be split. Each suggestion is checked for all this before it's shown, and that check is proved. `ACCEPT` makes just the moves that were shown, or none. That the search finds a chain when there is one is only tested.
 - **An usher's list has each guest of one committed plan exactly once, at their table,** whatever the pages' sizes and whatever is sent or committed in between. `OPEN` takes the latest plan, and each page begins where the last one ended. A guest who was saved under two spellings is listed under both. The lists' order is only tested.
 - **No reply to a query or a write depends on another member's draft,** and nor does a refusal. That's proved of one request at a time. No request, including `SUGGEST`, reads a draft but the sender's own, so an usher's reads none. Whole conversations are only tested, and nothing covers how long a reply takes.
@@ -95,7 +95,7 @@ An earlier release may have saved one guest under two such spellings, in the pla
 - Names are typed with random case, marks, punctuation and spacing, to test which are one guest. So is each Latin letter with a hook or a stroke in Unicode 14. Another test fails if any character's saved key changes.
 - Saved guests with two spellings are tested by examples and random commands, and test/restart.sh opens data that the first release wrote.
 - The search is compared with trying every seating in small halls, where it finds a shortest chain whenever there is one.
-- Drafts, commits, rebases and the lists' contents are compared with a plain model, on random commands from three members.
+- Drafts, commits, rebases and the lists' contents are compared with a plain model, on random commands from three members. Random commands also test that a commit loses no guest who is in both the draft and the latest plan.
 - A member and an usher send the same random requests with and without someone else's draft, and have to get the same replies.
 - Simulations cover commits that race each other or a list, crashes, power failures and a full disk.
 - Examples cover parsing, sign-in, each edit, the lists' order and the quotas. test/largest.py runs 20,000 guests through the built server.

@@ -53,6 +53,7 @@ pub fn rebase(draft: Draft, latest: Layout, max_work: Int = usual_max_work) -> R
 
   // Twins that either side already has are no conflict, and giving one up would lose a guest.
   earlier = [draft.view(), latest]
+  invited = identities_in(earlier[0])
 
   // Giving up one change can break a rule that another relied on, so it may take several rounds.
   var work = 0
@@ -75,8 +76,14 @@ pub fn rebase(draft: Draft, latest: Layout, max_work: Int = usual_max_work) -> R
       + merged.wishes.size
       + merged.guest_count()
     faults = twins.excuse(plan.faults_of(merged), merged, earlier)
-    if faults.is_empty() { return Rebased { layout: merged, kept, dropped } }
-    culprits = culprits_of(faults, merged, latest)
+    if not faults.is_empty() {
+      culprits = culprits_of(faults, merged, latest)
+      continue
+    }
+
+    work += merged.guest_count() + latest.guest_count()
+    culprits = homes_of_lost_guests(merged, latest, invited)
+    if culprits.is_empty() { return Rebased { layout: merged, kept, dropped } }
   }
 
   none
@@ -108,6 +115,43 @@ fn goes(change: Change, slots: Set<Slot>, households: Set<Id>) -> Bool {
     :wish(pair, _) => households.has(pair.first) or households.has(pair.second)
     :table(_, _) | :household(_, _) => false
   }
+}
+
+// It takes two changes to move a guest to another household. If the one that adds them is given up,
+// the one that removes them has to go too. Returns the households that such guests were leaving.
+fn homes_of_lost_guests(merged: Layout, latest: Layout, invited: Set<Text>) -> Set<Slot> {
+  claim if result.is_empty() {
+    every _, household in latest.households {
+      every guest in household.guests {
+        if invited.has(guest.identity()) { merged.lists_guest(guest.identity()) }
+      }
+    }
+  }
+
+  lost = invited.difference(identities_in(merged))
+  var homes = Set<Slot>()
+  for id, household in latest.households {
+    if household.guests.any(guest => lost.has(guest.identity())) { homes.add(:household(id)) }
+  }
+
+  homes
+}
+
+fn identities_in(layout: Layout) -> Set<Text> {
+  claim every identity: Text { result.has(identity) == layout.lists_guest(identity) }
+
+  var identities = Set<Text>()
+  for _, household in layout.households {
+    invariant every identity: Text {
+      identities.has(identity) == any id, done in layout.households {
+        not _rest.has(id) and any guest in done.guests { guest.identity() == identity }
+      }
+    }
+
+    identities.extend(household.guests.map(guest => guest.identity()))
+  }
+
+  identities
 }
 
 // Picks one change to give up for each fault.
