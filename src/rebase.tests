@@ -93,3 +93,11 @@ test "a household whose new id was taken keeps its old one, with its seat and it
   expect send(edit state, "HOUSEHOLDS t1") == "* ade bride 2 at t1\nOK 1"
   expect send(edit state, "REQUESTS") == "* apart ade uche\nOK 1"
 }
+
+// The ligature is three bytes long, and stands for four words.
+test "names that take longer to compare use up more of a rebase's work" {
+  (name, is_finished) = each(("Ojo", true), ("\u{fdfa}".repeat(40), false))
+  state = overtaken(["SEAT ade t2", "SEAT eze t1"], ["PIN ade", "ADD HOUSEHOLD bank bride: {name}"])
+  rebased = rebase(state.draft("ada"), state.latest().layout, max_work: 40)
+  expect (rebased is not none) == is_finished
+}
