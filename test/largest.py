@@ -1,44 +1,11 @@
 #!/usr/bin/env python3
 # Runs the largest wedding that the quotas allow through the built server: 2,000 full tables and
-# 20,000 guests, with the longest ids and names. The test runner sets PROGRAM and PORT.
-import os
-import socket
-import subprocess
+# 20,000 guests, with the longest ids and names.
 import sys
 
+from support.server import Client, start_server
+
 TABLES = 2000
-PORT = int(os.environ["PORT"])
-
-
-def token(name):
-    return f"{name}-token-that-is-only-for-tests"
-
-
-def start_server():
-    committee = ",".join(f"{name}:{token(name)}" for name in ["ada", "bola"])
-    server = subprocess.Popen(
-        [os.environ["PROGRAM"], "--listen", f"127.0.0.1:{PORT}", "--data", "data"],
-        env=dict(os.environ, COMMITTEE=committee),
-        stdout=subprocess.PIPE,
-    )
-    assert server.stdout.readline().startswith(b"listening"), "the server didn't start"
-    return server
-
-
-class Client:
-    def __init__(self, name):
-        connection = socket.create_connection(("127.0.0.1", PORT), timeout=120)
-        self.stream = connection.makefile("rw", encoding="utf-8")
-        self.check(f"LOGIN {token(name)}", f"OK {name}")
-
-    # Sends a request, checks the last line of the reply, and returns the rows before it.
-    def check(self, request, expected="OK"):
-        print(request, file=self.stream, flush=True)
-        rows = []
-        while (line := self.stream.readline().rstrip("\n")).startswith("* "):
-            rows.append(line[2:])
-        assert line == expected, f"{request[:100]} gave {line!r} and not {expected!r}"
-        return rows
 
 
 def table(number):
