@@ -27,7 +27,7 @@ SPEC.md is a brief, so these are our readings of it. The owner may want others.
 - A `COMMIT` with no draft changes nothing, and returns the latest version.
 - In a `REBASE`, what's committed wins. Where a rule is broken, it gives up a move before a request, a table or a household. If it gives up adding or dropping a household, the changes to that household's seat and requests go too. If it gives up a guest's move into one household, it gives up the change that took them out of the other.
 - A `REBASE` keeps both spellings of a guest if the draft or the latest plan already has both. If each has one, the draft's is given up like any other duplicate.
-- A `REBASE` that would take more than a few seconds gets `ERR tangled`, and changes nothing. That takes hundreds of moves that each rely on the last.
+- A `REBASE` that would take more than a few seconds gets `ERR tangled`, and changes nothing. That takes hundreds of moves that each rely on the last, or fewer in a huge plan of very long names.
 - Companions of companions move as one party. Households can become companions only while they're at one table or both waiting.
 - A pair's request has to be dropped before it can ask for the opposite.
 - A pinned household can't be moved, unseated or dropped, even by hand, and it holds its companions too. Any member may unpin it.

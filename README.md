@@ -66,7 +66,7 @@ Ushers may use only the last two rows. Your draft begins with your first edit, a
 
 `ERR` is followed by a reason, which src/rejection.stet explains, or by the rule that would be broken: `chairs`, `share`, `honor`, `apart`, `together`, `duplicate`, `stray_seat` or `stray_request`. A rejected request changes no plan or draft. After `ERR down` or no reply, a write may or may not have been saved, so reconnect and look. It's safe to repeat a `COMMIT`.
 
-A plan holds up to 2,000 tables of 100 chairs, 10,000 households, 20,000 guests and 10,000 requests. An edit takes 1 or 2 ms with 3,000 guests, and about 15 to 20 ms at those limits.
+A plan holds up to 2,000 tables of 100 chairs, 10,000 households, 20,000 guests and 10,000 requests. An edit takes 1 or 2 ms with 3,000 guests, and about 15 to 20 ms at those limits, or up to 150 ms if every name is as slow to compare as a name can be.
 
 ## Who counts as one guest
 Two names are the same guest exactly when they have the same letters and digits in the same order, whatever their case, accents, tone marks, hooks, punctuation or spacing. So `Abdulrahman, Musa` is a `duplicate` of `Abdul-Rahman, Musa`. If they're really two people, add something to tell them apart, as in `Abdulrahman, Musa (Kano)`. A title, a nickname or words in another order make a different name, so the server won't notice that `Eze, Dr Ngozi` or `Ngozi Eze` is `Eze, Ngozi`.
@@ -98,4 +98,4 @@ An earlier release may have saved one guest under two such spellings, in the pla
 - Drafts, commits, rebases and the lists' contents are compared with a plain model, on random commands from three members. Random commands also test that a commit loses no guest who is in both the draft and the latest plan.
 - A member and an usher send the same random requests with and without someone else's draft, and have to get the same replies.
 - Simulations cover commits that race each other or a list, crashes, power failures and a full disk.
-- Examples cover parsing, sign-in, each edit, the lists' order and the quotas. test/largest.py runs 20,000 guests through the built server.
+- Examples cover parsing, sign-in, each edit, the lists' order and the quotas. test/largest.py runs 20,000 guests through the built server, and test/rebase_time.py times the longest `REBASE` with each kind of name.

@@ -11,6 +11,7 @@ pub data Rebased { layout: Layout, kept: List<Change>, dropped: List<Change> }
 // Each round checks the whole plan while other writers wait, so the work has a limit. It's counted
 // in entries checked, and comes to a few seconds.
 const usual_max_work = 15_000_000
+const key_bytes_per_entry = 24  // Comparing this much of a name takes as long as checking an entry.
 
 // Returns none if the conflicts run too deep to undo in that time.
 pub fn rebase(draft: Draft, latest: Layout, max_work: Int = usual_max_work) -> Rebased? {
@@ -74,19 +75,29 @@ pub fn rebase(draft: Draft, latest: Layout, max_work: Int = usual_max_work) -> R
       + merged.tables.size
       + merged.seats.size
       + merged.wishes.size
-      + merged.guest_count()
+      + work_to_compare_guests(merged)
     faults = twins.excuse(plan.faults_of(merged), merged, earlier)
     if not faults.is_empty() {
       culprits = culprits_of(faults, merged, latest)
       continue
     }
 
-    work += merged.guest_count() + latest.guest_count()
+    work += work_to_compare_guests(merged) + work_to_compare_guests(latest)
     culprits = homes_of_lost_guests(merged, latest, invited)
     if culprits.is_empty() { return Rebased { layout: merged, kept, dropped } }
   }
 
   none
+}
+
+// A key can be ten times as long as its name, since some characters stand for whole words.
+fn work_to_compare_guests(layout: Layout) -> Int {
+  var work = 0
+  for _, household in layout.households {
+    work += household.guests.sum(guest => 1 + guest.key.size / key_bytes_per_entry)
+  }
+
+  work
 }
 
 // Removes the changes to these slots, and returns them. If one added or dropped a household, then
