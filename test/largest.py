@@ -61,16 +61,30 @@ def tangle(ada, bola):
     ada.check("STATUS", f"OK latest=2 base=1 changes={TABLES}")
 
 
+# Ushers open all the lists that they may, and the committee can still work.
+def crowd(ada):
+    ushers = [Client("door") for _ in range(30)]
+    for usher in ushers:
+        for cursor, order in enumerate(["name", "table"] * 4, start=1):
+            usher.check(f"OPEN {order}", f"OK {cursor} version=1 guests=20000")
+    ada.check(f"PIN {household(1)}")
+    ada.check("COMMIT", "OK 2")
+    for usher in ushers:
+        usher.check("FETCH 8 1", "OK 1 left=19999")
+
+
 server = start_server()
 try:
     load(Client("ada"))
     server.kill()
     server.wait()
-    server = start_server()
+    server = start_server(STET_MEMORY="512M")
     read_lists(Client("bola"))
     swap(Client("ada"))
     if "--tangle" in sys.argv:  # slow/tangle.sh passes this.
         tangle(Client("ada"), Client("bola"))
+    else:
+        crowd(Client("ada"))
 finally:
     server.kill()
     server.wait()

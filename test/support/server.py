@@ -10,11 +10,11 @@ def token(name):
     return f"{name}-token-that-is-only-for-tests"
 
 
-def start_server(data="data"):
+def start_server(**settings):
     committee = ",".join(f"{name}:{token(name)}" for name in ["ada", "bola"])
     server = subprocess.Popen(
-        [os.environ["PROGRAM"], "--listen", f"127.0.0.1:{PORT}", "--data", data],
-        env=dict(os.environ, COMMITTEE=committee),
+        [os.environ["PROGRAM"], "--listen", f"127.0.0.1:{PORT}", "--data", "data"],
+        env=dict(os.environ, COMMITTEE=committee, USHERS=f"door:{token('door')}", **settings),
         stdout=subprocess.PIPE,
     )
     assert server.stdout.readline().startswith(b"listening"), "the server didn't start"
