@@ -3,7 +3,7 @@
 # 20,000 guests, with the longest ids and names.
 import sys
 
-from support.server import Client, start_server
+from support.server import Busy, Client, start_server
 
 TABLES = 2000
 
@@ -61,9 +61,21 @@ def tangle(ada, bola):
     ada.check("STATUS", f"OK latest=2 base=1 changes={TABLES}")
 
 
-# Ushers open all the lists that they may, and the committee can still work.
+def as_many_ushers_as_fit():
+    ushers = []
+    for _ in range(500):
+        try:
+            ushers.append(Client("door"))
+        except Busy:
+            return ushers
+    raise AssertionError("the server's memory doesn't limit its connections")
+
+
+# However many ushers are let in, each can open all the lists that they may, and the committee can
+# still work.
 def crowd(ada):
-    ushers = [Client("door") for _ in range(30)]
+    ushers = as_many_ushers_as_fit()
+    assert len(ushers) >= 30, f"only {len(ushers)} ushers were let in"
     for usher in ushers:
         for cursor, order in enumerate(["name", "table"] * 4, start=1):
             usher.check(f"OPEN {order}", f"OK {cursor} version=1 guests=20000")

@@ -21,6 +21,11 @@ def start_server(**settings):
     return server
 
 
+# The server has no room for another connection.
+class Busy(Exception):
+    pass
+
+
 class Client:
     def __init__(self, name):
         connection = socket.create_connection(("127.0.0.1", PORT), timeout=120)
@@ -33,5 +38,7 @@ class Client:
         rows = []
         while (line := self.stream.readline().rstrip("\n")).startswith("* "):
             rows.append(line[2:])
+        if line == "ERR busy":
+            raise Busy
         assert line == expected, f"{request[:100]} gave {line!r} and not {expected!r}"
         return rows
