@@ -98,4 +98,4 @@ An earlier release may have saved one guest under two such spellings, in the pla
 - Drafts, commits, rebases and the lists' contents are compared with a plain model, on random commands from three members. Random commands also test that a commit loses no guest who is in both the draft and the latest plan.
 - A member and an usher send the same random requests with and without someone else's draft, and have to get the same replies.
 - Simulations cover commits that race each other or a list, crashes, power failures and a full disk.
-- Examples cover parsing, sign-in, each edit, the lists' order and the quotas. test/largest.py runs 20,000 guests through the built server, and test/rebase_time.py times the longest `REBASE` with each kind of name.
+- Examples cover parsing, sign-in, each edit, the lists' order and the quotas. test/largest.py runs 20,000 guests through the built server, with as many ushers as 512 MB allows, and test/rebase_time.py times the longest `REBASE` with each kind of name.

@@ -1,7 +1,7 @@
 // The ushers' lists. A cursor holds on to one committed plan, so a commit that comes while it's
 // being read can't make it skip a guest or show one twice.
 import ./layout { Layout }
-import ./names { Id }
+import ./names { Guest, Id }
 import ./plan { Plan }
 
 pub type Order = name | table
@@ -13,8 +13,9 @@ pub type Cursor {
 } where position <= entries.size
   claim has_everyone_once(@entries, @plan.layout)
 
-// A guest, by their position in a household.
-data Entry { household: Id, guest: Size }
+// A guest, by their household's position in the plan and their own in the household. A connection's
+// cursors have to fit in the memory that talk.stet allows for it, so this owns no text.
+data Entry { household: Size, guest: Size }
 
 pub fn Cursor.new(take plan: Frozen<Plan>, order: Order) -> Cursor {
   claim identical(result.plan, old plan) and result.position == 0
@@ -43,50 +44,46 @@ pub fn Cursor.fetch(edit self, count: Size) -> List<Text> {
 fn row_for(entry: Entry, layout: Layout) -> Text {
   claim is_row_for(result, entry, layout)
 
-  table = layout.table_of(entry.household) else "-"
-  "{table} {entry.household} {layout.households[entry.household].guests[entry.guest].name}"
+  household = entry.id_in(layout)
+  "{layout.table_of(household) else "-"} {household} {entry.guest_in(layout).name}"
+}
+
+fn Entry.id_in(self, layout: Layout) -> read Id { layout.households.key_at(@household) }
+
+fn Entry.guest_in(self, layout: Layout) -> read Guest {
+  layout.households.value_at(@household).guests[@guest]
 }
 
 fn by_name(layout: Layout) -> List<Entry> {
   claim has_everyone_once(result, layout)
 
-  entries_of(layout, layout.households.keys())
-    .sorted_by(entry => layout.households[entry.household].guests[entry.guest].key[..])
+  entries_of(layout).sorted_by(entry => entry.guest_in(layout).key[..])
 }
 
 // Each household's guests stay together, and those who have no table come last.
 fn by_table(layout: Layout) -> List<Entry> {
   claim has_everyone_once(result, layout)
 
-  households = names.sorted_ids(layout.households).sorted_by(id => {
-    table = layout.table_of(id)
-    (table is none, names.id_order(table else id))
+  entries_of(layout).sorted_by(entry => {
+    household = entry.id_in(layout)
+    table = layout.table_of(household)
+    (table is none, names.id_order(table else household), names.id_order(household))
   })
-
-  prove every id, _ in layout.households { households.count_of(id) == 1 } by {
-    prove layout.households.keys().count_of(id) == 1
-    prove names.sorted_ids(layout.households).count_of(id) == 1
-  }
-
-  entries_of(layout, households)
 }
 
-fn entries_of(layout: Layout, households: [Id]) -> List<Entry> {
-  claim every entry: Entry {
-    result.count_of(entry)
-      == if is_guest(entry, layout) { households.count_of(entry.household) } else { 0 }
-  }
+fn entries_of(layout: Layout) -> List<Entry> {
+  claim has_everyone_once(result, layout)
 
   var entries = List<Entry>()
-  for at, household in households {
-    // Each guest of the households so far has been listed as often as their household.
+  for household in 0..layout.households.size {
+    // Each guest of the households so far has been listed once.
     invariant every entry: Entry {
       entries.count_of(entry)
-        == if is_guest(entry, layout) { households[..at].count_of(entry.household) } else { 0 }
+        == if is_guest(entry, layout) and entry.household < household { 1 } else { 0 }
     }
 
     spec earlier = entries
-    for guest in 0..layout.households[household].guests.size {
+    for guest in 0..layout.households.value_at(household).guests.size {
       invariant every entry: Entry {
         entries.count_of(entry)
           == earlier.count_of(entry)
@@ -109,7 +106,8 @@ spec fn has_everyone_once(entries: [Entry], layout: Layout) -> Bool {
 }
 
 spec fn is_guest(entry: Entry, layout: Layout) -> Bool {
-  layout.households.get(entry.household) is some(household) and entry.guest < household.guests.size
+  entry.household < layout.households.size
+    and entry.guest < layout.households.value_at(entry.household).guests.size
 }
 
 // Each page begins where the last one ended, so pages of any sizes make up the whole list.
@@ -124,10 +122,11 @@ pub spec fn is_next_page(rows: [Text], before: Cursor, after: Cursor) -> Bool {
 
 // A row has a table or "-", a household and a guest's name.
 spec fn is_row_for(row: Str, entry: Entry, layout: Layout) -> Bool {
-  household = layout.households.get(entry.household) else return false
-  guest = household.guests.get(entry.guest) else return false
-  match layout.seats.get(entry.household) {
-    some(seat) => row == seat.table + " " + entry.household + " " + guest.name
-    none => row == "- " + entry.household + " " + guest.name
+  if not is_guest(entry, layout) { return false }
+  id = layout.households.key_at(entry.household)
+  guest = layout.households.value_at(entry.household).guests[entry.guest]
+  match layout.seats.get(id) {
+    some(seat) => row == seat.table + " " + id + " " + guest.name
+    none => row == "- " + id + " " + guest.name
   }
 }
