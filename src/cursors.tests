@@ -50,3 +50,25 @@ test "pages of any size make up the whole list" {
   expect rows == whole_list(order)
   expect cursor.fetch(page_size) == []
 }
+
+// Returns the names in the order of the list by name.
+fn listed(names: [Str]) -> List<Text> {
+  var state = state_after(["ADD HOUSEHOLD h bride: {names.join("; ")}"])
+  expect send(edit state, "COMMIT") == "OK 1"
+  var cursor = Cursor(state.latest(), :name)
+  cursor.fetch(100).map(row => copy row.trim_prefix("- h "))
+}
+
+test "a name is listed under its plain letters, whatever its hooks and apostrophes" {
+  names: List<Str> = [
+    "ʿAbdullahi, Sani",
+    "Bello, Musa",
+    "Ɖossou, Kofi",
+    "Łukasz, Jan",
+    "Sabo, Ali",
+    "Sa'id, Aminu",
+    "Sa‘id, Bala",
+    "Zubair, Ali",
+  ]
+  expect listed(names.reversed()).join("; ") == names.join("; ")
+}
