@@ -52,7 +52,7 @@ test "pages of any size make up the whole list" {
 }
 
 // Returns the names in the order of the list by name.
-fn listed(names: [Str]) -> List<Text> {
+pub fn listed(names: [Str]) -> List<Text> {
   var state = state_after(["ADD HOUSEHOLD h bride: {names.join("; ")}"])
   expect send(edit state, "COMMIT") == "OK 1"
   var cursor = Cursor(state.latest(), :name)

@@ -3,6 +3,7 @@
 import codec
 import random
 import sha256
+import ./cursors { listed }
 import ./helpers { send_as }
 import ./state { State }
 
@@ -117,6 +118,45 @@ test "a letter with a hook or a stroke is the plain letter, in either case" {
       expect (c, is_one_guest("Sa{plain}", "Sa{c}")) == (c, true)
     }
   }
+}
+
+const apostrophes = "' ‘ ’ ‛ ′ ` ´ ＇ ʼ ʻ ʿ ʾ ˈ ˊ ꞌ"
+const word_breaks: List<Text> = [" ", ", ", "-", ". ", "\u{a0}"]
+
+// Types a name of plain words with other forms of their letters, and apostrophes here and there.
+fn decorated(plain: Str, edit rng: random.Rng) -> Text {
+  var name = ""
+  for c in plain.chars {
+    if rng.below(4) == 0 { name.add(any_word_of(apostrophes, edit rng)) }
+    if c == ' ' {
+      name.add(word_breaks[rng.below(word_breaks.size)])
+    } else if rng.below(2) == 0
+        and letters.first_where(row => row.starts_with("{c} ")) is some(row) {
+      name.add(any_word_of(row, edit rng))
+    } else {
+      hooked = hooked_letters.words().list()[Int(c) - Int('a')].char_list()
+      name.push_char(hooked[rng.below(hooked.size)])
+    }
+  }
+
+  name
+}
+
+fn any_word_of(text: Str, edit rng: random.Rng) -> Text {
+  words = text.words().list()
+  words[rng.below(words.size)]
+}
+
+fn plain_word(edit rng: random.Rng) -> Text {
+  List.filled_by(1 + rng.below(3), _ => "{Char(u8(Int('a') + rng.below(26)))}").join("")
+}
+
+test "however names are typed, they're listed in the order of their plain words" (seed: u64) {
+  var rng = random.new(seed)
+  plain = List.filled_by(60, i => "{plain_word(edit rng)} {plain_word(edit rng)}").sorted()
+  typed = List.filled_by(plain.size, i => "{decorated(plain[i], edit rng)} {i.zero_pad(2)}")
+  shown = typed.map(name => name.replace("\u{a0}", " "))
+  expect listed(typed.reversed().map(name => name[..])) == shown
 }
 
 test "no punctuation or space in Unicode makes a second guest" {
