@@ -35,7 +35,7 @@ SPEC.md is a brief, so these are our readings of it. The owner may want others.
 - A suggestion moves up to four other parties, each once. `ERR no_room` means that there's no such chain, and `ERR gave_up` that the search was cut short. In a big hall, the chain may not be the shortest.
 - With no table named, `SUGGEST` looks among the tables of honor for a party that's all honored, if the hall has any, and otherwise among the ordinary ones. For a household that's seated, it looks for a different table.
 - `ACCEPT` gets one try at the connection's last suggestion.
-- The list by name goes word by word, so every Eze comes before any Ezeani.
+- The list by name goes word by word, so every Eze comes before any Ezeani. It ignores case, marks, hooks and apostrophes.
 - Letters such as ɛ, ɔ and ŋ are letters of their own, and not e, o and n with a mark. So is a hooked letter that Unicode added after version 14.
 - The lists include guests who have no table yet, last in the list by table. Tables sort as people count, with t2 before t10.
 - A connection has up to eight cursors, which end with it. It's closed after a bad `LOGIN`, a minute without one, an idle hour, `ERR down` or a line of over 16 KB.

@@ -92,7 +92,7 @@ An earlier release may have saved one guest under two such spellings, in the pla
 
 ## What's only tested or checked
 - At run time, the store refuses a change that loses a plan that's in use, or adds a version with a guest twice. A saved plan is checked when it's read, for every rule but the one against listing a guest twice.
-- Names are typed with random case, marks, punctuation and spacing, to test which are one guest. So is each Latin letter with a hook or a stroke in Unicode 14. Another test fails if any character's saved key changes.
+- Names are typed with random case, marks, punctuation and spacing, to test which are one guest and the order of the list by name. So is each Latin letter with a hook or a stroke in Unicode 14. Another test fails if any character's saved key changes.
 - Saved guests with two spellings are tested by examples and random commands, and test/restart.sh opens data that the first release wrote.
 - The search is compared with trying every seating in small halls, where it finds a shortest chain whenever there is one.
 - Drafts, commits, rebases and the lists' contents are compared with a plain model, on random commands from three members. Random commands also test that a commit loses no guest who is in both the draft and the latest plan.

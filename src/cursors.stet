@@ -57,7 +57,7 @@ fn Entry.guest_in(self, layout: Layout) -> read Guest {
 fn by_name(layout: Layout) -> List<Entry> {
   claim has_everyone_once(result, layout)
 
-  entries_of(layout).sorted_by(entry => entry.guest_in(layout).key[..])
+  entries_of(layout).sorted_by(entry => entry.guest_in(layout).sort_key())
 }
 
 // Each household's guests stay together, and those who have no table come last.

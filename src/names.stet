@@ -28,8 +28,8 @@ test "ids sort by their stem, and then by their number" {
   expect ids.sorted_by(id => id_order(id)).join(" ") == "3 12 high t t2 t10"
 }
 
-// Lists are sorted by the key, which keeps a name's words apart so that Eze comes before Ezeani.
-// It's saved with the name, so changing a name's key takes a migration.
+// The key is what `identity` is worked out from. It's saved with the name, so changing a name's key
+// takes a migration.
 pub data Guest { name: Text, key: Text }
 
 // This isn't a claim on Guest, which would change the saved types and hide the stored rows from
@@ -114,6 +114,26 @@ pub fn Guest.identity(self) -> Text {
   identity
 }
 
+// What the list by name is sorted by. It has the same letters as the identity, but keeps the words
+// apart, so that Eze comes before Ezeani.
+pub fn Guest.sort_key(self) -> Text {
+  // The saved key takes these for gaps between words, though people type them as apostrophes.
+  var name = ""
+  for c in @name.chars {
+    if c is not '‘' | '‛' | '′' | '`' | '´' { name.push_char(c) }
+  }
+
+  key = if name == @name { copy @key } else { name_key(name) }
+  if key.is_ascii() { return key }
+
+  var letters = ""
+  for c in key.chars {
+    if not is_mark_or_apostrophe(c) { letters.push_char(plain_letter(c)) }
+  }
+
+  letters.words().list().join(" ")
+}
+
 // Unicode counts these as letters, though they're apostrophes such as ʻ, ʿ and ꞌ, tone marks such
 // as ˊ, and the line that stretches an Arabic word.
 fn is_mark_or_apostrophe(c: Char) -> Bool {
@@ -121,7 +141,7 @@ fn is_mark_or_apostrophe(c: Char) -> Bool {
 }
 
 // Unicode doesn't take the hooks and strokes off these letters. The dotless ı is a lower-case I.
-// `unhooked` has only a few of them, since more would change the saved keys and the lists' order.
+// `unhooked` has only a few of them, since more would change the saved keys.
 fn plain_letter(c: Char) -> Char {
   claim result == c or Int(result) < 128
 
