@@ -1,4 +1,4 @@
-import ./helpers { send, state_after }
+import ./helpers { household, send, state_after }
 
 fn wedding() -> Frozen<Plan> {
   var state = state_after([
@@ -71,4 +71,18 @@ test "a name is listed under its plain letters, whatever its hooks and apostroph
     "Zubair, Ali",
   ]
   expect listed(names.reversed()).join("; ") == names.join("; ")
+}
+
+test "tables sort as people count, wherever the number is in the id" {
+  tables = ["2", "2a", "2b", "10", "10a", "hall-2-t1", "hall-10-t1", "t01", "t2", "t03"]
+  var state = state_after([])
+  for table in tables.reversed() {
+    for line in ["ADD TABLE {table} 1", household("h{table}", 1), "SEAT h{table} {table}"] {
+      expect send(edit state, line) == "OK"
+    }
+  }
+
+  expect send(edit state, "COMMIT") == "OK 1"
+  var cursor = Cursor(state.latest(), :table)
+  expect cursor.fetch(100).map(row => copy row.cut(' ').0).join(" ") == tables.join(" ")
 }
