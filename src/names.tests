@@ -184,3 +184,16 @@ test "every character has the key that earlier releases saved" {
   expect codec.hex(sha256.sha256(keys))
     == "76f21f6b9613607e65f2d96931f9e2a18f03bea4c5c9774d7285aeaaab5587d4"
 }
+
+test "ids that differ first in a number sort by its value" (seed: u64) {
+  var rng = random.new(seed)
+  start = ["", "t", "hall-", "hall-2-t", "3b"][rng.below(5)]
+  low = rng.below(10.pow(1 + rng.below(6)))
+  high = low + 1 + rng.below(10.pow(1 + rng.below(6)))
+  ids: List<Id> = [low, high].map(number => {
+    end = ["", "a", "b", "-east", "-1", "-t20"][rng.below(6)]
+    Id.of("{start}{number.zero_pad(rng.below(5))}{end}") else panic("not an id")
+  })
+
+  expect ids.reversed().sorted_by(id => id_order(id)) == ids
+}
