@@ -37,6 +37,6 @@ SPEC.md is a brief, so these are our readings of it. The owner may want others.
 - `ACCEPT` gets one try at the connection's last suggestion.
 - The list by name goes word by word, so every Eze comes before any Ezeani. It ignores case, marks, hooks and apostrophes.
 - Letters such as ɛ, ɔ and ŋ are letters of their own, and not e, o and n with a mark. So is a hooked letter that Unicode added after version 14.
-- The lists include guests who have no table yet, last in the list by table. Tables sort as people count, with t2 before t10.
+- The lists include guests who have no table yet, last in the list by table. Tables sort as people count, with t2 before t10 and 2b before 10a.
 - A connection has up to eight cursors, which end with it. It's closed after a bad `LOGIN`, a minute without one, an idle hour, `ERR down` or a line of over 16 KB.
 - A guest's name has up to 120 bytes, with at least one letter or digit, and no semicolon or control character.

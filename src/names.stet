@@ -13,10 +13,23 @@ fn is_id(text: Str) -> Bool {
     and text.bytes.all(c => c is 'a'..='z' | '0'..='9' | '-')
 }
 
-// Sorts ids as people count, with "t2" before "t10".
-pub fn id_order(id: Id) -> (Text, Int, Text) {
-  stem = id.trim_end_chars(digits)
-  (copy stem, id.size, copy id)
+// Sorts ids as people count, with "t2" before "t10" and "2b" before "10a". Each number is written
+// after its count of digits, so that a smaller one sorts first as text.
+pub fn id_order(id: Id) -> (Text, Text) {
+  var key = "", at = 0
+  while at < id.size {
+    end = id.skip(at, digits)
+    if end == at {
+      key.push(id[at])
+      at += 1
+    } else {
+      number = id[at..end].trim_start_chars("0")
+      key.add("{number.size.zero_pad(2)}{number}")
+      at = end
+    }
+  }
+
+  (key, copy id)
 }
 
 pub fn sorted_ids<V>(map: Map<Id, V>) -> List<Id> { map.keys().sorted_by(id => id_order(id)) }
