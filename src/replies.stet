@@ -8,7 +8,12 @@ import ./rejection { Rejection }
 
 pub fn listing(rows: [Text]) -> Text { with_rows(rows, "OK {rows.size}") }
 
-pub fn page(rows: [Text], left: Size) -> Text { with_rows(rows, "OK {rows.size} left={left}") }
+pub fn page(rows: [Text], left: Size) -> Text {
+  // The claims about FETCH call this too, so they wouldn't notice if it left a guest out.
+  claim result.bytes.starts_with(rows.flat_map(row => "* " + row.bytes + "\n") + "OK ")
+
+  with_rows(rows, "OK {rows.size} left={left}")
+}
 
 pub fn suggestion(moves: [Move]) -> Text {
   listing(moves.map(move => "move {move.household} from {move.from else "-"} to {move.to}"))

@@ -1,6 +1,7 @@
 // Answers one client's requests. A write gets its reply only once it's safely on disk.
 import cores
 import server/rules
+import server/saved_state
 import ./chain { Move }
 import ./commands
 import ./cursors { Cursor, Order }
@@ -37,6 +38,9 @@ pub fn Session.respond(edit self, line: [u8]) -> Text {
   // A request reaches no draft but that of the member who signed in.
   claim before commands.run(_, member, _) { old @caller is :member(me) and member == me.name }
   claim before State.draft(_, member) { old @caller is :member(me) and member == me.name }
+
+  // Nor does it change who that is, for the requests that follow.
+  claim identical(@caller, old @caller)
 
   // ACCEPT follows the moves that were kept, and any other write is the one that was asked for.
   claim before commands.run(_, _, command) {
@@ -128,5 +132,13 @@ fn Session.suggest(edit self, view: Layout, household: Id, table: Id?) -> Text {
 }
 
 fn save(member: Member, command: Command) -> Text {
+  // A write is confirmed only if the store took it, and with the command's own reply.
+  claim if succeeds { saved_state.Database.change returned _ }
+  claim if succeeds {
+    any commands.run(_, name, asked) returned reply {
+      name == member.name and asked == command and reply == result
+    }
+  }
+
   database.change(rules.no_caller(), (state, _) => commands.run(edit state, member.name, command))
 }
