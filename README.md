@@ -9,6 +9,8 @@ A seating server for a wedding committee. Each member loads and rearranges house
 
 `COMMITTEE` lists `name:token` pairs, separated by commas, and so does the optional `USHERS`. Make each token from 16 random bytes. Connections aren't encrypted, so reach the server from other machines through a tunnel.
 
+Back up the data folder before you upgrade, since an earlier release may not start on what a later one has saved.
+
 Connect with any line-based TCP client, such as `nc 127.0.0.1 7000`. Here `>` marks what you type.
 
     > LOGIN replace-with-a-random-token
@@ -68,10 +70,12 @@ Ushers may use only the last two rows. Your draft begins with your first edit, a
 
 A plan holds up to 2,000 tables of 100 chairs, 10,000 households, 20,000 guests and 10,000 requests. An edit takes 1 or 2 ms with 3,000 guests, and about 15 to 20 ms at those limits, or up to 150 ms if every name is as slow to compare as a name can be.
 
+The server lets in one connection for about every 8 MB of memory, and the next gets `ERR busy`. An open cursor also keeps its version of the plan in memory, which is about 7 MB at those limits, so close a list when you've read it.
+
 ## Who counts as one guest
 Two names are the same guest exactly when they have the same letters and digits in the same order, whatever their case, accents, tone marks, hooks, punctuation or spacing. So `Abdulrahman, Musa` is a `duplicate` of `Abdul-Rahman, Musa`. If they're really two people, add something to tell them apart, as in `Abdulrahman, Musa (Kano)`. A title, a nickname or words in another order make a different name, so the server won't notice that `Eze, Dr Ngozi` or `Ngozi Eze` is `Eze, Ngozi`.
 
-An earlier release may have saved one guest under two such spellings, in the plan or in a draft. **Both stay, with their seats, until a member drops either, and no commit that would keep both is accepted.** Meanwhile the lists show both, and drafts can be edited as usual. `COMMIT` names each such guest in a `duplicate` row. Use `DROP HOUSEHOLD` or `SET HOUSEHOLD` to drop one spelling or tell the two apart, and commit again. If two members each drop a different one, the second gets a `clash`, so that the guest isn't lost.
+An earlier release may have saved one guest under two such spellings, in the plan or in a draft. **Both stay, with their seats, until a member drops either, and no commit that would keep both is accepted.** Meanwhile the lists show both, and drafts can be edited as usual. `COMMIT` names each such guest in a `duplicate` row. `REBASE` first, so that your draft has both. Then use `DROP HOUSEHOLD` or `SET HOUSEHOLD` to drop one spelling or tell the two apart, and commit again. If two members each drop a different one, the second gets a `clash`, so that the guest isn't lost. That's so only if the second's draft began from, or was rebased onto, a plan that had both.
 
 ## What's proved
 - **Every commit makes a plan that keeps the seating rules.** No table exceeds its chairs or a side's share, and no guest is listed twice. Keep-apart pairs don't share a table, companions do, and only honored households sit at a table of honor. The rules are checked on every commit, and the check is proved to accept exactly the plans that keep them.
@@ -79,7 +83,7 @@ An earlier release may have saved one guest under two such spellings, in the pla
 - **`COMMIT` stores all of your draft, and overwrites nothing that was committed since it began.** The next version is the merge of your own changes, from the plan that they were made to, into the latest plan. It's refused exactly when both sides changed one thing differently, or the result would break a rule or a quota. If the draft began from a plan with a guest under two spellings, it's also refused when each side dropped a different one, and finding those is only tested.
 - **No other command changes the committed plan, and none changes another member's draft.** A command that's refused changes nothing.
 - **A draft keeps the seating rules, and no edit, `ACCEPT` or `REBASE` brings in a new double.** A guest is listed twice only under two spellings that the draft already had, or in a `REBASE` that the latest plan had. An edit's changes are checked for this, and are saved exactly when they keep the rules and the quotas. No edit moves, unseats or drops a pinned household. That an edit makes the changes that its words describe is only tested.
-- **`REBASE` keeps only your own changes, and none that would overwrite a commit.** Each of the others is in its reply, unless it's already committed. A guest who is in both your draft and the latest plan is still listed afterward, even if you were moving them to another household. That it gives up only what conflicts is only tested.
+- **`REBASE` keeps only your own changes, and none that would overwrite a commit.** Each of the others is in its reply, unless it's already committed. A guest who is in both your draft and the latest plan is still listed afterward, even if you were moving them to another household. That it gives up nothing from a draft that could be committed is only tested. Otherwise it may give up more than it has to (see NOTES.md).
 - **A suggestion seats the household where you asked,** or with no table named, at one where it isn't already. It keeps the seating rules and changes only seats. It never unseats anyone, moves a pinned household or takes one from a table of honor to an ordinary one. A household has just one seat, so it can't be split. Each suggestion is checked for all this before it's shown, and that check is proved. `ACCEPT` makes just the moves that were shown, or none. That the search finds a chain when there is one is only tested.
 - **An usher's list has each guest of one committed plan exactly once, at their table,** whatever the pages' sizes and whatever is sent or committed in between. `OPEN` takes the latest plan, and each page begins where the last one ended. A guest who was saved under two spellings is listed under both. The lists' order is only tested.
 - **No reply to a query or a write depends on another member's draft,** and nor does a refusal. That's proved of one request at a time. No request, including `SUGGEST`, reads a draft but the sender's own, so an usher's reads none. Whole conversations are only tested, and nothing covers how long a reply takes.
@@ -87,6 +91,7 @@ An earlier release may have saved one guest under two such spellings, in the pla
 ### Where the proofs stop
 - They take the store's word that it gives back the rows that were put in it. That a confirmed write survives a crash is only tested.
 - They assume that what an earlier release saved fits together, and that its guests have their names' keys. Every command is proved to keep that so.
+- They cover each command, and say that a write is confirmed only once the store has taken it. That `save` in src/session.stet gives the store nothing but the command is only tested.
 - They say nothing of a request that panics, which ends its connection and saves nothing.
 - Signing in, parsing a line, passing a read's arguments to the code that answers it, and the wording of most replies are only tested. So are the quotas' numbers.
 

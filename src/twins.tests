@@ -190,3 +190,15 @@ test "whatever members do with twins, a commit lists once each guest that both s
     expect mine.all(guest => listed.has(guest) or not theirs.has(guest))
   }
 }
+
+// Without the REBASE, Bola's change looks just like taking Musa off the list, and it's committed.
+// That's an open question in NOTES.md.
+test "a draft that's older than the twins is kept from losing the guest once it's rebased" {
+  var state = saved_earlier(hall + [("bola", "ADD TABLE t3 4")] + office + [("ada", "COMMIT")])
+  expect send_as(edit state, "bola", "COMMIT") == refusal
+  expect send_as(edit state, "bola", "REBASE") == "OK 0"
+  send_all(edit state, "bola", ["SET HOUSEHOLD family bride: Abdul-Rahman, Amina"])
+  send_all(edit state, "ada", ["SET HOUSEHOLD office groom: Eze, Obi"])
+  expect send(edit state, "COMMIT") == "OK 3"
+  expect send_as(edit state, "bola", "COMMIT") == "* clash household family\nERR conflict"
+}
