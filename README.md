@@ -66,7 +66,7 @@ A request is one line of UTF-8, and the first has to be `LOGIN token`, or the cl
 
 Ushers may use only the last two rows. Your draft begins with your first edit, and lasts across connections and restarts.
 
-`ERR` is followed by a reason, which src/rejection.stet explains, or by the rule that would be broken: `chairs`, `share`, `honor`, `apart`, `together`, `duplicate`, `stray_seat` or `stray_request`. A rejected request changes no plan or draft. After `ERR down` or no reply, a write may or may not have been saved, so reconnect and look. It's safe to repeat a `COMMIT`.
+`ERR` is followed by a reason, which src/rejection.stet explains, or by the rule that would be broken: `chairs`, `share`, `honor`, `apart`, `together`, `duplicate`, `stray_seat` or `stray_request`. A rejected request changes no plan or draft. After `ERR down` or no reply, a write may or may not have been saved, or may still be on its way to the disk, so reconnect, give it a moment and look. It's safe to repeat a `COMMIT`.
 
 A plan holds up to 2,000 tables of 100 chairs, 10,000 households, 20,000 guests and 10,000 requests. An edit takes 1 or 2 ms with 3,000 guests, and about 15 to 20 ms at those limits, or up to 150 ms if every name is as slow to compare as a name can be.
 

@@ -171,10 +171,30 @@ test "whatever fails, a draft is either committed whole or kept, and a confirmed
 
     log_in("ada", "ada-later")
     log_in("bola", "bola-later")
+
+    // A commit whose connection broke may still be on its way to the disk. Any write waits for it.
+    send_all("bola-later", ["DISCARD"])
     seen = (send("ada-later", "STATUS"), send("bola-later", "TABLES"))
     was_saved = seen == ("OK latest=2 base=2 changes=0", "* t1 4/4 bride=4/4 groom=0/4\nOK 1")
     was_kept = seen == ("OK latest=1 base=1 changes=2", "* t1 0/4 bride=0/4 groom=0/4\nOK 1")
     expect was_saved or (was_kept and reply != "OK 2")
+  })
+}
+
+test "a COMMIT that's repeated while the first is being saved isn't confirmed until that's done" {
+  with_server(() => {
+    set_up_hall()
+    log_in("ada", "again")
+    send_all("ada", ["SEAT ade t1"])
+    set_disk_fault(:slow(2s))
+    expect write_bytes("ada", "COMMIT\n", 100ms).bytes().is_empty()
+    expect send("again", "COMMIT") == "OK 2"
+
+    power_loss()
+    set_disk_fault(:ok)
+    start([])
+    log_in("bola", "later")
+    expect send("later", "HOUSEHOLDS t1") == "* ade bride 2 at t1\nOK 1"
   })
 }
 
