@@ -32,6 +32,7 @@ fn Model.merged(self, member: Str) -> Layout? {
     households: try three_way(base.households, view.households, @latest.households),
     seats: try three_way(base.seats, view.seats, @latest.seats),
     wishes: try three_way(base.wishes, view.wishes, @latest.wishes),
+    groups: try three_way(base.groups, view.groups, @latest.groups),
   }
 
   _ = Plan.of(merged) catch _ { return none }
@@ -59,7 +60,8 @@ pub fn random_line(edit rng: random.Rng) -> Text {
   option = ["honor", "bride=1", "groom=2", "", "", ""][rng.below(6)]
   kind = ["bride", "groom", "bride honored"][rng.below(3)]
   guests = List.filled_by(1 + rng.below(2), _ => "guest {rng.below(20)}").join("; ")
-  match rng.below(32) {
+  group = "g{rng.below(2)}"
+  match rng.below(36) {
     0..=2 => "{verb} TABLE {table} {2 + rng.below(3)} {option}"
     3..=7 => "{verb} HOUSEHOLD {one} {kind}: {guests}"
     8 => "DROP TABLE {table}"
@@ -73,6 +75,9 @@ pub fn random_line(edit rng: random.Rng) -> Text {
     17..=19 => "COMMIT"
     20..=21 => "REBASE"
     22 => "DISCARD"
+    23..=24 => "GROUP {group} {one}"
+    25 => "GROUP {group} {one} {other}"
+    26 => "UNGROUP {one}"
     else => "SEAT {one} {table}"
   }
 }

@@ -47,7 +47,7 @@ pub fn changes_for(layout: Layout, request: Edit) -> List<Change> {
     :drop_household(id) => {
       check_household(layout, id)
       check_not_pinned(layout, id)
-      var changes: List<Change> = [:household(id, none), :seat(id, none)]
+      var changes: List<Change> = [:household(id, none), :seat(id, none), :group(id, none)]
       for pair, _ in layout.wishes {
         if pair.first == id or pair.second == id { changes.push(:wish(pair, none)) }
       }
@@ -82,6 +82,14 @@ pub fn changes_for(layout: Layout, request: Edit) -> List<Change> {
     :drop_wish(pair) => {
       if not layout.wishes.has(pair) { fail Rejection.no_request(pair) }
       [:wish(pair, none)]
+    }
+    :group(group, households) => {
+      for id in households { check_household(layout, id) }
+      households.map(id => Change.group(id, group))
+    }
+    :ungroup(id) => {
+      check_household(layout, id)
+      [:group(id, none)]
     }
   }
 }

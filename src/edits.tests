@@ -1,4 +1,4 @@
-import ./helpers { household, send, state_after }
+import ./helpers { associations_after, household, send, state_after }
 
 test "a table takes guests up to its chairs, however it comes to be crowded" {
   var state = state_after([
@@ -116,4 +116,28 @@ test "a household that's dropped takes its requests with it" {
     == "* apart ade obi\n* apart eze obi\n* together ade eze\nOK 3"
   expect send(edit state, "DROP HOUSEHOLD eze") == "OK"
   expect send(edit state, "REQUESTS") == "* apart ade obi\nOK 1"
+}
+
+test "GROUP replaces a household's group, and changes all of its households or none" {
+  var state = associations_after([])
+  expect send(edit state, "GROUP band d nobody") == "ERR no_household nobody"
+  expect send(edit state, "UNGROUP nobody") == "ERR no_household nobody"
+  expect send(edit state, "UNGROUP d") == "OK"
+  expect send(edit state, "STATUS") == "OK latest=1 base=1 changes=0"
+
+  expect send(edit state, "GROUP Band d a d") == "OK"
+  expect send(edit state, "UNGROUP m") == "OK"
+  expect send(edit state, "DIFF") == "* group a band\n* group d band\n* group m -\nOK 3"
+}
+
+test "SET keeps a household's group, and DROP removes it" {
+  var state = associations_after([
+    "SEAT c t1",
+    "PIN c",
+    "SET HOUSEHOLD c groom: Ojo",
+    "DROP HOUSEHOLD b",
+    household("b", 1),
+  ])
+  expect send(edit state, "HOUSEHOLDS t1") == "* c groom 1 at t1 pinned group=choir\nOK 1"
+  expect send(edit state, "SHOW b") == "* b bride 1 waiting\n* guest b 1\nOK 2"
 }

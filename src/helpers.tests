@@ -34,3 +34,38 @@ pub fn state_after(lines: [Str]) -> State {
 pub fn household(id: Str, size: Size, kind: Str = "bride") -> Text {
   "ADD HOUSEHOLD {id} {kind}: {List.filled_by(size, i => "{id} {i + 1}").join("; ")}"
 }
+
+pub fn send_all_as(edit state: State, member: Str, lines: [Str]) {
+  for line in lines {
+    expect (line, send_as(edit state, member, line)) == (line, "OK")
+  }
+}
+
+// The lines that load a hall with two associations in it, and nobody seated.
+pub fn associations() -> List<Text> {
+  [
+    "ADD TABLE high 2 honor",
+    "ADD TABLE t1 4",
+    "ADD TABLE t2 4",
+    "ADD TABLE t3 4",
+    "ADD TABLE t10 4",
+    household("a", 3),
+    household("b", 2),
+    household("c", 1),
+    household("d", 1),
+    household("elder", 2, "bride honored"),
+    household("m", 2, "groom"),
+    household("n", 2, "groom"),
+    household("p", 1, "groom"),
+    "GROUP choir a b c elder",
+    "GROUP oldboys m n",
+  ]
+}
+
+// That hall is version 1, and then Ada drafts these lines.
+pub fn associations_after(lines: [Str]) -> State {
+  var state = state_after(associations())
+  expect send(edit state, "COMMIT") == "OK 1"
+  send_all_as(edit state, "ada", lines)
+  state
+}

@@ -43,6 +43,7 @@ pub data Layout {
   households: Map<Id, Household> = Map(),
   seats: Map<Id, Seat> = Map(),  // by household
   wishes: Map<Pair, Wish> = Map(),
+  groups: Map<Id, Id> = Map(),  // by household
 }
 
 pub spec fn Layout.has_true_keys(self) -> Bool {
@@ -78,9 +79,10 @@ pub type Change =
   | household(Id, Household?)
   | seat(Id, Seat?)
   | wish(Pair, Wish?)
+  | group(household: Id, group: Id?)
 
 // Names one entry of a Layout.
-pub type Slot = table(Id) | household(Id) | seat(Id) | wish(Pair)
+pub type Slot = table(Id) | household(Id) | seat(Id) | wish(Pair) | group(Id)
 
 // Saved drafts use these words as keys, so changing them takes a migration.
 pub fn Slot.words(self) -> Text {
@@ -89,6 +91,7 @@ pub fn Slot.words(self) -> Text {
     :household(id) => "household {id}"
     :seat(id) => "seat {id}"
     :wish(pair) => "request {pair.words()}"
+    :group(id) => "group {id}"
   }
 }
 
@@ -102,6 +105,7 @@ pub fn Change.slot(self) -> Slot {
     :household(id, _) => :household(id)
     :seat(id, _) => :seat(id)
     :wish(pair, _) => :wish(pair)
+    :group(id, _) => :group(id)
   }
 }
 
@@ -116,6 +120,7 @@ pub fn Layout.entry(self, slot: Slot) -> Change {
     :household(id) => :household(id, @households.get(id))
     :seat(id) => :seat(id, @seats.get(id))
     :wish(pair) => :wish(pair, @wishes.get(pair))
+    :group(id) => :group(id, @groups.get(id))
   }
 }
 
@@ -129,6 +134,7 @@ pub fn Layout.apply(edit self, change: Change) {
     :household(id, household) => set_entry(edit @households, id, household)
     :seat(id, seat) => set_entry(edit @seats, id, seat)
     :wish(pair, wish) => set_entry(edit @wishes, pair, wish)
+    :group(id, group) => set_entry(edit @groups, id, group)
   }
 }
 

@@ -17,6 +17,7 @@ pub type Fault =
   | stray_wish(Pair)  // One of the households doesn't exist.
   | apart(Pair, table: Id)
   | together(Pair)
+  | stray_group(household: Id)  // The household doesn't exist.
 
 pub type Faults = List<Fault> where not it.is_empty()
 
@@ -58,7 +59,10 @@ pub spec fn is_sound(layout: Layout) -> Bool {
 pub spec fn has_no_twins(layout: Layout) -> Bool { lists_each_guest_once(layout.households) }
 
 pub spec fn is_well_seated(layout: Layout) -> Bool {
-  seats_are_proper(layout) and tables_have_room(layout) and wishes_are_met(layout)
+  seats_are_proper(layout)
+    and tables_have_room(layout)
+    and wishes_are_met(layout)
+    and groups_are_proper(layout)
 }
 
 // Each seat is a real household's at a real table, and a table of honor is for the honored.
@@ -115,6 +119,10 @@ spec fn wishes_are_met(layout: Layout) -> Bool {
   }
 }
 
+spec fn groups_are_proper(layout: Layout) -> Bool {
+  every id, _ in layout.groups { layout.households.has(id) }
+}
+
 // The same rule, of the names that a list shows and not of the keys that were saved with them.
 pub proof fn no_name_has_two_places(layout: Layout, one: Id, i: Int, other: Id, j: Int) {
   require is_sound(layout), layout.has_true_keys()
@@ -134,6 +142,7 @@ pub proof fn seating_ignores_order(one: Layout, other: Layout) {
   prove every id: Id { one.entry(:table(id)) == other.entry(:table(id)) }
   prove every id: Id { one.entry(:household(id)) == other.entry(:household(id)) }
   prove every pair: Pair { one.entry(:wish(pair)) == other.entry(:wish(pair)) }
+  prove every id: Id { one.entry(:group(id)) == other.entry(:group(id)) }
   prove one.seats == other.seats
 
   permutation_of_equal_maps(one.seats, other.seats)
@@ -199,7 +208,18 @@ fn seating_faults(layout: Layout) -> List<Fault> {
   claim result.is_empty() == is_well_seated(layout)
   claim every fault in result { fault is not :duplicate(_, _, _) }
 
-  wrong_seats(layout) + crowded_tables(layout) + broken_wishes(layout)
+  wrong_seats(layout) + crowded_tables(layout) + broken_wishes(layout) + stray_groups(layout)
+}
+
+fn stray_groups(layout: Layout) -> List<Fault> {
+  claim result.is_empty() == groups_are_proper(layout)
+
+  var faults = List<Fault>()
+  for id, _ in layout.groups {
+    if not layout.households.has(id) { faults.push(:stray_group(id)) }
+  }
+
+  faults
 }
 
 fn broken_wishes(layout: Layout) -> List<Fault> {

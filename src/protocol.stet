@@ -40,6 +40,8 @@ pub type Edit =
   | pin(household: Id, is_pinned: Bool)
   | add_wish(Pair, Wish)
   | drop_wish(Pair)
+  | group(group: Id, households: List<Id>)
+  | ungroup(household: Id)
 
 const table_form = "TABLE id chairs [honor] [bride=N] [groom=N]"
 const household_form = "HOUSEHOLD id bride|groom [honored]: guest; guest"
@@ -54,6 +56,8 @@ table Verb   | form: Str {
   unpin      | "UNPIN household"
   together   | "TOGETHER household household"
   apart      | "APART household household"
+  group      | "GROUP group household…"
+  ungroup    | "UNGROUP household"
   tables     | "TABLES"
   households | "HOUSEHOLDS [table]"
   waiting    | "WAITING"
@@ -107,6 +111,8 @@ fn parse_words(verb: Verb, words: [Str]) -> Request? {
     (:together, [a, b]) => edit_of(:add_wish(parse_pair(a, b), :together))
     (:apart, [a, b]) => edit_of(:add_wish(parse_pair(a, b), :apart))
     (:drop, ["request", a, b]) => edit_of(:drop_wish(parse_pair(a, b)))
+    (:group, [group, _, ..]) => edit_of(:group(parse_id(group), words[1..].map(id => parse_id(id))))
+    (:ungroup, [id]) => edit_of(:ungroup(parse_id(id)))
     (:requests, []) => :query(:requests)
     (:suggest, [id]) => :suggest(parse_id(id), none)
     (:suggest, [id, table]) => :suggest(parse_id(id), parse_id(table))

@@ -51,5 +51,6 @@ fn household_row(layout: Layout, id: Id) -> Text {
   honored = flag("honored", household.is_honored)
   place = if layout.table_of(id) is some(table) { " at {table}" } else { " waiting" }
   pinned = flag("pinned", layout.is_pinned(id))
-  "{id} {household.side.name} {household.guests.size}{honored}{place}{pinned}"
+  group = if layout.groups.get(id) is some(name) { " group={name}" } else { "" }
+  "{id} {household.side.name} {household.guests.size}{honored}{place}{pinned}{group}"
 }

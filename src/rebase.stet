@@ -75,6 +75,7 @@ pub fn rebase(draft: Draft, latest: Layout, max_work: Int = usual_max_work) -> R
       + merged.tables.size
       + merged.seats.size
       + merged.wishes.size
+      + merged.groups.size
       + work_to_compare_guests(merged)
     faults = twins.excuse(plan.faults_of(merged), merged, earlier)
     if not faults.is_empty() {
@@ -101,8 +102,8 @@ fn work_to_compare_guests(layout: Layout) -> Int {
 }
 
 // Removes the changes to these slots, and returns them. If one added or dropped a household, then
-// so go the changes to its seat and its requests. Otherwise a household that's brought back would
-// have lost its keep-apart requests, and one whose id was taken would pass its own to a stranger.
+// so go the changes to its seat, its requests and its group. Otherwise a household that's brought
+// back would have lost them, and one whose id was taken would pass its own to a stranger.
 fn give_up(edit changes: List<Change>, slots: Set<Slot>, base: Layout) -> List<Change> {
   claim every change in changes { (old changes).has(change) and not slots.has(change.slot()) }
   claim every change in old changes { changes.has(change) or result.has(change) }
@@ -122,7 +123,7 @@ fn give_up(edit changes: List<Change>, slots: Set<Slot>, base: Layout) -> List<C
 
 fn goes(change: Change, slots: Set<Slot>, households: Set<Id>) -> Bool {
   slots.has(change.slot()) or match change {
-    :seat(id, _) => households.has(id)
+    :seat(id, _) | :group(id, _) => households.has(id)
     :wish(pair, _) => households.has(pair.first) or households.has(pair.second)
     :table(_, _) | :household(_, _) => false
   }
@@ -197,6 +198,7 @@ fn suspects(fault: Fault, merged: Layout, occupants: Map<Id, List<Id>>) -> List<
       :household(if merged.households.has(pair.first) { pair.second } else { pair.first }),
     ]
     :apart(pair, _) | :together(pair) => [:seat(pair.first), :seat(pair.second), :wish(pair)]
+    :stray_group(id) => [:group(id), :household(id)]
   }
 }
 

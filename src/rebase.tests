@@ -1,4 +1,4 @@
-import ./helpers { household, send, send_as, state_after }
+import ./helpers { associations_after, household, send, send_all_as, send_as, state_after }
 import ./state { State }
 
 // Ada drafts `mine`, and meanwhile Bola commits `theirs`.
@@ -100,4 +100,48 @@ test "names that take longer to compare use up more of a rebase's work" {
   state = overtaken(["SEAT ade t2", "SEAT eze t1"], ["PIN ade", "ADD HOUSEHOLD bank bride: {name}"])
   rebased = rebase(state.draft("ada"), state.latest().layout, max_work: 40)
   expect (rebased is not none) == is_finished
+}
+
+// The same, in the hall that has associations.
+fn associations_overtaken(mine: [Str], theirs: [Str]) -> State {
+  var state = associations_after(mine)
+  send_all_as(edit state, "bola", theirs)
+  expect send_as(edit state, "bola", "COMMIT") == "OK 2"
+  state
+}
+
+// Returns the rows of Ada's refused COMMIT, and then of her REBASE. What's left has to commit.
+fn conflicts_and_losses(mine: [Str], theirs: [Str]) -> (Text, Text) {
+  var state = associations_overtaken(mine, theirs)
+  (refusal, losses) = (send(edit state, "COMMIT"), send(edit state, "REBASE"))
+  expect refusal.ends_with("\nERR conflict")
+  expect send(edit state, "COMMIT").starts_with("OK")
+  (rows_of(refusal), rows_of(losses))
+}
+
+fn rows_of(reply: Str) -> Text {
+  reply.lines().filter_map(line => line.strip_prefix("* ")).join(", ")
+}
+
+test "a household's group clashes with another group, and is stray once the household is gone" {
+  expect conflicts_and_losses(["GROUP choir p d"], ["GROUP oldboys p"])
+    == ("clash group p", "group p choir")
+  expect conflicts_and_losses(["GROUP choir p"], ["DROP HOUSEHOLD p"])
+    == ("stray_group p", "group p choir")
+  expect conflicts_and_losses(["DROP HOUSEHOLD p"], ["GROUP choir p"])
+    == ("stray_group p", "household p dropped")
+}
+
+test "a household that's brought back keeps its group, and one whose id was taken doesn't pass it on" {
+  expect conflicts_and_losses(["DROP HOUSEHOLD c"], ["SET HOUSEHOLD c bride: Ojo"])
+    == ("clash household c", "group c -, household c dropped")
+  expect conflicts_and_losses([household("q", 1), "GROUP choir q"], [household("q", 2)])
+    == ("clash household q", "group q choir, household q bride: q 1")
+}
+
+test "a group outlasts a SET that's given up" {
+  expect conflicts_and_losses(
+    ["SET HOUSEHOLD d bride: Ojo", "GROUP choir d"],
+    ["SET HOUSEHOLD d bride: Musa"],
+  ) == ("clash household d", "household d bride: Ojo")
 }

@@ -41,6 +41,7 @@ fn change_row(change: Change) -> Text {
     :seat(_, some(seat)) => "at {seat.table}{flag("pinned", seat.is_pinned)}"
     :seat(_, none) => "waiting"
     :wish(_, some(wish)) => wish.name
+    :group(_, group) => group else "-"
     :table(_, none) | :household(_, none) | :wish(_, none) => "dropped"
   }
 
@@ -100,5 +101,6 @@ fn fault_words(fault: Fault) -> Text {
     :stray_wish(pair) => "stray_request {pair.words()}"
     :apart(pair, table) => "apart {pair.words()} {table}"
     :together(pair) => "together {pair.words()}"
+    :stray_group(household) => "stray_group {household}"
   }
 }
