@@ -51,9 +51,10 @@ A request is one line of UTF-8, and the first has to be `LOGIN token`, or the cl
 | `ADD TABLE id chairs [honor] [bride=N] [groom=N]` | Adds a table. `bride=` and `groom=` limit the chairs that each side fills |
 | `ADD HOUSEHOLD id bride\|groom [honored]: guest; guest` | Adds a household. Only an honored one may sit at a table of honor |
 | `SET TABLE …`, `SET HOUSEHOLD …` | Replaces all the details of one that exists |
-| `DROP TABLE id`, `DROP HOUSEHOLD id` | Removes an empty table, or a household with its seat, requests and group |
+| `DROP TABLE id`, `DROP HOUSEHOLD id` | Removes an empty table with its reservation, or a household with its seat, requests and group |
 | `TOGETHER a b`, `APART a b`, `DROP REQUEST a b` | Adds or removes a request about two households |
 | `GROUP group household…`, `UNGROUP household` | Puts households in a group, such as an association, or takes one out. A group's name is an id |
+| `RESERVE table group`, `RELEASE table` | Keeps a table for one group's households, or ends that |
 | `SEAT household table`, `UNSEAT household` | Moves a household with its companions |
 | `PIN household`, `UNPIN household` | Holds a household at its table, or lets it go |
 | `SUGGEST household [table]`, `ACCEPT` | Finds moves that make room, and then makes them in your draft |
@@ -67,7 +68,7 @@ A request is one line of UTF-8, and the first has to be `LOGIN token`, or the cl
 
 Ushers may use only the last two rows. Your draft begins with your first edit, and lasts across connections and restarts.
 
-`ERR` is followed by a reason, which src/rejection.stet explains, or by the rule that would be broken: `chairs`, `share`, `honor`, `apart`, `together`, `duplicate`, `stray_seat`, `stray_request` or `stray_group`. A rejected request changes no plan or draft. After `ERR down` or no reply, a write may or may not have been saved, or may still be on its way to the disk, so reconnect, give it a moment and look. It's safe to repeat a `COMMIT`.
+`ERR` is followed by a reason, which src/rejection.stet explains, or by the rule that would be broken: `chairs`, `share`, `honor`, `apart`, `together`, `reserved`, `duplicate`, `stray_seat`, `stray_request`, `stray_group` or `stray_reserve`. A rejected request changes no plan or draft. After `ERR down` or no reply, a write may or may not have been saved, or may still be on its way to the disk, so reconnect, give it a moment and look. It's safe to repeat a `COMMIT`.
 
 A plan holds up to 2,000 tables of 100 chairs, 10,000 households, 20,000 guests and 10,000 requests. An edit takes 1 or 2 ms with 3,000 guests, and about 15 to 20 ms at those limits, or up to 150 ms if every name is as slow to compare as a name can be.
 

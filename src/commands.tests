@@ -33,6 +33,7 @@ fn Model.merged(self, member: Str) -> Layout? {
     seats: try three_way(base.seats, view.seats, @latest.seats),
     wishes: try three_way(base.wishes, view.wishes, @latest.wishes),
     groups: try three_way(base.groups, view.groups, @latest.groups),
+    reservations: try three_way(base.reservations, view.reservations, @latest.reservations),
   }
 
   _ = Plan.of(merged) catch _ { return none }
@@ -61,7 +62,7 @@ pub fn random_line(edit rng: random.Rng) -> Text {
   kind = ["bride", "groom", "bride honored"][rng.below(3)]
   guests = List.filled_by(1 + rng.below(2), _ => "guest {rng.below(20)}").join("; ")
   group = "g{rng.below(2)}"
-  match rng.below(36) {
+  match rng.below(40) {
     0..=2 => "{verb} TABLE {table} {2 + rng.below(3)} {option}"
     3..=7 => "{verb} HOUSEHOLD {one} {kind}: {guests}"
     8 => "DROP TABLE {table}"
@@ -78,6 +79,8 @@ pub fn random_line(edit rng: random.Rng) -> Text {
     23..=24 => "GROUP {group} {one}"
     25 => "GROUP {group} {one} {other}"
     26 => "UNGROUP {one}"
+    27..=28 => "RESERVE {table} {group}"
+    29 => "RELEASE {table}"
     else => "SEAT {one} {table}"
   }
 }
@@ -119,6 +122,13 @@ fn expected_list(layout: Layout) -> List<Text> {
   rows.sorted()
 }
 
+// The model leaves the other rules to `Plan.of`.
+fn has_intruder(layout: Layout) -> Bool {
+  layout.reservations.any((table, group) => {
+    layout.seats.any((id, seat) => seat.table == table and layout.groups.get(id) != group)
+  })
+}
+
 test "drafts, commits and lists agree with a model that keeps whole copies" (seed: u64) {
   set_time_limit(120s)
   var rng = random.new(seed), state = State.new(), model = Model {}
@@ -127,7 +137,10 @@ test "drafts, commits and lists agree with a model that keeps whole copies" (see
     expect state.latest().layout == model.latest
     for member in members {
       expect state.draft(member).view() == model.draft(member).view
+      expect not has_intruder(model.draft(member).view)
     }
+
+    expect not has_intruder(model.latest)
   }
 
   for order in Order.all {

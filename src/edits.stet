@@ -34,7 +34,7 @@ pub fn changes_for(layout: Layout, request: Edit) -> List<Change> {
     :drop_table(id) => {
       check_table(layout, id)
       if layout.seats.any((_, seat) => seat.table == id) { fail Rejection.occupied(id) }
-      [:table(id, none)]
+      [:table(id, none), :reserve(id, none)]
     }
     :add_household(id, typed) => {
       if layout.households.has(id) { fail Rejection.exists(id) }
@@ -90,6 +90,14 @@ pub fn changes_for(layout: Layout, request: Edit) -> List<Change> {
     :ungroup(id) => {
       check_household(layout, id)
       [:group(id, none)]
+    }
+    :reserve(table, group) => {
+      check_table(layout, table)
+      [:reserve(table, group)]
+    }
+    :release(table) => {
+      check_table(layout, table)
+      [:reserve(table, none)]
     }
   }
 }

@@ -1,4 +1,4 @@
-import ./helpers { associations_after, household, send, state_after }
+import ./helpers { associations_after, household, send, send_all_as, state_after }
 
 test "a table takes guests up to its chairs, however it comes to be crowded" {
   var state = state_after([
@@ -140,4 +140,49 @@ test "SET keeps a household's group, and DROP removes it" {
   ])
   expect send(edit state, "HOUSEHOLDS t1") == "* c groom 1 at t1 pinned group=choir\nOK 1"
   expect send(edit state, "SHOW b") == "* b bride 1 waiting\n* guest b 1\nOK 2"
+}
+
+test "only a group's households sit at its table, whichever edit would have it otherwise" {
+  var state = associations_after(["RESERVE t1 choir", "SEAT a t1"])
+  expect send(edit state, "SEAT d t1") == "ERR reserved d t1"
+  for line in ["UNGROUP a", "RESERVE t1 oldboys", "GROUP oldboys d a"] {
+    expect send(edit state, line) == "ERR reserved a t1"
+  }
+
+  expect send(edit state, "SHOW d").starts_with("* d bride 1 waiting\n")
+  expect send(edit state, "SEAT m t1") == "ERR reserved m t1"  // It wouldn't fit either.
+  expect send(edit state, "SET TABLE t1 5") == "OK"
+  expect send(edit state, "TABLES").contains("\n* t1 3/5 bride=3/5 groom=0/5 for=choir\n")
+  expect send(edit state, "HOUSEHOLDS t1") == "* a bride 3 at t1 group=choir\nOK 1"
+  expect send(edit state, "SEAT b t2") == "OK"
+  expect send(edit state, "RELEASE t1") == "OK"
+  expect send(edit state, "SEAT d t1") == "OK"
+}
+
+test "honor, shares and companions still count at a reserved table" {
+  var state = associations_after([
+    "RESERVE high choir",
+    "SET TABLE t1 4 bride=2",
+    "RESERVE t1 choir",
+    "TOGETHER c d",
+  ])
+  expect send(edit state, "SEAT b high") == "ERR honor b high"
+  expect send(edit state, "SEAT a t1") == "ERR share t1 bride 3/2"
+  expect send(edit state, "SEAT c t1") == "ERR reserved d t1"
+  expect send(edit state, "TABLES").starts_with("* high 0/2 bride=0/2 groom=0/2 honor for=choir\n")
+}
+
+test "RESERVE needs a table, replaces its reservation, and is undone by RELEASE or DROP" {
+  var state = associations_after([])
+  expect send(edit state, "RESERVE t9 choir") == "ERR no_table t9"
+  expect send(edit state, "RELEASE t9") == "ERR no_table t9"
+  expect send(edit state, "RELEASE t1") == "OK"
+  expect send(edit state, "STATUS") == "OK latest=1 base=1 changes=0"
+
+  send_all_as(edit state, "ada", ["RESERVE t1 choir", "RESERVE t2 choir", "RESERVE t3 choir"])
+  expect send(edit state, "COMMIT") == "OK 2"
+  send_all_as(edit state, "ada", [
+    "RESERVE t1 band", "RELEASE t2", "DROP TABLE t3", "ADD TABLE t3 4",
+  ])
+  expect send(edit state, "DIFF") == "* reserve t1 band\n* reserve t2 -\n* reserve t3 -\nOK 3"
 }

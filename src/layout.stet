@@ -43,7 +43,8 @@ pub data Layout {
   households: Map<Id, Household> = Map(),
   seats: Map<Id, Seat> = Map(),  // by household
   wishes: Map<Pair, Wish> = Map(),
-  groups: Map<Id, Id> = Map(),  // by household
+  groups: Map<Id, Id> = Map(),        // by household
+  reservations: Map<Id, Id> = Map(),  // The group that a table is kept for, by table.
 }
 
 pub spec fn Layout.has_true_keys(self) -> Bool {
@@ -59,6 +60,12 @@ pub spec fn Layout.lists_guest(self, identity: Str) -> Bool {
 pub fn Layout.table_of(self, household: Id) -> read Id? { @seats.get(household)?.table }
 
 pub fn Layout.is_pinned(self, household: Id) -> Bool { @seats.get(household)?.is_pinned else false }
+
+// Returns the group that all of these households are in, if there is one.
+pub fn Layout.common_group(self, households: [Id]) -> read Id? {
+  group = try @groups.get(try households.first())
+  if households.all(id => @groups.get(id) == group) { group } else { none }
+}
 
 pub fn Layout.guest_count(self) -> Int {
   var count = 0
@@ -80,9 +87,10 @@ pub type Change =
   | seat(Id, Seat?)
   | wish(Pair, Wish?)
   | group(household: Id, group: Id?)
+  | reserve(table: Id, group: Id?)
 
 // Names one entry of a Layout.
-pub type Slot = table(Id) | household(Id) | seat(Id) | wish(Pair) | group(Id)
+pub type Slot = table(Id) | household(Id) | seat(Id) | wish(Pair) | group(Id) | reserve(Id)
 
 // Saved drafts use these words as keys, so changing them takes a migration.
 pub fn Slot.words(self) -> Text {
@@ -92,6 +100,7 @@ pub fn Slot.words(self) -> Text {
     :seat(id) => "seat {id}"
     :wish(pair) => "request {pair.words()}"
     :group(id) => "group {id}"
+    :reserve(id) => "reserve {id}"
   }
 }
 
@@ -106,6 +115,7 @@ pub fn Change.slot(self) -> Slot {
     :seat(id, _) => :seat(id)
     :wish(pair, _) => :wish(pair)
     :group(id, _) => :group(id)
+    :reserve(id, _) => :reserve(id)
   }
 }
 
@@ -121,6 +131,7 @@ pub fn Layout.entry(self, slot: Slot) -> Change {
     :seat(id) => :seat(id, @seats.get(id))
     :wish(pair) => :wish(pair, @wishes.get(pair))
     :group(id) => :group(id, @groups.get(id))
+    :reserve(id) => :reserve(id, @reservations.get(id))
   }
 }
 
@@ -135,6 +146,7 @@ pub fn Layout.apply(edit self, change: Change) {
     :seat(id, seat) => set_entry(edit @seats, id, seat)
     :wish(pair, wish) => set_entry(edit @wishes, pair, wish)
     :group(id, group) => set_entry(edit @groups, id, group)
+    :reserve(id, group) => set_entry(edit @reservations, id, group)
   }
 }
 

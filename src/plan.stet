@@ -17,7 +17,9 @@ pub type Fault =
   | stray_wish(Pair)  // One of the households doesn't exist.
   | apart(Pair, table: Id)
   | together(Pair)
-  | stray_group(household: Id)  // The household doesn't exist.
+  | reserved(household: Id, table: Id)  // The table is kept for a group that it isn't in.
+  | stray_group(household: Id)          // The household doesn't exist.
+  | stray_reserve(table: Id)            // The table doesn't exist.
 
 pub type Faults = List<Fault> where not it.is_empty()
 
@@ -63,6 +65,7 @@ pub spec fn is_well_seated(layout: Layout) -> Bool {
     and tables_have_room(layout)
     and wishes_are_met(layout)
     and groups_are_proper(layout)
+    and reservations_are_kept(layout)
 }
 
 // Each seat is a real household's at a real table, and a table of honor is for the honored.
@@ -119,8 +122,17 @@ spec fn wishes_are_met(layout: Layout) -> Bool {
   }
 }
 
+// Only a real household has a group, and only a real table is reserved.
 spec fn groups_are_proper(layout: Layout) -> Bool {
-  every id, _ in layout.groups { layout.households.has(id) }
+  (every id, _ in layout.groups { layout.households.has(id) })
+    and every id, _ in layout.reservations { layout.tables.has(id) }
+}
+
+// Whoever sits at a reserved table is in the group that it's kept for.
+spec fn reservations_are_kept(layout: Layout) -> Bool {
+  every id, seat in layout.seats {
+    if layout.reservations.get(seat.table) is some(group) { layout.groups.get(id) == group }
+  }
 }
 
 // The same rule, of the names that a list shows and not of the keys that were saved with them.
@@ -143,6 +155,7 @@ pub proof fn seating_ignores_order(one: Layout, other: Layout) {
   prove every id: Id { one.entry(:household(id)) == other.entry(:household(id)) }
   prove every pair: Pair { one.entry(:wish(pair)) == other.entry(:wish(pair)) }
   prove every id: Id { one.entry(:group(id)) == other.entry(:group(id)) }
+  prove every id: Id { one.entry(:reserve(id)) == other.entry(:reserve(id)) }
   prove one.seats == other.seats
 
   permutation_of_equal_maps(one.seats, other.seats)
@@ -208,7 +221,28 @@ fn seating_faults(layout: Layout) -> List<Fault> {
   claim result.is_empty() == is_well_seated(layout)
   claim every fault in result { fault is not :duplicate(_, _, _) }
 
-  wrong_seats(layout) + crowded_tables(layout) + broken_wishes(layout) + stray_groups(layout)
+  // An edit is told only its first fault, and no number of chairs would make up for a reservation.
+  intruders(layout)
+    + wrong_seats(layout)
+    + crowded_tables(layout)
+    + broken_wishes(layout)
+    + stray_groups(layout)
+}
+
+fn intruders(layout: Layout) -> List<Fault> {
+  claim if seats_are_proper(layout) { result.is_empty() == reservations_are_kept(layout) }
+
+  var faults = List<Fault>()
+  for id, seat in layout.seats {
+    group = layout.reservations.get(seat.table) else continue
+
+    // wrong_seats reports a seat that has no household.
+    if layout.groups.get(id) != group and layout.households.has(id) {
+      faults.push(:reserved(id, seat.table))
+    }
+  }
+
+  faults
 }
 
 fn stray_groups(layout: Layout) -> List<Fault> {
@@ -217,6 +251,10 @@ fn stray_groups(layout: Layout) -> List<Fault> {
   var faults = List<Fault>()
   for id, _ in layout.groups {
     if not layout.households.has(id) { faults.push(:stray_group(id)) }
+  }
+
+  for id, _ in layout.reservations {
+    if not layout.tables.has(id) { faults.push(:stray_reserve(id)) }
   }
 
   faults

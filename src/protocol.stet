@@ -42,6 +42,8 @@ pub type Edit =
   | drop_wish(Pair)
   | group(group: Id, households: List<Id>)
   | ungroup(household: Id)
+  | reserve(table: Id, group: Id)
+  | release(table: Id)
 
 const table_form = "TABLE id chairs [honor] [bride=N] [groom=N]"
 const household_form = "HOUSEHOLD id bride|groom [honored]: guest; guest"
@@ -58,6 +60,8 @@ table Verb   | form: Str {
   apart      | "APART household household"
   group      | "GROUP group household…"
   ungroup    | "UNGROUP household"
+  reserve    | "RESERVE table group"
+  release    | "RELEASE table"
   tables     | "TABLES"
   households | "HOUSEHOLDS [table]"
   waiting    | "WAITING"
@@ -113,6 +117,8 @@ fn parse_words(verb: Verb, words: [Str]) -> Request? {
     (:drop, ["request", a, b]) => edit_of(:drop_wish(parse_pair(a, b)))
     (:group, [group, _, ..]) => edit_of(:group(parse_id(group), words[1..].map(id => parse_id(id))))
     (:ungroup, [id]) => edit_of(:ungroup(parse_id(id)))
+    (:reserve, [table, group]) => edit_of(:reserve(parse_id(table), parse_id(group)))
+    (:release, [table]) => edit_of(:release(parse_id(table)))
     (:requests, []) => :query(:requests)
     (:suggest, [id]) => :suggest(parse_id(id), none)
     (:suggest, [id, table]) => :suggest(parse_id(id), parse_id(table))

@@ -30,6 +30,8 @@ test "a malformed line is told what's wrong with it" {
     ("GROUP band", "ERR usage GROUP group household…"),
     ("GROUP -x d", "ERR bad id"),
     ("GROUP band d e_f", "ERR bad id"),
+    ("RESERVE t1", "ERR usage RESERVE table group"),
+    ("RESERVE t1 -", "ERR bad id"),
     ("OPEN age", "ERR usage OPEN name|table"),
     ("FETCH one 5", "ERR bad cursor"),
     ("FETCH 1 0", "ERR bad count"),

@@ -38,7 +38,8 @@ fn table_rows(layout: Layout) -> List<Text> {
     honor = flag("honor", table.is_honor)
     load = loads.get(id) else Load {}
     shares = "bride={load.bride}/{table.bride_share} groom={load.groom}/{table.groom_share}"
-    "{id} {load.total()}/{table.chairs} {shares}{honor}"
+    reserved = if layout.reservations.get(id) is some(group) { " for={group}" } else { "" }
+    "{id} {load.total()}/{table.chairs} {shares}{honor}{reserved}"
   })
 }
 

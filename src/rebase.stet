@@ -76,6 +76,7 @@ pub fn rebase(draft: Draft, latest: Layout, max_work: Int = usual_max_work) -> R
       + merged.seats.size
       + merged.wishes.size
       + merged.groups.size
+      + merged.reservations.size
       + work_to_compare_guests(merged)
     faults = twins.excuse(plan.faults_of(merged), merged, earlier)
     if not faults.is_empty() {
@@ -104,27 +105,34 @@ fn work_to_compare_guests(layout: Layout) -> Int {
 // Removes the changes to these slots, and returns them. If one added or dropped a household, then
 // so go the changes to its seat, its requests and its group. Otherwise a household that's brought
 // back would have lost them, and one whose id was taken would pass its own to a stranger.
+// A table and its reservation go together in the same way.
 fn give_up(edit changes: List<Change>, slots: Set<Slot>, base: Layout) -> List<Change> {
   claim every change in changes { (old changes).has(change) and not slots.has(change.slot()) }
   claim every change in old changes { changes.has(change) or result.has(change) }
 
-  var households = Set<Id>()
-  for change in changes {
-    :household(id, household) = change else continue
-    if slots.has(change.slot()) and (household is none or not base.households.has(id)) {
-      households.add(id)
-    }
-  }
-
-  dropped = changes.filter(change => goes(change, slots, households))
-  changes.retain(change => not goes(change, slots, households))
+  owners = Set.of(
+    changes
+      .filter(change => slots.has(change.slot()) and adds_or_drops(change, base))
+      .map(change => change.slot())
+  )
+  dropped = changes.filter(change => goes(change, slots, owners))
+  changes.retain(change => not goes(change, slots, owners))
   dropped
 }
 
-fn goes(change: Change, slots: Set<Slot>, households: Set<Id>) -> Bool {
+fn adds_or_drops(change: Change, base: Layout) -> Bool {
+  match change {
+    :household(id, household) => household is none or not base.households.has(id)
+    :table(id, table) => table is none or not base.tables.has(id)
+    :seat(_, _) | :wish(_, _) | :group(_, _) | :reserve(_, _) => false
+  }
+}
+
+fn goes(change: Change, slots: Set<Slot>, owners: Set<Slot>) -> Bool {
   slots.has(change.slot()) or match change {
-    :seat(id, _) | :group(id, _) => households.has(id)
-    :wish(pair, _) => households.has(pair.first) or households.has(pair.second)
+    :seat(id, _) | :group(id, _) => owners.has(:household(id))
+    :wish(pair, _) => owners.has(:household(pair.first)) or owners.has(:household(pair.second))
+    :reserve(id, _) => owners.has(:table(id))
     :table(_, _) | :household(_, _) => false
   }
 }
@@ -198,7 +206,9 @@ fn suspects(fault: Fault, merged: Layout, occupants: Map<Id, List<Id>>) -> List<
       :household(if merged.households.has(pair.first) { pair.second } else { pair.first }),
     ]
     :apart(pair, _) | :together(pair) => [:seat(pair.first), :seat(pair.second), :wish(pair)]
+    :reserved(id, table) => [:seat(id), :reserve(table), :group(id)]
     :stray_group(id) => [:group(id), :household(id)]
+    :stray_reserve(table) => [:reserve(table), :table(table)]
   }
 }
 

@@ -145,3 +145,54 @@ test "a group outlasts a SET that's given up" {
     ["SET HOUSEHOLD d bride: Musa"],
   ) == ("clash household d", "household d bride: Ojo")
 }
+
+test "a reservation and a stranger's seat can't both commit, in either order" {
+  seats = ["SEAT p t1", "SEAT m t2"]
+  expect conflicts_and_losses(seats, ["RESERVE t1 choir"]) == ("reserved p t1", "seat p at t1")
+  expect conflicts_and_losses(["RESERVE t1 choir"], seats) == ("reserved p t1", "reserve t1 choir")
+}
+
+test "a move is given up before a reservation, and that before a group" {
+  expect conflicts_and_losses(["RESERVE t1 choir", "SEAT c t1"], ["UNGROUP c"])
+    == ("reserved c t1", "seat c at t1")
+  expect conflicts_and_losses(["GROUP band c", "SEAT c t1"], ["RESERVE t1 choir"])
+    == ("reserved c t1", "seat c at t1")
+  expect conflicts_and_losses(["GROUP band c", "RESERVE t1 oldboys"], ["SEAT c t1"])
+    == ("reserved c t1", "reserve t1 oldboys")
+  expect conflicts_and_losses(["UNGROUP c"], ["RESERVE t1 choir", "SEAT c t1"])
+    == ("reserved c t1", "group c -")
+}
+
+test "a reservation clashes with another, and is stray once its table is gone" {
+  expect conflicts_and_losses(["RESERVE t2 choir"], ["RESERVE t2 band"])
+    == ("clash reserve t2", "reserve t2 choir")
+  expect conflicts_and_losses(["RESERVE t2 choir"], ["DROP TABLE t2"])
+    == ("stray_reserve t2", "reserve t2 choir")
+  expect conflicts_and_losses(["DROP TABLE t2"], ["RESERVE t2 choir"])
+    == ("stray_reserve t2", "table t2 dropped")
+}
+
+test "a reservation goes with adding or dropping its table, but not with a SET" {
+  expect conflicts_and_losses(["ADD TABLE t4 4", "RESERVE t4 choir"], ["ADD TABLE t4 5"])
+    == ("clash table t4", "reserve t4 choir, table t4 4 bride=4 groom=4")
+  expect conflicts_and_losses(["SET TABLE t1 3", "RESERVE t1 choir"], ["SET TABLE t1 5"])
+    == ("clash table t1", "table t1 3 bride=3 groom=3")
+
+  var state = associations_after(["RESERVE t1 choir"])
+  expect send(edit state, "COMMIT") == "OK 2"
+  expect send(edit state, "DROP TABLE t1") == "OK"
+  expect send_as(edit state, "bola", each("SET TABLE t1 5", "SEAT a t1")) == "OK"
+  expect send_as(edit state, "bola", "COMMIT") == "OK 3"
+  expect send(edit state, "REBASE") == "* reserve t1 -\n* table t1 dropped\nOK 2"
+  expect send(edit state, "SEAT d t1") == "ERR reserved d t1"
+}
+
+test "a group and a reservation merge with someone else's SET" {
+  var state = associations_overtaken(
+    ["GROUP choir d", "RESERVE t3 choir"],
+    ["SET HOUSEHOLD d bride: Ojo", "SET TABLE t3 5"],
+  )
+  expect send(edit state, "COMMIT") == "OK 3"
+  expect send(edit state, "SHOW d") == "* d bride 1 waiting group=choir\n* guest Ojo\nOK 2"
+  expect send(edit state, "TABLES").contains("\n* t3 0/5 bride=0/5 groom=0/5 for=choir\n")
+}

@@ -41,7 +41,7 @@ fn change_row(change: Change) -> Text {
     :seat(_, some(seat)) => "at {seat.table}{flag("pinned", seat.is_pinned)}"
     :seat(_, none) => "waiting"
     :wish(_, some(wish)) => wish.name
-    :group(_, group) => group else "-"
+    :group(_, group) | :reserve(_, group) => group else "-"
     :table(_, none) | :household(_, none) | :wish(_, none) => "dropped"
   }
 
@@ -101,6 +101,8 @@ fn fault_words(fault: Fault) -> Text {
     :stray_wish(pair) => "stray_request {pair.words()}"
     :apart(pair, table) => "apart {pair.words()} {table}"
     :together(pair) => "together {pair.words()}"
+    :reserved(household, table) => "reserved {household} {table}"
     :stray_group(household) => "stray_group {household}"
+    :stray_reserve(table) => "stray_reserve {table}"
   }
 }

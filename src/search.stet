@@ -45,8 +45,9 @@ type Search {
   effort: Effort,
   parties: List<Party> = [],
   tables: List<Station> = [],
-  goals: List<Size> = [],                           // The tables that party 0 may go to.
-  placed: List<Size> = [],                          // The parties that have been moved, in order.
+  groups: Map<Id, Int> = Map(),  // A number for each group that has a reserved table.
+  goals: List<Size> = [],  // The tables that party 0 may go to.
+  placed: List<Size> = [],  // The parties that have been moved, in order.
   failures: Map<(List<Shape>, Size), Int> = Map(),  // By the waiting parties, and the lifts left.
   steps: Int = 0,
   has_skipped: Bool = false,
@@ -58,6 +59,7 @@ data Party {
   is_honored: Bool = true,    // Whether every member is.
   is_pinned: Bool = false,    // Whether any member is.
   holds_honor: Bool = false,  // Whether its home is a table of honor.
+  group: Int? = none,         // The one that every member is in, if a table is reserved for it.
   rivals: List<Size> = [],
   home: Size? = none,
   place: Size? = none,
@@ -67,6 +69,7 @@ data Party {
 data Station {
   id: Id,
   table: Table,
+  reserved_for: Int? = none,
   load: Load = Load {},
   movable: List<Size> = [],  // The unpinned parties whose home it is, smallest first.
 }
@@ -81,7 +84,12 @@ fn Party.shape(self) -> Shape { (@load.total(), @load.bride, @is_honored, @holds
 fn Search.new(layout: Layout, household: Id, goal: Id?, effort: Effort) -> Search {
   var search = Search { effort }
   for id in names.sorted_ids(layout.tables) {
-    search.tables.push(Station { id, table: layout.tables[id] })
+    var station = Station { id, table: layout.tables[id] }
+    if layout.reservations.get(id) is some(group) {
+      station.reserved_for = search.groups.get_or_insert(group, search.groups.size)
+    }
+
+    search.tables.push(station)
   }
 
   search.add_parties(layout, [copy household] + names.sorted_ids(layout.seats))
@@ -116,6 +124,7 @@ fn Search.add_parties(edit self, layout: Layout, households: [Id]) {
       if layout.is_pinned(id) { party.is_pinned = true }
     }
 
+    if layout.common_group(party.members) is some(group) { party.group = @groups.get(group) }
     if layout.table_of(household) is some(table) {
       party.home = table_positions[table]
       party.holds_honor = layout.tables[table].is_honor
@@ -202,6 +211,7 @@ fn Search.may_go(edit self, party: Size, table: Size) -> Bool {
   @spend(1)
   mover = @parties[party]
   if mover.home == table or (party == 0 and not @goals.has(table)) { return false }
+  if @tables[table].reserved_for is some(group) and mover.group != group { return false }
   if @tables[table].table.is_honor { mover.is_honored } else { not mover.holds_honor }
 }
 

@@ -78,6 +78,21 @@ test "places of honor go to the honored, who are never moved out of them" {
   expect answer(crowded, "t1") == "new>t1"
 }
 
+test "only a party that's all in a table's group goes to it, or is moved to it" {
+  tables = ["t1 2", "t2 4"]
+  lines = [household("new", 2), household("pal", 1), "RESERVE t2 choir"]
+  for (more, chain) in [
+    ("GROUP choir pal", "no_room"),
+    ("GROUP choir new", "new>t2"),
+    ("GROUP choir ade", "new>t1 ade>t2"),
+  ] {
+    expect answer(hall(tables, [("ade", 1, "t1")], [lines[0], lines[1], lines[2], more])) == chain
+  }
+
+  mixed = hall(tables, [], [lines[0], lines[1], lines[2], "GROUP choir new", "TOGETHER new pal"])
+  expect answer(mixed, "t2") == "no_room"
+}
+
 test "a party that has to be both together and apart can't be seated" {
   lines = [
     household("new", 1),
