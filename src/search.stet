@@ -75,9 +75,11 @@ data Station {
 }
 
 // What makes two parties alike, with the size first so that they sort by it.
-type Shape = (Int, Int, Bool, Bool)
+type Shape = (Int, Int, Bool, Bool, Int)
 
-fn Party.shape(self) -> Shape { (@load.total(), @load.bride, @is_honored, @holds_honor) }
+fn Party.shape(self) -> Shape {
+  (@load.total(), @load.bride, @is_honored, @holds_honor, @group else -1)
+}
 
 // ## Setting up
 

@@ -137,13 +137,23 @@ test "in a big hall, it's passing over lookalikes that finds a long chain in tim
   expect answer(scattered_hall(), effort: Effort { ..effort, max_tries: 10_000_000 }) == "gave_up"
 }
 
+// The only free chairs are kept for the choir, whose one household is the last of many of its size.
+test "a party that has a reserved table to go to isn't passed over with its lookalikes" {
+  plan = hall(
+    ["t1 2", "t2 2", "t3 2", "t4 2"],
+    [("ade", 2, "t1"), ("eze", 2, "t2"), ("obi", 2, "t3")],
+    [household("new", 2), "GROUP choir obi", "RESERVE t4 choir"],
+  )
+  expect answer(plan, effort: Effort { thorough_steps: 0, max_tries: 2 }) == "new>t3 obi>t4"
+}
+
 // ## Against trying every seating
 
 const small_tables = 4
 const small_households = 6
 
 // Makes a random hall. Commands that would break a rule are refused, so any may be tried.
-fn small_hall(seed: u64) -> Layout {
+fn small_hall(seed: u64, has_groups: Bool) -> Layout {
   var rng = random.new(seed), state = state_after([]), lines = List<Text>()
   for table in 0..small_tables {
     option = ["honor", "bride=2", "groom=1", "", "", "", "", ""][rng.below(8)]
@@ -160,6 +170,14 @@ fn small_hall(seed: u64) -> Layout {
   for id in reverse rng.below(2)..small_households {
     for _ in 0..4 { lines.push("SEAT h{id} t{rng.below(small_tables)}") }
     if rng.below(8) == 0 { lines.push("PIN h{id}") }
+  }
+
+  if has_groups {
+    for id in 0..small_households { lines.push("GROUP g{rng.below(3) / 2} h{id}") }
+    lines.push("UNGROUP h{rng.below(small_households)}")
+    for _ in 0..3 {
+      lines.push("RESERVE t{rng.below(small_tables)} g{rng.below(2)}")
+    }
   }
 
   for line in lines { _ = send(edit state, line) }
@@ -216,9 +234,10 @@ fn fewest_parties_moved(before: Layout, goal: Id) -> Int? {
 
 test "in a small hall, the search finds a chain whenever there is one, and it's a shortest" {
   set_time_limit(120s)
+  has_groups = each(false, true)
   var lengths_seen = Set<Int>()
   for seed in 0..300 {
-    before = small_hall(u64(seed))
+    before = small_hall(u64(seed), has_groups)
     goal: Id = "t{seed % small_tables}"
     if before.table_of("h0") == goal { continue }
 
@@ -238,7 +257,7 @@ test "in a small hall, the search finds a chain whenever there is one, and it's 
 
 // `suggest` panics if the search's answer fails its checks, which the claims don't rule out.
 test "with no table named, a party goes to a new table of the kind that it's due" (seed: u64) {
-  before = small_hall(seed)
+  before = small_hall(seed, each(false, true))
   has_honor = before.tables.any((_, table) => table.is_honor)
   for id, _ in before.households {
     party = party_of(before.links(:together), id)
