@@ -58,7 +58,8 @@ A request is one line of UTF-8, and the first has to be `LOGIN token`, or the cl
 | `SEAT household table`, `UNSEAT household` | Moves a household with its companions |
 | `PIN household`, `UNPIN household` | Holds a household at its table, or lets it go |
 | `SUGGEST household [table]`, `ACCEPT` | Finds moves that make room, and then makes them in your draft |
-| `TABLES`, `HOUSEHOLDS [table]`, `WAITING`, `SHOW household`, `REQUESTS` | Shows your draft, or the latest plan if you have none |
+| `TABLES`, `HOUSEHOLDS [table]`, `WAITING`, `SHOW household`, `REQUESTS` | Shows your draft, or the latest plan if you have none. A reserved table's row ends with `for=group`, and a grouped household's with `group=group` |
+| `GROUPS` | Lists the groups in the same way, each as `group guests=N waiting=N tables=t1,t2`. Both numbers count guests, and the tables are those where they sit, or `-` |
 | `STATUS`, `DIFF` | Shows the version that your draft began from, or its changes |
 | `COMMIT` | Merges your draft into the latest plan, and returns the new version. Otherwise it lists the conflicts, and keeps your draft |
 | `REBASE` | Moves your draft onto the latest plan, and lists the conflicting changes that it gave up |

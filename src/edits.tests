@@ -186,3 +186,19 @@ test "RESERVE needs a table, replaces its reservation, and is undone by RELEASE 
   ])
   expect send(edit state, "DIFF") == "* reserve t1 band\n* reserve t2 -\n* reserve t3 -\nOK 3"
 }
+
+test "GROUPS counts guests, and lists a group while a household or a reservation names it" {
+  var state = associations_after([
+    "SEAT a t10",
+    "SEAT c t10",
+    "SEAT b t2",
+    "RESERVE t3 class-10",
+    "GROUP class-9 m n",
+  ])
+  expect send(edit state, "GROUPS") == """
+    * choir guests=8 waiting=2 tables=t2,t10
+    * class-9 guests=4 waiting=4 tables=-
+    * class-10 guests=0 waiting=0 tables=-
+    OK 3
+    """
+}

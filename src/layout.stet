@@ -61,6 +61,9 @@ pub fn Layout.table_of(self, household: Id) -> read Id? { @seats.get(household)?
 
 pub fn Layout.is_pinned(self, household: Id) -> Bool { @seats.get(household)?.is_pinned else false }
 
+// A group exists while a household or a reservation names it.
+pub fn Layout.group_names(self) -> Set<Id> { Set.of(@groups.values() + @reservations.values()) }
+
 // Returns the group that all of these households are in, if there is one.
 pub fn Layout.common_group(self, households: [Id]) -> read Id? {
   group = try @groups.get(try households.first())

@@ -336,6 +336,7 @@ test "an usher can read the lists, and nothing else" {
     log_in("door")
     for request in [
       "SEAT ade t1", "COMMIT", "DISCARD", "REBASE", "SUGGEST ade", "ACCEPT", "DIFF", "REQUESTS",
+      "GROUP choir ade", "UNGROUP ade", "RESERVE t1 choir", "RELEASE t1", "GROUPS",
     ] {
       expect send("door", request) == "ERR forbidden"
     }
@@ -417,7 +418,8 @@ test "a guest gets one place, however the name is punctuated or spaced" {
 
 fn random_request(edit rng: random.Rng) -> Text {
   match rng.below(12) {
-    0..=1 => ["TABLES", "HOUSEHOLDS", "WAITING", "REQUESTS", "STATUS", "DIFF"][rng.below(6)]
+    0..=1 =>
+      ["TABLES", "HOUSEHOLDS", "WAITING", "REQUESTS", "GROUPS", "STATUS", "DIFF"][rng.below(7)]
     2 => "SHOW h{rng.below(5)}"
     3 => "SUGGEST h{rng.below(5)}"
     4 => "ACCEPT"

@@ -20,7 +20,15 @@ pub type PageSize = Int where 1 <= it <= 1_000
 
 pub type Command = change(Edit) | follow(List<Move>) | commit | rebase | discard
 
-pub type Query = tables | households(table: Id?) | waiting | show(Id) | requests | status | diff
+pub type Query =
+  | tables
+  | households(table: Id?)
+  | waiting
+  | show(Id)
+  | requests
+  | groups
+  | status
+  | diff
 
 // The only way that a guest gets into a draft.
 pub type TypedHousehold { pub readonly household: Household }
@@ -67,6 +75,7 @@ table Verb   | form: Str {
   waiting    | "WAITING"
   show       | "SHOW household"
   requests   | "REQUESTS"
+  groups     | "GROUPS"
   suggest    | "SUGGEST household [table]"
   accept     | "ACCEPT"
   status     | "STATUS"
@@ -120,6 +129,7 @@ fn parse_words(verb: Verb, words: [Str]) -> Request? {
     (:reserve, [table, group]) => edit_of(:reserve(parse_id(table), parse_id(group)))
     (:release, [table]) => edit_of(:release(parse_id(table)))
     (:requests, []) => :query(:requests)
+    (:groups, []) => :query(:groups)
     (:suggest, [id]) => :suggest(parse_id(id), none)
     (:suggest, [id, table]) => :suggest(parse_id(id), parse_id(table))
     (:accept, []) => :accept

@@ -23,6 +23,7 @@ pub fn run(state: State, member: Str, query: Query) -> Text {
     }
     :waiting => list_households(layout, id => not layout.seats.has(id))
     :requests => listing(layout.wishes.map((pair, wish) => "{wish.name} {pair.words()}").sorted())
+    :groups => listing(group_rows(layout))
     :show(id) => {
       edits.check_household(layout, id)
       guests = layout.households[id].guests.map(guest => "guest {guest.name}")
@@ -40,6 +41,29 @@ fn table_rows(layout: Layout) -> List<Text> {
     shares = "bride={load.bride}/{table.bride_share} groom={load.groom}/{table.groom_share}"
     reserved = if layout.reservations.get(id) is some(group) { " for={group}" } else { "" }
     "{id} {load.total()}/{table.chairs} {shares}{honor}{reserved}"
+  })
+}
+
+data Tally { guests: Int = 0, waiting: Int = 0, tables: Set<Id> = Set() }
+
+fn group_rows(layout: Layout) -> List<Text> {
+  var tallies = Map.of(layout.group_names().keys(), group => (copy group, Tally {}))
+  for id, group in layout.groups {
+    edit tally = tallies[group]
+    guests = layout.households[id].guests.size
+    tally.guests += guests
+    if layout.table_of(id) is some(table) {
+      tally.tables.add(table)
+    } else {
+      tally.waiting += guests
+    }
+  }
+
+  sorted_ids(tallies).map(group => {
+    tally = tallies[group]
+    ids = tally.tables.keys().sorted_by(id => names.id_order(id))
+    tables = if ids.is_empty() { "-" } else { ids.join(",") }
+    "{group} guests={tally.guests} waiting={tally.waiting} tables={tables}"
   })
 }
 

@@ -67,10 +67,14 @@ stop_server
 # Here office is committed too, with family's guest under another spelling.
 start_server two-spellings
 check HOUSEHOLDS '* family bride 1 at t1' '* office groom 1 at t2' 'OK 2'
+check GROUPS 'OK 0'
 check 'DROP HOUSEHOLD office' OK
+check 'GROUP kano family' OK
+check 'RESERVE t1 kano' OK
 stop_server
 start_server two-spellings
 check COMMIT 'OK 4'
+check GROUPS '* kano guests=1 waiting=0 tables=t1' 'OK 1'
 check 'OPEN name' 'OK 1 version=4 guests=1'
 check 'FETCH 1 9' '* t1 family Abdul-Rahman, Musa' 'OK 1 left=0'
 stop_server
