@@ -1,6 +1,6 @@
 import random
 import ./helpers { household, send, state_after }
-import ./layout { Pair }
+import ./layout { Pair, Table, party_of }
 import ./suggestions
 
 // Each entry of `seated` is a household's id, size and table. It's on the bride's side.
