@@ -58,6 +58,7 @@ A request is one line of UTF-8, and the first has to be `LOGIN token`, or the cl
 | `SEAT household table`, `UNSEAT household` | Moves a household with its companions |
 | `PIN household`, `UNPIN household` | Holds a household at its table, or lets it go |
 | `SUGGEST household [table]`, `ACCEPT` | Finds moves that make room, and then makes them in your draft |
+| `FILL [group]`, `ACCEPT` | Finds seats for every waiting household, or just that group's, without moving anyone. It lists the moves, then `waiting household` for each that it couldn't seat, and ends `OK moved left=N` |
 | `TABLES`, `HOUSEHOLDS [table]`, `WAITING`, `SHOW household`, `REQUESTS` | Shows your draft, or the latest plan if you have none. A reserved table's row ends with `for=group`, and a grouped household's with `group=group` |
 | `GROUPS` | Lists the groups in the same way, each as `group guests=N waiting=N tables=t1,t2`. Both numbers count guests, and the tables are those where they sit, or `-` |
 | `STATUS`, `DIFF` | Shows the version that your draft began from, or its changes |

@@ -3,7 +3,7 @@ import random
 import tasks
 import server/scenarios { power_loss, run_command, set_disk_fault, start, wait, write_bytes }
 import ./commands { random_line }
-import ./helpers { household }
+import ./helpers { associations, household }
 
 with scenarios
 
@@ -262,6 +262,78 @@ test "a search that fails says why, and withdraws the last suggestion" {
   })
 }
 
+// Signs two members in, and commits the hall that has associations.
+fn set_up_associations() {
+  for name in ["ada", "bola"] { log_in(name) }
+  send_all("ada", associations())
+  expect send("ada", "COMMIT") == "OK 1"
+}
+
+test "FILL suggests a seat for everyone, and ACCEPT gives them all" {
+  with_server(() => {
+    set_up_associations()
+    send_all("ada", ["RESERVE t10 oldboys"])
+    expect send("ada", "FILL") == """
+      * move a from - to t1
+      * move b from - to t2
+      * move c from - to t1
+      * move d from - to t2
+      * move elder from - to high
+      * move m from - to t10
+      * move n from - to t10
+      * move p from - to t3
+      OK 8 left=0
+      """
+    expect send("ada", "WAITING").ends_with("\nOK 8")
+    expect send("ada", "ACCEPT") == "OK"
+    expect send("ada", "GROUPS") == """
+      * choir guests=8 waiting=0 tables=high,t1,t2
+      * oldboys guests=4 waiting=0 tables=t10
+      OK 2
+      """
+    expect send("ada", "FILL") == "OK 0 left=0"
+  })
+}
+
+test "FILL lists those who don't fit, and its moves are all refused if one no longer applies" {
+  (meanwhile, refusal) = each(("SEAT p t1", "ERR stale"), ("RESERVE t1 band", "ERR reserved a t1"))
+  with_server(() => {
+    set_up_associations()
+    send_all("ada", [
+      "SET TABLE high 1 honor",
+      "DROP TABLE t3",
+      "RESERVE t10 band",
+      "SET TABLE t2 4 groom=1",
+    ])
+    expect send("ada", "FILL") == """
+      * move a from - to t1
+      * move b from - to t2
+      * move c from - to t1
+      * move d from - to t2
+      * move p from - to t2
+      * waiting elder
+      * waiting m
+      * waiting n
+      OK 5 left=3
+      """
+    send_all("ada", [meanwhile])
+    before = send("ada", "HOUSEHOLDS")
+    expect send("ada", "ACCEPT") == refusal
+    expect send("ada", "HOUSEHOLDS") == before
+  })
+}
+
+test "a FILL or a SUGGEST that's refused withdraws the last suggestion" {
+  (request, refusal) = each(("FILL band", "ERR no_group band"), ("SUGGEST m t1", "ERR no_room"))
+  with_server(() => {
+    set_up_associations()
+    send_all("ada", ["RESERVE t1 choir", "SEAT a t1"])
+    expect send("ada", "FILL").ends_with("\nOK 7 left=0")
+    expect send("ada", request) == refusal
+    expect send("ada", "ACCEPT") == "ERR no_suggestion"
+  })
+}
+
 test "a cursor shows no draft, and keeps to its plan while others commit" {
   with_server(() => {
     set_up_hall()
@@ -336,7 +408,8 @@ test "an usher can read the lists, and nothing else" {
     log_in("door")
     for request in [
       "SEAT ade t1", "COMMIT", "DISCARD", "REBASE", "SUGGEST ade", "ACCEPT", "DIFF", "REQUESTS",
-      "GROUP choir ade", "UNGROUP ade", "RESERVE t1 choir", "RELEASE t1", "GROUPS",
+      "GROUP choir ade", "UNGROUP ade", "RESERVE t1 choir", "RELEASE t1", "GROUPS", "FILL",
+      "FILL choir",
     ] {
       expect send("door", request) == "ERR forbidden"
     }
@@ -417,13 +490,14 @@ test "a guest gets one place, however the name is punctuated or spaced" {
 }
 
 fn random_request(edit rng: random.Rng) -> Text {
-  match rng.below(12) {
+  match rng.below(13) {
     0..=1 =>
       ["TABLES", "HOUSEHOLDS", "WAITING", "REQUESTS", "GROUPS", "STATUS", "DIFF"][rng.below(7)]
     2 => "SHOW h{rng.below(5)}"
     3 => "SUGGEST h{rng.below(5)}"
     4 => "ACCEPT"
     5 => random_list_request(edit rng)
+    6 => ["FILL", "FILL g0"][rng.below(2)]
     else => random_line(edit rng)
   }
 }

@@ -9,6 +9,7 @@ pub type Request =
   | query(Query)
   | command(Command)
   | suggest(household: Id, table: Id?)
+  | fill(group: Id?)
   | accept
   | open(Order)
   | fetch(cursor: Int, count: PageSize)
@@ -77,6 +78,7 @@ table Verb   | form: Str {
   requests   | "REQUESTS"
   groups     | "GROUPS"
   suggest    | "SUGGEST household [table]"
+  fill       | "FILL [group]"
   accept     | "ACCEPT"
   status     | "STATUS"
   diff       | "DIFF"
@@ -132,6 +134,8 @@ fn parse_words(verb: Verb, words: [Str]) -> Request? {
     (:groups, []) => :query(:groups)
     (:suggest, [id]) => :suggest(parse_id(id), none)
     (:suggest, [id, table]) => :suggest(parse_id(id), parse_id(table))
+    (:fill, []) => :fill(none)
+    (:fill, [group]) => :fill(parse_id(group))
     (:accept, []) => :accept
     (:open, [order]) => :open(try Order.from_name(order))
     (:fetch, [cursor, count]) => :fetch(parse_cursor(cursor), parse_page_size(count))

@@ -32,6 +32,7 @@ test "a malformed line is told what's wrong with it" {
     ("GROUP band d e_f", "ERR bad id"),
     ("RESERVE t1", "ERR usage RESERVE table group"),
     ("RESERVE t1 -", "ERR bad id"),
+    ("FILL choir band", "ERR usage FILL [group]"),
     ("OPEN age", "ERR usage OPEN name|table"),
     ("FETCH one 5", "ERR bad cursor"),
     ("FETCH 1 0", "ERR bad count"),

@@ -12,6 +12,7 @@ pub type Rejection =
   | exists(names.Id)  // That id is taken. SET changes what it names.
   | no_table(names.Id)
   | no_household(names.Id)
+  | no_group(names.Id)  // No household or reservation names it.
   | no_request(layout.Pair)
   | contradicts(layout.Pair)       // The pair has already asked for the opposite.
   | occupied(table: names.Id)      // A table can't be dropped while anyone sits at it.

@@ -1,6 +1,7 @@
 // The wording of replies. A reply is any number of rows that begin with "* ", and then one line
 // that begins with "OK" or "ERR".
 import ./chain { Move }
+import ./fill { Filling }
 import ./layout { Change, Household, Table }
 import ./merge { Conflict }
 import ./plan { Fault }
@@ -15,8 +16,15 @@ pub fn page(rows: [Text], left: Size) -> Text {
   with_rows(rows, "OK {rows.size} left={left}")
 }
 
-pub fn suggestion(moves: [Move]) -> Text {
-  listing(moves.map(move => "move {move.household} from {move.from else "-"} to {move.to}"))
+pub fn suggestion(moves: [Move]) -> Text { listing(moves.map(move => move_row(move))) }
+
+pub fn filling(found: Filling) -> Text {
+  rows = found.moves.map(move => move_row(move)) + found.waiting.map(id => "waiting {id}")
+  with_rows(rows, "OK {found.moves.size} left={found.waiting.size}")
+}
+
+fn move_row(move: Move) -> Text {
+  "move {move.household} from {move.from else "-"} to {move.to}"
 }
 
 fn with_rows(rows: [Text], last_line: Str) -> Text {
@@ -66,6 +74,7 @@ pub fn rejected(reason: Rejection) -> Text {
     :exists(id) => "ERR exists {id}"
     :no_table(id) => "ERR no_table {id}"
     :no_household(id) => "ERR no_household {id}"
+    :no_group(id) => "ERR no_group {id}"
     :no_request(pair) => "ERR no_request {pair.words()}"
     :contradicts(pair) => "ERR contradicts {pair.words()}"
     :occupied(id) => "ERR occupied {id}"

@@ -51,8 +51,9 @@ pub fn Session.respond(edit self, line: [u8]) -> Text {
     }
   }
 
-  // Only a SUGGEST or an ACCEPT replaces them.
-  claim @suggestion == old @suggestion or protocol.parse(line) is :suggest(_, _) | :accept
+  // Only a SUGGEST, a FILL or an ACCEPT replaces them.
+  claim @suggestion == old @suggestion
+    or protocol.parse(line) is :suggest(_, _) | :fill(_) | :accept
 
   // Nothing disturbs a cursor but a FETCH or a CLOSE that names it.
   claim every number, cursor in old @cursors {
@@ -64,6 +65,7 @@ pub fn Session.respond(edit self, line: [u8]) -> Text {
     :query(query) => queries.run(database.state(), @member().name, query)
     :command(command) => save(@member(), command)
     :suggest(household, table) => @suggest(database.state().view(@member().name), household, table)
+    :fill(group) => @fill(database.state().view(@member().name), group)
     :accept => save(@member(), :follow(@suggestion.take() else fail Rejection.no_suggestion))
     :open(order) => @open(database.state(), order)
     :fetch(number, count) => @fetch(number, count)
@@ -129,6 +131,13 @@ fn Session.suggest(edit self, view: Layout, household: Id, table: Id?) -> Text {
   moves = cores.compute(() => suggestions.suggest(view, household, table)) else fail Rejection.busy
   @suggestion = moves
   replies.suggestion(moves)
+}
+
+fn Session.fill(edit self, view: Layout, group: Id?) -> Text {
+  @suggestion = none  // If this one fails, ACCEPT mustn't follow an earlier one.
+  filling = cores.compute(() => suggestions.fill(view, group)) else fail Rejection.busy
+  @suggestion = filling.moves
+  replies.filling(filling)
 }
 
 fn save(member: Member, command: Command) -> Text {

@@ -1,6 +1,7 @@
 // Makes a suggestion for a member's draft, and follows it if they accept.
 import ./chain { Move }
 import ./edits
+import ./fill { Filling, find_seats }
 import ./layout { Change, Layout }
 import ./names { Id }
 import ./plan { Plan }
@@ -31,9 +32,7 @@ pub fn suggest(view: Layout, household: Id, table: Id?) -> List<Move> {
   edits.check_household(view, household)
   if table is some(id) { edits.check_table(view, id) }
   moves = find_moves(view, household, table)
-  changes = chain.changes_for(view, moves) else panic("the search made a move that isn't allowed")
-  after =
-    Plan.allowing_twins(view.changed_by(changes)) else panic("the search broke a seating rule")
+  after = plan_after(view, moves)
   to = after.layout.table_of(household) else panic("the search left the household waiting")
   is_as_asked = if table is some(asked) { to == asked } else { to != view.table_of(household) }
   if not is_as_asked { panic("the search chose the wrong table") }
@@ -57,8 +56,25 @@ pub spec fn seats_as_asked(moves: [Move], view: Layout, household: Id, table: Id
 fn find_moves(view: Layout, household: Id, table: Id?) -> List<Move> {
   if table is not none and view.table_of(household) == table { return [] }
   _ = edits.movable_party(view, household)
-  plan = Plan.allowing_twins(view) else panic("a draft keeps the seating rules")
-  search.find_chain(plan, household, table) catch e { fail Rejection.no_chain(e) }
+  search.find_chain(plan_of(view), household, table) catch e { fail Rejection.no_chain(e) }
+}
+
+pub fn fill(view: Layout, group: Id?) -> Filling {
+  if group is some(name) and not view.group_names().has(name) { fail Rejection.no_group(name) }
+  filling = find_seats(plan_of(view), group)
+  if filling.moves.any(move => move.from is not none) { panic("FILL moved someone who was seated") }
+  _ = plan_after(view, filling.moves)
+  filling
+}
+
+fn plan_of(view: Layout) -> Plan {
+  Plan.allowing_twins(view) else panic("a draft keeps the seating rules")
+}
+
+// Checks moves before they're shown.
+fn plan_after(view: Layout, moves: [Move]) -> Plan {
+  changes = chain.changes_for(view, moves) else panic("a suggested move isn't allowed")
+  Plan.allowing_twins(view.changed_by(changes)) else panic("a suggestion broke a seating rule")
 }
 
 // The draft may have changed since the moves were suggested.
