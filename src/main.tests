@@ -334,6 +334,52 @@ test "a FILL or a SUGGEST that's refused withdraws the last suggestion" {
   })
 }
 
+// Sends each request in turn, and returns the last line of each reply.
+fn last_lines(connection: Str, requests: [Str]) -> List<Text> {
+  requests.map(request => copy (send(connection, request).lines().last() else ""))
+}
+
+test "two members fill their groups at once, and both commits survive a restart" {
+  with_server(() => {
+    set_up_associations()
+    expect last_lines("ada", ["RESERVE t1 oldboys", "COMMIT"]) == ["OK", "OK 2"]
+    work = [("ada", "choir"), ("bola", "oldboys")]
+    replies = simulate(only: [], () => tasks.map(work, ((name, group)) => last_lines(name, [
+      "FILL {group}",
+      "ACCEPT",
+    ])))
+    expect replies == [["OK 4 left=0", "OK"], ["OK 2 left=0", "OK"]]
+    expect (send("ada", "COMMIT"), send("bola", "COMMIT")) == ("OK 3", "OK 4")
+
+    power_loss()
+    start([])
+    log_in("ada", "later")
+    expect send("later", "GROUPS") == """
+      * choir guests=8 waiting=0 tables=high,t2,t3
+      * oldboys guests=4 waiting=0 tables=t1
+      OK 2
+      """
+  })
+}
+
+test "of a reservation and a stranger's seat that commit at once, only one does" {
+  with_server(() => {
+    set_up_associations()
+    send_all("ada", ["RESERVE t1 choir"])
+    expect send("ada", "DIFF") == "* reserve t1 choir\nOK 1"
+    send_all("bola", ["SEAT p t1", "SEAT m t2"])
+
+    replies = simulate(only: [], () => tasks.map(["ada", "bola"], name => send(name, "COMMIT")))
+    expect replies.sorted() == ["* reserved p t1\nERR conflict", "OK 2"]
+    if replies[0] == "OK 2" {
+      expect send("bola", "REBASE") == "* seat p at t1\nOK 1"
+      expect send("bola", "COMMIT") == "OK 3"
+    } else {
+      expect send("ada", "REBASE") == "* reserve t1 choir\nOK 1"
+    }
+  })
+}
+
 test "a cursor shows no draft, and keeps to its plan while others commit" {
   with_server(() => {
     set_up_hall()

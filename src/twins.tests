@@ -124,6 +124,14 @@ test "a draft with twins gets suggestions, and can follow them" {
   expect send(edit state, "HOUSEHOLDS") == "* family bride 2 at t2\n* office groom 2 at t1\nOK 2"
 }
 
+test "FILL works in a draft that has twins" {
+  var state = with_twins(each(true, false))
+  send_all(edit state, "ada", ["UNSEAT office"])
+  filling = suggestions.fill(state.view("ada"), none)
+  state.edit_draft("ada", view => suggestions.follow(view, filling.moves))
+  expect send(edit state, "WAITING") == "OK 0"
+}
+
 test "two members who each drop a different twin don't lose the guest between them" {
   var state = with_twins(true)
   send_all(edit state, "ada", [
