@@ -14,9 +14,7 @@ pub fn changes_for(before: Layout, moves: [Move]) -> List<Change>? {
     every change in changes { change is :seat(_, _) }
   }
 
-  if not moves.all(move => move.is_allowed(before) and not move.is_contradicted_by(moves)) {
-    return none
-  }
+  if not moves.all(move => move.is_allowed(before)) or not agree(moves) { return none }
 
   changes = moves.map(move => Change.seat(move.household, Seat { table: move.to }))
 
@@ -32,7 +30,15 @@ fn Move.is_allowed(self, before: Layout) -> Bool {
   if @from is some(from) and is_honor(before, from) { is_honor(before, @to) } else { true }
 }
 
-fn Move.is_contradicted_by(self, moves: [Move]) -> Bool {
+// A FILL can have a move for every household, which is too many to compare in pairs.
+fn agree(moves: [Move]) -> Bool {
+  claim result == every move in moves { not move.is_contradicted_by(moves) }
+
+  tables = Map.of(moves, move => (copy move.household, copy move.to))
+  moves.all(move => tables.get(move.household) == move.to)
+}
+
+spec fn Move.is_contradicted_by(self, moves: [Move]) -> Bool {
   moves.any(other => other.household == @household and other.to != @to)
 }
 
