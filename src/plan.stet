@@ -145,6 +145,14 @@ pub proof fn no_name_has_two_places(layout: Layout, one: Id, i: Int, other: Id, 
   }
 }
 
+// The rule on reservations, from the side of a group that has a table.
+pub proof fn no_stranger_has_our_table(plan: Plan, table: Id, group: Id, household: Id) {
+  claim if plan.layout.reservations.get(table) == group
+      and plan.layout.groups.get(household) != group {
+    plan.layout.table_of(household) != table
+  }
+}
+
 // A draft's entries may come back from the store in another order.
 pub proof fn seating_ignores_order(one: Layout, other: Layout) {
   require one.has_same_entries(other), is_well_seated(one)
@@ -157,6 +165,10 @@ pub proof fn seating_ignores_order(one: Layout, other: Layout) {
   prove every id: Id { one.entry(:group(id)) == other.entry(:group(id)) }
   prove every id: Id { one.entry(:reserve(id)) == other.entry(:reserve(id)) }
   prove one.seats == other.seats
+  prove seats_are_proper(other)
+  prove wishes_are_met(other)
+  prove groups_are_proper(other)
+  prove reservations_are_kept(other)
 
   permutation_of_equal_maps(one.seats, other.seats)
   prove every id, _ in other.tables {

@@ -134,6 +134,16 @@ fn Session.suggest(edit self, view: Layout, household: Id, table: Id?) -> Text {
 }
 
 fn Session.fill(edit self, view: Layout, group: Id?) -> Text {
+  // What's shown is what's kept for ACCEPT.
+  claim if succeeds {
+    suggestions.fill(view, group) returns found
+      and @suggestion == found.moves
+      and suggestions.seats_only_the_waiting(found.moves, view)
+      and result == replies.filling(found)
+  } else {
+    @suggestion is none
+  }
+
   @suggestion = none  // If this one fails, ACCEPT mustn't follow an earlier one.
   filling = cores.compute(() => suggestions.fill(view, group)) else fail Rejection.busy
   @suggestion = filling.moves

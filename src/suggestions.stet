@@ -37,7 +37,6 @@ pub fn suggest(view: Layout, household: Id, table: Id?) -> List<Move> {
   is_as_asked = if table is some(asked) { to == asked } else { to != view.table_of(household) }
   if not is_as_asked { panic("the search chose the wrong table") }
 
-  proof plan.moves_make_no_twins(view, after.layout)
   moves
 }
 
@@ -60,11 +59,28 @@ fn find_moves(view: Layout, household: Id, table: Id?) -> List<Move> {
 }
 
 pub fn fill(view: Layout, group: Id?) -> Filling {
+  claim fails == (group is some(name) and not view.group_names().has(name))
+
+  // What's shown keeps every rule, and leaves each household that has a seat just as it was.
+  claim if succeeds {
+    chain.changes_for(view, result.moves) is some(changes)
+      and plan.is_well_seated(view.changed_by(changes))
+      and (if plan.is_sound(view) { plan.is_sound(view.changed_by(changes)) })
+      and every id, seat in view.seats { view.changed_by(changes).seats.get(id) == seat }
+  }
+
+  claim if succeeds { seats_only_the_waiting(result.moves, view) }
+
   if group is some(name) and not view.group_names().has(name) { fail Rejection.no_group(name) }
   filling = find_seats(plan_of(view), group)
   if filling.moves.any(move => move.from is not none) { panic("FILL moved someone who was seated") }
   _ = plan_after(view, filling.moves)
   filling
+}
+
+// ACCEPT makes a move only from the place that it names, so these never move anyone who's seated.
+pub spec fn seats_only_the_waiting(moves: [Move], view: Layout) -> Bool {
+  every move in moves { move.from is none and not view.seats.has(move.household) }
 }
 
 fn plan_of(view: Layout) -> Plan {
@@ -74,7 +90,10 @@ fn plan_of(view: Layout) -> Plan {
 // Checks moves before they're shown.
 fn plan_after(view: Layout, moves: [Move]) -> Plan {
   changes = chain.changes_for(view, moves) else panic("a suggested move isn't allowed")
-  Plan.allowing_twins(view.changed_by(changes)) else panic("a suggestion broke a seating rule")
+  after =
+    Plan.allowing_twins(view.changed_by(changes)) else panic("a suggestion broke a seating rule")
+  proof plan.moves_make_no_twins(view, after.layout)
+  after
 }
 
 // The draft may have changed since the moves were suggested.
