@@ -323,6 +323,19 @@ test "FILL lists those who don't fit, and its moves are all refused if one no lo
   })
 }
 
+test "FILL takes a group's name, for as long as the group exists" {
+  with_server(() => {
+    set_up_associations()
+    send_all("ada", ["RESERVE t3 choir", "TOGETHER c d", "APART a b", "SEAT p t1", "PIN p"])
+    expect send("ada", "FILL choir").ends_with("\nOK 5 left=0")
+    send_all("ada", ["RESERVE t10 band"])
+    expect send("ada", "FILL band") == "OK 0 left=0"
+    expect send("ada", "GROUPS").starts_with("* band guests=0 waiting=0 tables=-\n")
+    send_all("ada", ["RELEASE t10"])
+    expect send("ada", "FILL band") == "ERR no_group band"
+  })
+}
+
 test "a FILL or a SUGGEST that's refused withdraws the last suggestion" {
   (request, refusal) = each(("FILL band", "ERR no_group band"), ("SUGGEST m t1", "ERR no_room"))
   with_server(() => {
