@@ -1,6 +1,6 @@
 # Wedding table plan
 
-A seating server for a wedding committee. Each member loads and rearranges households in a private draft. When one won't fit, the server suggests a short chain of moves. A commit merges the draft with everyone else's work, and ushers page through the result by name or by table. Plans and drafts are saved on disk.
+A seating server for a wedding committee. Each member loads and rearranges households in a private draft. When one won't fit, the server suggests a short chain of moves. Associations can be put in groups, have tables kept for them, and be seated all at once. A commit merges the draft with everyone else's work, and ushers page through the result by name or by table. Plans and drafts are saved on disk.
 
 ## Running it
 
@@ -72,7 +72,7 @@ Ushers may use only the last two rows. Your draft begins with your first edit, a
 
 `ERR` is followed by a reason, which src/rejection.stet explains, or by the rule that would be broken: `chairs`, `share`, `honor`, `apart`, `together`, `reserved`, `duplicate`, `stray_seat`, `stray_request`, `stray_group` or `stray_reserve`. A rejected request changes no plan or draft. After `ERR down` or no reply, a write may or may not have been saved, or may still be on its way to the disk, so reconnect, give it a moment and look. It's safe to repeat a `COMMIT`.
 
-A plan holds up to 2,000 tables of 100 chairs, 10,000 households, 20,000 guests and 10,000 requests. An edit takes 1 or 2 ms with 3,000 guests, and about 15 to 20 ms at those limits, or up to 150 ms if every name is as slow to compare as a name can be.
+A plan holds up to 2,000 tables of 100 chairs, 10,000 households, 20,000 guests and 10,000 requests. An edit takes 1 or 2 ms with 3,000 guests, and about 15 to 20 ms at those limits, or up to 150 ms if every name is as slow to compare as a name can be. At those limits, `FILL` takes about half a second, and its `ACCEPT` about 50 ms.
 
 The server lets in one connection for about every 8 MB of memory, and the next gets `ERR busy`. An open cursor also keeps its version of the plan in memory, which is about 7 MB at those limits, so close a list when you've read it.
 
@@ -82,15 +82,16 @@ Two names are the same guest exactly when they have the same letters and digits 
 An earlier release may have saved one guest under two such spellings, in the plan or in a draft. **Both stay, with their seats, until a member drops either, and no commit that would keep both is accepted.** Meanwhile the lists show both, and drafts can be edited as usual. `COMMIT` names each such guest in a `duplicate` row. `REBASE` first, so that your draft has both. Then use `DROP HOUSEHOLD` or `SET HOUSEHOLD` to drop one spelling or tell the two apart, and commit again. If two members each drop a different one, the second gets a `clash`, so that the guest isn't lost. That's so only if the second's draft began from, or was rebased onto, a plan that had both.
 
 ## What's proved
-- **Every commit makes a plan that keeps the seating rules.** No table exceeds its chairs or a side's share, and no guest is listed twice. Keep-apart pairs don't share a table, companions do, and only honored households sit at a table of honor. The rules are checked on every commit, and the check is proved to accept exactly the plans that keep them.
+- **Every commit makes a plan that keeps the seating rules.** No table exceeds its chairs or a side's share, and no guest is listed twice. Keep-apart pairs don't share a table, companions do, and only honored households sit at a table of honor. Nobody sits at a table that's reserved for a group they aren't in, even when the commit combines two drafts. The rules are checked on every commit, and the check is proved to accept exactly the plans that keep them.
 - **The rule against two places holds of the names that are shown.** Guests are compared by a key that's saved with each name, and no command stores a guest under any key but their name's. Which spellings give the same key is only tested.
 - **`COMMIT` stores all of your draft, and overwrites nothing that was committed since it began.** The next version is the merge of your own changes, from the plan that they were made to, into the latest plan. It's refused exactly when both sides changed one thing differently, or the result would break a rule or a quota. If the draft began from a plan with a guest under two spellings, it's also refused when each side dropped a different one, and finding those is only tested.
 - **No other command changes the committed plan, and none changes another member's draft.** A command that's refused changes nothing.
 - **A draft keeps the seating rules, and no edit, `ACCEPT` or `REBASE` brings in a new double.** A guest is listed twice only under two spellings that the draft already had, or in a `REBASE` that the latest plan had. An edit's changes are checked for this, and are saved exactly when they keep the rules and the quotas. No edit moves, unseats or drops a pinned household. That an edit makes the changes that its words describe is only tested.
-- **`REBASE` keeps only your own changes, and none that would overwrite a commit.** Each of the others is in its reply, unless it's already committed. A guest who is in both your draft and the latest plan is still listed afterward, even if you were moving them to another household. That it gives up nothing from a draft that could be committed is only tested. Otherwise it may give up more than it has to (see NOTES.md).
-- **A suggestion seats the household where you asked,** or with no table named, at one where it isn't already. It keeps the seating rules and changes only seats. It never unseats anyone, moves a pinned household or takes one from a table of honor to an ordinary one. A household has just one seat, so it can't be split. Each suggestion is checked for all this before it's shown, and that check is proved. `ACCEPT` makes just the moves that were shown, or none. That the search finds a chain when there is one is only tested.
+- **`REBASE` keeps only your own changes, and none that would overwrite a commit.** Each of the others is in its reply, unless it's already committed. A guest who is in both your draft and the latest plan is still listed afterward, even if you were moving them to another household. That it gives up nothing from a draft that could be committed, and the order in which it gives things up, are only tested. Otherwise it may give up more than it has to (see NOTES.md).
+- **A `SUGGEST` seats the household where you asked,** or with no table named, at one where it isn't already. It keeps the seating rules and changes only seats. It never unseats anyone, moves a pinned household or takes one from a table of honor to an ordinary one. A household has just one seat, so it can't be split. Each suggestion is checked for all this before it's shown, and that check is proved. `ACCEPT` makes just the moves that were shown, or none. That the search finds a chain when there is one is only tested.
+- **`FILL` moves nobody who's seated, and breaks no seating rule.** Its moves are checked for this on every call before they're shown, and that check is proved. `ACCEPT` makes just those moves, or none. Whose turn it is, which table they get, and that a party is left waiting only if no table of its kind can take it are only tested.
 - **An usher's list has each guest of one committed plan exactly once, at their table,** whatever the pages' sizes and whatever is sent or committed in between. `OPEN` takes the latest plan, and each page begins where the last one ended. A guest who was saved under two spellings is listed under both. The lists' order is only tested.
-- **No reply to a query or a write depends on another member's draft,** and nor does a refusal. That's proved of one request at a time. No request, including `SUGGEST`, reads a draft but the sender's own, so an usher's reads none. Whole conversations are only tested, and nothing covers how long a reply takes.
+- **No reply to a query or a write depends on another member's draft,** and nor does a refusal. That's proved of one request at a time. No request, including `SUGGEST` and `FILL`, reads a draft but the sender's own, so an usher's reads none. Whole conversations are only tested, and nothing covers how long a reply takes.
 
 ### Where the proofs stop
 - They take the store's word that it gives back the rows that were put in it. That a confirmed write survives a crash is only tested.
@@ -104,7 +105,8 @@ An earlier release may have saved one guest under two such spellings, in the pla
 - Names are typed with random case, marks, punctuation and spacing, to test which are one guest and the order of the list by name. So is each Latin letter with a hook or a stroke in Unicode 14. Another test fails if any character's saved key changes.
 - Saved guests with two spellings are tested by examples and random commands, and test/restart.sh opens data that the first release wrote.
 - The search is compared with trying every seating in small halls, where it finds a shortest chain whenever there is one.
+- `FILL` is compared with a plain model in random halls, and there each party that it leaves waiting is refused a `SEAT` at every table of its kind.
 - Drafts, commits, rebases and the lists' contents are compared with a plain model, on random commands from three members. Random commands also test that a commit loses no guest who is in both the draft and the latest plan.
 - A member and an usher send the same random requests with and without someone else's draft, and have to get the same replies.
 - Simulations cover commits that race each other or a list, crashes, power failures and a full disk.
-- Examples cover parsing, sign-in, each edit, the lists' order and the quotas. test/largest.py runs 20,000 guests through the built server, with as many ushers as 512 MB allows, and test/rebase_time.py times the longest `REBASE` with each kind of name.
+- Examples cover parsing, sign-in, each edit, `GROUPS`, the lists' order and the quotas. test/largest.py runs 20,000 guests through the built server, with as many ushers as 512 MB allows, and test/rebase_time.py times the longest `REBASE` with each kind of name. test/fill_time.py times `FILL` and its `ACCEPT` with 2,000 tables and 20,000 guests, and slow/fill.sh does so at every quota.
