@@ -1,8 +1,8 @@
 # Notes
 
 ## Open questions
-- **Should `FILL` seat an honored party at an ordinary table that's reserved for its group?** It doesn't if the hall has a table of honor, since it looks among the same kind as `SUGGEST`. So where every table of honor is full, or reserved for another group, the party stays waiting until a member seats it.
-- **Should `REBASE` give up a reservation or a group first?** Where a draft changed both and no move is to blame, we give up the reservation, since that alone is more often enough.
+- **Should `JOIN` take in a household that's pinned?** It gets `ERR pinned other`, even if the two are at one table, since a pinned household can't be moved or dropped. A member can unpin it first, or name it first.
+- **What should become of the second household's requests in a `JOIN`?** The ticket only covers a request that the two sit together. To keep rule 3, we pass its other requests to the joined household, and refuse a `JOIN` that would break one, or whose two households asked to be apart. We don't bring its companions along to the new table.
 
 ## Rules that must always hold
 1. No table has more guests than chairs, or more of one side than that side's share.
@@ -16,6 +16,8 @@
 9. No guest, seat or draft that an earlier release saved is lost.
 10. Nobody sits at a table that's reserved for a group they aren't in, even when two drafts are combined.
 11. `FILL` never moves anyone who is seated, breaks no seating rule, and leaves a party waiting only if no table of its kind can take it.
+12. A `JOIN` loses no guest, lists none twice, and changes no one's name.
+13. A `JOIN` that's refused changes nothing.
 
 ## Other rules
 - A side's share is set table by table, and there's none for the whole hall.
@@ -24,14 +26,16 @@
 - A draft doesn't see later commits until it's rebased. One whose changes are all undone ends, and its owner sees the latest plan again.
 - Only a draft's net changes are merged. Two drafts that make the same change agree, and a pin counts as a change to the seat.
 - A `COMMIT` with no draft changes nothing, and returns the latest version.
-- In a `REBASE`, what's committed wins. Where a rule is broken, it gives up a move before a request, a reservation, a group, a table or a household. If it gives up adding or dropping a household, the changes to that household's seat, requests and group go too, and with a table goes the change to its reservation. If it gives up a guest's move into one household, it gives up the change that took them out of the other.
+- In a `REBASE`, what's committed wins. Where a rule is broken, it gives up a move before a request, a reservation, a group, a table or a household, and a reservation before a group. If it gives up adding or dropping a household, the changes to that household's seat, requests and group go too, and with a table goes the change to its reservation. If it gives up a guest's move into one household, it gives up the change that took them out of the other.
 - A `REBASE` gives up one change at a time, in the draft's order, and never takes one back. So it may give up more than it has to, though it lists them all.
 - A draft that's older than a guest's second spelling can be committed without a `REBASE`. If it drops the one spelling that it has, after someone else has dropped the other, the guest is taken off the list.
 - A `REBASE` keeps both spellings of a guest if the draft or the latest plan already has both. If each has one, the draft's is given up like any other duplicate.
 - A `REBASE` that would take more than a few seconds gets `ERR tangled`, and changes nothing. That takes hundreds of moves that each rely on the last, or fewer in a huge plan of very long names.
 - Companions of companions move as one party. Households can become companions only while they're at one table or both waiting.
 - A pair's request has to be dropped before it can ask for the opposite.
-- A pinned household can't be moved, unseated or dropped, even by hand, and it holds its companions too. Any member may unpin it, or change who is in it.
+- A pinned household can't be moved, unseated, dropped or joined to another, even by hand, and it holds its companions too. Any member may unpin it, change who is in it, or `JOIN` another household to it.
+- A `JOIN` adds the second household's guests after the first's, and frees its id and its chairs. The joined household keeps the first one's id, side, honor, group, seat and pin, and has up to 100 guests. A request that the two sit together goes.
+- The second household's other requests pass to the joined one. The `JOIN` gets `ERR apart` or `ERR together` if one of those would be broken where the first household is, and `ERR contradicts` if the two asked to be apart, or asked opposite things of a third.
 - A member may move an honored household to an ordinary table by hand.
 - A suggestion moves up to four other parties, each once. `ERR no_room` means that there's no such chain, and `ERR gave_up` that the search was cut short. In a big hall, the chain may not be the shortest.
 - With no table named, `SUGGEST` looks among the tables of honor for a party that's all honored, if the hall has any, and otherwise among the ordinary ones. For a household that's seated, it looks for a different table.
@@ -40,7 +44,7 @@
 - `GROUP` changes all of its households or none. `GROUP` and `RESERVE` replace what was there, and it's `OK` to `UNGROUP` or `RELEASE` what has none. `SET` keeps a group or a reservation, and `DROP` removes it.
 - An edit that would put someone at another group's table gets `ERR reserved`, even if it would break another seating rule too. Honor and shares still apply at a reserved table.
 - A household's group and a table's reservation are changes of their own, so neither clashes with a `SET`.
-- In a `FILL`, waiting households take turns by group in id order, with the ungrouped last, then by most guests in the party, then by id. Each brings its companions, whatever their group, to a table that every rule allows after the turns so far. It looks among the same kind of tables as `SUGGEST`, and if none will do, the party stays waiting.
+- In a `FILL`, waiting households take turns by group in id order, with the ungrouped last, then by most guests in the party, then by id. Each brings its companions, whatever their group, to a table that every rule allows after the turns so far. It looks among the same kind of tables as `SUGGEST`, and if none will do, the party stays waiting. So while the hall has a table of honor, a party that's all honored isn't put at an ordinary table, even one that's reserved for its group.
 - `FILL` prefers a table that, in this order of importance: is reserved for the household's group; already seats someone of that group; seats nobody from the other side; is empty, if the household has a group. Ties go to the first in table order. The group and the side are those of the household whose turn it is.
 - The list by name goes word by word, so every Eze comes before any Ezeani. It ignores case, marks, hooks and apostrophes.
 - Letters such as ɛ, ɔ and ŋ are letters of their own, and not e, o and n with a mark. In the list by name, they and ǝ come after z.
