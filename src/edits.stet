@@ -1,5 +1,5 @@
 // Turns a member's command into changes. Whether the result keeps the rules is up to plan.stet.
-import ./layout { Change, Layout, Seat, party_of }
+import ./layout { Change, Guests, Household, Layout, Pair, Seat, party_of }
 import ./names { Id }
 import ./protocol { Edit }
 import ./rejection { Rejection }
@@ -54,6 +54,7 @@ pub fn changes_for(layout: Layout, request: Edit) -> List<Change> {
 
       changes
     }
+    :join(id, other) => join(layout, id, other)
     :seat(id, table) => {
       check_household(layout, id)
       check_table(layout, table)
@@ -100,6 +101,25 @@ pub fn changes_for(layout: Layout, request: Edit) -> List<Change> {
       [:reserve(table, none)]
     }
   }
+}
+
+// Adds the guests of `other` to a household, and removes `other`.
+fn join(layout: Layout, id: Id, other: Id) -> List<Change> {
+  both = Pair.of(id, other) else fail Rejection.bad("pair")
+  check_household(layout, id)
+  check_household(layout, other)
+  first = layout.households[id]
+  guests = Guests.of(first.guests + layout.households[other].guests) else fail Rejection.bad("size")
+  check_not_pinned(layout, other)
+  if layout.wishes.get(both) is some(:apart) { fail Rejection.contradicts(both) }
+
+  [
+    :household(id, Household { ..first, guests }),
+    :household(other, none),
+    :seat(other, none),
+    :group(other, none),
+    :wish(both, none),
+  ]
 }
 
 // Moves a household and its companions.

@@ -1,4 +1,4 @@
-import ./helpers { associations_after, household, send, send_all_as, state_after }
+import ./helpers { associations_after, families_after, household, send, send_all_as, state_after }
 
 test "a table takes guests up to its chairs, however it comes to be crowded" {
   var state = state_after([
@@ -201,4 +201,87 @@ test "GROUPS counts guests, and lists a group while a household or a reservation
     * class-10 guests=0 waiting=0 tables=-
     OK 3
     """
+}
+
+test "JOIN adds the second household's guests after the first's, and frees their chairs" {
+  var state = families_after(["JOIN ade son"])
+  expect send(edit state, "SHOW ade") == """
+    * ade bride 3 at t1
+    * guest Adébáyọ̀, Ọlá
+    * guest Adébáyọ̀, Fúnmi
+    * guest Adébáyọ̀, Túndé
+    OK 4
+    """
+  expect send(edit state, "SHOW son") == "ERR no_household son"
+  expect send(edit state, "TABLES").contains("\n* t2 2/4 bride=0/2 groom=2/4\n")
+  expect send(edit state, "DIFF") == """
+    * household ade bride: Adébáyọ̀, Ọlá; Adébáyọ̀, Fúnmi; Adébáyọ̀, Túndé
+    * household son dropped
+    * seat son waiting
+    OK 3
+    """
+}
+
+test "a joined household keeps the first one's side, group, seat and pin" {
+  var state = families_after(["GROUP choir ade", "GROUP band obi", "PIN ade", "JOIN ade obi"])
+  expect send(edit state, "HOUSEHOLDS t1") == "* ade bride 3 at t1 pinned group=choir\nOK 1"
+  expect send(edit state, "TABLES").starts_with("* t1 3/4 bride=3/4 groom=0/4\n")
+  expect send(edit state, "GROUPS") == "* choir guests=3 waiting=0 tables=t1\nOK 1"
+}
+
+test "newcomers take the first household's honor and group, and so may sit at its table" {
+  var state = associations_after(["SET TABLE high 3 honor", "RESERVE high choir"])
+  send_all_as(edit state, "ada", ["SEAT elder high", "JOIN elder p"])
+  expect send(edit state, "HOUSEHOLDS high") == "* elder bride 3 honored at high group=choir\nOK 1"
+  expect send(edit state, "JOIN d elder") == "OK"
+  expect send(edit state, "SHOW d").starts_with("* d bride 4 waiting\n")
+}
+
+test "those who join a waiting household wait too, and their id is free" {
+  var state = families_after(["JOIN musa son"])
+  expect send(edit state, "WAITING") == "* musa bride 4 waiting\n* obi groom 1 waiting\nOK 2"
+  expect send(edit state, "ADD HOUSEHOLD son groom: Okafor, Emeka") == "OK"
+}
+
+test "JOIN meets the two households' request to sit together" {
+  var state = families_after(["TOGETHER musa obi", each("JOIN musa obi", "JOIN obi musa")])
+  expect send(edit state, "REQUESTS") == "OK 0"
+}
+
+test "JOIN is refused if the table can't take the newcomers" {
+  var state = families_after([])
+  expect send(edit state, "JOIN ade musa") == "ERR chairs t1 5/4"
+  expect send(edit state, "STATUS") == "OK latest=1 base=1 changes=0"
+  expect send(edit state, "SET TABLE t2 6 bride=2") == "OK"
+  expect send(edit state, "JOIN son ade") == "ERR share t2 bride 3/2"
+  expect send(edit state, "HOUSEHOLDS t1") == "* ade bride 2 at t1\nOK 1"
+}
+
+test "JOIN needs two households, with up to 100 guests between them" {
+  var state = families_after([household("big", 98)])
+  for (line, reply) in [
+    ("JOIN nobody ade", "ERR no_household nobody"),
+    ("JOIN ade nobody", "ERR no_household nobody"),
+    ("JOIN x y", "ERR no_household x"),
+    ("JOIN y x", "ERR no_household y"),
+    ("JOIN ade ADE", "ERR bad pair"),
+    ("JOIN x x", "ERR bad pair"),
+    ("JOIN big musa", "ERR bad size"),
+    ("JOIN ade big", "ERR chairs t1 100/4"),
+    ("JOIN big ade", "OK"),
+  ] {
+    expect (line, send(edit state, line)) == (line, reply)
+  }
+}
+
+test "a pinned household can take in another, but can't be joined to one" {
+  var state = families_after([each("SEAT son t1", "SEAT son t2"), "PIN son"])
+  expect send(edit state, each("JOIN ade son", "JOIN musa son")) == "ERR pinned son"
+  expect send(edit state, "JOIN son obi") == "OK"
+}
+
+test "households that asked to be apart can't be joined, seated or not" {
+  var state = families_after(["APART ade son", "APART musa obi"])
+  expect send(edit state, "JOIN ade son") == "ERR contradicts ade son"
+  expect send(edit state, "JOIN obi musa") == "ERR contradicts musa obi"
 }

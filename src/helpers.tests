@@ -69,3 +69,27 @@ pub fn associations_after(lines: [Str]) -> State {
   send_all_as(edit state, "ada", lines)
   state
 }
+
+// The lines that load a hall where the Adébáyọ̀ family is in two households, at two tables.
+pub fn families() -> List<Text> {
+  [
+    "ADD TABLE t1 4",
+    "ADD TABLE t2 4 bride=2",
+    "ADD HOUSEHOLD ade bride: Adébáyọ̀, Ọlá; Adébáyọ̀, Fúnmi",
+    "ADD HOUSEHOLD son bride: Adébáyọ̀, Túndé",
+    "ADD HOUSEHOLD eze groom: Eze, Ngozi; Eze, Chidi",
+    "ADD HOUSEHOLD obi groom: Obi, Ada",
+    "ADD HOUSEHOLD musa bride: Musa, Sani; Musa, Amina; Musa, Bello",
+    "SEAT ade t1",
+    "SEAT son t2",
+    "SEAT eze t2",
+  ]
+}
+
+// That hall is version 1, and then Ada drafts these lines.
+pub fn families_after(lines: [Str]) -> State {
+  var state = state_after(families())
+  expect send(edit state, "COMMIT") == "OK 1"
+  send_all_as(edit state, "ada", lines)
+  state
+}

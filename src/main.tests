@@ -3,7 +3,7 @@ import random
 import tasks
 import server/scenarios { power_loss, run_command, set_disk_fault, start, wait, write_bytes }
 import ./commands { random_line }
-import ./helpers { associations, household }
+import ./helpers { associations, families, household }
 
 with scenarios
 
@@ -393,6 +393,28 @@ test "of a reservation and a stranger's seat that commit at once, only one does"
   })
 }
 
+// Signs two members in, and commits the hall where a family is in two households.
+fn set_up_families() {
+  for name in ["ada", "bola"] { log_in(name) }
+  send_all("ada", families())
+  expect send("ada", "COMMIT") == "OK 1"
+}
+
+test "HELP lists JOIN, and a joined household is on the ushers' list after a restart" {
+  with_server(() => {
+    set_up_families()
+    expect send("ada", "HELP").contains("\n* JOIN household other\n")
+    send_all("ada", ["JOIN ade son"])
+    expect send("ada", "COMMIT") == "OK 2"
+
+    power_loss()
+    start([])
+    log_in("door")
+    expect send("door", "OPEN name") == "OK 1 version=2 guests=9"
+    expect send("door", "FETCH 1 3").ends_with("\n* t1 ade Adébáyọ̀, Túndé\nOK 3 left=6")
+  })
+}
+
 test "a cursor shows no draft, and keeps to its plan while others commit" {
   with_server(() => {
     set_up_hall()
@@ -468,7 +490,7 @@ test "an usher can read the lists, and nothing else" {
     for request in [
       "SEAT ade t1", "COMMIT", "DISCARD", "REBASE", "SUGGEST ade", "ACCEPT", "DIFF", "REQUESTS",
       "GROUP choir ade", "UNGROUP ade", "RESERVE t1 choir", "RELEASE t1", "GROUPS", "FILL",
-      "FILL choir",
+      "FILL choir", "JOIN ade son",
     ] {
       expect send("door", request) == "ERR forbidden"
     }

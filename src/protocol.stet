@@ -44,6 +44,7 @@ pub type Edit =
   | add_household(Id, TypedHousehold)
   | set_household(Id, TypedHousehold)
   | drop_household(Id)
+  | join(household: Id, other: Id)
   | seat(household: Id, table: Id)
   | unseat(household: Id)
   | pin(household: Id, is_pinned: Bool)
@@ -61,6 +62,7 @@ table Verb   | form: Str {
   add        | "ADD {table_form}, or ADD {household_form}"
   set        | "SET {table_form}, or SET {household_form}"
   drop       | "DROP TABLE id, DROP HOUSEHOLD id, or DROP REQUEST household household"
+  join       | "JOIN household other"
   seat       | "SEAT household table"
   unseat     | "UNSEAT household"
   pin        | "PIN household"
@@ -119,6 +121,7 @@ fn parse_words(verb: Verb, words: [Str]) -> Request? {
       edit_of(:set_table(parse_id(id), parse_table(chairs, words[3..])))
     (:drop, ["table", id]) => edit_of(:drop_table(parse_id(id)))
     (:drop, ["household", id]) => edit_of(:drop_household(parse_id(id)))
+    (:join, [id, other]) => edit_of(:join(parse_id(id), parse_id(other)))
     (:seat, [id, table]) => edit_of(:seat(parse_id(id), parse_id(table)))
     (:unseat, [id]) => edit_of(:unseat(parse_id(id)))
     (:pin, [id]) => edit_of(:pin(parse_id(id), true))

@@ -27,6 +27,9 @@ test "a malformed line is told what's wrong with it" {
     ("ADD TABLE t1 10 bride=1 bride=2", "ERR bad option"),
     ("ADD TABLE t1 10 round", "ERR bad option"),
     ("APART eze EZE", "ERR bad pair"),
+    ("JOIN ade", "ERR usage JOIN household other"),
+    ("JOIN ade son obi", "ERR usage JOIN household other"),
+    ("JOIN ade s_n", "ERR bad id"),
     ("GROUP band", "ERR usage GROUP group household…"),
     ("GROUP -x d", "ERR bad id"),
     ("GROUP band d e_f", "ERR bad id"),
