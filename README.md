@@ -52,7 +52,7 @@ A request is one line of UTF-8, and the first has to be `LOGIN token`, or the cl
 | `ADD HOUSEHOLD id bride\|groom [honored]: guest; guest` | Adds a household. Only an honored one may sit at a table of honor |
 | `SET TABLE …`, `SET HOUSEHOLD …` | Replaces all the details of one that exists |
 | `DROP TABLE id`, `DROP HOUSEHOLD id` | Removes an empty table with its reservation, or a household with its seat, requests and group |
-| `JOIN household other` | Adds the guests of `other` to `household`, which keeps its own side, honor, group, seat and pin, and removes `other`. It's refused if `other` is pinned, or the two asked to be apart |
+| `JOIN household other` | Adds the guests of `other` to `household`, which keeps its own side, honor, group, seat and pin, and removes `other`. The requests of `other` pass to `household`, but for one that the two sit together. It's refused if `other` is pinned, or a request would be broken |
 | `TOGETHER a b`, `APART a b`, `DROP REQUEST a b` | Adds or removes a request about two households |
 | `GROUP group household…`, `UNGROUP household` | Puts households in a group, such as an association, or takes one out. A group's name is an id |
 | `RESERVE table group`, `RELEASE table` | Keeps a table for one group's households, or ends that |

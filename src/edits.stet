@@ -1,5 +1,5 @@
 // Turns a member's command into changes. Whether the result keeps the rules is up to plan.stet.
-import ./layout { Change, Guests, Household, Layout, Pair, Seat, party_of }
+import ./layout { Change, Guests, Household, Layout, Pair, Seat, Wish, party_of }
 import ./names { Id }
 import ./protocol { Edit }
 import ./rejection { Rejection }
@@ -72,12 +72,7 @@ pub fn changes_for(layout: Layout, request: Edit) -> List<Change> {
     :add_wish(pair, wish) => {
       check_household(layout, pair.first)
       check_household(layout, pair.second)
-
-      // One member's request mustn't quietly cancel another's.
-      if layout.wishes.get(pair) is some(earlier) and earlier != wish {
-        fail Rejection.contradicts(pair)
-      }
-
+      check_no_opposite(layout, pair, wish)
       [:wish(pair, wish)]
     }
     :drop_wish(pair) => {
@@ -105,21 +100,33 @@ pub fn changes_for(layout: Layout, request: Edit) -> List<Change> {
 
 // Adds the guests of `other` to a household, and removes `other`.
 fn join(layout: Layout, id: Id, other: Id) -> List<Change> {
-  both = Pair.of(id, other) else fail Rejection.bad("pair")
+  if id == other { fail Rejection.bad("pair") }
   check_household(layout, id)
   check_household(layout, other)
   first = layout.households[id]
   guests = Guests.of(first.guests + layout.households[other].guests) else fail Rejection.bad("size")
   check_not_pinned(layout, other)
-  if layout.wishes.get(both) is some(:apart) { fail Rejection.contradicts(both) }
 
-  [
+  var changes: List<Change> = [
     :household(id, Household { ..first, guests }),
     :household(other, none),
     :seat(other, none),
     :group(other, none),
-    :wish(both, none),
   ]
+
+  // The newcomers bring their requests with them.
+  for pair, wish in layout.wishes {
+    third = pair.partner_of(other) else continue
+    changes.push(:wish(pair, none))
+    if Pair.of(id, third) is some(passed) {
+      check_no_opposite(layout, passed, wish)
+      changes.push(:wish(passed, wish))
+    } else {
+      check_no_opposite(layout, pair, :together)  // It's between the two who are being joined.
+    }
+  }
+
+  changes
 }
 
 // Moves a household and its companions.
@@ -132,6 +139,13 @@ pub fn movable_party(layout: Layout, id: Id) -> List<Id> {
   party = party_of(layout.links(:together), id)
   for member in party { check_not_pinned(layout, member) }
   party
+}
+
+// One member's request mustn't quietly cancel another's.
+fn check_no_opposite(layout: Layout, pair: Pair, wish: Wish) {
+  if layout.wishes.get(pair) is some(earlier) and earlier != wish {
+    fail Rejection.contradicts(pair)
+  }
 }
 
 fn check_not_pinned(layout: Layout, id: Id) {

@@ -285,3 +285,29 @@ test "households that asked to be apart can't be joined, seated or not" {
   expect send(edit state, "JOIN ade son") == "ERR contradicts ade son"
   expect send(edit state, "JOIN obi musa") == "ERR contradicts musa obi"
 }
+
+test "the newcomers' requests pass to the joined household, which keeps its own" {
+  var state = families_after(["APART son obi", "APART son musa", "APART ade musa", "APART ade eze"])
+  expect send(edit state, "JOIN ade son") == "OK"
+  expect send(edit state, "REQUESTS") == "* apart ade eze\n* apart ade musa\n* apart ade obi\nOK 3"
+  expect send(edit state, "SEAT obi t1") == "ERR apart ade obi t1"
+}
+
+test "the newcomers' companions become the joined household's" {
+  var state = families_after(["SEAT obi t2", "TOGETHER son obi", "JOIN eze son", "UNSEAT eze"])
+  expect send(edit state, "REQUESTS") == "* together eze obi\nOK 1"
+  expect send(edit state, "HOUSEHOLDS t2") == "OK 0"
+}
+
+test "a JOIN that would break one of the newcomers' requests is refused" {
+  var state = families_after(["SEAT obi t1", "APART son obi", "TOGETHER son eze"])
+  expect send(edit state, "JOIN musa son") == "ERR together eze musa"
+  expect send(edit state, "DROP REQUEST son eze") == "OK"
+  expect send(edit state, "JOIN ade son") == "ERR apart ade obi t1"
+}
+
+test "households that asked opposite things of a third can't be joined" {
+  var state = families_after(["APART son obi", "TOGETHER musa obi"])
+  expect send(edit state, "JOIN musa son") == "ERR contradicts musa obi"
+  expect send(edit state, "JOIN son musa") == "ERR contradicts obi son"
+}

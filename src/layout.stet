@@ -36,6 +36,11 @@ pub fn Pair.of(a: Id, b: Id) -> Pair? {
   }
 }
 
+// Returns none if the household isn't one of the pair.
+pub fn Pair.partner_of(self, id: Id) -> read Id? {
+  if @first == id { @second } else if @second == id { @first } else { none }
+}
+
 pub fn Pair.words(self) -> Text { "{@first} {@second}" }
 
 pub data Layout {
