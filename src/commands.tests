@@ -3,7 +3,8 @@
 import random
 import ./cursors { Cursor, Order }
 import ./helpers { send_as }
-import ./layout { Layout }
+import ./layout { Guests, Layout, Pair }
+import ./names { Id }
 import ./plan { Plan }
 
 const members = ["ada", "bola", "chidi"]
@@ -62,7 +63,7 @@ pub fn random_line(edit rng: random.Rng) -> Text {
   kind = ["bride", "groom", "bride honored"][rng.below(3)]
   guests = List.filled_by(1 + rng.below(2), _ => "guest {rng.below(20)}").join("; ")
   group = "g{rng.below(2)}"
-  match rng.below(40) {
+  match rng.below(42) {
     0..=2 => "{verb} TABLE {table} {2 + rng.below(3)} {option}"
     3..=7 => "{verb} HOUSEHOLD {one} {kind}: {guests}"
     8 => "DROP TABLE {table}"
@@ -81,14 +82,46 @@ pub fn random_line(edit rng: random.Rng) -> Text {
     26 => "UNGROUP {one}"
     27..=28 => "RESERVE {table} {group}"
     29 => "RELEASE {table}"
+    30..=31 => "JOIN {one} {other}"
     else => "SEAT {one} {table}"
   }
+}
+
+// Returns what a JOIN should make of a draft, or none if it should be refused.
+fn joined(view: Layout, id: Id, other: Id) -> Layout? {
+  if id == other or view.is_pinned(other) { return none }
+  var after = copy view
+  newcomers = try after.households.swap_remove(other)
+  edit home = try after.households.get(id)
+  home.guests = try Guests.of(home.guests + newcomers.guests)
+  after.seats.swap_remove(other)
+  after.groups.swap_remove(other)
+
+  after.wishes = Map()
+  for pair, wish in view.wishes {
+    ids = [pair.first, pair.second].map(one => copy if one == other { id } else { one })
+    if Pair.of(ids[0], ids[1]) is some(renamed) {
+      if after.wishes.get_or_insert(renamed, wish) != wish { return none }
+    } else if wish is :apart {
+      return none
+    }
+  }
+
+  _ = Plan.of(after) catch _ { return none }
+  after
 }
 
 fn take_step(edit state: State, edit model: Model, member: Str, line: Str) {
   before = model.draft(member)
   merged = model.merged(member)
   reply = send_as(edit state, member, line)
+  if line.starts_with("JOIN ") {
+    :command(:change(:join(id, other))) = protocol.parse(line) else panic("not a JOIN")
+    after = joined(before.view, id, other)
+    expect (reply == "OK") == (after is not none)
+    return model.set_draft(member, before.base, after else before.view)
+  }
+
   match line {
     "COMMIT" => {
       expect reply.starts_with("OK") == (merged is not none)

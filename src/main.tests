@@ -415,6 +415,18 @@ test "HELP lists JOIN, and a joined household is on the ushers' list after a res
   })
 }
 
+test "of two members who join one household to different families at once, only one commits" {
+  with_server(() => {
+    set_up_families()
+    work = [("ada", "ade"), ("bola", "musa")]
+    joins = simulate(only: [], () => tasks.map(work, ((name, id)) => send(name, "JOIN {id} son")))
+    expect joins == ["OK", "OK"]
+    replies = simulate(only: [], () => tasks.map(["ada", "bola"], name => send(name, "COMMIT")))
+    expect replies.sorted() == ["* duplicate ade musa Adébáyọ̀, Túndé\nERR conflict", "OK 2"]
+    expect send("ada", "OPEN name") == "OK 1 version=2 guests=9"
+  })
+}
+
 test "a cursor shows no draft, and keeps to its plan while others commit" {
   with_server(() => {
     set_up_hall()

@@ -1,4 +1,6 @@
-import ./helpers { associations_after, household, send, send_all_as, send_as, state_after }
+import ./helpers {
+  associations_after, families_after, household, send, send_all_as, send_as, state_after,
+}
 import ./state { State }
 
 // Ada drafts `mine`, and meanwhile Bola commits `theirs`.
@@ -195,4 +197,44 @@ test "a group and a reservation merge with someone else's SET" {
   expect send(edit state, "COMMIT") == "OK 3"
   expect send(edit state, "SHOW d") == "* d bride 1 waiting group=choir\n* guest Ojo\nOK 2"
   expect send(edit state, "TABLES").contains("\n* t3 0/5 bride=0/5 groom=0/5 for=choir\n")
+}
+
+// Ada drafts `mine` in the hall that has families, and meanwhile Bola commits `theirs`.
+fn families_overtaken(mine: [Str], theirs: [Str]) -> State {
+  var state = families_after(mine)
+  send_all_as(edit state, "bola", theirs)
+  expect send_as(edit state, "bola", "COMMIT") == "OK 2"
+  state
+}
+
+test "a JOIN merges with someone else's seat at its table" {
+  var state = families_overtaken(["JOIN ade son"], ["SEAT obi t1"])
+  expect send(edit state, "COMMIT") == "OK 3"
+  expect send(edit state, "TABLES").starts_with("* t1 4/4 bride=3/4 groom=1/4\n")
+}
+
+test "a JOIN clashes with a change to the newcomers, and is given up whole" {
+  var state =
+    families_overtaken(["JOIN ade son"], ["SET HOUSEHOLD son bride: Adébáyọ̀, Túndé; Adébáyọ̀, Bísí"])
+  expect send(edit state, "COMMIT") == "* clash household son\nERR conflict"
+  expect send(edit state, "REBASE").ends_with("\nOK 3")
+  expect send(edit state, "HOUSEHOLDS t1") == "* ade bride 2 at t1\nOK 1"
+  expect send(edit state, "HOUSEHOLDS t2") == "* eze groom 2 at t2\n* son bride 2 at t2\nOK 2"
+}
+
+test "whatever a JOIN conflicts with, a rebase puts the newcomers back" {
+  (theirs, conflict) = each(
+    ("PIN son", "clash seat son"),
+    ("SET HOUSEHOLD ade bride: Ojo", "clash household ade"),
+    ("DROP HOUSEHOLD ade", "clash household ade"),
+    ("SEAT eze t1", "chairs t1 5/4"),
+    ("APART ade son", "stray_request ade son"),
+    ("GROUP choir son", "stray_group son"),
+    ("JOIN son obi", "clash household son"),
+    ("JOIN musa son", "duplicate ade musa Adébáyọ̀, Túndé"),
+  )
+  var state = families_overtaken(["JOIN ade son"], [theirs])
+  expect rows_of(send(edit state, "COMMIT")) == conflict
+  expect send(edit state, "REBASE").contains("* household ade bride: ")
+  expect send(edit state, "STATUS") == "OK latest=2 base=2 changes=0"
 }

@@ -132,6 +132,14 @@ test "FILL works in a draft that has twins" {
   expect send(edit state, "WAITING") == "OK 0"
 }
 
+test "a household with a twin can take in another, but can't be joined to one" {
+  var state = with_twins(each(true, false))
+  send_all(edit state, "ada", ["ADD HOUSEHOLD club groom: Ojo"])
+  expect send(edit state, "JOIN family office") == "ERR duplicate family family Abdulrahman, Musa"
+  expect send(edit state, "JOIN club office") == "ERR duplicate family club Abdulrahman, Musa"
+  expect send(edit state, "JOIN office club") == "OK"
+}
+
 test "two members who each drop a different twin don't lose the guest between them" {
   var state = with_twins(true)
   send_all(edit state, "ada", [
