@@ -2,7 +2,7 @@
 // for each draft, where the server keeps only changes.
 import random
 import ./cursors { Cursor, Order }
-import ./helpers { send_as }
+import ./helpers { household, send_as, state_after }
 import ./layout { Guests, Layout, Pair }
 import ./names { Id }
 import ./plan { Plan }
@@ -203,5 +203,47 @@ test "no commit or rebase loses a guest who is in both the draft and the latest 
     if line is "COMMIT" | "REBASE" {
       expect (line, in_both.difference(guests_of(state.view(member))).keys()) == (line, [])
     }
+  }
+}
+
+// For each two guests whose households asked to be apart, their names.
+fn guests_kept_apart(layout: Layout) -> Set<(Text, Text)> {
+  var pairs = Set<(Text, Text)>()
+  for pair, wish in layout.wishes {
+    if wish is not :apart { continue }
+    for one in layout.households[pair.first].guests {
+      for other in layout.households[pair.second].guests {
+        pairs.extend([(one.name, other.name), (other.name, one.name)])
+      }
+    }
+  }
+
+  pairs
+}
+
+// Nobody drops a guest or a request here, so each has to outlast the joins and the rebases.
+test "however members join households, every guest and committed keep-apart request stays" (
+  seed: u64,
+) {
+  set_time_limit(120s)
+  lines = List.filled_by(8, i => household("h{i}", 1)) + List.filled_by(3, i => "ADD TABLE t{i} 5")
+  var rng = random.new(seed), state = state_after(lines)
+  expect send_as(edit state, "ada", "COMMIT") == "OK 1"
+  guests = guests_of(state.latest().layout)
+  for _ in 0..200 {
+    (member, one, other) = (members[rng.below(2)], "h{rng.below(8)}", "h{rng.below(8)}")
+    line: Text = match rng.below(14) {
+      0..=1 => "JOIN {one} {other}"
+      2..=4 => "APART {one} {other}"
+      5 => "TOGETHER {one} {other}"
+      6..=7 => "COMMIT"
+      8 => "REBASE"
+      else => "SEAT {one} t{rng.below(3)}"
+    }
+
+    kept_apart = guests_kept_apart(state.latest().layout)
+    _ = send_as(edit state, member, line)
+    expect (line, guests_of(state.view(member))) == (line, guests)
+    expect kept_apart.difference(guests_kept_apart(state.latest().layout)).keys() == []
   }
 }

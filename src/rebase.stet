@@ -1,6 +1,6 @@
 // Moves a draft onto the latest plan. Where they conflict, what's committed wins, and the draft's
 // owner is told which changes were given up.
-import ./layout { Change, Layout, Slot }
+import ./layout { Change, Layout, Pair, Slot }
 import ./merge { Draft }
 import ./names { Id }
 import ./plan { Fault }
@@ -55,6 +55,7 @@ pub fn rebase(draft: Draft, latest: Layout, max_work: Int = usual_max_work) -> R
   // Twins that either side already has are no conflict, and giving one up would lose a guest.
   earlier = [draft.view(), latest]
   invited = identities_in(earlier[0])
+  origins = origins_of_requests(kept, earlier[0], latest)
 
   // Giving up one change can break a rule that another relied on, so it may take several rounds.
   var work = 0
@@ -69,6 +70,7 @@ pub fn rebase(draft: Draft, latest: Layout, max_work: Int = usual_max_work) -> R
       kept.has(change) or dropped.has(change) or latest.entry(change.slot()) == change
     }
 
+    culprits.extend(culprits.keys().flat_map(slot => origins.get(slot) else []))
     dropped.append(give_up(edit kept, culprits, draft.base.layout))
     merged = latest.changed_by(kept)
     work += kept.size
@@ -155,6 +157,44 @@ fn homes_of_lost_guests(merged: Layout, latest: Layout, invited: Set<Text>) -> S
   }
 
   homes
+}
+
+// A JOIN passes a request to another household along with its guests. To give up just the new
+// request would lose one that's committed. Returns the slots that each such request came from.
+fn origins_of_requests(changes: [Change], view: Layout, latest: Layout) -> Map<Slot, List<Slot>> {
+  heirs = heirs_of(changes, latest)
+  var origins = Map<Slot, List<Slot>>()
+  for pair, wish in latest.wishes {
+    (first, second) = (heirs.get(pair.first), heirs.get(pair.second))
+    if first is none and second is none { continue }
+    passed = Pair.of(first else pair.first, second else pair.second) else continue
+    if view.wishes.get(passed) != wish { continue }
+
+    edit slots = origins.get_or_insert(:wish(passed), [])
+    slots.push(:wish(pair))
+    if first is not none { slots.push(:household(pair.first)) }
+    if second is not none { slots.push(:household(pair.second)) }
+  }
+
+  origins
+}
+
+// For each household that these changes leave with none of its guests, the one that they went to.
+fn heirs_of(changes: [Change], latest: Layout) -> Map<Id, Id> {
+  var homes = Map<Text, Id>(), heirs = Map<Id, Id>()
+  for change in changes {
+    :household(id, some(household)) = change else continue
+    for guest in household.guests { homes[guest.identity()] = id }
+  }
+
+  for change in changes {
+    :household(id, _) = change else continue
+    before = latest.households.get(id) else continue
+    ids = before.guests.filter_map(guest => homes.get(guest.identity()))
+    if not ids.has(id) and ids.first() is some(heir) { heirs[id] = heir }
+  }
+
+  heirs
 }
 
 fn identities_in(layout: Layout) -> Set<Text> {

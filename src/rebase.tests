@@ -238,3 +238,39 @@ test "whatever a JOIN conflicts with, a rebase puts the newcomers back" {
   expect send(edit state, "REBASE").contains("* household ade bride: ")
   expect send(edit state, "STATUS") == "OK latest=2 base=2 changes=0"
 }
+
+// The son's request to be apart from Obi is committed, and then it's as `families_overtaken`.
+fn keep_apart_overtaken(mine: [Str], theirs: [Str]) -> State {
+  var state = families_after(["APART son obi"])
+  expect send(edit state, "COMMIT") == "OK 2"
+  send_all_as(edit state, "ada", mine)
+  send_all_as(edit state, "bola", theirs)
+  expect send_as(edit state, "bola", "COMMIT") == "OK 3"
+  state
+}
+
+test "a rebase that gives up a request that a JOIN passed on gives up the JOIN too" {
+  var state = keep_apart_overtaken(["JOIN ade son"], ["SEAT obi t1"])
+  if each(false, true) {
+    send_all_as(edit state, "ada", ["ADD HOUSEHOLD son groom: Okafor"])
+  }
+
+  expect send(edit state, "COMMIT") == "* apart ade obi t1\nERR conflict"
+  expect send(edit state, "REBASE").contains("* request ade obi apart\n")
+  expect send(edit state, "REQUESTS") == "* apart obi son\nOK 1"
+  expect send(edit state, "SHOW son").ends_with("\n* guest Adébáyọ̀, Túndé\nOK 2")
+  expect send(edit state, "HOUSEHOLDS t1") == "* ade bride 2 at t1\n* obi groom 1 at t1\nOK 2"
+}
+
+test "a JOIN outlasts a request that it passed on, if someone else has dropped the original" {
+  theirs: List<Text> = each(["DROP REQUEST son obi", "SEAT obi t1"], ["DROP HOUSEHOLD obi"])
+  var state = keep_apart_overtaken(["JOIN ade son"], theirs)
+  expect send(edit state, "REBASE") == "* request ade obi apart\nOK 1"
+  expect send(edit state, "SHOW ade").starts_with("* ade bride 3 at t1\n")
+}
+
+test "a request that a JOIN passed on stays in the draft when the JOIN is given up" {
+  var state = keep_apart_overtaken(["JOIN ade son"], ["PIN son"])
+  expect send(edit state, "REBASE").contains("* household son dropped\n")
+  expect send(edit state, "REQUESTS") == "* apart ade obi\n* apart obi son\nOK 2"
+}
