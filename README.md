@@ -87,7 +87,8 @@ An earlier release may have saved one guest under two such spellings, in the pla
 - **The rule against two places holds of the names that are shown.** Guests are compared by a key that's saved with each name, and no command stores a guest under any key but their name's. Which spellings give the same key is only tested.
 - **`COMMIT` stores all of your draft, and overwrites nothing that was committed since it began.** The next version is the merge of your own changes, from the plan that they were made to, into the latest plan. It's refused exactly when both sides changed one thing differently, or the result would break a rule or a quota. If the draft began from a plan with a guest under two spellings, it's also refused when each side dropped a different one, and finding those is only tested.
 - **No other command changes the committed plan, and none changes another member's draft.** A command that's refused changes nothing.
-- **A draft keeps the seating rules, and no edit, `ACCEPT` or `REBASE` brings in a new double.** A guest is listed twice only under two spellings that the draft already had, or in a `REBASE` that the latest plan had. An edit's changes are checked for this, and are saved exactly when they keep the rules and the quotas. No edit moves, unseats or drops a pinned household. That an edit makes the changes that its words describe is only tested.
+- **A draft keeps the seating rules, and no edit, `ACCEPT` or `REBASE` brings in a new double.** A guest is listed twice only under two spellings that the draft already had, or in a `REBASE` that the latest plan had. An edit's changes are checked for this, and are saved exactly when they keep the rules and the quotas. No edit moves, unseats or drops a pinned household. That an edit other than `JOIN` makes the changes that its words describe is only tested.
+- **A `JOIN` loses no guest, lists none twice and changes no one's name.** The first household gets the second's guests after its own, and its requests with others. The second is gone, with its seat and its group, and nothing else changes. It's refused exactly when an id is unknown or repeated, there would be over 100 guests, the second is pinned, their requests contradict the join or each other, or the result would break a rule or a quota. Which `ERR` it gets is only tested, and so is that a `REBASE` doesn't lose a committed request that was passed on.
 - **`REBASE` keeps only your own changes, and none that would overwrite a commit.** Each of the others is in its reply, unless it's already committed. A guest who is in both your draft and the latest plan is still listed afterward, even if you were moving them to another household. That it gives up nothing from a draft that could be committed, and the order in which it gives things up, are only tested. Otherwise it may give up more than it has to (see NOTES.md).
 - **A `SUGGEST` seats the household where you asked,** or with no table named, at one where it isn't already. It keeps the seating rules and changes only seats. It never unseats anyone, moves a pinned household or takes one from a table of honor to an ordinary one. A household has just one seat, so it can't be split. Each suggestion is checked for all this before it's shown, and that check is proved. `ACCEPT` makes just the moves that were shown, or none. That the search finds a chain when there is one is only tested.
 - **`FILL` moves nobody who's seated, and breaks no seating rule.** Its moves are checked for this on every call before they're shown, and that check is proved. `ACCEPT` makes just those moves, or none. Whose turn it is, which table they get, and that a party is left waiting only if no table of its kind can take it are only tested.
@@ -107,7 +108,7 @@ An earlier release may have saved one guest under two such spellings, in the pla
 - Saved guests with two spellings are tested by examples and random commands, and test/restart.sh opens data that the first release wrote.
 - The search is compared with trying every seating in small halls, where it finds a shortest chain whenever there is one.
 - `FILL` is compared with a plain model in random halls, and there each party that it leaves waiting is refused a `SEAT` at every table of its kind.
-- Drafts, commits, rebases and the lists' contents are compared with a plain model, on random commands from three members. Random commands also test that a commit loses no guest who is in both the draft and the latest plan.
+- Drafts, joins, commits, rebases and the lists' contents are compared with a plain model, on random commands from three members. Random commands also test that a commit loses no guest who is in both the draft and the latest plan, and that joins by two members lose no committed keep-apart request.
 - A member and an usher send the same random requests with and without someone else's draft, and have to get the same replies.
 - Simulations cover commits that race each other or a list, crashes, power failures and a full disk.
 - Examples cover parsing, sign-in, each edit, `GROUPS`, the lists' order and the quotas. test/largest.py runs 20,000 guests through the built server, with as many ushers as 512 MB allows, and test/rebase_time.py times the longest `REBASE` with each kind of name. test/fill_time.py times `FILL` and its `ACCEPT` with 2,000 tables and 20,000 guests, and slow/fill.sh does so at every quota.

@@ -1,6 +1,11 @@
 // Turns a member's command into changes. Whether the result keeps the rules is up to plan.stet.
-import ./layout { Change, Guests, Household, Layout, Pair, Seat, Wish, party_of }
-import ./names { Id }
+part join_terms
+
+import ./layout {
+  Change, Guests, Household, Layout, Pair, Seat, Slot, Wish, holds_changes, party_of,
+}
+import ./names { Guest, Id }
+import ./plan
 import ./protocol { Edit }
 import ./rejection { Rejection }
 
@@ -18,8 +23,16 @@ pub fn changes_for(layout: Layout, request: Edit) -> List<Change> {
     }
   }
 
-  claim if succeeds {
+  // JOIN takes its guests from the draft, and every other edit's are typed.
+  claim if succeeds and (layout.has_true_keys() or request is not :join(_, _)) {
     every change in result { change.has_true_keys() }
+  }
+
+  claim if request is :join(id, other) {
+    succeeds == can_join(layout, id, other)
+      and if succeeds and layout.changed_by(result) returns after {
+        is_joined(after, layout, id, other)
+      }
   }
 
   match request {
@@ -100,6 +113,13 @@ pub fn changes_for(layout: Layout, request: Edit) -> List<Change> {
 
 // Adds the guests of `other` to a household, and removes `other`.
 fn join(layout: Layout, id: Id, other: Id) -> List<Change> {
+  claim succeeds == can_join(layout, id, other)
+  claim if succeeds {
+    every after: Layout {
+      if holds_changes(after, layout, result) { is_joined(after, layout, id, other) }
+    }
+  }
+
   if id == other { fail Rejection.bad("pair") }
   check_household(layout, id)
   check_household(layout, other)
@@ -107,15 +127,60 @@ fn join(layout: Layout, id: Id, other: Id) -> List<Change> {
   guests = Guests.of(first.guests + layout.households[other].guests) else fail Rejection.bad("size")
   check_not_pinned(layout, other)
 
-  var changes: List<Change> = [
-    :household(id, Household { ..first, guests }),
+  joined = Household { ..first, guests }
+  requests = pass_requests(layout, id, other)
+  changes: List<Change> = [
+    :household(id, joined),
     :household(other, none),
     :seat(other, none),
     :group(other, none),
-  ]
+  ] + requests
 
-  // The newcomers bring their requests with them.
+  prove every after: Layout {
+    if holds_changes(after, layout, changes) { is_joined(after, layout, id, other) }
+  } by {
+    prove every slot: Slot {
+      changes.has(after.entry(slot)) or after.entry(slot) == layout.entry(slot)
+    }
+
+    prove after.entry(:household(id)) == changes[0]
+    prove after.entry(:household(other)) == :household(other, none)
+    prove after.entry(:seat(other)) == :seat(other, none)
+    prove after.entry(:group(other)) == :group(other, none)
+    prove every pair: Pair {
+      after.entry(:wish(pair)) == :wish(pair, wish_after_join(layout, id, other, pair))
+    }
+  }
+
+  changes
+}
+
+// The newcomers bring their requests with them.
+fn pass_requests(layout: Layout, id: Id, other: Id) -> List<Change> {
+  proved require id != other
+  claim succeeds == requests_agree(layout, id, other)
+  claim if succeeds {
+    every change in result {
+      change is :wish(pair, wish) and wish == wish_after_join(layout, id, other, pair)
+    }
+  }
+
+  claim if succeeds {
+    every pair: Pair {
+      wish = wish_after_join(layout, id, other, pair)
+      wish == layout.wishes.get(pair) or result.has(:wish(pair, wish))
+    }
+  }
+
+  var changes = List<Change>()
   for pair, wish in layout.wishes {
+    invariant every done, kind in layout.wishes {
+      if not _rest.has(done) and done.partner_of(other) is some(partner) {
+        changes.has(:wish(done, none))
+          and if Pair.of(id, partner) is some(passed) { changes.has(:wish(passed, kind)) }
+      }
+    }
+
     third = pair.partner_of(other) else continue
     changes.push(:wish(pair, none))
     if Pair.of(id, third) is some(passed) {

@@ -140,8 +140,14 @@ pub fn State.view(self, member: Str) -> Layout {
     every slot: Slot { result.entry(slot) == @drafted(member, slot) }
   }
 
+  claim if @is_valid() and @has_true_keys() { result.has_true_keys() }
+
   draft = @draft(member)
   view = draft.view()
+  proof if @is_valid() and @has_true_keys() {
+    layout.changes_keep_true_keys(view, draft.base.layout, draft.changes)
+  }
+
   prove every slot: Slot {
     if @is_valid() { view.entry(slot) == @drafted(member, slot) }
   } by {
