@@ -28,7 +28,7 @@
 - A `JOIN` agrees with someone else's `DROP` of the second household, and its guests stay. If both households had the same request of a third, and someone else drops the first one's, the joined household has none.
 - A `COMMIT` with no draft changes nothing, and returns the latest version.
 - In a `REBASE`, what's committed wins. Where a rule is broken, it gives up a move before a request, a reservation, a group, a table or a household, and a reservation before a group. If it gives up adding or dropping a household, the changes to that household's seat, requests and group go too, and with a table goes the change to its reservation. If it gives up a guest's move into one household, it gives up the change that took them out of the other.
-- If a `REBASE` gives up a request that went to another household with its guests, as in a `JOIN`, it gives up their move too, so that the committed request isn't lost. If it gives up just the `JOIN`, the requests that were passed on stay in the draft, on both households.
+- Where a request of the latest plan went to another household with its guests, as in a `JOIN`, a `REBASE` keeps or gives up the new request and their move together. A request that was passed on from one that the latest plan doesn't have is a change of its own, and may stay without the `JOIN`.
 - A `REBASE` gives up one change at a time, in the draft's order, and never takes one back. So it may give up more than it has to, though it lists them all.
 - A draft that's older than a guest's second spelling can be committed without a `REBASE`. If it drops the one spelling that it has, after someone else has dropped the other, the guest is taken off the list.
 - A `REBASE` keeps both spellings of a guest if the draft or the latest plan already has both. If each has one, the draft's is given up like any other duplicate.

@@ -73,14 +73,14 @@ Ushers may use only the last two rows. Your draft begins with your first edit, a
 
 `ERR` is followed by a reason, which src/rejection.stet explains, or by the rule that would be broken: `chairs`, `share`, `honor`, `apart`, `together`, `reserved`, `duplicate`, `stray_seat`, `stray_request`, `stray_group` or `stray_reserve`. A rejected request changes no plan or draft. After `ERR down` or no reply, a write may or may not have been saved, or may still be on its way to the disk, so reconnect, give it a moment and look. It's safe to repeat a `COMMIT`.
 
-A plan holds up to 2,000 tables of 100 chairs, 10,000 households, 20,000 guests and 10,000 requests. An edit takes 1 or 2 ms with 3,000 guests, and about 15 to 20 ms at those limits, or up to 150 ms if every name is as slow to compare as a name can be. At those limits, `FILL` takes about half a second, and its `ACCEPT` about 50 ms.
+A plan holds up to 2,000 tables of 100 chairs, 10,000 households, 20,000 guests and 10,000 requests. An edit takes 1 or 2 ms with 3,000 guests, and about 15 to 20 ms at those limits, or up to 150 ms if every name is as slow to compare as a name can be. At those limits, `FILL` takes about half a second, and its `ACCEPT` about 50 ms. A `JOIN` that passes on nearly 10,000 requests takes about 80 ms.
 
 The server lets in one connection for about every 8 MB of memory, and the next gets `ERR busy`. An open cursor also keeps its version of the plan in memory, which is about 7 MB at those limits, so close a list when you've read it.
 
 ## Who counts as one guest
 Two names are the same guest exactly when they have the same letters and digits in the same order, whatever their case, accents, tone marks, hooks, punctuation or spacing. So `Abdulrahman, Musa` is a `duplicate` of `Abdul-Rahman, Musa`. If they're really two people, add something to tell them apart, as in `Abdulrahman, Musa (Kano)`. A title, a nickname or words in another order make a different name, so the server won't notice that `Eze, Dr Ngozi` or `Ngozi Eze` is `Eze, Ngozi`.
 
-An earlier release may have saved one guest under two such spellings, in the plan or in a draft. **Both stay, with their seats, until a member drops either, and no commit that would keep both is accepted.** Meanwhile the lists show both, and drafts can be edited as usual. `COMMIT` names each such guest in a `duplicate` row. `REBASE` first, so that your draft has both. Then use `DROP HOUSEHOLD` or `SET HOUSEHOLD` to drop one spelling or tell the two apart, and commit again. If two members each drop a different one, the second gets a `clash`, so that the guest isn't lost. That's so only if the second's draft began from, or was rebased onto, a plan that had both.
+An earlier release may have saved one guest under two such spellings, in the plan or in a draft. **Both stay, with their seats, until a member drops either, and no commit that would keep both is accepted.** Meanwhile the lists show both, and drafts can be edited as usual, except that a household with either spelling can't be the second in a `JOIN`. `COMMIT` names each such guest in a `duplicate` row. `REBASE` first, so that your draft has both. Then use `DROP HOUSEHOLD` or `SET HOUSEHOLD` to drop one spelling or tell the two apart, and commit again. If two members each drop a different one, the second gets a `clash`, so that the guest isn't lost. That's so only if the second's draft began from, or was rebased onto, a plan that had both.
 
 ## What's proved
 - **Every commit makes a plan that keeps the seating rules.** No table exceeds its chairs or a side's share, and no guest is listed twice. Keep-apart pairs don't share a table, companions do, and only honored households sit at a table of honor. Nobody sits at a table that's reserved for a group they aren't in, even when the commit combines two drafts. The rules are checked on every commit, and the check is proved to accept exactly the plans that keep them.
@@ -111,4 +111,4 @@ An earlier release may have saved one guest under two such spellings, in the pla
 - Drafts, joins, commits, rebases and the lists' contents are compared with a plain model, on random commands from three members. Random commands also test that a commit loses no guest who is in both the draft and the latest plan, and that joins by two members lose no committed keep-apart request.
 - A member and an usher send the same random requests with and without someone else's draft, and have to get the same replies.
 - Simulations cover commits that race each other or a list, crashes, power failures and a full disk.
-- Examples cover parsing, sign-in, each edit, `GROUPS`, the lists' order and the quotas. test/largest.py runs 20,000 guests through the built server, with as many ushers as 512 MB allows, and test/rebase_time.py times the longest `REBASE` with each kind of name. test/fill_time.py times `FILL` and its `ACCEPT` with 2,000 tables and 20,000 guests, and slow/fill.sh does so at every quota.
+- Examples cover parsing, sign-in, each edit, `GROUPS`, the lists' order and the quotas. test/largest.py runs 20,000 guests through the built server, with as many ushers as 512 MB allows, and test/rebase_time.py times the longest `REBASE` with each kind of name. test/fill_time.py times `FILL` and its `ACCEPT` with 2,000 tables and 20,000 guests, and slow/fill.sh does so at every quota. test/join_time.py times a `JOIN` that passes on about 1,000 requests, with its `REBASE` and `COMMIT`, and slow/join.sh does so with nearly 10,000.

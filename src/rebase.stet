@@ -55,7 +55,7 @@ pub fn rebase(draft: Draft, latest: Layout, max_work: Int = usual_max_work) -> R
   // Twins that either side already has are no conflict, and giving one up would lose a guest.
   earlier = [draft.view(), latest]
   invited = identities_in(earlier[0])
-  origins = origins_of_requests(kept, earlier[0], latest)
+  ties = ties_of_passed_requests(kept, earlier[0], latest)
 
   // Giving up one change can break a rule that another relied on, so it may take several rounds.
   var work = 0
@@ -70,7 +70,7 @@ pub fn rebase(draft: Draft, latest: Layout, max_work: Int = usual_max_work) -> R
       kept.has(change) or dropped.has(change) or latest.entry(change.slot()) == change
     }
 
-    culprits.extend(culprits.keys().flat_map(slot => origins.get(slot) else []))
+    add_tied(edit culprits, ties)
     dropped.append(give_up(edit kept, culprits, draft.base.layout))
     merged = latest.changed_by(kept)
     work += kept.size
@@ -159,24 +159,40 @@ fn homes_of_lost_guests(merged: Layout, latest: Layout, invited: Set<Text>) -> S
   homes
 }
 
+// For each slot, the others that have to be given up with it.
+type Ties = Map<Slot, List<Slot>>
+
 // A JOIN passes a request to another household along with its guests. To give up just the new
-// request would lose one that's committed. Returns the slots that each such request came from.
-fn origins_of_requests(changes: [Change], view: Layout, latest: Layout) -> Map<Slot, List<Slot>> {
+// request would lose one that's committed, and to keep just that would leave one that nobody made.
+fn ties_of_passed_requests(changes: [Change], view: Layout, latest: Layout) -> Ties {
   heirs = heirs_of(changes, latest)
-  var origins = Map<Slot, List<Slot>>()
+  var ties = Map<Slot, List<Slot>>()
   for pair, wish in latest.wishes {
     (first, second) = (heirs.get(pair.first), heirs.get(pair.second))
     if first is none and second is none { continue }
     passed = Pair.of(first else pair.first, second else pair.second) else continue
     if view.wishes.get(passed) != wish { continue }
 
-    edit slots = origins.get_or_insert(:wish(passed), [])
-    slots.push(:wish(pair))
-    if first is not none { slots.push(:household(pair.first)) }
-    if second is not none { slots.push(:household(pair.second)) }
+    var origins: List<Slot> = [:wish(pair)]
+    if first is not none { origins.push(:household(pair.first)) }
+    if second is not none { origins.push(:household(pair.second)) }
+    for origin in origins { ties.get_or_insert(origin, []).push(:wish(passed)) }
+    ties.get_or_insert(:wish(passed), []).append(origins)
   }
 
-  origins
+  ties
+}
+
+fn add_tied(edit slots: Set<Slot>, ties: Ties) {
+  claim every slot in old slots { slots.has(slot) }
+
+  var unvisited = slots.keys()
+  while unvisited.pop() is some(slot) {
+    tied = ties.get(slot) else continue
+    for other in tied {
+      if slots.add(other) { unvisited.push(other) }
+    }
+  }
 }
 
 // For each household that these changes leave with none of its guests, the one that they went to.

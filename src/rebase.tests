@@ -269,8 +269,11 @@ test "a JOIN outlasts a request that it passed on, if someone else has dropped t
   expect send(edit state, "SHOW ade").starts_with("* ade bride 3 at t1\n")
 }
 
-test "a request that a JOIN passed on stays in the draft when the JOIN is given up" {
-  var state = keep_apart_overtaken(["JOIN ade son"], ["PIN son"])
-  expect send(edit state, "REBASE").contains("* household son dropped\n")
-  expect send(edit state, "REQUESTS") == "* apart ade obi\n* apart obi son\nOK 2"
+test "a rebase that gives up a JOIN gives up the requests that it passed on" {
+  var state = keep_apart_overtaken(
+    ["JOIN ade son", "APART ade musa"],
+    [each("PIN son", "SEAT eze t1", "SET HOUSEHOLD ade bride: Ojo")],
+  )
+  expect send(edit state, "REBASE").contains("* request ade obi apart\n")
+  expect send(edit state, "DIFF") == "* request ade musa apart\nOK 1"
 }

@@ -3,9 +3,8 @@
 # With --largest, which slow/fill.sh passes, there are also as many households and requests as the
 # quotas allow, and those take minutes to load.
 import sys
-import time
 
-from support.server import Client, start_server
+from support.server import Client, check_in_time, commit_all, start_server
 
 TABLES, GUESTS = 2000, 20_000
 HOUSEHOLDS, REQUESTS = (10_000, 10_000) if "--largest" in sys.argv else (2_000, 200)
@@ -24,24 +23,6 @@ def listing(number):
 
 def grouping(group, numbers):
     return f"GROUP {id_of('g', group)} {' '.join(id_of('h', number) for number in numbers)}"
-
-
-# An edit takes longer in a large draft, so this commits as it goes.
-def commit_all(ada, requests):
-    for count, request in enumerate(requests, start=1):
-        ada.check(request)
-        if count % 500 == 0 or count == len(requests):
-            ada.version += 1
-            ada.check("COMMIT", f"OK {ada.version}")
-
-
-def check_in_time(ada, request, expected):
-    start = time.monotonic()
-    rows = ada.check(request, expected)
-    seconds = time.monotonic() - start
-    print(f"{request} took {seconds:.2f} s")
-    assert seconds < 5
-    return rows
 
 
 def fill(ada):

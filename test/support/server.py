@@ -2,6 +2,7 @@
 import os
 import socket
 import subprocess
+import time
 
 PORT = int(os.environ["PORT"])
 
@@ -42,3 +43,21 @@ class Client:
             raise Busy
         assert line == expected, f"{request[:100]} gave {line!r} and not {expected!r}"
         return rows
+
+
+# An edit takes longer in a large draft, so this commits as it goes.
+def commit_all(ada, requests):
+    for count, request in enumerate(requests, start=1):
+        ada.check(request)
+        if count % 500 == 0 or count == len(requests):
+            ada.version += 1
+            ada.check("COMMIT", f"OK {ada.version}")
+
+
+def check_in_time(ada, request, expected):
+    start = time.monotonic()
+    rows = ada.check(request, expected)
+    seconds = time.monotonic() - start
+    print(f"{request} took {seconds:.2f} s")
+    assert seconds < 5
+    return rows
