@@ -83,24 +83,28 @@ Two names are the same guest exactly when they have the same letters and digits 
 An earlier release may have saved one guest under two such spellings, in the plan or in a draft. **Both stay, with their seats, until a member drops either, and no commit that would keep both is accepted.** Meanwhile the lists show both, and drafts can be edited as usual, except that a household with either spelling can't be the second in a `JOIN`. `COMMIT` names each such guest in a `duplicate` row. `REBASE` first, so that your draft has both. Then use `DROP HOUSEHOLD` or `SET HOUSEHOLD` to drop one spelling or tell the two apart, and commit again. If two members each drop a different one, the second gets a `clash`, so that the guest isn't lost. That's so only if the second's draft began from, or was rebased onto, a plan that had both.
 
 ## What's proved
-- **Every commit makes a plan that keeps the seating rules.** No table exceeds its chairs or a side's share, and no guest is listed twice. Keep-apart pairs don't share a table, companions do, and only honored households sit at a table of honor. Nobody sits at a table that's reserved for a group they aren't in, even when the commit combines two drafts. The rules are checked on every commit, and the check is proved to accept exactly the plans that keep them.
-- **The rule against two places holds of the names that are shown.** Guests are compared by a key that's saved with each name, and no command stores a guest under any key but their name's. Which spellings give the same key is only tested.
-- **`COMMIT` stores all of your draft, and overwrites nothing that was committed since it began.** The next version is the merge of your own changes, from the plan that they were made to, into the latest plan. It's refused exactly when both sides changed one thing differently, or the result would break a rule or a quota. If the draft began from a plan with a guest under two spellings, it's also refused when each side dropped a different one, and finding those is only tested.
-- **No other command changes the committed plan, and none changes another member's draft.** A command that's refused changes nothing.
-- **A draft keeps the seating rules, and no edit, `ACCEPT` or `REBASE` brings in a new double.** A guest is listed twice only under two spellings that the draft already had, or in a `REBASE` that the latest plan had. An edit's changes are checked for this, and are saved exactly when they keep the rules and the quotas. No edit moves, unseats or drops a pinned household. That an edit other than `JOIN` makes the changes that its words describe is only tested.
-- **A `JOIN` loses no guest, lists none twice and changes no one's name.** The first household gets the second's guests after its own, and its requests with others. The second is gone, with its seat and its group, and nothing else changes. It's refused exactly when an id is unknown or repeated, there would be over 100 guests, the second is pinned, their requests contradict the join or each other, or the result would break a rule or a quota. Which `ERR` it gets is only tested, and so is that a `REBASE` doesn't lose a committed request that was passed on.
-- **`REBASE` keeps only your own changes, and none that would overwrite a commit.** Each of the others is in its reply, unless it's already committed. A guest who is in both your draft and the latest plan is still listed afterward, even if you were moving them to another household. That it gives up nothing from a draft that could be committed, and the order in which it gives things up, are only tested. Otherwise it may give up more than it has to (see NOTES.md).
-- **A `SUGGEST` seats the household where you asked,** or with no table named, at one where it isn't already. It keeps the seating rules and changes only seats. It never unseats anyone, moves a pinned household or takes one from a table of honor to an ordinary one. A household has just one seat, so it can't be split. Each suggestion is checked for all this before it's shown, and that check is proved. `ACCEPT` makes just the moves that were shown, or none. That the search finds a chain when there is one is only tested.
+- **Every commit makes a plan that keeps the seating rules,** even when it combines two drafts. No table exceeds its chairs or a side's share, and no guest is listed twice. Every request in the new plan, to sit apart or together, is met. Only honored households sit at a table of honor, and only a group's households at its reserved table. The rules are checked on every commit, and the check is proved to accept exactly the plans that keep them.
+- **Guests are compared by the names that you see.** Each name is saved with a plain form of itself for comparing, and no command saves the wrong one. Which spellings count as one guest is only tested.
+- **`COMMIT` stores all of your draft, and overwrites nothing that was committed since it began.** It compares each table, household, seat, request, group and reservation by itself. It's refused exactly when you and someone else changed one of those differently, or the result would break a rule or a quota. If your draft began with a guest under two spellings, it's also refused when each of you dropped a different one, and finding those is only tested.
+- **No other command changes the committed plan, and none changes another member's draft.** A command that's refused changes no plan or draft.
+- **A draft keeps the seating rules, and no edit, `ACCEPT` or `REBASE` lists a guest twice.** Two spellings can stay only if the draft already had both, or in a `REBASE` if the latest plan did. An edit's changes are checked, and are saved exactly when they keep the rules and the quotas. No edit moves, unseats or drops a household that's pinned in your draft. That an edit other than `JOIN` does what its words say is only tested.
+- **In your draft, a `JOIN` loses no guest, lists none twice and changes no one's name.** The first household gets the second's guests after its own, and its requests with others. The second is gone, with its seat and its group, and nothing else changes. It's refused exactly when an id is unknown or repeated, there would be over 100 guests, the second is pinned, their requests contradict the join or each other, or the result would break a rule or a quota. Which `ERR` it gets is only tested.
+- **`REBASE` keeps only your own changes, and none that would overwrite a commit.** It tells you each change that it gives up, unless that one is already committed. A guest whose name is in both your draft and the latest plan is still listed afterward, even if you were moving them to another household. That it gives up nothing from a draft that could be committed, and the order in which it gives things up, are only tested. It may give up more than it has to (see NOTES.md).
+- **A `SUGGEST` seats the household where you asked,** or with no table named, at one where it isn't already. It keeps the seating rules and changes only seats. It never unseats anyone, moves a pinned household or takes one from a table of honor to an ordinary one. A household has just one seat, so it can't be split. Each suggestion is checked for all this before it's shown, and that check is proved. `ACCEPT` makes just the suggested moves, or none. That the search finds a chain when there is one is only tested.
 - **`FILL` moves nobody who's seated, and breaks no seating rule.** Its moves are checked for this on every call before they're shown, and that check is proved. `ACCEPT` makes just those moves, or none. Whose turn it is, which table they get, and that a party is left waiting only if no table of its kind can take it are only tested.
 - **An usher's list has each guest of one committed plan exactly once, at their table,** whatever the pages' sizes and whatever is sent or committed in between. `OPEN` takes the latest plan, and each page begins where the last one ended. A guest who was saved under two spellings is listed under both. The lists' order is only tested.
 - **No reply to a query or a write depends on another member's draft,** and nor does a refusal. That's proved of one request at a time. No request, including `SUGGEST` and `FILL`, reads a draft but the sender's own, so an usher's reads none. Whole conversations are only tested, and nothing covers how long a reply takes.
 
 ### Where the proofs stop
+- **They don't say that a request, a seat or a pin stays with the same people when two drafts are combined,** or that `REBASE` keeps or gives up a `JOIN` whole. Today that can go wrong in three ways, which REVIEWS.md shows:
+  - If one draft frees a household's id and uses it again, a request, seat or pin can end up with the wrong household. A keep-apart pair can then share a table.
+  - If you `JOIN` two households that asked to be apart from the same third, and someone else drops the first one's request, both requests are lost.
+  - If you `JOIN` a household and also change its guests' names, a `REBASE` can lose those guests or their requests.
 - They take the store's word that it gives back the rows that were put in it. That a confirmed write survives a crash is only tested.
-- They assume that what an earlier release saved fits together, and that its guests have their names' keys. Every command is proved to keep that so.
-- They cover each command, and say that a write is confirmed only once the store has taken it. That `save` in src/session.stet gives the store nothing but the command is only tested.
+- They assume that what an earlier release saved is consistent, with the right plain form for each name. Every command is proved to keep that so.
+- They cover each command's work, and say that a write is confirmed only once the store has taken it. That the code around a command adds no change or refusal of its own is only tested.
 - They say nothing of a request that panics, which ends its connection and saves nothing.
-- Signing in, parsing a line, passing a read's arguments to the code that answers it, and the wording of most replies are only tested. So are the quotas' numbers.
+- Signing in, parsing a line and passing a read's arguments to the code that answers it are only tested. So are the quotas' numbers, and the wording of most replies, including that `SUGGEST`, `FILL` and `REBASE` print every move or change that they came to.
 
 ## What's only tested or checked
 - At run time, the store refuses a change that loses a plan that's in use, or adds a version with a guest twice. A saved plan is checked when it's read, for every rule but the one against listing a guest twice.
@@ -108,7 +112,7 @@ An earlier release may have saved one guest under two such spellings, in the pla
 - Saved guests with two spellings are tested by examples and random commands, and test/restart.sh opens data that the first release wrote.
 - The search is compared with trying every seating in small halls, where it finds a shortest chain whenever there is one.
 - `FILL` is compared with a plain model in random halls, and there each party that it leaves waiting is refused a `SEAT` at every table of its kind.
-- Drafts, joins, commits, rebases and the lists' contents are compared with a plain model, on random commands from three members. Random commands also test that a commit loses no guest who is in both the draft and the latest plan, and that joins by two members lose no committed keep-apart request.
+- Drafts, joins, commits, rebases and the lists' contents are compared with a plain model, on random commands from three members. Random commands also test that a commit loses no guest who is in both the draft and the latest plan, and that joins by two members lose no committed keep-apart request, as long as nobody drops a request, changes a name or reuses an id.
 - A member and an usher send the same random requests with and without someone else's draft, and have to get the same replies.
 - Simulations cover commits that race each other or a list, crashes, power failures and a full disk.
 - Examples cover parsing, sign-in, each edit, `GROUPS`, the lists' order and the quotas. test/largest.py runs 20,000 guests through the built server, with as many ushers as 512 MB allows, and test/rebase_time.py times the longest `REBASE` with each kind of name. test/fill_time.py times `FILL` and its `ACCEPT` with 2,000 tables and 20,000 guests, and slow/fill.sh does so at every quota. test/join_time.py times a `JOIN` that passes on about 1,000 requests, with its `REBASE` and `COMMIT`, and slow/join.sh does so with nearly 10,000.
