@@ -415,6 +415,24 @@ test "HELP lists JOIN, and a joined household is on the ushers' list after a res
   })
 }
 
+test "after a restart, a JOIN is still one change, and a committed one is still known" {
+  with_server(() => {
+    set_up_families()
+    log_in("chidi")
+    send_all("ada", ["SET HOUSEHOLD son bride: Adébáyọ̀, Babátúndé", "JOIN ade son"])
+    send_all("bola", ["SET HOUSEHOLD ade bride: Adébáyọ̀, Ọlá; Adébáyọ̀, Fúnmi; Adébáyọ̀, Bísí"])
+    for name in ["bola", "chidi"] { send_all(name, ["JOIN musa obi"]) }
+    expect send("bola", "COMMIT") == "OK 2"
+
+    power_loss()
+    start([])
+    for name in ["ada", "chidi"] { log_in(name, "{name}-later") }
+    expect last_lines("ada-later", ["COMMIT", "REBASE", "COMMIT", "OPEN name"])
+      == ["ERR conflict", "OK 3", "OK 2", "OK 1 version=2 guests=10"]
+    expect send("chidi-later", "COMMIT") == "OK 3"
+  })
+}
+
 test "of two members who join one household to different families at once, only one commits" {
   with_server(() => {
     set_up_families()

@@ -1,0 +1,107 @@
+// Examples of what happens when a JOIN meets someone else's draft, in the hall that has families.
+import ./helpers { families_after, send, send_all_as, send_as }
+import ./state { State }
+
+const parents = "Adébáyọ̀, Ọlá; Adébáyọ̀, Fúnmi"
+const rename_son = "SET HOUSEHOLD son bride: Adébáyọ̀, Babátúndé"
+const add_bisi = "SET HOUSEHOLD ade bride: {parents}; Adébáyọ̀, Bísí"
+
+fn commit(edit state: State, member: Str, lines: [Str]) {
+  send_all_as(edit state, member, lines)
+  next = state.version + 1
+  expect send_as(edit state, member, "COMMIT") == "OK {next}"
+}
+
+// The member's COMMIT has to be refused. Returns what their REBASE then gives up.
+fn lose_conflict(edit state: State, member: Str) -> List<Text> {
+  expect send_as(edit state, member, "COMMIT").ends_with("\nERR conflict")
+  rows(edit state, member, "REBASE")
+}
+
+fn rows(edit state: State, member: Str, line: Str) -> List<Text> {
+  reply = send_as(edit state, member, line)
+  expect (reply.lines().last() else "").starts_with("OK")
+  reply.lines().filter_map(row => row.strip_prefix("* ")).map(row => copy row)
+}
+
+// Returns a household's row, and then its guests'.
+fn show(edit state: State, member: Str, id: Str) -> List<Text> {
+  rows(edit state, member, "SHOW {id}")
+}
+
+test "a rebase doesn't lose a newcomer whose name was corrected" {
+  mine: List<Text> = each(
+    [rename_son, "JOIN ade son"],
+    ["JOIN ade son", "SET HOUSEHOLD ade bride: {parents}; Adébáyọ̀, Babátúndé"],
+  )
+  var state = families_after(mine)
+  commit(edit state, "bola", [add_bisi])
+  expect lose_conflict(edit state, "ada").sorted() == [
+    "household ade bride: {parents}; Adébáyọ̀, Babátúndé",
+    "household son dropped",
+    "seat son waiting",
+  ]
+  expect send(edit state, "COMMIT") == "OK 2"
+  expect show(edit state, "ada", "ade")[0] == "ade bride 3 at t1"
+  expect show(edit state, "ada", "son") == ["son bride 1 at t2", "guest Adébáyọ̀, Túndé"]
+  expect state.latest().layout.guest_count() == 10
+}
+
+test "a JOIN is given up whole, even if the joined household was then dropped or joined" {
+  var state =
+    families_after([rename_son, "JOIN ade son", each("DROP HOUSEHOLD ade", "JOIN obi ade")])
+  commit(edit state, "bola", [add_bisi])
+  _ = lose_conflict(edit state, "ada")
+  expect send(edit state, "DIFF") == "OK 0"
+}
+
+test "a newcomer whose name someone else corrects has one place" {
+  var state = families_after(["JOIN ade son"])
+  commit(edit state, "bola", [rename_son])
+  _ = lose_conflict(edit state, "ada")
+  expect send(edit state, "COMMIT") == "OK 2"
+  expect show(edit state, "ada", "ade")[0] == "ade bride 2 at t1"
+  expect show(edit state, "ada", "son") == ["son bride 1 at t2", "guest Adébáyọ̀, Babátúndé"]
+  expect state.latest().layout.guest_count() == 9
+}
+
+test "a JOIN clashes with one to a different household, where the name has since been corrected" {
+  var state = families_after(["JOIN ade son"])
+  commit(edit state, "bola", ["JOIN musa son"])
+  commit(edit state, "bola", [
+    "SET HOUSEHOLD musa bride: Musa, Sani; Musa, Amina; Musa, Bello; Adébáyọ̀, Babátúndé",
+  ])
+  _ = lose_conflict(edit state, "ada")
+  expect show(edit state, "ada", "ade")[0] == "ade bride 2 at t1"
+  expect show(edit state, "ada", "musa")[0] == "musa bride 4 waiting"
+}
+
+test "a move by hand clashes with a JOIN of that guest, whose name has since been corrected" {
+  var state = families_after(["DROP HOUSEHOLD son", "ADD HOUSEHOLD tunde bride: Adébáyọ̀, Túndé"])
+  commit(edit state, "bola", [rename_son, "JOIN ade son"])
+  expect lose_conflict(edit state, "ada") == ["household tunde bride: Adébáyọ̀, Túndé"]
+}
+
+test "a JOIN clashes with a DROP that was committed first" {
+  var state = families_after(["JOIN ade son"])
+  commit(edit state, "bola", ["DROP HOUSEHOLD son"])
+  _ = lose_conflict(edit state, "ada")
+  expect show(edit state, "ada", "ade")[0] == "ade bride 2 at t1"
+  expect send(edit state, "SHOW son") == "ERR no_household son"
+}
+
+test "a JOIN that outlasts one rebase is still one change in the next" {
+  var state = families_after([rename_son, "JOIN ade son"])
+  commit(edit state, "bola", ["SEAT obi t1"])
+  expect send(edit state, "REBASE") == "OK 0"
+  commit(edit state, "bola", ["UNSEAT obi", each(add_bisi, "DROP HOUSEHOLD son")])
+  _ = lose_conflict(edit state, "ada")
+  expect send(edit state, "DIFF") == "OK 0"
+}
+
+test "a JOIN agrees with the same JOIN, and with a DROP that's committed after it" {
+  var state = families_after([each("JOIN ade son", "DROP HOUSEHOLD son")])
+  commit(edit state, "bola", ["JOIN ade son"])
+  expect send(edit state, "COMMIT") == "OK 3"
+  expect show(edit state, "ada", "ade")[0] == "ade bride 3 at t1"
+}
