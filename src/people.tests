@@ -1,0 +1,86 @@
+// Members send random commands, and these tests follow the people through each COMMIT and REBASE.
+// A name such as "p7 s31" is one spelling of person p7, which the server has no way to know.
+import random
+import ./helpers { send_as, state_after }
+import ./layout { Household, Layout }
+import ./names { Guest }
+
+// What a COMMIT or a REBASE had to combine, and what it made of them.
+data Meeting { base: Layout, mine: Layout, theirs: Layout, result: Layout }
+
+type Committee { rng: random.Rng, last_number: Int = 0 }
+
+fn Committee.fresh_number(edit self) -> Int {
+  @last_number += 1
+  @last_number
+}
+
+fn Committee.new_person(edit self) -> Text { "p{@fresh_number()} s0" }
+
+fn Committee.new_household(edit self) -> Text {
+  "ADD HOUSEHOLD h{@fresh_number()} bride: {@new_person()}"
+}
+
+// Corrects every name, and may add someone.
+fn Committee.correction(edit self, id: Str, household: Household) -> Text {
+  spelling = @fresh_number()
+  var guests = household.guests.map(guest => "{person_of(guest)} s{spelling}")
+  if @rng.below(4) == 0 { guests.push(@new_person()) }
+  "SET HOUSEHOLD {id} bride: {guests.join("; ")}"
+}
+
+fn Committee.next_line(edit self, view: Layout) -> Text {
+  ids = view.households.keys()
+  if ids.size < 3 { return @new_household() }
+  (one, other) = (ids[@rng.below(ids.size)], ids[@rng.below(ids.size)])
+  match @rng.below(20) {
+    0..=3 => "JOIN {one} {other}"
+    4..=6 => @correction(one, view.households[one])
+    7..=8 => @new_household()
+    9 => "DROP HOUSEHOLD {one}"
+    10..=13 => "SEAT {one} t{@rng.below(3)}"
+    14..=17 => "COMMIT"
+    else => "REBASE"
+  }
+}
+
+fn random_meetings(seed: u64) -> List<Meeting> {
+  var committee = Committee { rng: random.new(seed) }, meetings = List<Meeting>()
+  tables = List.filled_by(3, i => "ADD TABLE t{i} 6")
+  households = List.filled_by(4, _ => committee.new_household())
+  var state = state_after(tables + households)
+  expect send_as(edit state, "ada", "COMMIT") == "OK 1"
+  for _ in 0..150 {
+    member = ["ada", "bola", "chidi"][committee.rng.below(3)]
+    (draft, latest) = (state.draft(member), state.latest())
+    line = committee.next_line(draft.view())
+    reply = send_as(edit state, member, line)
+    if line is "COMMIT" | "REBASE" and not reply.ends_with("ERR conflict") {
+      result = state.view(member)
+      meetings.push(Meeting {
+        base: draft.base.layout,
+        mine: draft.view(),
+        theirs: latest.layout,
+        result,
+      })
+    }
+  }
+
+  meetings
+}
+
+fn person_of(guest: Guest) -> Text { copy guest.name.cut(' ').0 }
+
+fn people_in(layout: Layout) -> Set<Text> {
+  Set.of(layout.households.values().flat_map(home => home.guests.map(guest => person_of(guest))))
+}
+
+test "however drafts meet, nobody is lost, has two places or is put back on the list" (seed: u64) {
+  set_time_limit(120s)
+  for meeting in random_meetings(seed) {
+    (listed, theirs) = (people_in(meeting.result), people_in(meeting.theirs))
+    expect listed.size == meeting.result.guest_count()
+    expect people_in(meeting.mine).intersection(theirs).difference(listed).keys() == []
+    expect people_in(meeting.base).difference(theirs).intersection(listed).keys() == []
+  }
+}
