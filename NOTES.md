@@ -1,8 +1,7 @@
 # Notes
 
 ## Open questions
-- **Should `JOIN` take in a household that's pinned?** It gets `ERR pinned other`, even if the two are at one table, since a pinned household can't be moved or dropped. A member can unpin it first, or name it first.
-- **What should become of the second household's requests in a `JOIN`?** The ticket only covers a request that the two sit together. To keep rule 3, we pass its other requests to the joined household, and refuse a `JOIN` that would break one, or whose two households asked to be apart. We don't bring its companions along to the new table.
+- **Should a `DROP HOUSEHOLD` clash with a `JOIN` of that household that was committed first?** The ticket has them clash only when the `DROP` came first. So in the other order they still agree, and the guests stay in the joined household.
 
 ## Rules that must always hold
 1. No table has more guests than chairs, or more of one side than that side's share.
@@ -18,6 +17,7 @@
 11. `FILL` never moves anyone who is seated, breaks no seating rule, and leaves a party waiting only if no table of its kind can take it.
 12. A `JOIN` loses no guest, lists none twice, and changes no one's name.
 13. A `JOIN` that's refused changes nothing.
+14. However two drafts meet, a `JOIN` loses no guest and gives none two places, even if names are corrected.
 
 ## Other rules
 - A side's share is set table by table, and there's none for the whole hall.
@@ -25,7 +25,9 @@
 - Every member may change every household and table, on either side. Each has one draft, which all their connections share.
 - A draft doesn't see later commits until it's rebased. One whose changes are all undone ends, and its owner sees the latest plan again.
 - Only a draft's net changes are merged. Two drafts that make the same change agree, and a pin counts as a change to the seat.
-- A `JOIN` agrees with someone else's `DROP` of the second household, and its guests stay. If both households had the same request of a third, and someone else drops the first one's, the joined household has none.
+- A `JOIN` is one change, whatever names are corrected before or after it. A `REBASE` keeps it whole or gives it up whole, along with any `JOIN` that shares a household with it.
+- A `JOIN` clashes if someone else has meanwhile changed the second household, dropped it or joined it to a different one. Two drafts that make the same `JOIN` agree. Moving a guest by hand clashes if someone else has meanwhile joined that guest's household to another.
+- If both households had the same request of a third, and someone else drops the first one's, the joined household has none.
 - A `COMMIT` with no draft changes nothing, and returns the latest version.
 - In a `REBASE`, what's committed wins. Where a rule is broken, it gives up a move before a request, a reservation, a group, a table or a household, and a reservation before a group. If it gives up adding or dropping a household, the changes to that household's seat, requests and group go too, and with a table goes the change to its reservation. If it gives up a guest's move into one household, it gives up the change that took them out of the other.
 - Where a request of the latest plan went to another household with its guests, as in a `JOIN`, a `REBASE` keeps or gives up the new request and their move together. A request that was passed on from one that the latest plan doesn't have is a change of its own, and may stay without the `JOIN`.

@@ -68,7 +68,7 @@ pub fn run(edit state: State, member: Str, command: Command) -> Text {
 
   match command {
     :change(request) => {
-      state.edit_draft(member, view => edits.changes_for(view, request))
+      state.edit_draft(member, view => edits.changes_for(view, request), request)
       "OK"
     }
     :follow(moves) => {

@@ -1,16 +1,24 @@
 // Combines a member's draft with whatever others have committed since it began.
+import ./crossings { Branch }
 import ./layout { Change, Layout, Slot }
 import ./plan { Fault, Plan }
+import ./trail { Trail }
 import ./twins
 
 // A draft has at most one change for each slot.
-pub data Draft { base: Frozen<Plan>, changes: List<Change> }
+pub data Draft {
+  base: Frozen<Plan>,
+  changes: List<Change>,
+  trail: Frozen<Trail> = Frozen.of(Trail {}),
+  others_trail: Frozen<Trail> = Frozen.of(Trail {}),  // From the base to the latest plan.
+}
 
 // What the draft's owner sees.
 pub fn Draft.view(self) -> Layout { @base.layout.changed_by(@changes) }
 
 pub type Conflict =
-  | clash(Slot)   // Someone else changed this too, and to something else, or dropped its twin.
+  // Someone else changed this too, and to something else, or dropped its twin. Or it's a crossing.
+  | clash(Slot)
   | fault(Fault)  // Each side's changes keep this rule, but together they don't.
 
 pub data Conflicts { list: List<Conflict> }
@@ -38,16 +46,33 @@ pub fn Draft.merge_into(self, latest: Layout) -> Plan fails Conflicts {
         or latest.entry(change.slot()) == change
     )
       and @disputes_with(latest).is_empty()
+      and @crossings_with(latest).is_empty()
       and plan.is_sound(latest.changed_by(@changes)))
 
   clashes = @clashes_with(latest)
-  if not clashes.is_empty() {
-    fail Conflicts { list: clashes.map(slot => Conflict.clash(slot)) }
-  }
+  if not clashes.is_empty() { fail conflicts_in(clashes) }
 
-  Plan.of(latest.changed_by(@changes)) catch e {
+  merged = Plan.of(latest.changed_by(@changes)) catch e {
     fail Conflicts { list: e.faults.map(fault => Conflict.fault(fault)) }
   }
+
+  // These come last, since a broken rule tells the member more.
+  crossed = @crossings_with(latest)
+  if not crossed.is_empty() { fail conflicts_in(crossed.keys()) }
+  merged
+}
+
+fn conflicts_in(clashes: [Slot]) -> Conflicts {
+  Conflicts { list: clashes.map(slot => Conflict.clash(slot)) }
+}
+
+pub fn Draft.crossings_with(self, latest: Layout) -> Set<Slot> {
+  if @trail.is_empty() and @others_trail.is_empty() { return Set() }
+  view = @view()
+  crossings.crossings(
+    Branch { base: @base.layout, layout: view, trail: @trail },
+    Branch { base: @base.layout, layout: latest, trail: @others_trail },
+  )
 }
 
 pub fn Draft.clashes_with(self, latest: Layout) -> List<Slot> {

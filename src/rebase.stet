@@ -4,6 +4,7 @@ import ./layout { Change, Layout, Pair, Slot }
 import ./merge { Draft }
 import ./names { Id }
 import ./plan { Fault }
+import ./trail { Trail }
 import ./twins
 
 pub data Rebased { layout: Layout, kept: List<Change>, dropped: List<Change> }
@@ -49,13 +50,18 @@ pub fn rebase(draft: Draft, latest: Layout, max_work: Int = usual_max_work) -> R
     }
   }
 
-  var kept = draft.changes.filter(change => change != latest.entry(change.slot()))
-  var dropped = List<Change>(), culprits = Set.of(draft.clashes_with(latest))
+  // A crossing is reported even where the slot already holds what the draft has.
+  var culprits = draft.crossings_with(latest).union(Set.of(draft.clashes_with(latest)))
+  var dropped = List<Change>()
+  var kept = draft.changes.filter(change => {
+    change != latest.entry(change.slot()) or culprits.has(change.slot())
+  })
 
   // Twins that either side already has are no conflict, and giving one up would lose a guest.
   earlier = [draft.view(), latest]
   invited = identities_in(earlier[0])
-  ties = ties_of_passed_requests(kept, earlier[0], latest)
+  var ties = ties_of_passed_requests(kept, earlier[0], latest)
+  tie_joins(edit ties, draft.trail)
 
   // Giving up one change can break a rule that another relied on, so it may take several rounds.
   var work = 0
@@ -173,14 +179,24 @@ fn ties_of_passed_requests(changes: [Change], view: Layout, latest: Layout) -> T
     passed = Pair.of(first else pair.first, second else pair.second) else continue
     if view.wishes.get(passed) != wish { continue }
 
-    var origins: List<Slot> = [:wish(pair)]
-    if first is not none { origins.push(:household(pair.first)) }
-    if second is not none { origins.push(:household(pair.second)) }
-    for origin in origins { ties.get_or_insert(origin, []).push(:wish(passed)) }
-    ties.get_or_insert(:wish(passed), []).append(origins)
+    tie(edit ties, :wish(passed), :wish(pair))
+    if first is not none { tie(edit ties, :wish(passed), :household(pair.first)) }
+    if second is not none { tie(edit ties, :wish(passed), :household(pair.second)) }
   }
 
   ties
+}
+
+// A JOIN is one change, whatever its guests are called by now.
+fn tie_joins(edit ties: Ties, trail: Trail) {
+  for id, fate in trail.fates {
+    if fate is :joined(into) { tie(edit ties, :household(id), :household(into)) }
+  }
+}
+
+fn tie(edit ties: Ties, one: Slot, other: Slot) {
+  ties.get_or_insert(one, []).push(other)
+  ties.get_or_insert(other, []).push(one)
 }
 
 fn add_tied(edit slots: Set<Slot>, ties: Ties) {

@@ -6,8 +6,10 @@ import server/store
 import ./layout { Change, Layout, Slot }
 import ./merge { Draft }
 import ./plan { Plan }
+import ./protocol { Edit }
 import ./rebase
 import ./rejection { Rejection }
+import ./trail { Trail }
 import ./twins
 
 // These are several times what the largest weddings need.
@@ -24,6 +26,9 @@ pub type State {
   // The version that each member's draft began from.
   bases: store.Table<Text, Int> = store.Table(),
   changes: store.Table<(Text, Text), Change> = store.Table(),  // By member, and then by slot.
+  trails: store.Table<Text, Frozen<Trail>> = store.Table(),    // By member. Most drafts have none.
+  // For each draft's base, the trail of the commits that came after it.
+  trails_since: store.Table<Int, Frozen<Trail>> = store.Table(),
 }
 
 pub State is store.Tables
@@ -85,6 +90,24 @@ fn State.forget_unused_plans(edit self) {
   }
 }
 
+// Adds the newest commit's trail to that of each older plan that's in use, and forgets the rest.
+fn State.extend_trails(edit self, newest: Trail) {
+  claim identical(self, State { ..old self, trails_since: @trails_since })
+
+  in_use = Set.of(@bases.all().values())
+  for version in @trails_since.all().keys() {
+    if not in_use.has(version) { @trails_since.remove(version) }
+  }
+
+  if newest.is_empty() { return }
+  for version in in_use {
+    extended = or_empty(@trails_since.get(version)).followed_by(newest, @plan_at(version).layout)
+    @trails_since.put(version, Frozen.of(extended))
+  }
+}
+
+fn or_empty(take saved: Frozen<Trail>?) -> Frozen<Trail> { saved else Frozen.of(Trail {}) }
+
 // ## Drafts
 
 pub fn State.base_version(self, member: Str) -> Int { @bases.get(member) else @version }
@@ -131,7 +154,13 @@ pub fn State.draft(self, member: Str) -> Draft {
     changes.push(row.value())
   }
 
-  Draft { base: @plan_at(@base_version(member)), changes }
+  version = @base_version(member)
+  Draft {
+    base: @plan_at(version),
+    changes,
+    trail: or_empty(@trails.get(member)),
+    others_trail: or_empty(@trails_since.get(version)),
+  }
 }
 
 // What a member sees: their draft, or the latest plan if they have none.
@@ -161,11 +190,13 @@ pub fn State.view(self, member: Str) -> Layout {
   view
 }
 
-// Adds changes to a member's draft. `changes_for` is given the draft as it stands.
+// Adds changes to a member's draft. `changes_for` is given the draft as it stands, and `request` is
+// the edit that they come from, unless they're a suggestion's.
 pub fn State.edit_draft(
   edit self,
   member: Str,
   changes_for: fn(Layout) -> List<Change> fails Rejection,
+  request: Edit? = none,
 ) {
   claim if (old self).is_valid() { @is_valid() }
   claim @keeps_plan(old self) and @keeps_other_drafts(old self, member)
@@ -197,11 +228,27 @@ pub fn State.edit_draft(
   var view = @view(member)
   spec before_edit = view
   changes = changes_for(view)
+  next_trail = @trail_after(member, request)
   view.apply_all(changes)
   check_quotas(view)
   @check_rules(member, view)
   @save_changes(member, changes)
+  if next_trail is some(next) { @save_trail(member, next) }
   proof stored_draft_keeps_rules(self, member, view, [before_edit])
+}
+
+fn State.trail_after(self, member: Str, request: Edit?) -> Trail? {
+  base = @plan_at(@base_version(member))
+  or_empty(@trails.get(member)).after(try request, base.layout)
+}
+
+// A trail lasts only as long as its draft.
+fn State.save_trail(edit self, member: Str, take next: Trail) {
+  if @bases.has(member) and not next.is_empty() {
+    @trails.put(member, Frozen.of(next))
+  } else {
+    @trails.remove(member)
+  }
 }
 
 // Checks what an edit would make of a draft.
@@ -239,10 +286,12 @@ pub fn State.rebase(edit self, member: Str) -> List<Change> {
     @keeps_rules(member, [before, latest.layout])
   }
 
-  rebased = rebase.rebase(@draft(member), @latest().layout) else fail Rejection.tangled
+  draft = @draft(member)
+  rebased = rebase.rebase(draft, @latest().layout) else fail Rejection.tangled
   check_quotas(rebased.layout)
   @discard(member)
   @save_changes(member, rebased.kept)
+  @save_trail(member, draft.trail.limited_to(rebased.kept))
   proof if (old self).view(member) returns before and (old self).latest() returns latest {
     stored_draft_keeps_rules(self, member, rebased.layout, [before, latest.layout])
   }
@@ -334,6 +383,8 @@ pub fn State.commit(edit self, member: Str) {
   @version += 1
   @plans.insert(@version, Frozen.of(merged))
   @discard(member)
+  news = draft.changes.filter(change => change != latest.layout.entry(change.slot()))
+  @extend_trails(draft.trail.committed_with(news))
 }
 
 pub fn State.discard(edit self, member: Str) {
@@ -344,6 +395,7 @@ pub fn State.discard(edit self, member: Str) {
 
   for key in @changes.all().under(member).keys() { @changes.remove(key) }
   @bases.remove(member)
+  @trails.remove(member)
   @forget_unused_plans()
 }
 

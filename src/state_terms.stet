@@ -32,14 +32,17 @@ spec fn State.has_plan(self, version: Int) -> Bool {
 
 pub spec fn State.has_draft(self, member: Str) -> Bool { @bases.row(member) is not none }
 
-// The version and the latest plan are as they were.
+// The version, the latest plan and the trails that lead to it are as they were.
 pub spec fn State.keeps_plan(self, before: State) -> Bool {
-  @version == before.version and identical(@plans.row(@version), before.plans.row(@version))
+  @version == before.version
+    and identical(@plans.row(@version), before.plans.row(@version))
+    and identical(@trails_since, before.trails_since)
 }
 
-// A member's changes, and the plan that they're changes to, are as they were.
+// A member's changes and trail, and the plan that they're changes to, are as they were.
 pub spec fn State.keeps_draft(self, before: State, member: Str) -> Bool {
   @bases.row(member) == before.bases.row(member)
+    and identical(@trails.row(member), before.trails.row(member))
     and (if @bases.row(member) is some(base) {
       identical(@plans.row(base), before.plans.row(base))
     })
@@ -110,9 +113,13 @@ proof fn stored_draft_keeps_rules(state: State, member: Str, checked: Layout, ea
   }
 }
 
-// Whether two states differ only in other members' drafts, and in the old plans that those need.
+// Whether two states differ only in other members' drafts, and in the old plans and trails that
+// those need.
 pub spec fn State.looks_the_same(self, other: State, member: Str) -> Bool {
-  @keeps_plan(other) and @keeps_draft(other, member)
+  @version == other.version
+    and identical(@plans.row(@version), other.plans.row(@version))
+    and identical(@trails_since.row(@base_of(member)), other.trails_since.row(@base_of(member)))
+    and @keeps_draft(other, member)
 }
 
 pub proof fn only_own_rows_are_read(one: State, other: State, member: Str) {

@@ -1,0 +1,54 @@
+// Changes say what's in each slot, but not who became whom: a JOIN looks just like a SET and a
+// DROP. So a draft keeps a trail of that, and so do the commits that follow each draft's base.
+import ./layout { Change, Layout }
+import ./names { Id }
+import ./protocol { Edit }
+
+// What became of a household. `into` is where its guests are now, after any later JOINs.
+pub type Fate = dropped | joined(into: Id)
+
+// It's about the households of one committed plan, which is called its base.
+pub data Trail { fates: Map<Id, Fate> = Map() }
+
+pub fn Trail.is_empty(self) -> Bool { self == Trail {} }
+
+// Returns a draft's trail once this edit is made, or none if that adds nothing to it. A draft's
+// changes already show a DROP.
+pub fn Trail.after(self, request: Edit, base: Layout) -> Trail? {
+  :join(id, other) = request else return none
+  @followed_by(Trail { fates: Map.of_pairs([(copy other, Fate.joined(id))]) }, base)
+}
+
+// `next` begins where this one ends.
+pub fn Trail.followed_by(self, next: Trail, base: Layout) -> Trail {
+  var trail = copy self
+  for _, edit fate in trail.fates {
+    if fate is :joined(into) and next.fates.get(into) is some(later) { fate = later }
+  }
+
+  for id, fate in next.fates {
+    if base.households.has(id) and trail.fates.get(id) is not some(:joined(_)) {
+      trail.fates[id] = fate
+    }
+  }
+
+  trail
+}
+
+// What's left of a draft's trail when a rebase keeps just these changes.
+pub fn Trail.limited_to(self, kept: [Change]) -> Trail {
+  slots = Set.of(kept.map(change => change.slot()))
+  var trail = copy self
+  trail.fates.retain((id, _) => slots.has(:household(id)))
+  trail
+}
+
+// What a draft's commit adds to the trails of older plans. These are the changes that are new.
+pub fn Trail.committed_with(self, changes: [Change]) -> Trail {
+  var trail = @limited_to(changes)
+  for change in changes {
+    if change is :household(id, none) and not trail.fates.has(id) { trail.fates[id] = :dropped }
+  }
+
+  trail
+}
