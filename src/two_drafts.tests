@@ -105,3 +105,48 @@ test "a JOIN agrees with the same JOIN, and with a DROP that's committed after i
   expect send(edit state, "COMMIT") == "OK 3"
   expect show(edit state, "ada", "ade")[0] == "ade bride 3 at t1"
 }
+
+// Ada commits `committed`, and then drafts `mine`.
+fn drafted_after(committed: [Str], mine: [Str]) -> State {
+  var state = families_after([])
+  commit(edit state, "ada", committed)
+  send_all_as(edit state, "ada", mine)
+  state
+}
+
+test "a rebase doesn't lose the request of a newcomer whose name was corrected" {
+  var state = drafted_after(
+    ["APART son obi"],
+    ["JOIN ade son", "SET HOUSEHOLD ade bride: {parents}; Adébáyọ̀, Dr Túndé"],
+  )
+  commit(edit state, "bola", ["SEAT obi t1"])
+  _ = lose_conflict(edit state, "ada")
+  expect rows(edit state, "ada", "HOUSEHOLDS t1") == ["ade bride 2 at t1", "obi groom 1 at t1"]
+  expect show(edit state, "ada", "son")[0] == "son bride 1 at t2"
+  expect rows(edit state, "ada", "REQUESTS") == ["apart obi son"]
+}
+
+test "a request of the draft's own that a JOIN passed on is given up with it" {
+  (mine, theirs): (List<Text>, Text) = each(
+    (["APART son obi", "JOIN ade son"], "SET HOUSEHOLD son bride: Adébáyọ̀, Túndé; Adébáyọ̀, Bísí"),
+    (["ADD HOUSEHOLD aunt bride: Ojo", "APART aunt obi", "JOIN ade aunt"], add_bisi),
+  )
+  var state = families_after(mine)
+  commit(edit state, "bola", [theirs])
+  expect lose_conflict(edit state, "ada").has("request ade obi apart")
+  expect rows(edit state, "ada", "REQUESTS") == []
+}
+
+test "a JOIN that's given up leaves no request behind, if someone else has joined the newcomer" {
+  var state = drafted_after(["APART son obi"], ["JOIN ade son"])
+  commit(edit state, "bola", ["JOIN eze son"])
+  _ = lose_conflict(edit state, "ada")
+  expect rows(edit state, "ada", "REQUESTS") == ["apart eze obi"]
+}
+
+test "a request that two JOINs passed on is kept or given up with both" {
+  var state = families_after(["APART son obi", "JOIN ade son", "JOIN musa obi"])
+  commit(edit state, "bola", [each(add_bisi, "SET HOUSEHOLD obi groom: Obi, Adaeze")])
+  _ = lose_conflict(edit state, "ada")
+  expect send(edit state, "DIFF") == "OK 0"
+}
