@@ -2,13 +2,16 @@
 // A name such as "p7 s31" is one spelling of person p7, which the server has no way to know.
 import random
 import ./helpers { send_as, state_after }
-import ./layout { Household, Layout }
-import ./names { Guest }
+import ./layout { Household, Layout, Pair }
+import ./names { Guest, Id }
 
 // What a COMMIT or a REBASE had to combine, and what it made of them.
-data Meeting { base: Layout, mine: Layout, theirs: Layout, result: Layout }
+data Meeting { base: Layout, mine: Layout, theirs: Layout, result: Layout, asked: Set<Feud> }
 
-type Committee { rng: random.Rng, last_number: Int = 0 }
+// The heads of two households, when a member asked to keep them apart.
+type Feud = (Text, Text)
+
+type Committee { rng: random.Rng, last_number: Int = 0, asked: Set<Feud> = Set() }
 
 fn Committee.fresh_number(edit self) -> Int {
   @last_number += 1
@@ -33,14 +36,18 @@ fn Committee.next_line(edit self, view: Layout) -> Text {
   ids = view.households.keys()
   if ids.size < 3 { return @new_household() }
   (one, other) = (ids[@rng.below(ids.size)], ids[@rng.below(ids.size)])
-  match @rng.below(20) {
+  match @rng.below(23) {
     0..=3 => "JOIN {one} {other}"
     4..=6 => @correction(one, view.households[one])
     7..=8 => @new_household()
     9 => "DROP HOUSEHOLD {one}"
     10..=13 => "SEAT {one} t{@rng.below(3)}"
     14..=17 => "COMMIT"
-    else => "REBASE"
+    18..=19 => "REBASE"
+    else => {
+      @asked.add((head_of(view.households[one]), head_of(view.households[other])))
+      "APART {one} {other}"
+    }
   }
 }
 
@@ -62,6 +69,7 @@ fn random_meetings(seed: u64) -> List<Meeting> {
         mine: draft.view(),
         theirs: latest.layout,
         result,
+        asked: committee.asked,
       })
     }
   }
@@ -70,6 +78,9 @@ fn random_meetings(seed: u64) -> List<Meeting> {
 }
 
 fn person_of(guest: Guest) -> Text { copy guest.name.cut(' ').0 }
+
+// No JOIN or correction changes who comes first in a household.
+fn head_of(household: Household) -> Text { person_of(household.guests[0]) }
 
 fn people_in(layout: Layout) -> Set<Text> {
   Set.of(layout.households.values().flat_map(home => home.guests.map(guest => person_of(guest))))
@@ -82,5 +93,33 @@ test "however drafts meet, nobody is lost, has two places or is put back on the 
     expect listed.size == meeting.result.guest_count()
     expect people_in(meeting.mine).intersection(theirs).difference(listed).keys() == []
     expect people_in(meeting.base).difference(theirs).intersection(listed).keys() == []
+  }
+}
+
+// Returns the request that keeps each feud apart, for those that have one.
+fn requests_for(feuds: Set<Feud>, layout: Layout) -> Map<Feud, Pair> {
+  var homes = Map<Text, Id>(), requests = Map<Feud, Pair>()
+  for id, household in layout.households {
+    for guest in household.guests { homes[person_of(guest)] = id }
+  }
+
+  for feud in feuds {
+    pair = Pair.of(homes.get(feud.0) else continue, homes.get(feud.1) else continue) else continue
+    if layout.wishes.has(pair) { requests[feud] = pair }
+  }
+
+  requests
+}
+
+test "however drafts meet, a request that both have stays, and there's none that nobody made" (
+  seed: u64,
+) {
+  set_time_limit(120s)
+  for meeting in random_meetings(seed) {
+    (mine, theirs) =
+      (requests_for(meeting.asked, meeting.mine), requests_for(meeting.asked, meeting.theirs))
+    kept = requests_for(meeting.asked, meeting.result)
+    expect mine.keys().filter(feud => theirs.has(feud) and not kept.has(feud)) == []
+    expect Set.of(kept.values()) == Set.of(meeting.result.wishes.keys())
   }
 }
