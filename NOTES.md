@@ -18,6 +18,7 @@
 12. A `JOIN` loses no guest, lists none twice, and changes no one's name.
 13. A `JOIN` that's refused changes nothing.
 14. However two drafts meet, a `JOIN` loses no guest and gives none two places, even if names are corrected.
+15. A keep-apart request holds through a `JOIN`, until a member drops it.
 
 ## Other rules
 - A side's share is set table by table, and there's none for the whole hall.
@@ -25,12 +26,12 @@
 - Every member may change every household and table, on either side. Each has one draft, which all their connections share.
 - A draft doesn't see later commits until it's rebased. One whose changes are all undone ends, and its owner sees the latest plan again.
 - Only a draft's net changes are merged. Two drafts that make the same change agree, and a pin counts as a change to the seat.
-- A `JOIN` is one change, whatever names are corrected before or after it. A `REBASE` keeps it whole or gives it up whole, along with any `JOIN` that shares a household with it.
+- A `JOIN` is one change, whatever names are corrected before or after it. A `REBASE` keeps it whole or gives it up whole, with the requests that it passed on, and with any `JOIN` that shares a household or one of those requests. A request that the draft made and then passed on is listed under the joined household's id.
 - A `JOIN` clashes if someone else has meanwhile changed the second household, dropped it or joined it to a different one. Two drafts that make the same `JOIN` agree. Moving a guest by hand clashes if someone else has meanwhile joined that guest's household to another.
 - If both households had the same request of a third, and someone else drops the first one's, the joined household has none.
 - A `COMMIT` with no draft changes nothing, and returns the latest version.
 - In a `REBASE`, what's committed wins. Where a rule is broken, it gives up a move before a request, a reservation, a group, a table or a household, and a reservation before a group. If it gives up adding or dropping a household, the changes to that household's seat, requests and group go too, and with a table goes the change to its reservation. If it gives up a guest's move into one household, it gives up the change that took them out of the other.
-- Where a request of the latest plan went to another household with its guests, as in a `JOIN`, a `REBASE` keeps or gives up the new request and their move together. A request that was passed on from one that the latest plan doesn't have is a change of its own, and may stay without the `JOIN`.
+- Where a request of the latest plan went to another household with its guests, by hand, a `REBASE` keeps or gives up the new request and their move together.
 - A `REBASE` gives up one change at a time, in the draft's order, and never takes one back. So it may give up more than it has to, though it lists them all.
 - A draft that's older than a guest's second spelling can be committed without a `REBASE`. If it drops the one spelling that it has, after someone else has dropped the other, the guest is taken off the list.
 - A `REBASE` keeps both spellings of a guest if the draft or the latest plan already has both. If each has one, the draft's is given up like any other duplicate.

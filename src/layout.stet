@@ -112,6 +112,16 @@ pub fn Slot.words(self) -> Text {
   }
 }
 
+// The households or the table that a slot belongs to, and is removed with.
+pub fn Slot.owners(self) -> List<Slot> {
+  match self {
+    :seat(id) | :group(id) => [:household(id)]
+    :wish(pair) => [:household(pair.first), :household(pair.second)]
+    :reserve(id) => [:table(id)]
+    :table(_) | :household(_) => []
+  }
+}
+
 pub proof fn words_name_one_slot(one: Slot, other: Slot) {
   claim if one.words() == other.words() { one == other }
 }

@@ -62,6 +62,7 @@ pub fn rebase(draft: Draft, latest: Layout, max_work: Int = usual_max_work) -> R
   invited = identities_in(earlier[0])
   var ties = ties_of_passed_requests(kept, earlier[0], latest)
   tie_joins(edit ties, draft.trail)
+  tie_to_owners(edit ties, kept, draft.base.layout)
 
   // Giving up one change can break a rule that another relied on, so it may take several rounds.
   var work = 0
@@ -77,7 +78,7 @@ pub fn rebase(draft: Draft, latest: Layout, max_work: Int = usual_max_work) -> R
     }
 
     add_tied(edit culprits, ties)
-    dropped.append(give_up(edit kept, culprits, draft.base.layout))
+    dropped.append(give_up(edit kept, culprits))
     merged = latest.changed_by(kept)
     work += kept.size
       + merged.tables.size
@@ -110,39 +111,14 @@ fn work_to_compare_guests(layout: Layout) -> Int {
   work
 }
 
-// Removes the changes to these slots, and returns them. If one added or dropped a household, then
-// so go the changes to its seat, its requests and its group. Otherwise a household that's brought
-// back would have lost them, and one whose id was taken would pass its own to a stranger.
-// A table and its reservation go together in the same way.
-fn give_up(edit changes: List<Change>, slots: Set<Slot>, base: Layout) -> List<Change> {
+// Removes the changes to these slots, and returns them.
+fn give_up(edit changes: List<Change>, slots: Set<Slot>) -> List<Change> {
   claim every change in changes { (old changes).has(change) and not slots.has(change.slot()) }
   claim every change in old changes { changes.has(change) or result.has(change) }
 
-  owners = Set.of(
-    changes
-      .filter(change => slots.has(change.slot()) and adds_or_drops(change, base))
-      .map(change => change.slot())
-  )
-  dropped = changes.filter(change => goes(change, slots, owners))
-  changes.retain(change => not goes(change, slots, owners))
+  dropped = changes.filter(change => slots.has(change.slot()))
+  changes.retain(change => not slots.has(change.slot()))
   dropped
-}
-
-fn adds_or_drops(change: Change, base: Layout) -> Bool {
-  match change {
-    :household(id, household) => household is none or not base.households.has(id)
-    :table(id, table) => table is none or not base.tables.has(id)
-    :seat(_, _) | :wish(_, _) | :group(_, _) | :reserve(_, _) => false
-  }
-}
-
-fn goes(change: Change, slots: Set<Slot>, owners: Set<Slot>) -> Bool {
-  slots.has(change.slot()) or match change {
-    :seat(id, _) | :group(id, _) => owners.has(:household(id))
-    :wish(pair, _) => owners.has(:household(pair.first)) or owners.has(:household(pair.second))
-    :reserve(id, _) => owners.has(:table(id))
-    :table(_, _) | :household(_, _) => false
-  }
 }
 
 // It takes two changes to move a guest to another household. If the one that adds them is given up,
@@ -168,8 +144,9 @@ fn homes_of_lost_guests(merged: Layout, latest: Layout, invited: Set<Text>) -> S
 // For each slot, the others that have to be given up with it.
 type Ties = Map<Slot, List<Slot>>
 
-// A JOIN passes a request to another household along with its guests. To give up just the new
-// request would lose one that's committed, and to keep just that would leave one that nobody made.
+// A request may have gone to another household along with its guests, by hand or in a JOIN that an
+// earlier release saved with no trail. To give up just the new request would lose one that's
+// committed, and to keep just that would leave one that nobody made.
 fn ties_of_passed_requests(changes: [Change], view: Layout, latest: Layout) -> Ties {
   heirs = heirs_of(changes, latest)
   var ties = Map<Slot, List<Slot>>()
@@ -187,10 +164,33 @@ fn ties_of_passed_requests(changes: [Change], view: Layout, latest: Layout) -> T
   ties
 }
 
-// A JOIN is one change, whatever its guests are called by now.
+// A JOIN is one change, with the requests that it passed on, whatever its guests are called by now.
 fn tie_joins(edit ties: Ties, trail: Trail) {
   for id, fate in trail.fates {
     if fate is :joined(into) { tie(edit ties, :household(id), :household(into)) }
+  }
+
+  for passed in trail.passed { tie(edit ties, :wish(passed.pair), :household(passed.heir)) }
+}
+
+// With adding or dropping a household go the changes to its seat, its requests and its group.
+// Otherwise a household that's brought back would have lost them, and one whose id was taken would
+// pass its own to a stranger. A table and its reservation go together in the same way.
+fn tie_to_owners(edit ties: Ties, changes: [Change], base: Layout) {
+  owners =
+    Set.of(changes.filter(change => adds_or_drops(change, base)).map(change => change.slot()))
+  for change in changes {
+    for owner in change.slot().owners() {
+      if owners.has(owner) { ties.get_or_insert(owner, []).push(change.slot()) }
+    }
+  }
+}
+
+fn adds_or_drops(change: Change, base: Layout) -> Bool {
+  match change {
+    :household(id, household) => household is none or not base.households.has(id)
+    :table(id, table) => table is none or not base.tables.has(id)
+    :seat(_, _) | :wish(_, _) | :group(_, _) | :reserve(_, _) => false
   }
 }
 

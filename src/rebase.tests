@@ -262,11 +262,11 @@ test "a rebase that gives up a request that a JOIN passed on gives up the JOIN t
   expect send(edit state, "HOUSEHOLDS t1") == "* ade bride 2 at t1\n* obi groom 1 at t1\nOK 2"
 }
 
-test "a JOIN outlasts a request that it passed on, if someone else has dropped the original" {
+test "a JOIN goes with a request that it passed on, even if someone else has dropped the original" {
   theirs: List<Text> = each(["DROP REQUEST son obi", "SEAT obi t1"], ["DROP HOUSEHOLD obi"])
   var state = keep_apart_overtaken(["JOIN ade son"], theirs)
-  expect send(edit state, "REBASE") == "* request ade obi apart\nOK 1"
-  expect send(edit state, "SHOW ade").starts_with("* ade bride 3 at t1\n")
+  expect send(edit state, "REBASE").contains("* request ade obi apart\n")
+  expect send(edit state, "DIFF") == "OK 0"
 }
 
 test "a rebase that gives up a JOIN gives up the requests that it passed on" {

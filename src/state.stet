@@ -228,7 +228,7 @@ pub fn State.edit_draft(
   var view = @view(member)
   spec before_edit = view
   changes = changes_for(view)
-  next_trail = @trail_after(member, request)
+  next_trail = @trail_after(member, request, view)
   view.apply_all(changes)
   check_quotas(view)
   @check_rules(member, view)
@@ -237,9 +237,9 @@ pub fn State.edit_draft(
   proof stored_draft_keeps_rules(self, member, view, [before_edit])
 }
 
-fn State.trail_after(self, member: Str, request: Edit?) -> Trail? {
+fn State.trail_after(self, member: Str, request: Edit?, view: Layout) -> Trail? {
   base = @plan_at(@base_version(member))
-  or_empty(@trails.get(member)).after(try request, base.layout)
+  or_empty(@trails.get(member)).after(try request, base.layout, view)
 }
 
 // A trail lasts only as long as its draft.

@@ -1,22 +1,36 @@
 // Changes say what's in each slot, but not who became whom: a JOIN looks just like a SET and a
 // DROP. So a draft keeps a trail of that, and so do the commits that follow each draft's base.
-import ./layout { Change, Layout }
+import ./layout { Change, Layout, Pair }
 import ./names { Id }
 import ./protocol { Edit }
 
 // What became of a household. `into` is where its guests are now, after any later JOINs.
 pub type Fate = dropped | joined(into: Id)
 
-// It's about the households of one committed plan, which is called its base.
-pub data Trail { fates: Map<Id, Fate> = Map() }
+// A request that a JOIN passed to `heir`, which is one of the pair. They may have had it already.
+pub data Passed { pair: Pair, heir: Id }
+
+// A trail begins at a committed plan, its base, and has fates only for that plan's households.
+pub data Trail { fates: Map<Id, Fate> = Map(), passed: Set<Passed> = Set() }
 
 pub fn Trail.is_empty(self) -> Bool { self == Trail {} }
 
 // Returns a draft's trail once this edit is made, or none if that adds nothing to it. A draft's
 // changes already show a DROP.
-pub fn Trail.after(self, request: Edit, base: Layout) -> Trail? {
+pub fn Trail.after(self, request: Edit, base: Layout, view: Layout) -> Trail? {
   :join(id, other) = request else return none
-  @followed_by(Trail { fates: Map.of_pairs([(copy other, Fate.joined(id))]) }, base)
+  var trail = @followed_by(Trail { fates: Map.of_pairs([(copy other, Fate.joined(id))]) }, base)
+  newcomers = view.wishes.keys()
+    .filter(pair => pair.partner_of(other) is not none)
+    .map(pair => Passed { pair, heir: other })
+  trail.passed = Set.of((@passed.keys() + newcomers).filter_map(one => one.after_join(id, other)))
+  trail
+}
+
+// Returns none if the request was between the two.
+fn Passed.after_join(self, id: Id, other: Id) -> Passed? {
+  third = @pair.partner_of(other) else return self
+  Passed { pair: try Pair.of(id, third), heir: if @heir == other { id } else { @heir } }
 }
 
 // `next` begins where this one ends.
@@ -40,6 +54,7 @@ pub fn Trail.limited_to(self, kept: [Change]) -> Trail {
   slots = Set.of(kept.map(change => change.slot()))
   var trail = copy self
   trail.fates.retain((id, _) => slots.has(:household(id)))
+  trail.passed.retain(passed => slots.has(:household(passed.heir)) or slots.has(:wish(passed.pair)))
   trail
 }
 
