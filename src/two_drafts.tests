@@ -150,3 +150,74 @@ test "a request that two JOINs passed on is kept or given up with both" {
   _ = lose_conflict(edit state, "ada")
   expect send(edit state, "DIFF") == "OK 0"
 }
+
+// The son and his parents have each asked to be apart from Obi.
+const both_apart: [Str] = ["APART ade obi", "APART son obi"]
+
+test "a JOIN clashes with dropping the request that the newcomers' own became" {
+  var state = drafted_after(both_apart, ["JOIN ade son"])
+  commit(edit state, "bola", ["DROP REQUEST ade obi", "SEAT obi t1"])
+  _ = lose_conflict(edit state, "ada")
+  expect show(edit state, "ada", "son")[0] == "son bride 1 at t2"
+  expect show(edit state, "ada", "obi")[0] == "obi groom 1 at t1"
+  expect rows(edit state, "ada", "REQUESTS") == ["apart obi son"]
+}
+
+test "dropping that request clashes with the JOIN, if the JOIN was committed first" {
+  var state = drafted_after(each(both_apart, ["APART ade obi"]), ["APART son obi", "JOIN ade son"])
+  send_all_as(edit state, "bola", ["DROP REQUEST ade obi", "SEAT obi t1"])
+  commit(edit state, "ada", [])
+  expect lose_conflict(edit state, "bola") == ["request ade obi dropped", "seat obi at t1"]
+  expect show(edit state, "bola", "ade")[0] == "ade bride 3 at t1"
+  expect show(edit state, "bola", "obi")[0] == "obi groom 1 waiting"
+  expect rows(edit state, "bola", "REQUESTS") == ["apart ade obi"]
+}
+
+test "a JOIN clashes with dropping a request that it passes on, in either order" {
+  var state = drafted_after(["APART son obi"], ["JOIN ade son"])
+  bolas: List<Text> = each(["DROP REQUEST son obi"], ["JOIN ade son", "DROP REQUEST ade obi"])
+  send_all_as(edit state, "bola", bolas)
+  if each(true, false) {
+    commit(edit state, "bola", [])
+    expect lose_conflict(edit state, "ada").has("request ade obi apart")
+    expect rows(edit state, "ada", "REQUESTS") == []
+  } else {
+    commit(edit state, "ada", [])
+    expect lose_conflict(edit state, "bola") == ["request obi son dropped"]
+    expect rows(edit state, "bola", "REQUESTS") == ["apart ade obi"]
+  }
+}
+
+test "a JOIN relies on a request to sit together in the same way" {
+  var state = drafted_after(
+    ["ADD HOUSEHOLD aunt bride: Ojo", "TOGETHER aunt obi", "TOGETHER musa obi"],
+    ["JOIN musa aunt"],
+  )
+  commit(edit state, "bola", ["DROP REQUEST musa obi"])
+  _ = lose_conflict(edit state, "ada")
+  expect rows(edit state, "ada", "REQUESTS") == ["together aunt obi"]
+}
+
+test "a JOIN combines with dropping a request that it doesn't rely on, in either order" {
+  (dropped, left): (Text, List<Text>) =
+    each(("ade musa", ["apart ade obi"]), ("son obi", ["apart ade musa", "apart ade obi"]))
+  var state = drafted_after(both_apart + ["APART ade musa"], ["JOIN ade son"])
+  send_all_as(edit state, "bola", ["DROP REQUEST {dropped}"])
+  for member in each(["ada", "bola"], ["bola", "ada"]) { commit(edit state, member, []) }
+  expect rows(edit state, "ada", "REQUESTS") == left
+}
+
+test "two drafts that make the same JOIN agree on the requests that it passes on" {
+  var state = drafted_after(each(both_apart, ["APART son obi"]), ["JOIN ade son"])
+  commit(edit state, "bola", ["JOIN ade son"])
+  commit(edit state, "ada", [])
+  expect rows(edit state, "ada", "REQUESTS") == ["apart ade obi"]
+}
+
+test "once a JOIN is in a draft's base, its request can be dropped like any other" {
+  var state = drafted_after(both_apart, ["JOIN ade son", "SEAT obi t2"])
+  commit(edit state, "bola", ["JOIN ade son"])
+  expect send(edit state, "REBASE") == "OK 0"
+  commit(edit state, "bola", ["DROP REQUEST ade obi"])
+  commit(edit state, "ada", [])
+}
