@@ -4,6 +4,7 @@ import random
 import ./helpers { send_as, state_after }
 import ./layout { Household, Layout, Pair }
 import ./names { Guest, Id }
+import ./state { State }
 
 // What a COMMIT or a REBASE had to combine, and what it made of them.
 data Meeting { base: Layout, mine: Layout, theirs: Layout, result: Layout, asked: Set<Feud> }
@@ -32,11 +33,20 @@ fn Committee.correction(edit self, id: Str, household: Household) -> Text {
   "SET HOUSEHOLD {id} bride: {guests.join("; ")}"
 }
 
+fn Committee.any_id(edit self, view: Layout) -> Id {
+  copy view.households.key_at(@rng.below(view.households.size))
+}
+
+fn Committee.new_request(edit self, view: Layout) -> Text {
+  (one, other) = (@any_id(view), @any_id(view))
+  @asked.add((head_of(view.households[one]), head_of(view.households[other])))
+  "APART {one} {other}"
+}
+
 fn Committee.next_line(edit self, view: Layout) -> Text {
-  ids = view.households.keys()
-  if ids.size < 3 { return @new_household() }
-  (one, other) = (ids[@rng.below(ids.size)], ids[@rng.below(ids.size)])
-  match @rng.below(23) {
+  if view.households.size < 3 { return @new_household() }
+  (one, other) = (@any_id(view), @any_id(view))
+  match @rng.below(26) {
     0..=3 => "JOIN {one} {other}"
     4..=6 => @correction(one, view.households[one])
     7..=8 => @new_household()
@@ -44,37 +54,46 @@ fn Committee.next_line(edit self, view: Layout) -> Text {
     10..=13 => "SEAT {one} t{@rng.below(3)}"
     14..=17 => "COMMIT"
     18..=19 => "REBASE"
-    else => {
-      @asked.add((head_of(view.households[one]), head_of(view.households[other])))
-      "APART {one} {other}"
-    }
+    20..=22 if not view.wishes.is_empty() =>
+      "DROP REQUEST {view.wishes.key_at(@rng.below(view.wishes.size)).words()}"
+    else => @new_request(view)
   }
 }
 
+// Commits a hall where many households have asked to be apart.
+fn Committee.new_hall(edit self) -> State {
+  tables = List.filled_by(3, i => "ADD TABLE t{i} 6")
+  households = List.filled_by(5, _ => @new_household())
+  var state = state_after(tables + households)
+  for _ in 0..8 {
+    _ = send_as(edit state, "ada", @new_request(state.view("ada")))
+  }
+
+  expect send_as(edit state, "ada", "COMMIT") == "OK 1"
+  state
+}
+
+// Members get in each other's way most while a hall is new, so only the first has a long session.
 fn random_meetings(seed: u64) -> List<Meeting> {
   var committee = Committee { rng: random.new(seed) }, meetings = List<Meeting>()
-  tables = List.filled_by(3, i => "ADD TABLE t{i} 6")
-  households = List.filled_by(4, _ => committee.new_household())
-  var state = state_after(tables + households)
-  expect send_as(edit state, "ada", "COMMIT") == "OK 1"
-  for _ in 0..150 {
-    member = ["ada", "bola", "chidi"][committee.rng.below(3)]
-    (draft, latest) = (state.draft(member), state.latest())
-    line = committee.next_line(draft.view())
-    reply = send_as(edit state, member, line)
-    if line is "COMMIT" | "REBASE" and not reply.ends_with("ERR conflict") {
-      result = state.view(member)
-      meetings.push(Meeting {
-        base: draft.base.layout,
-        mine: draft.view(),
-        theirs: latest.layout,
-        result,
-        asked: committee.asked,
-      })
+  for steps in [150, 30, 30, 30, 30, 30] {
+    var state = committee.new_hall()
+    for _ in 0..steps {
+      if committee.take_step(edit state) is some(meeting) { meetings.push(meeting) }
     }
   }
 
   meetings
+}
+
+fn Committee.take_step(edit self, edit state: State) -> Meeting? {
+  member = ["ada", "bola", "chidi"][@rng.below(3)]
+  (draft, latest) = (state.draft(member), state.latest())
+  (base, mine) = (draft.base.layout, draft.view())
+  line = @next_line(mine)
+  reply = send_as(edit state, member, line)
+  if line is not "COMMIT" | "REBASE" or reply.ends_with("ERR conflict") { return none }
+  Meeting { base, mine, theirs: latest.layout, result: state.view(member), asked: @asked }
 }
 
 fn person_of(guest: Guest) -> Text { copy guest.name.cut(' ').0 }
