@@ -2,6 +2,7 @@
 
 ## Open questions
 - **Should a `DROP HOUSEHOLD` clash with a `JOIN` of that household that was committed first?** The ticket has them clash only when the `DROP` came first. So in the other order they still agree, and the guests stay in the joined household.
+- **Which requests does a `JOIN` rely on?** The ticket's case is the first household's keep-apart request, when both had one. We also count a request that only the second had, which would otherwise come back after it was dropped, and we treat a request to sit together in the same way.
 
 ## Rules that must always hold
 1. No table has more guests than chairs, or more of one side than that side's share.
@@ -28,7 +29,7 @@
 - Only a draft's net changes are merged. Two drafts that make the same change agree, and a pin counts as a change to the seat.
 - A `JOIN` is one change, whatever names are corrected before or after it. A `REBASE` keeps it whole or gives it up whole, with the requests that it passed on, and with any `JOIN` that shares a household or one of those requests. A request that the draft made and then passed on is listed under the joined household's id.
 - A `JOIN` clashes if someone else has meanwhile changed the second household, dropped it or joined it to a different one. Two drafts that make the same `JOIN` agree. Moving a guest by hand clashes if someone else has meanwhile joined that guest's household to another.
-- If both households had the same request of a third, and someone else drops the first one's, the joined household has none.
+- For each request of the second household, a `JOIN` relies on the first one's if it had the same, and otherwise on the second's own. Dropping that request clashes with someone else's `JOIN`, whichever is committed second.
 - A `COMMIT` with no draft changes nothing, and returns the latest version.
 - In a `REBASE`, what's committed wins. Where a rule is broken, it gives up a move before a request, a reservation, a group, a table or a household, and a reservation before a group. If it gives up adding or dropping a household, the changes to that household's seat, requests and group go too, and with a table goes the change to its reservation. If it gives up a guest's move into one household, it gives up the change that took them out of the other.
 - Where a request of the latest plan went to another household with its guests, by hand, a `REBASE` keeps or gives up the new request and their move together.

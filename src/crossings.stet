@@ -1,23 +1,41 @@
 // Finds where a draft and the commits since its base disagree about who is who. Comparing them slot
 // by slot doesn't show that.
-import ./layout { Layout, Slot }
+import ./layout { Layout, Pair, Slot, Wish }
 import ./names { Id }
-import ./trail { Fate, Trail }
+import ./trail { Fate, Passed, Trail }
 
 // One side of a merge: what the base has become, and how.
 pub data Branch { base: read Layout, layout: read Layout, trail: read Trail }
 
 // Returns none if the base's household still has its id, or the base had none by that id.
 fn Branch.fate(self, id: Id) -> Fate? {
-  now = @layout.households.get(id)
-  if now == try @base.households.get(id) { return none }
-  if @trail.fates.get(id) is some(fate) { return fate }
-  if now is none { :dropped } else { none }
+  before = try @base.households.get(id)
+  now = @layout.households.get(id) else return (@trail.fates.get(id) else :dropped)
+  fate = try @trail.fates.get(id)
+  if now == before { none } else { fate }
+}
+
+// Returns the household where the guests of one of the base's are now.
+fn Branch.heir_of(self, id: Id) -> Id? {
+  match @fate(id) {
+    none => id
+    some(:joined(into)) if @layout.households.has(into) => into
+    some(_) => none
+  }
+}
+
+// Returns the pair that one of the base's has become, if they're still two households.
+fn Branch.heirs_of(self, pair: Pair) -> Pair? {
+  Pair.of(try @heir_of(pair.first), try @heir_of(pair.second))
 }
 
 // Returns the slots where my changes have to give way.
 pub fn crossings(mine: Branch, theirs: Branch) -> Set<Slot> {
-  Set.of(joins_of_the_departed(mine, theirs) + moves_of_the_joined(mine, theirs))
+  Set.of(
+    joins_of_the_departed(mine, theirs)
+      + moves_of_the_joined(mine, theirs)
+      + requests_pulled_from_joins(mine, theirs)
+  )
 }
 
 // I joined a household that they dropped, or joined to a different one.
@@ -48,4 +66,28 @@ fn moves_of_the_joined(mine: Branch, theirs: Branch) -> List<Slot> {
   }
 
   slots
+}
+
+// One of us dropped a request that the other's JOIN relies on.
+fn requests_pulled_from_joins(mine: Branch, theirs: Branch) -> List<Slot> {
+  mine.base.wishes.filter_map((pair, wish) => {
+    is_pulled = (mine.relies_on(pair, wish) and theirs.has_withdrawn(pair, wish))
+      or (theirs.relies_on(pair, wish) and mine.has_withdrawn(pair, wish))
+    if is_pulled { Slot.wish(pair) } else { none }
+  })
+}
+
+// A JOIN relies on the one request that newcomers are left with. That's the first household's if
+// it had the same one, and otherwise the one that they brought.
+fn Branch.relies_on(self, pair: Pair, wish: Wish) -> Bool {
+  heirs = @heirs_of(pair) else return false
+  if @layout.wishes.get(heirs) != wish { return false }
+  if heirs != pair { return @base.wishes.get(heirs) != wish }
+  @trail.passed.has(Passed { pair, heir: pair.first })
+    or @trail.passed.has(Passed { pair, heir: pair.second })
+}
+
+// A request that went with a dropped household has nobody left to protect, so it doesn't count.
+fn Branch.has_withdrawn(self, pair: Pair, wish: Wish) -> Bool {
+  @heirs_of(pair) is some(heirs) and @layout.wishes.get(heirs) != wish
 }

@@ -61,7 +61,7 @@ pub fn rebase(draft: Draft, latest: Layout, max_work: Int = usual_max_work) -> R
   earlier = [draft.view(), latest]
   invited = identities_in(earlier[0])
   var ties = ties_of_passed_requests(kept, earlier[0], latest)
-  tie_joins(edit ties, draft.trail)
+  tie_joins(edit ties, draft.trail, draft.base.layout)
   tie_to_owners(edit ties, kept, draft.base.layout)
 
   // Giving up one change can break a rule that another relied on, so it may take several rounds.
@@ -165,9 +165,15 @@ fn ties_of_passed_requests(changes: [Change], view: Layout, latest: Layout) -> T
 }
 
 // A JOIN is one change, with the requests that it passed on, whatever its guests are called by now.
-fn tie_joins(edit ties: Ties, trail: Trail) {
+fn tie_joins(edit ties: Ties, trail: Trail, base: Layout) {
   for id, fate in trail.fates {
     if fate is :joined(into) { tie(edit ties, :household(id), :household(into)) }
+  }
+
+  for pair, _ in base.wishes {
+    for id in [pair.first, pair.second] {
+      if trail.fates.has(id) { tie(edit ties, :wish(pair), :household(id)) }
+    }
   }
 
   for passed in trail.passed { tie(edit ties, :wish(passed.pair), :household(passed.heir)) }

@@ -46,6 +46,7 @@ pub fn Trail.followed_by(self, next: Trail, base: Layout) -> Trail {
     }
   }
 
+  trail.passed.add_all(next.passed.filter(passed => base.wishes.has(passed.pair)))
   trail
 }
 
@@ -60,7 +61,7 @@ pub fn Trail.limited_to(self, kept: [Change]) -> Trail {
 
 // What a draft's commit adds to the trails of older plans. These are the changes that are new.
 pub fn Trail.committed_with(self, changes: [Change]) -> Trail {
-  var trail = @limited_to(changes)
+  var trail = Trail { ..@limited_to(changes), passed: @passed }
   for change in changes {
     if change is :household(id, none) and not trail.fates.has(id) { trail.fates[id] = :dropped }
   }
