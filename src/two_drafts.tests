@@ -221,3 +221,87 @@ test "once a JOIN is in a draft's base, its request can be dropped like any othe
   commit(edit state, "bola", ["DROP REQUEST ade obi"])
   commit(edit state, "ada", [])
 }
+
+const reuse_son: [Str] = ["JOIN ade son", "ADD HOUSEHOLD son groom: Okafor, Emeka"]
+const reuse_obi: [Str] = ["DROP HOUSEHOLD obi", "ADD HOUSEHOLD obi groom: Obi, Emeka"]
+
+test "using an id again clashes with a request that was committed for its old household" {
+  var state = families_after(reuse_son)
+  commit(edit state, "bola", ["APART son obi", "SEAT obi t1"])
+  _ = lose_conflict(edit state, "ada")
+  expect show(edit state, "ada", "son") == ["son bride 1 at t2", "guest Adébáyọ̀, Túndé"]
+  expect rows(edit state, "ada", "REQUESTS") == ["apart obi son"]
+}
+
+test "a request clashes once its household's id has been used again, in one commit or in two" {
+  var state = families_after([])
+  send_all_as(edit state, "bola", ["APART son obi", "SEAT obi t1"])
+  for lines in reuse_son.chunks(each(1, 2)) { commit(edit state, "ada", lines) }
+  expect lose_conflict(edit state, "bola") == ["request obi son apart"]
+  expect rows(edit state, "bola", "REQUESTS") == []
+  expect rows(edit state, "bola", "DIFF") == ["seat obi at t1"]
+}
+
+test "a seat, a pin or a group doesn't pass to a household that took a dropped one's id" {
+  (bolas, row): (List<Text>, Text) = each(
+    (["SEAT obi t2", "PIN obi"], "obi groom 1 at t2 pinned"),
+    (["GROUP choir obi"], "obi groom 1 waiting group=choir"),
+  )
+  var state = families_after([])
+  send_all_as(edit state, "bola", bolas)
+  if each(true, false) {
+    send_all_as(edit state, "ada", reuse_obi)
+    commit(edit state, "bola", [])
+    expect lose_conflict(edit state, "ada") == ["household obi groom: Obi, Emeka"]
+    expect show(edit state, "ada", "obi") == [row, "guest Obi, Ada"]
+  } else {
+    for lines in reuse_obi.chunks(each(1, 2)) { commit(edit state, "ada", lines) }
+    expect lose_conflict(edit state, "bola").size == 1
+    expect show(edit state, "bola", "obi") == ["obi groom 1 waiting", "guest Obi, Emeka"]
+  }
+}
+
+test "unseating the old household doesn't unseat the new one that was given the same place" {
+  var state = families_after(reuse_son + ["SEAT son t2"])
+  commit(edit state, "bola", ["UNSEAT son"])
+  _ = lose_conflict(edit state, "ada")
+  expect show(edit state, "ada", "son") == ["son bride 1 waiting", "guest Adébáyọ̀, Túndé"]
+}
+
+test "a household whose id was used again comes back as it was" {
+  var state = drafted_after(["GROUP choir son"], reuse_son + ["TOGETHER son obi"])
+  commit(edit state, "bola", [add_bisi])
+  _ = lose_conflict(edit state, "ada")
+  expect show(edit state, "ada", "son") == ["son bride 1 at t2 group=choir", "guest Adébáyọ̀, Túndé"]
+  expect rows(edit state, "ada", "REQUESTS") == []
+}
+
+test "a new household whose seat is given up doesn't get the old one's" {
+  var state =
+    families_after(["DROP HOUSEHOLD son", "ADD HOUSEHOLD son groom: Okafor, Emeka", "SEAT son t1"])
+  commit(edit state, "bola", ["SEAT eze t1"])
+  expect lose_conflict(edit state, "ada")
+    == ["household son groom: Okafor, Emeka", "seat son at t1"]
+}
+
+test "an id can be used again beside changes that leave nothing of its old household's" {
+  var state = families_after(reuse_son + ["APART son obi"])
+  commit(edit state, "bola", ["UNSEAT son", "SEAT obi t1"])
+  commit(edit state, "ada", [])
+  expect show(edit state, "ada", "son") == ["son groom 1 waiting", "guest Okafor, Emeka"]
+}
+
+test "SET keeps a household the same one, even after it was dropped and added back" {
+  var state = families_after(each([], ["DROP HOUSEHOLD obi", "ADD HOUSEHOLD obi groom: Obi, Ada"]))
+  expect send(edit state, "STATUS") == "OK latest=1 base=1 changes=0"
+  send_all_as(edit state, "ada", [
+    rename_son,
+    "DROP HOUSEHOLD obi",
+    "ADD HOUSEHOLD obi groom: Obi, Ada",
+    "SET HOUSEHOLD obi groom: Obi, Adaeze",
+  ])
+  commit(edit state, "bola", ["SEAT son t1", "APART son obi"])
+  expect send(edit state, "COMMIT") == "OK 3"
+  expect show(edit state, "ada", "son") == ["son bride 1 at t1", "guest Adébáyọ̀, Babátúndé"]
+  expect rows(edit state, "ada", "REQUESTS") == ["apart obi son"]
+}
