@@ -7,7 +7,14 @@ import ./names { Guest, Id }
 import ./state { State }
 
 // What a COMMIT or a REBASE had to combine, and what it made of them.
-data Meeting { base: Layout, mine: Layout, theirs: Layout, result: Layout, asked: Set<Feud> }
+data Meeting {
+  base: Layout,
+  mine: Layout,
+  theirs: Layout,
+  result: Layout,
+  gave_up: Bool,  // Whether the reply listed any change.
+  asked: Set<Feud>,
+}
 
 // The heads of two households, when a member asked to keep them apart.
 type Feud = (Text, Text)
@@ -21,8 +28,11 @@ fn Committee.fresh_number(edit self) -> Int {
 
 fn Committee.new_person(edit self) -> Text { "p{@fresh_number()} s0" }
 
-fn Committee.new_household(edit self) -> Text {
-  "ADD HOUSEHOLD h{@fresh_number()} bride: {@new_person()}"
+// There are few ids, so they're often used again.
+fn Committee.new_household(edit self, view: Layout) -> Text {
+  free = List.filled_by(6, i => "h{i}").filter(id => not view.households.has(id))
+  id = @rng.choice(free) else "h{@fresh_number() + 6}"
+  "ADD HOUSEHOLD {id} bride: {@new_person()}"
 }
 
 // Corrects every name, and may add someone.
@@ -44,17 +54,19 @@ fn Committee.new_request(edit self, view: Layout) -> Text {
 }
 
 fn Committee.next_line(edit self, view: Layout) -> Text {
-  if view.households.size < 3 { return @new_household() }
+  if view.households.size < 3 { return @new_household(view) }
   (one, other) = (@any_id(view), @any_id(view))
-  match @rng.below(26) {
+  match @rng.below(29) {
     0..=3 => "JOIN {one} {other}"
     4..=6 => @correction(one, view.households[one])
-    7..=8 => @new_household()
-    9 => "DROP HOUSEHOLD {one}"
-    10..=13 => "SEAT {one} t{@rng.below(3)}"
-    14..=17 => "COMMIT"
-    18..=19 => "REBASE"
-    20..=22 if not view.wishes.is_empty() =>
+    7..=9 => @new_household(view)
+    10 => "DROP HOUSEHOLD {one}"
+    11..=14 => "SEAT {one} t{@rng.below(3)}"
+    15 => "{["PIN", "UNPIN", "UNSEAT"][@rng.below(3)]} {one}"
+    16 => "GROUP g{@rng.below(2)} {one}"
+    17..=20 => "COMMIT"
+    21..=22 => "REBASE"
+    23..=25 if not view.wishes.is_empty() =>
       "DROP REQUEST {view.wishes.key_at(@rng.below(view.wishes.size)).words()}"
     else => @new_request(view)
   }
@@ -62,9 +74,11 @@ fn Committee.next_line(edit self, view: Layout) -> Text {
 
 // Commits a hall where many households have asked to be apart.
 fn Committee.new_hall(edit self) -> State {
-  tables = List.filled_by(3, i => "ADD TABLE t{i} 6")
-  households = List.filled_by(5, _ => @new_household())
-  var state = state_after(tables + households)
+  var state = state_after(["ADD TABLE t0 6", "ADD TABLE t1 6", "ADD TABLE t2 6"])
+  for _ in 0..5 {
+    expect send_as(edit state, "ada", @new_household(state.view("ada"))) == "OK"
+  }
+
   for _ in 0..8 {
     _ = send_as(edit state, "ada", @new_request(state.view("ada")))
   }
@@ -93,7 +107,8 @@ fn Committee.take_step(edit self, edit state: State) -> Meeting? {
   line = @next_line(mine)
   reply = send_as(edit state, member, line)
   if line is not "COMMIT" | "REBASE" or reply.ends_with("ERR conflict") { return none }
-  Meeting { base, mine, theirs: latest.layout, result: state.view(member), asked: @asked }
+  (result, gave_up) = (state.view(member), reply.starts_with("* "))
+  Meeting { base, mine, theirs: latest.layout, result, gave_up, asked: @asked }
 }
 
 fn person_of(guest: Guest) -> Text { copy guest.name.cut(' ').0 }
@@ -140,5 +155,37 @@ test "however drafts meet, a request that both have stays, and there's none that
     kept = requests_for(meeting.asked, meeting.result)
     expect mine.keys().filter(feud => theirs.has(feud) and not kept.has(feud)) == []
     expect Set.of(kept.values()) == Set.of(meeting.result.wishes.keys())
+  }
+}
+
+// Returns each household's seat and pin, or else its group, by its head.
+fn details_by_head(layout: Layout, is_seat: Bool) -> Map<Text, Text> {
+  Map.of_pairs(layout.households.map((id, household) => {
+    seat = "{layout.table_of(id) else "-"} {layout.is_pinned(id)}"
+    (head_of(household), if is_seat { seat } else { "{layout.groups.get(id) else "-"}" })
+  }))
+}
+
+test "however drafts meet, a household has just the seat and the group that were meant for it" (
+  seed: u64,
+) {
+  set_time_limit(120s)
+  for meeting in random_meetings(seed) {
+    for (is_seat, blank) in [(true, "- false"), (false, "-")] {
+      [base, mine, theirs, result] = [
+        meeting.base,
+        meeting.mine,
+        meeting.theirs,
+        meeting.result,
+      ].map(layout => details_by_head(layout, is_seat)) else panic("there are four")
+      for head, detail in result {
+        committed = theirs.get(head) else blank
+        if mine.get(head) is some(drafted) and drafted != (base.get(head) else blank) {
+          expect detail == drafted or (meeting.gave_up and detail == committed)
+        } else {
+          expect (head, detail) == (head, committed)
+        }
+      }
+    }
   }
 }
