@@ -20,6 +20,7 @@
 13. A `JOIN` that's refused changes nothing.
 14. However two drafts meet, a `JOIN` loses no guest and gives none two places, even if names are corrected.
 15. A keep-apart request holds through a `JOIN`, until a member drops it.
+16. No seat, pin, request or group passes to another household because an id was used again.
 
 ## Other rules
 - A side's share is set table by table, and there's none for the whole hall.
@@ -30,8 +31,10 @@
 - A `JOIN` is one change, whatever names are corrected before or after it. A `REBASE` keeps it whole or gives it up whole, with the requests that it passed on, and with any `JOIN` that shares a household or one of those requests. A request that the draft made and then passed on is listed under the joined household's id.
 - A `JOIN` clashes if someone else has meanwhile changed the second household, dropped it or joined it to a different one. Two drafts that make the same `JOIN` agree. Moving a guest by hand clashes if someone else has meanwhile joined that guest's household to another.
 - For each request of the second household, a `JOIN` relies on the first one's if it had the same, and otherwise on the second's own. Dropping that request clashes with someone else's `JOIN`, whichever is committed second.
+- A household that's added under a freed id is a new one, unless it's just as the draft's base had it. `SET` keeps a household the same one, even if it corrects every name. Using an id again clashes with someone else's change to the old household or to its seat, group or requests, whichever is committed second, unless both leave that seat, group or request empty.
 - A `COMMIT` with no draft changes nothing, and returns the latest version.
-- In a `REBASE`, what's committed wins. Where a rule is broken, it gives up a move before a request, a reservation, a group, a table or a household, and a reservation before a group. If it gives up adding or dropping a household, the changes to that household's seat, requests and group go too, and with a table goes the change to its reservation. If it gives up a guest's move into one household, it gives up the change that took them out of the other.
+- In a `REBASE`, what's committed wins. Where a rule is broken, it gives up a move before a request, a reservation, a group, a table or a household, and a reservation before a group. If it gives up adding, dropping or replacing a household, the changes to that household's seat, requests and group go too, and with a table goes the change to its reservation. If it gives up a guest's move into one household, it gives up the change that took them out of the other.
+- If a `REBASE` gives up a new household's seat, group or request, and the old household with that id had one there, it gives up the new household too, and any `JOIN` that freed the id.
 - Where a request of the latest plan went to another household with its guests, by hand, a `REBASE` keeps or gives up the new request and their move together.
 - A `REBASE` gives up one change at a time, in the draft's order, and never takes one back. So it may give up more than it has to, though it lists them all.
 - A draft that's older than a guest's second spelling can be committed without a `REBASE`. If it drops the one spelling that it has, after someone else has dropped the other, the guest is taken off the list.

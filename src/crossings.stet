@@ -15,6 +15,12 @@ fn Branch.fate(self, id: Id) -> Fate? {
   if now == before { none } else { fate }
 }
 
+// The base's households whose ids now belong to others.
+fn Branch.replaced(self) -> Set<Slot> {
+  ids = @trail.fates.keys().filter(id => @layout.households.has(id) and @fate(id) is not none)
+  Set.of(ids.map(id => Slot.household(id)))
+}
+
 // Returns the household where the guests of one of the base's are now.
 fn Branch.heir_of(self, id: Id) -> Id? {
   match @fate(id) {
@@ -35,6 +41,7 @@ pub fn crossings(mine: Branch, theirs: Branch) -> Set<Slot> {
     joins_of_the_departed(mine, theirs)
       + moves_of_the_joined(mine, theirs)
       + requests_pulled_from_joins(mine, theirs)
+      + changes_for_the_replaced(mine, theirs)
   )
 }
 
@@ -90,4 +97,34 @@ fn Branch.relies_on(self, pair: Pair, wish: Wish) -> Bool {
 // A request that went with a dropped household has nobody left to protect, so it doesn't count.
 fn Branch.has_withdrawn(self, pair: Pair, wish: Wish) -> Bool {
   @heirs_of(pair) is some(heirs) and @layout.wishes.get(heirs) != wish
+}
+
+// One of us gave an id to a new household, and the other changed something of the old one's.
+fn changes_for_the_replaced(mine: Branch, theirs: Branch) -> List<Slot> {
+  (by_me, by_them) = (mine.replaced(), theirs.replaced())
+  var slots = List<Slot>()
+  if by_me.is_empty() and by_them.is_empty() { return slots }
+
+  for slot in Set.of(household_slots(mine.layout) + household_slots(theirs.layout)) {
+    (was, my, their) = (mine.base.entry(slot), mine.layout.entry(slot), theirs.layout.entry(slot))
+    for owner in [slot] + slot.owners() {
+      match (by_me.has(owner), by_them.has(owner)) {
+        (true, false) if their != was => slots.push(owner)
+        (false, true) if my != was => slots.push(slot)
+        // We may have added the same household, but what the old one had isn't its own.
+        (true, true) if my != their and not was.is_removal() => slots.push(owner)
+        else => {}
+      }
+    }
+  }
+
+  slots
+}
+
+// A slot that's empty on both sides is left out, since nothing in it can go to the wrong household.
+fn household_slots(layout: Layout) -> List<Slot> {
+  layout.households.map((id, _) => Slot.household(id))
+    + layout.seats.map((id, _) => Slot.seat(id))
+    + layout.groups.map((id, _) => Slot.group(id))
+    + layout.wishes.map((pair, _) => Slot.wish(pair))
 }

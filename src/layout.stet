@@ -137,6 +137,8 @@ pub fn Change.slot(self) -> Slot {
   }
 }
 
+pub fn Change.is_removal(self) -> Bool { self == Layout {}.entry(@slot()) }
+
 pub spec fn Change.has_true_keys(self) -> Bool {
   if self is :household(_, some(household)) { household.has_true_keys() }
 }

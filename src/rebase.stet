@@ -61,8 +61,9 @@ pub fn rebase(draft: Draft, latest: Layout, max_work: Int = usual_max_work) -> R
   earlier = [draft.view(), latest]
   invited = identities_in(earlier[0])
   var ties = ties_of_passed_requests(kept, earlier[0], latest)
-  tie_joins(edit ties, draft.trail, draft.base.layout)
-  tie_to_owners(edit ties, kept, draft.base.layout)
+  tie_joins(edit ties, draft.trail)
+  tie_the_departed(edit ties, draft.trail, draft.base.layout)
+  tie_to_owners(edit ties, draft)
 
   // Giving up one change can break a rule that another relied on, so it may take several rounds.
   var work = 0
@@ -165,9 +166,20 @@ fn ties_of_passed_requests(changes: [Change], view: Layout, latest: Layout) -> T
 }
 
 // A JOIN is one change, with the requests that it passed on, whatever its guests are called by now.
-fn tie_joins(edit ties: Ties, trail: Trail, base: Layout) {
+fn tie_joins(edit ties: Ties, trail: Trail) {
   for id, fate in trail.fates {
     if fate is :joined(into) { tie(edit ties, :household(id), :household(into)) }
+  }
+
+  for passed in trail.passed { tie(edit ties, :wish(passed.pair), :household(passed.heir)) }
+}
+
+// A household's old seat, group and requests can't come back unless it does, since its id may be a
+// stranger's by now.
+fn tie_the_departed(edit ties: Ties, trail: Trail, base: Layout) {
+  for id, _ in trail.fates {
+    if base.seats.has(id) { tie(edit ties, :seat(id), :household(id)) }
+    if base.groups.has(id) { tie(edit ties, :group(id), :household(id)) }
   }
 
   for pair, _ in base.wishes {
@@ -175,26 +187,27 @@ fn tie_joins(edit ties: Ties, trail: Trail, base: Layout) {
       if trail.fates.has(id) { tie(edit ties, :wish(pair), :household(id)) }
     }
   }
-
-  for passed in trail.passed { tie(edit ties, :wish(passed.pair), :household(passed.heir)) }
 }
 
-// With adding or dropping a household go the changes to its seat, its requests and its group.
-// Otherwise a household that's brought back would have lost them, and one whose id was taken would
-// pass its own to a stranger. A table and its reservation go together in the same way.
-fn tie_to_owners(edit ties: Ties, changes: [Change], base: Layout) {
-  owners =
-    Set.of(changes.filter(change => adds_or_drops(change, base)).map(change => change.slot()))
-  for change in changes {
+// With adding, dropping or replacing a household go the changes to its seat, its requests and its
+// group. Otherwise a household that's brought back would have lost them, and one whose id was taken
+// would pass its own to a stranger. A table and its reservation go together in the same way.
+fn tie_to_owners(edit ties: Ties, draft: Draft) {
+  owners = Set.of(
+    draft.changes.filter(change => adds_or_drops(change, draft)).map(change => change.slot())
+  )
+  for change in draft.changes {
     for owner in change.slot().owners() {
       if owners.has(owner) { ties.get_or_insert(owner, []).push(change.slot()) }
     }
   }
 }
 
-fn adds_or_drops(change: Change, base: Layout) -> Bool {
+fn adds_or_drops(change: Change, draft: Draft) -> Bool {
+  base = draft.base.layout
   match change {
-    :household(id, household) => household is none or not base.households.has(id)
+    :household(id, household) =>
+      household is none or not base.households.has(id) or draft.trail.fates.has(id)
     :table(id, table) => table is none or not base.tables.has(id)
     :seat(_, _) | :wish(_, _) | :group(_, _) | :reserve(_, _) => false
   }

@@ -1,6 +1,7 @@
 // Changes say what's in each slot, but not who became whom: a JOIN looks just like a SET and a
-// DROP. So a draft keeps a trail of that, and so do the commits that follow each draft's base.
-import ./layout { Change, Layout, Pair }
+// DROP, and a DROP and an ADD look like a SET. So a draft keeps a trail of that, and so do the
+// commits that follow each draft's base.
+import ./layout { Change, Household, Layout, Pair }
 import ./names { Id }
 import ./protocol { Edit }
 
@@ -16,9 +17,28 @@ pub data Trail { fates: Map<Id, Fate> = Map(), passed: Set<Passed> = Set() }
 pub fn Trail.is_empty(self) -> Bool { self == Trail {} }
 
 // Returns a draft's trail once this edit is made, or none if that adds nothing to it. A draft's
-// changes already show a DROP.
+// changes show a DROP until the id is used again.
 pub fn Trail.after(self, request: Edit, base: Layout, view: Layout) -> Trail? {
-  :join(id, other) = request else return none
+  match request {
+    :add_household(id, typed) => @after_add(id, typed.household, try base.households.get(id))
+    :join(id, other) => @after_join(id, other, base, view)
+    else => none
+  }
+}
+
+// A household that's added back just as the base has it is the same one.
+fn Trail.after_add(self, id: Id, added: Household, before: Household) -> Trail {
+  var trail = copy self
+  if added == before {
+    trail.fates.swap_remove(id)
+  } else if not trail.fates.has(id) {
+    trail.fates[id] = :dropped
+  }
+
+  trail
+}
+
+fn Trail.after_join(self, id: Id, other: Id, base: Layout, view: Layout) -> Trail {
   var trail = @followed_by(Trail { fates: Map.of_pairs([(copy other, Fate.joined(id))]) }, base)
   newcomers = view.wishes.keys()
     .filter(pair => pair.partner_of(other) is not none)
@@ -40,6 +60,7 @@ pub fn Trail.followed_by(self, next: Trail, base: Layout) -> Trail {
     if fate is :joined(into) and next.fates.get(into) is some(later) { fate = later }
   }
 
+  // What's added under a dropped id may be the same people, so a JOIN of it counts as theirs.
   for id, fate in next.fates {
     if base.households.has(id) and trail.fates.get(id) is not some(:joined(_)) {
       trail.fates[id] = fate
