@@ -9,25 +9,188 @@ import ./plan { Plan }
 
 const members = ["ada", "bola", "chidi"]
 
-data ModelDraft { base: Layout, view: Layout }
+// What a draft, or the commits since its base, have made of that base.
+data Side {
+  layout: Layout,
+  // The ids of the base's households that each one is made of. A new one begins with "+".
+  parts: Map<Id, List<Text>>,
+  relied_on: Set<Pair> = Set(),
+  // It dropped a joined household, or joined one whose id was used again. The server doesn't follow
+  // people through those, and may clash where this model sees no need.
+  is_tangled: Bool = false,
+}
+
+data ModelDraft { base: Layout, mine: Side, theirs: Side }
 
 type Model { latest: Layout = Layout {}, drafts: Map<Text, ModelDraft> = Map() }
 
-fn Model.draft(self, member: Str) -> ModelDraft {
-  @drafts.get(member) else ModelDraft { base: @latest, view: @latest }
+fn new_draft(base: Layout) -> ModelDraft {
+  var side = Side { layout: base, parts: Map() }
+  for id, _ in base.households { side.parts[id] = [id] }
+  ModelDraft { base, mine: side, theirs: side }
 }
 
-fn Model.set_draft(edit self, member: Str, base: Layout, view: Layout) {
-  if base == view {
+fn Model.draft(self, member: Str) -> ModelDraft { @drafts.get(member) else new_draft(@latest) }
+
+fn Model.set_draft(edit self, member: Str, draft: ModelDraft) {
+  if draft.base == draft.mine.layout {
     @drafts.swap_remove(member)
   } else {
-    @drafts[member] = ModelDraft { base, view }
+    @drafts[member] = draft
   }
+}
+
+fn Side.note(edit self, request: protocol.Edit, base: Layout) {
+  match request {
+    :add_household(id, typed) =>
+      @parts[id] = [if base.households.get(id) == typed.household { copy id } else { "+" }]
+    :drop_household(id) => if @parts.swap_remove(id) is some([_, _, ..]) { @is_tangled = true }
+    :join(id, other) => {
+      for pair, _ in @layout.wishes {
+        passed = Pair.of(id, pair.partner_of(other) else continue) else continue
+        @relied_on.add(passed)
+        if not @layout.wishes.has(passed) { @relied_on.add(pair) }
+      }
+
+      newcomers = @parts.swap_remove(other) else panic("it was joined")
+      if newcomers[0] != other and base.households.has(other) { @is_tangled = true }
+      @parts[id].append(newcomers)
+    }
+    else => {}
+  }
+}
+
+// Whether one of the base's households still has its id.
+fn Side.keeps(self, id: Id, base: Layout) -> Bool {
+  @layout.households.get(id) == base.households[id] or @parts.get(id)?.first() == id
+}
+
+fn Side.home_of(self, id: Id, base: Layout) -> Id? {
+  if @keeps(id, base) { return id }
+  @parts.keys().first_where(home => @parts[home].has(id))
+}
+
+fn Side.request_for(self, pair: Pair, base: Layout) -> Pair? {
+  Pair.of(try @home_of(pair.first, base), try @home_of(pair.second, base))
+}
+
+// All that a plan says of the household with this id, but for who is in it.
+fn details_of(layout: Layout, id: Id) -> Map<Text, Text> {
+  var details = Map<Text, Text>()
+  if layout.seats.get(id) is some(seat) { details["seat"] = "{seat}" }
+  if layout.groups.get(id) is some(group) { details["group"] = group }
+  for pair, wish in layout.wishes {
+    if pair.partner_of(id) is not none { details[pair.words()] = wish.name }
+  }
+
+  details
+}
+
+// The clashes that comparing slots doesn't show.
+fn ModelDraft.is_crossed(self) -> Bool {
+  joins_the_departed = @base.households.any((id, _) => {
+    home = @mine.home_of(id, @base)
+    home is not none
+      and not @mine.keeps(id, @base)
+      and not @theirs.keeps(id, @base)
+      and home != @theirs.home_of(id, @base)
+  })
+
+  moves_the_joined = @base.households.any((id, household) => {
+    not @theirs.keeps(id, @base)
+      and @theirs.home_of(id, @base) is not none
+      and @mine.layout.households.any((home, mine) => {
+        mine != @base.households.get(home)
+          and mine != @theirs.layout.households.get(home)
+          and mine.guests.any(guest => household.guests.has(guest))
+      })
+  })
+
+  joins_the_departed
+    or moves_the_joined
+    or undercuts(@mine, @theirs, @base)
+    or undercuts(@theirs, @mine, @base)
+}
+
+// Whether `one` drops a request that the other's JOIN relies on, or changes a household whose id
+// the other has used again.
+fn undercuts(one: Side, other: Side, base: Layout) -> Bool {
+  for pair, wish in base.wishes {
+    (dropped, needed) = (one.request_for(pair, base), other.request_for(pair, base))
+    if dropped is some(gone) and needed is some(kept) and other.relied_on.has(pair) {
+      if one.layout.wishes.get(gone) != wish and other.layout.wishes.get(kept) == wish {
+        return true
+      }
+    }
+  }
+
+  base.households.any((id, household) => {
+    if other.keeps(id, base) or not other.layout.households.has(id) { return false }
+    (was, ones, others) =
+      (details_of(base, id), details_of(one.layout, id), details_of(other.layout, id))
+    if not one.keeps(id, base) { return was.any((key, _) => ones.get(key) != others.get(key)) }
+    one.layout.households[id] != household
+      or (ones.keys() + others.keys()).any(key => ones.get(key) != was.get(key))
+  })
+}
+
+// Saves a member's draft, and tells the others what it did.
+fn Model.commit(edit self, member: Str, merged: Layout) {
+  draft = @drafts.swap_remove(member) else return
+  parts = draft.parts_in(merged)
+  for _, edit other in @drafts {
+    before = copy other.theirs
+    other.theirs.layout = merged
+    other.theirs.relied_on.add_all(draft.mine.relied_on)
+    other.theirs.parts =
+      Map.of_pairs(parts.map((id, ids) => (copy id, ids.flat_map(part => before.parts_of(part)))))
+    loses_a_part = before.parts.any((id, ids) => {
+      (ids.size > 1 or (ids[0] != id and other.base.households.has(id)))
+        and parts.get(id)?.first() != id
+    })
+
+    if draft.mine.is_tangled or loses_a_part { other.theirs.is_tangled = true }
+  }
+
+  @latest = merged
+}
+
+fn Side.parts_of(self, part: Str) -> List<Text> {
+  @parts.get(Id.of(part) else return ["+"]) else ["+"]
+}
+
+// The latest plan's households that each one is made of, once the draft is merged or rebased.
+fn ModelDraft.parts_in(self, merged: Layout) -> Map<Id, List<Text>> {
+  latest = @theirs.layout
+  Map.of_pairs(merged.households.map((id, household) => {
+    parts: List<Text> = if latest.households.get(id) == household { [id] } else { @mine.parts[id] }
+    (copy id, parts)
+  }))
+}
+
+fn ModelDraft.rebased_to(self, view: Layout) -> ModelDraft {
+  var rebased = new_draft(@theirs.layout)
+  parts = @parts_in(view)
+  joined = Set.of(parts.keys().filter(id => parts[id].size > 1))
+  rebased.mine = Side {
+    layout: view,
+    parts,
+    relied_on: @mine.relied_on.filter(pair => {
+      view.wishes.get(pair) != rebased.base.wishes.get(pair)
+        or joined.has(pair.first)
+        or joined.has(pair.second)
+    }),
+    is_tangled: @mine.is_tangled,
+  }
+
+  rebased
 }
 
 // Returns what a commit should save, or none if it should be refused.
 fn Model.merged(self, member: Str) -> Layout? {
-  ModelDraft { base, view } = @draft(member)
+  draft = @draft(member)
+  if draft.is_crossed() { return none }
+  (base, view) = (draft.base, draft.mine.layout)
   merged = Layout {
     tables: try three_way(base.tables, view.tables, @latest.tables),
     households: try three_way(base.households, view.households, @latest.households),
@@ -112,36 +275,47 @@ fn joined(view: Layout, id: Id, other: Id) -> Layout? {
 }
 
 fn take_step(edit state: State, edit model: Model, member: Str, line: Str) {
-  before = model.draft(member)
+  var draft = model.draft(member)
   merged = model.merged(member)
+  may_clash = draft.mine.is_tangled or draft.theirs.is_tangled
   reply = send_as(edit state, member, line)
-  if line.starts_with("JOIN ") {
-    :command(:change(:join(id, other))) = protocol.parse(line) else panic("not a JOIN")
-    after = joined(before.view, id, other)
-    expect (reply == "OK") == (after is not none)
-    return model.set_draft(member, before.base, after else before.view)
-  }
-
   match line {
     "COMMIT" => {
+      if may_clash and reply.ends_with("ERR conflict") { return }
       expect reply.starts_with("OK") == (merged is not none)
-      model.latest = merged else return
-      model.drafts.swap_remove(member)
+      model.commit(member, merged else return)
     }
     "REBASE" => {
       // It gives something up exactly when a commit would be refused, and what's left can commit.
-      expect (reply == "OK 0") == (merged is not none)
-      model.set_draft(member, copy model.latest, merged else state.draft(member).view())
+      expect (reply == "OK 0") == (merged is not none) or (may_clash and reply != "OK 0")
+      view = if reply == "OK 0" and merged is some(all) { all } else { state.draft(member).view() }
+      model.set_draft(member, draft.rebased_to(view))
       expect model.merged(member) is not none
     }
     "DISCARD" => _ = model.drafts.swap_remove(member)
-    else => if reply == "OK" {
-      :command(:change(request)) = protocol.parse(line) else panic("not an edit")
-      view = before.view.changed_by(edits.changes_for(before.view, request))
-      _ = Plan.of(view)
-      model.set_draft(member, before.base, view)
+    else => {
+      request = edit_in(line) else return
+      view = copy draft.mine.layout
+      after = if request is :join(id, other) {
+        joined(view, id, other)
+      } else if reply == "OK" {
+        Plan.of(view.changed_by(edits.changes_for(view, request))).layout
+      } else {
+        none
+      }
+
+      expect (reply == "OK") == (after is not none)
+      edited = after else return
+      draft.mine.note(request, draft.base)
+      draft.mine.layout = edited
+      model.set_draft(member, draft)
     }
   }
+}
+
+fn edit_in(line: Str) -> protocol.Edit? {
+  :command(:change(request)) = (protocol.parse(line) catch _ { return none }) else return none
+  request
 }
 
 fn expected_list(layout: Layout) -> List<Text> {
@@ -169,8 +343,8 @@ test "drafts, commits and lists agree with a model that keeps whole copies" (see
     take_step(edit state, edit model, members[rng.below(members.size)], random_line(edit rng))
     expect state.latest().layout == model.latest
     for member in members {
-      expect state.draft(member).view() == model.draft(member).view
-      expect not has_intruder(model.draft(member).view)
+      expect state.draft(member).view() == model.draft(member).mine.layout
+      expect not has_intruder(model.draft(member).mine.layout)
     }
 
     expect not has_intruder(model.latest)
@@ -179,6 +353,38 @@ test "drafts, commits and lists agree with a model that keeps whole copies" (see
   for order in Order.all {
     var cursor = Cursor(state.latest(), order)
     expect cursor.fetch(100).sorted() == expected_list(model.latest)
+  }
+}
+
+// Every line is about who is in which household, so drafts cross far more often.
+fn random_crossing(edit rng: random.Rng) -> Text {
+  (one, other) = ("h{rng.below(5)}", "h{rng.below(5)}")
+  match rng.below(20) {
+    0..=2 => "JOIN {one} {other}"
+    3..=5 => "ADD HOUSEHOLD {one} bride: guest {rng.below(1_000_000)}"
+    6 => "SET HOUSEHOLD {one} bride: guest {rng.below(1_000_000)}"
+    7 => "DROP HOUSEHOLD {one}"
+    8..=10 => "APART {one} {other}"
+    11..=12 => "DROP REQUEST {one} {other}"
+    13 => "SEAT {one} t{rng.below(2)}"
+    14 => ["UNSEAT {one}", "GROUP g {one}"][rng.below(2)]
+    15..=18 => "COMMIT"
+    else => "REBASE"
+  }
+}
+
+test "JOINs and ids that are used again clash just where the model's do" (seed: u64) {
+  set_time_limit(120s)
+  var rng = random.new(seed)
+  hall = List.filled_by(5, i => household("h{i}", 1)) + ["ADD TABLE t0 9", "ADD TABLE t1 9"]
+  for _ in 0..8 {
+    var state = State.new(), model = Model {}
+    requests = List.filled_by(6, _ => "APART h{rng.below(5)} h{rng.below(5)}")
+    for line in hall + requests + ["COMMIT"] { take_step(edit state, edit model, "ada", line) }
+    for _ in 0..40 {
+      take_step(edit state, edit model, members[rng.below(members.size)], random_crossing(edit rng))
+      expect state.latest().layout == model.latest
+    }
   }
 }
 

@@ -84,14 +84,11 @@ fn requests_pulled_from_joins(mine: Branch, theirs: Branch) -> List<Slot> {
   })
 }
 
-// A JOIN relies on the one request that newcomers are left with. That's the first household's if
-// it had the same one, and otherwise the one that they brought.
+// It no longer does once this side has dropped the request too.
 fn Branch.relies_on(self, pair: Pair, wish: Wish) -> Bool {
-  heirs = @heirs_of(pair) else return false
-  if @layout.wishes.get(heirs) != wish { return false }
-  if heirs != pair { return @base.wishes.get(heirs) != wish }
-  @trail.passed.has(Passed { pair, heir: pair.first })
-    or @trail.passed.has(Passed { pair, heir: pair.second })
+  @trail.relied_on.has(pair)
+    and @heirs_of(pair) is some(heirs)
+    and @layout.wishes.get(heirs) == wish
 }
 
 // A request that went with a dropped household has nobody left to protect, so it doesn't count.

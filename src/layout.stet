@@ -137,6 +137,8 @@ pub fn Change.slot(self) -> Slot {
   }
 }
 
+pub fn slots_of(changes: [Change]) -> Set<Slot> { Set.of(changes.map(change => change.slot())) }
+
 pub fn Change.is_removal(self) -> Bool { self == Layout {}.entry(@slot()) }
 
 pub spec fn Change.has_true_keys(self) -> Bool {

@@ -14,12 +14,18 @@ data Meeting {
   result: Layout,
   gave_up: Bool,  // Whether the reply listed any change.
   asked: Set<Feud>,
+  withdrawn: Set<Feud>,
 }
 
 // The heads of two households, when a member asked to keep them apart.
 type Feud = (Text, Text)
 
-type Committee { rng: random.Rng, last_number: Int = 0, asked: Set<Feud> = Set() }
+type Committee {
+  rng: random.Rng,
+  last_number: Int = 0,
+  asked: Set<Feud> = Set(),
+  withdrawn: Set<Feud> = Set(),
+}
 
 fn Committee.fresh_number(edit self) -> Int {
   @last_number += 1
@@ -53,6 +59,17 @@ fn Committee.new_request(edit self, view: Layout) -> Text {
   "APART {one} {other}"
 }
 
+fn Committee.withdrawal(edit self, view: Layout) -> Text {
+  dropped = view.wishes.key_at(@rng.below(view.wishes.size))
+  for one in view.households[dropped.first].guests {
+    for other in view.households[dropped.second].guests {
+      @withdrawn.extend([(person_of(one), person_of(other)), (person_of(other), person_of(one))])
+    }
+  }
+
+  "DROP REQUEST {dropped.words()}"
+}
+
 fn Committee.next_line(edit self, view: Layout) -> Text {
   if view.households.size < 3 { return @new_household(view) }
   (one, other) = (@any_id(view), @any_id(view))
@@ -66,8 +83,7 @@ fn Committee.next_line(edit self, view: Layout) -> Text {
     16 => "GROUP g{@rng.below(2)} {one}"
     17..=20 => "COMMIT"
     21..=22 => "REBASE"
-    23..=25 if not view.wishes.is_empty() =>
-      "DROP REQUEST {view.wishes.key_at(@rng.below(view.wishes.size)).words()}"
+    23..=25 if not view.wishes.is_empty() => @withdrawal(view)
     else => @new_request(view)
   }
 }
@@ -108,7 +124,15 @@ fn Committee.take_step(edit self, edit state: State) -> Meeting? {
   reply = send_as(edit state, member, line)
   if line is not "COMMIT" | "REBASE" or reply.ends_with("ERR conflict") { return none }
   (result, gave_up) = (state.view(member), reply.starts_with("* "))
-  Meeting { base, mine, theirs: latest.layout, result, gave_up, asked: @asked }
+  Meeting {
+    base,
+    mine,
+    theirs: latest.layout,
+    result,
+    gave_up,
+    asked: @asked,
+    withdrawn: @withdrawn,
+  }
 }
 
 fn person_of(guest: Guest) -> Text { copy guest.name.cut(' ').0 }
@@ -153,7 +177,10 @@ test "however drafts meet, a request that both have stays, and there's none that
     (mine, theirs) =
       (requests_for(meeting.asked, meeting.mine), requests_for(meeting.asked, meeting.theirs))
     kept = requests_for(meeting.asked, meeting.result)
-    expect mine.keys().filter(feud => theirs.has(feud) and not kept.has(feud)) == []
+
+    // A JOIN can bring two people under someone else's request, which doesn't make it theirs.
+    standing = requests_for(meeting.asked.difference(meeting.withdrawn), meeting.base).keys()
+    expect standing.filter(feud => mine.has(feud) and theirs.has(feud) and not kept.has(feud)) == []
     expect Set.of(kept.values()) == Set.of(meeting.result.wishes.keys())
   }
 }

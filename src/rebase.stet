@@ -1,6 +1,6 @@
 // Moves a draft onto the latest plan. Where they conflict, what's committed wins, and the draft's
 // owner is told which changes were given up.
-import ./layout { Change, Layout, Pair, Slot }
+import ./layout { Change, Layout, Pair, Slot, slots_of }
 import ./merge { Draft }
 import ./names { Id }
 import ./plan { Fault }
@@ -50,9 +50,11 @@ pub fn rebase(draft: Draft, latest: Layout, max_work: Int = usual_max_work) -> R
     }
   }
 
-  // A crossing is reported even where the slot already holds what the draft has.
-  var culprits = draft.crossings_with(latest).union(Set.of(draft.clashes_with(latest)))
-  var dropped = List<Change>()
+  // A crossing is reported even where the latest plan has the same change, or the draft has none.
+  crossed = draft.crossings_with(latest)
+  var dropped =
+    crossed.difference(slots_of(draft.changes)).map(slot => draft.base.layout.entry(slot))
+  var culprits = crossed.union(Set.of(draft.clashes_with(latest)))
   var kept = draft.changes.filter(change => {
     change != latest.entry(change.slot()) or culprits.has(change.slot())
   })
@@ -193,9 +195,7 @@ fn tie_the_departed(edit ties: Ties, trail: Trail, base: Layout) {
 // group. Otherwise a household that's brought back would have lost them, and one whose id was taken
 // would pass its own to a stranger. A table and its reservation go together in the same way.
 fn tie_to_owners(edit ties: Ties, draft: Draft) {
-  owners = Set.of(
-    draft.changes.filter(change => adds_or_drops(change, draft)).map(change => change.slot())
-  )
+  owners = slots_of(draft.changes.filter(change => adds_or_drops(change, draft)))
   for change in draft.changes {
     for owner in change.slot().owners() {
       if owners.has(owner) { ties.get_or_insert(owner, []).push(change.slot()) }

@@ -1,7 +1,7 @@
 // Changes say what's in each slot, but not who became whom: a JOIN looks just like a SET and a
 // DROP, and a DROP and an ADD look like a SET. So a draft keeps a trail of that, and so do the
 // commits that follow each draft's base.
-import ./layout { Change, Household, Layout, Pair }
+import ./layout { Change, Household, Layout, Pair, slots_of }
 import ./names { Id }
 import ./protocol { Edit }
 
@@ -12,7 +12,11 @@ pub type Fate = dropped | joined(into: Id)
 pub data Passed { pair: Pair, heir: Id }
 
 // A trail begins at a committed plan, its base, and has fates only for that plan's households.
-pub data Trail { fates: Map<Id, Fate> = Map(), passed: Set<Passed> = Set() }
+pub data Trail {
+  fates: Map<Id, Fate> = Map(),
+  passed: Set<Passed> = Set(),   // These are given up with their JOINs.
+  relied_on: Set<Pair> = Set(),  // To drop one of these would take a request from newcomers.
+}
 
 pub fn Trail.is_empty(self) -> Bool { self == Trail {} }
 
@@ -39,12 +43,19 @@ fn Trail.after_add(self, id: Id, added: Household, before: Household) -> Trail {
 }
 
 fn Trail.after_join(self, id: Id, other: Id, base: Layout, view: Layout) -> Trail {
-  var trail = @followed_by(Trail { fates: Map.of_pairs([(copy other, Fate.joined(id))]) }, base)
-  newcomers = view.wishes.keys()
-    .filter(pair => pair.partner_of(other) is not none)
-    .map(pair => Passed { pair, heir: other })
-  trail.passed = Set.of((@passed.keys() + newcomers).filter_map(one => one.after_join(id, other)))
-  trail
+  var join = Trail {}
+  join.fates[other] = :joined(id)
+  join.passed = Set.of(@passed.filter_map(passed => passed.after_join(id, other)))
+  for pair, _ in view.wishes {
+    joined = Pair.of(id, pair.partner_of(other) else continue) else continue
+    join.passed.add(Passed { pair: joined, heir: id })
+    join.relied_on.add(joined)
+
+    // If the first household has the same request, the newcomers no longer need their own.
+    if not view.wishes.has(joined) { join.relied_on.add(pair) }
+  }
+
+  Trail { ..@followed_by(join, base), passed: join.passed }
 }
 
 // Returns none if the request was between the two.
@@ -67,22 +78,27 @@ pub fn Trail.followed_by(self, next: Trail, base: Layout) -> Trail {
     }
   }
 
-  trail.passed.add_all(next.passed.filter(passed => base.wishes.has(passed.pair)))
+  trail.relied_on.add_all(next.relied_on.filter(pair => base.wishes.has(pair)))
   trail
 }
 
 // What's left of a draft's trail when a rebase keeps just these changes.
 pub fn Trail.limited_to(self, kept: [Change]) -> Trail {
-  slots = Set.of(kept.map(change => change.slot()))
+  slots = slots_of(kept)
   var trail = copy self
   trail.fates.retain((id, _) => slots.has(:household(id)))
   trail.passed.retain(passed => slots.has(:household(passed.heir)) or slots.has(:wish(passed.pair)))
+  trail.relied_on.retain(pair => slots.has(:wish(pair)))
+
+  // The new base may have requests that the old one didn't.
+  trail.relied_on.extend(trail.passed.map(passed => copy passed.pair))
   trail
 }
 
 // What a draft's commit adds to the trails of older plans. These are the changes that are new.
 pub fn Trail.committed_with(self, changes: [Change]) -> Trail {
-  var trail = Trail { ..@limited_to(changes), passed: @passed }
+  var trail = Trail { fates: @limited_to(changes).fates, relied_on: @relied_on }
+  trail.relied_on.extend(@passed.map(passed => copy passed.pair))
   for change in changes {
     if change is :household(id, none) and not trail.fates.has(id) { trail.fates[id] = :dropped }
   }

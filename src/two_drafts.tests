@@ -188,6 +188,28 @@ test "a JOIN clashes with dropping a request that it passes on, in either order"
   }
 }
 
+test "a JOIN relies on the newcomers' request if the first household's was dropped before it" {
+  var state = drafted_after(both_apart, ["DROP REQUEST ade obi", "JOIN ade son"])
+  commit(edit state, "bola", ["DROP REQUEST son obi"])
+  _ = lose_conflict(edit state, "ada")
+  expect show(edit state, "ada", "son")[0] == "son bride 1 at t2"
+}
+
+test "a JOIN relies on a request that a rebase brought into its draft's base" {
+  var state = drafted_after(["APART son obi"], ["JOIN ade son"])
+  commit(edit state, "bola", ["APART ade obi"])
+  expect send(edit state, "REBASE") == "OK 0"
+  commit(edit state, "bola", ["DROP REQUEST ade obi"])
+  _ = lose_conflict(edit state, "ada")
+  expect rows(edit state, "ada", "REQUESTS") == ["apart obi son"]
+}
+
+test "a rebase lists the request that a JOIN relied on, if the same JOIN is already committed" {
+  var state = drafted_after(["APART ade obi"], ["APART son obi", "JOIN ade son"])
+  commit(edit state, "bola", ["JOIN ade son", "DROP REQUEST ade obi"])
+  expect lose_conflict(edit state, "ada") == ["request ade obi apart"]
+}
+
 test "a JOIN relies on a request to sit together in the same way" {
   var state = drafted_after(
     ["ADD HOUSEHOLD aunt bride: Ojo", "TOGETHER aunt obi", "TOGETHER musa obi"],
