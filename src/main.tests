@@ -433,6 +433,25 @@ test "after a restart, a JOIN is still one change, and a committed one is still 
   })
 }
 
+test "a suggested seat doesn't pass to a household that has since taken the id" {
+  (request, member) = (each("SUGGEST obi", "FILL"), each("ada", "bola"))
+  with_server(() => {
+    set_up_families()
+    expect send("ada", request).starts_with("* move obi from - to t1\n")
+    send_all(member, ["DROP HOUSEHOLD obi", "ADD HOUSEHOLD obi groom: Obi, Emeka"])
+    if member == "bola" { expect send("bola", "COMMIT") == "OK 2" }
+    expect send("ada", "ACCEPT") == "ERR stale"
+  })
+}
+
+test "a suggested seat stays with a household whose names are corrected" {
+  with_server(() => {
+    set_up_families()
+    expect send("ada", "SUGGEST obi") == "* move obi from - to t1\nOK 1"
+    send_all("ada", ["SET HOUSEHOLD obi groom: Obi, Adaeze", "ACCEPT"])
+  })
+}
+
 test "of two members who join one household to different families at once, only one commits" {
   with_server(() => {
     set_up_families()
