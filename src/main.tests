@@ -452,6 +452,45 @@ test "a suggested seat stays with a household whose names are corrected" {
   })
 }
 
+// Returns the row of the first guest in Ada's household with this id, if she has one.
+fn head_of(id: Str) -> Text? { copy try send("ada", "SHOW {id}").lines().get(1) }
+
+test "whatever is sent before it, ACCEPT seats the people who were suggested, or nobody" (
+  seed: u64,
+) {
+  set_time_limit(120s)
+  var rng = random.new(seed)
+  with_server(() => {
+    set_up_hall()
+    for round in 0..4 {
+      for name in ["ada", "bola"] { send_all(name, ["DISCARD"]) }
+      _ = last_lines("ada", ["ADD HOUSEHOLD obi bride: Obi {round}", "UNSEAT obi"])
+      suggested = head_of("obi")
+      _ = send("ada", ["SUGGEST obi", "FILL"][rng.below(2)])
+      for step in 0..6 {
+        added = "ADD HOUSEHOLD obi bride: Guest {round} {step}"
+        lines: List<Text> = [
+          "DROP HOUSEHOLD obi",
+          "JOIN ade obi",
+          added,
+          added,
+          "COMMIT",
+          "COMMIT",
+          "REBASE",
+          "DISCARD",
+        ]
+        _ = send(["ada", "bola"][rng.below(2)], lines[rng.below(lines.size)])
+      }
+
+      was_waiting = send("ada", "WAITING").contains("* obi ")
+      _ = send("ada", "ACCEPT")
+      if was_waiting and not send("ada", "WAITING").contains("* obi ") {
+        expect head_of("obi") == suggested
+      }
+    }
+  })
+}
+
 test "of two members who join one household to different families at once, only one commits" {
   with_server(() => {
     set_up_families()
