@@ -50,6 +50,7 @@
 - A suggestion moves up to four other parties, each once. `ERR no_room` means that there's no such chain, and `ERR gave_up` that the search was cut short. In a big hall, the chain may not be the shortest.
 - With no table named, `SUGGEST` looks among the tables of honor for a party that's all honored, if the hall has any, and otherwise among the ordinary ones. For a household that's seated, it looks for a different table.
 - `ACCEPT` gets one try at the connection's last `SUGGEST` or `FILL`. One that's well formed but refused leaves nothing to accept.
+- `ACCEPT` gets `ERR stale` if a household that it would move has none of the guests that it had, since its id may have been used again. Correcting a committed household's names in your own draft doesn't count.
 - A household is in at most one group, and a table is reserved for at most one. A group exists while a household or a reservation names it. Its households may also sit at tables that aren't reserved.
 - `GROUP` changes all of its households or none. `GROUP` and `RESERVE` replace what was there, and it's `OK` to `UNGROUP` or `RELEASE` what has none. `SET` keeps a group or a reservation, and `DROP` removes it.
 - An edit that would put someone at another group's table gets `ERR reserved`, even if it would break another seating rule too. Honor and shares still apply at a reserved table.

@@ -2,6 +2,7 @@
 import ./edits
 import ./protocol { Command }
 import ./rebase
+import ./rejection { Rejection }
 import ./replies
 import ./state { State }
 import ./suggestions
@@ -57,7 +58,7 @@ pub fn run(edit state: State, member: Str, command: Command) -> Text {
           and before.changed_by(changes) returns after {
         state.stores(member, after, old state, (old state).base_of(member))
       }
-      :follow(moves) => if suggestions.follow(before, moves) returns changes
+      :follow(moves, _) => if suggestions.follow(before, moves) returns changes
           and before.changed_by(changes) returns after {
         state.stores(member, after, old state, (old state).base_of(member))
       }
@@ -71,7 +72,8 @@ pub fn run(edit state: State, member: Str, command: Command) -> Text {
       state.edit_draft(member, view => edits.changes_for(view, request), request)
       "OK"
     }
-    :follow(moves) => {
+    :follow(moves, roll) => {
+      if not roll.recognizes(moves, state.draft(member)) { fail Rejection.stale }
       state.edit_draft(member, view => suggestions.follow(view, moves))
       "OK"
     }

@@ -4,6 +4,7 @@ import ./cursors { Order }
 import ./layout { Chairs, Guests, Household, Pair, Side, Table, Wish }
 import ./names { Id }
 import ./rejection { Rejection }
+import ./roll { Roll }
 
 pub type Request =
   | query(Query)
@@ -19,7 +20,7 @@ pub type Request =
 
 pub type PageSize = Int where 1 <= it <= 1_000
 
-pub type Command = change(Edit) | follow(List<Move>) | commit | rebase | discard
+pub type Command = change(Edit) | follow(List<Move>, Roll) | commit | rebase | discard
 
 pub type Query =
   | tables

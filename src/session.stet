@@ -5,12 +5,13 @@ import server/saved_state
 import ./chain { Move }
 import ./commands
 import ./cursors { Cursor, Order }
-import ./layout { Layout }
+import ./merge { Draft }
 import ./names { Id }
 import ./protocol { Command, PageSize }
 import ./queries
 import ./rejection { Rejection }
 import ./replies
+import ./roll { Roll }
 import ./sign_in { Caller, Member }
 import ./state { State, database }
 import ./suggestions
@@ -20,6 +21,7 @@ const max_cursors = 8
 pub type Session {
   caller: Caller,
   suggestion: List<Move>? = none,  // The last one, until it's accepted.
+  roll: Roll = Roll {},            // Who that was for.
   cursors: Map<Int, Cursor> = Map(),
   cursors_opened: Int = 0,
   pub readonly has_quit: Bool = false,
@@ -45,14 +47,14 @@ pub fn Session.respond(edit self, line: [u8]) -> Text {
   // ACCEPT follows the moves that were kept, and any other write is the one that was asked for.
   claim before commands.run(_, _, command) {
     match protocol.parse(line) {
-      :accept => old @suggestion is some(moves) and command == :follow(moves)
+      :accept => old @suggestion is some(moves) and command == :follow(moves, old @roll)
       :command(asked) => command == asked
       else => false
     }
   }
 
   // Only a SUGGEST, a FILL or an ACCEPT replaces them.
-  claim @suggestion == old @suggestion
+  claim (@suggestion == old @suggestion and identical(@roll, old @roll))
     or protocol.parse(line) is :suggest(_, _) | :fill(_) | :accept
 
   // Nothing disturbs a cursor but a FETCH or a CLOSE that names it.
@@ -64,9 +66,13 @@ pub fn Session.respond(edit self, line: [u8]) -> Text {
   match protocol.parse(line) {
     :query(query) => queries.run(database.state(), @member().name, query)
     :command(command) => save(@member(), command)
-    :suggest(household, table) => @suggest(database.state().view(@member().name), household, table)
-    :fill(group) => @fill(database.state().view(@member().name), group)
-    :accept => save(@member(), :follow(@suggestion.take() else fail Rejection.no_suggestion))
+    :suggest(household, table) => @suggest(database.state().draft(@member().name), household, table)
+    :fill(group) => @fill(database.state().draft(@member().name), group)
+    :accept => {
+      member = @member()
+      moves = @suggestion.take() else fail Rejection.no_suggestion
+      save(member, :follow(moves, replace(edit @roll, Roll {})))
+    }
     :open(order) => @open(database.state(), order)
     :fetch(number, count) => @fetch(number, count)
     :close(number) => {
@@ -115,11 +121,11 @@ fn Session.fetch(edit self, number: Int, count: PageSize) -> Text {
   replies.page(rows, cursor.remaining())
 }
 
-fn Session.suggest(edit self, view: Layout, household: Id, table: Id?) -> Text {
+fn Session.suggest(edit self, draft: Draft, household: Id, table: Id?) -> Text {
   // What's shown, and kept for ACCEPT, does what was asked.
   claim if succeeds {
     @suggestion is some(moves)
-      and suggestions.seats_as_asked(moves, view, household, table)
+      and suggestions.seats_as_asked(moves, draft.view(), household, table)
       and result == replies.suggestion(moves)
   } else {
     @suggestion is none
@@ -128,25 +134,29 @@ fn Session.suggest(edit self, view: Layout, household: Id, table: Id?) -> Text {
   @suggestion = none  // If this one fails, ACCEPT mustn't follow an earlier one.
 
   // A search can take a while, so it runs beside the other clients' requests.
+  view = draft.view()
   moves = cores.compute(() => suggestions.suggest(view, household, table)) else fail Rejection.busy
   @suggestion = moves
+  @roll = Roll.of(moves, draft, view)
   replies.suggestion(moves)
 }
 
-fn Session.fill(edit self, view: Layout, group: Id?) -> Text {
+fn Session.fill(edit self, draft: Draft, group: Id?) -> Text {
   // What's shown is what's kept for ACCEPT.
   claim if succeeds {
-    suggestions.fill(view, group) returns found
+    suggestions.fill(draft.view(), group) returns found
       and @suggestion == found.moves
-      and suggestions.seats_only_the_waiting(found.moves, view)
+      and suggestions.seats_only_the_waiting(found.moves, draft.view())
       and result == replies.filling(found)
   } else {
     @suggestion is none
   }
 
   @suggestion = none  // If this one fails, ACCEPT mustn't follow an earlier one.
+  view = draft.view()
   filling = cores.compute(() => suggestions.fill(view, group)) else fail Rejection.busy
   @suggestion = filling.moves
+  @roll = Roll.of(filling.moves, draft, view)
   replies.filling(filling)
 }
 
