@@ -114,6 +114,8 @@ pub fn State.base_version(self, member: Str) -> Int { @bases.get(member) else @v
 
 pub fn State.draft(self, member: Str) -> Draft {
   claim identical(result.base, @plan_at(@base_of(member)))
+  claim identical(result.trail, or_empty(@trails.row(member)))
+  claim identical(result.others_trail, or_empty(@trails_since.row(@base_of(member))))
   claim every slot: Slot {
     result.base.layout.entry(slot) == @committed(@base_of(member), slot)
   }
