@@ -4,7 +4,7 @@ import ./layout { Change, Layout, Pair, Slot, slots_of }
 import ./merge { Draft }
 import ./names { Id }
 import ./plan { Fault }
-import ./trail { Trail }
+import ./trail { Passed, Trail }
 import ./twins
 
 pub data Rebased { layout: Layout, kept: List<Change>, dropped: List<Change> }
@@ -50,6 +50,18 @@ pub fn rebase(draft: Draft, latest: Layout, max_work: Int = usual_max_work) -> R
     }
   }
 
+  // If one part of a JOIN is kept, so is each part that's linked to it, unless that's committed.
+  claim if result is some(rebased) {
+    every one in rebased.kept {
+      every other in draft.changes {
+        if links(draft.trail, one.slot(), other.slot())
+            or links(draft.trail, other.slot(), one.slot()) {
+          rebased.kept.has(other) or latest.entry(other.slot()) == other
+        }
+      }
+    }
+  }
+
   // A crossing is reported even where the latest plan has the same change, or the draft has none.
   crossed = draft.crossings_with(latest)
   var dropped =
@@ -59,13 +71,15 @@ pub fn rebase(draft: Draft, latest: Layout, max_work: Int = usual_max_work) -> R
     change != latest.entry(change.slot()) or culprits.has(change.slot())
   })
 
+  spec unsettled = kept
+
   // Twins that either side already has are no conflict, and giving one up would lose a guest.
   earlier = [draft.view(), latest]
   invited = identities_in(earlier[0])
   var ties = ties_of_passed_requests(kept, earlier[0], latest)
-  tie_joins(edit ties, draft.trail)
   tie_the_departed(edit ties, draft.trail, draft.base.layout)
   tie_to_owners(edit ties, draft)
+  tie_joins(edit ties, draft.trail)
 
   // Giving up one change can break a rule that another relied on, so it may take several rounds.
   var work = 0
@@ -80,8 +94,12 @@ pub fn rebase(draft: Draft, latest: Layout, max_work: Int = usual_max_work) -> R
       kept.has(change) or dropped.has(change) or latest.entry(change.slot()) == change
     }
 
+    invariant keeps_ties(kept, unsettled, ties)
+
     add_tied(edit culprits, ties)
+    spec before = kept
     dropped.append(give_up(edit kept, culprits))
+    proof ties_go_together(before, kept, unsettled, culprits, ties)
     merged = latest.changed_by(kept)
     work += kept.size
       + merged.tables.size
@@ -117,7 +135,9 @@ fn work_to_compare_guests(layout: Layout) -> Int {
 // Removes the changes to these slots, and returns them.
 fn give_up(edit changes: List<Change>, slots: Set<Slot>) -> List<Change> {
   claim every change in changes { (old changes).has(change) and not slots.has(change.slot()) }
-  claim every change in old changes { changes.has(change) or result.has(change) }
+  claim every change in old changes {
+    if slots.has(change.slot()) { result.has(change) } else { changes.has(change) }
+  }
 
   dropped = changes.filter(change => slots.has(change.slot()))
   changes.retain(change => not slots.has(change.slot()))
@@ -147,6 +167,52 @@ fn homes_of_lost_guests(merged: Layout, latest: Layout, invited: Set<Text>) -> S
 // For each slot, the others that have to be given up with it.
 type Ties = Map<Slot, List<Slot>>
 
+spec fn is_tied(ties: Ties, slot: Slot, other: Slot) -> Bool {
+  ties.get(slot) is some(tied) and tied.has(other)
+}
+
+spec fn are_tied(ties: Ties, one: Slot, other: Slot) -> Bool {
+  is_tied(ties, one, other) and is_tied(ties, other, one)
+}
+
+// No change is kept once one that it has to go with is given up.
+spec fn keeps_ties(kept: [Change], all: [Change], ties: Ties) -> Bool {
+  every one in kept {
+    every other in all {
+      if is_tied(ties, other.slot(), one.slot()) { kept.has(other) }
+    }
+  }
+}
+
+proof fn ties_go_together(
+  before: [Change],
+  after: [Change],
+  all: [Change],
+  gone: Set<Slot>,
+  ties: Ties,
+) {
+  require keeps_ties(before, all, ties)
+  require every slot in gone {
+    every other: Slot {
+      if is_tied(ties, slot, other) { gone.has(other) }
+    }
+  }
+
+  require every change in after { before.has(change) and not gone.has(change.slot()) }
+  require every change in before { gone.has(change.slot()) or after.has(change) }
+  claim keeps_ties(after, all, ties)
+}
+
+// Whether `piece` is a household that a JOIN took into `home`, or a request that it passed to
+// `home`.
+spec fn links(trail: Trail, piece: Slot, home: Slot) -> Bool {
+  home is :household(heir) and match piece {
+    :household(id) => trail.fates.get(id) == :joined(heir)
+    :wish(pair) => trail.passed.has(Passed { pair, heir })
+    else => false
+  }
+}
+
 // A request may have gone to another household along with its guests, by hand or in a JOIN that an
 // earlier release saved with no trail. To give up just the new request would lose one that's
 // committed, and to keep just that would leave one that nobody made.
@@ -169,11 +235,33 @@ fn ties_of_passed_requests(changes: [Change], view: Layout, latest: Layout) -> T
 
 // A JOIN is one change, with the requests that it passed on, whatever its guests are called by now.
 fn tie_joins(edit ties: Ties, trail: Trail) {
+  claim every piece: Slot {
+    every home: Slot {
+      if links(trail, piece, home) { are_tied(ties, piece, home) }
+    }
+  }
+
   for id, fate in trail.fates {
+    invariant every done, earlier in trail.fates {
+      if not _rest.has(done) and earlier is :joined(heir) {
+        are_tied(ties, :household(done), :household(heir))
+      }
+    }
+
     if fate is :joined(into) { tie(edit ties, :household(id), :household(into)) }
   }
 
-  for passed in trail.passed { tie(edit ties, :wish(passed.pair), :household(passed.heir)) }
+  for passed in trail.passed {
+    invariant every id, fate in trail.fates {
+      if fate is :joined(heir) { are_tied(ties, :household(id), :household(heir)) }
+    }
+
+    invariant every done in trail.passed {
+      _rest.has(done) or are_tied(ties, :wish(done.pair), :household(done.heir))
+    }
+
+    tie(edit ties, :wish(passed.pair), :household(passed.heir))
+  }
 }
 
 // A household's old seat, group and requests can't come back unless it does, since its id may be a
@@ -214,17 +302,43 @@ fn adds_or_drops(change: Change, draft: Draft) -> Bool {
 }
 
 fn tie(edit ties: Ties, one: Slot, other: Slot) {
+  claim are_tied(ties, one, other)
+  claim every a: Slot {
+    every b: Slot {
+      if is_tied(old ties, a, b) { is_tied(ties, a, b) }
+    }
+  }
+
   ties.get_or_insert(one, []).push(other)
   ties.get_or_insert(other, []).push(one)
 }
 
 fn add_tied(edit slots: Set<Slot>, ties: Ties) {
   claim every slot in old slots { slots.has(slot) }
+  claim every slot in slots {
+    every other: Slot {
+      if is_tied(ties, slot, other) { slots.has(other) }
+    }
+  }
 
   var unvisited = slots.keys()
   while unvisited.pop() is some(slot) {
+    invariant every done in slots {
+      unvisited.has(done) or every other: Slot {
+        if is_tied(ties, done, other) { slots.has(other) }
+      }
+    }
+
     tied = ties.get(slot) else continue
-    for other in tied {
+    for at, other in tied {
+      invariant every done in slots {
+        done == slot or unvisited.has(done) or every next: Slot {
+          if is_tied(ties, done, next) { slots.has(next) }
+        }
+      }
+
+      invariant every done in tied[..at] { slots.has(done) }
+
       if slots.add(other) { unvisited.push(other) }
     }
   }
