@@ -44,7 +44,8 @@
 - A pair's request has to be dropped before it can ask for the opposite.
 - A pinned household can't be moved, unseated, dropped or joined to another, even by hand, and it holds its companions too. Any member may unpin it, change who is in it, or `JOIN` another household to it.
 - A `JOIN` adds the second household's guests after the first's, and frees its id and its chairs. The joined household keeps the first one's id, side, honor, group, seat and pin, and has up to 100 guests. A request that the two sit together goes.
-- The second household's other requests pass to the joined one. The `JOIN` gets `ERR apart` or `ERR together` if one of those would be broken where the first household is, and `ERR contradicts` if the two asked to be apart, or asked opposite things of a third.
+- A `JOIN` gets `ERR pinned` if the second household is pinned, even when the two are at one table.
+- The second household's other requests pass to the joined one, and its companions don't move. The `JOIN` gets `ERR apart` or `ERR together` if one of those would be broken where the first household is, and `ERR contradicts` if the two asked to be apart, or asked opposite things of a third.
 - A `JOIN` gets `ERR duplicate` if the second household has a guest who is saved under two spellings, until a member drops one.
 - A member may move an honored household to an ordinary table by hand.
 - A suggestion moves up to four other parties, each once. `ERR no_room` means that there's no such chain, and `ERR gave_up` that the search was cut short. In a big hall, the chain may not be the shortest.

@@ -2,7 +2,7 @@
 // by slot doesn't show that.
 import ./layout { Layout, Pair, Slot, Wish }
 import ./names { Id }
-import ./trail { Fate, Passed, Trail }
+import ./trail { Fate, Trail }
 
 // One side of a merge: what the base has become, and how.
 pub data Branch { base: read Layout, layout: read Layout, trail: read Trail }
@@ -84,7 +84,7 @@ fn requests_pulled_from_joins(mine: Branch, theirs: Branch) -> List<Slot> {
   })
 }
 
-// It no longer does once this side has dropped the request too.
+// A JOIN no longer relies on a request once its own side has dropped that too.
 fn Branch.relies_on(self, pair: Pair, wish: Wish) -> Bool {
   @trail.relied_on.has(pair)
     and @heirs_of(pair) is some(heirs)
