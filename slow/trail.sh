@@ -1,6 +1,6 @@
 #!/bin/bash
-# Runs test/trail_time.py with as many households and guests as quotas allow. Set PROGRAM to the built
-# server's full path, and PORT to a free port.
+# Runs test/trail_time.py with as many households and guests as the quotas allow. Set PROGRAM to the
+# built server's full path, and PORT to a free port.
 set -e
 script="$(cd "$(dirname "$0")/../test" && pwd)/trail_time.py"
 folder="$(mktemp -d)"
