@@ -14,7 +14,7 @@ data Side {
   layout: Layout,
   // The ids of the base's households that each one is made of. A new one begins with "+".
   parts: Map<Id, List<Text>>,
-  relied_on: Set<Pair> = Set(),
+  relied_on: List<(Pair, Id)> = [],  // Each request, with the joined household that relies on it.
   // It dropped a joined household, or joined one whose id was used again. The server doesn't follow
   // people through those, and may clash where this model sees no need.
   is_tangled: Bool = false,
@@ -48,8 +48,12 @@ fn Side.note(edit self, request: protocol.Edit, base: Layout) {
     :join(id, other) => {
       for pair, _ in @layout.wishes {
         passed = Pair.of(id, pair.partner_of(other) else continue) else continue
-        @relied_on.add(passed)
-        if not @layout.wishes.has(passed) { @relied_on.add(pair) }
+        @relied_on.push((passed, id))
+        if not @layout.wishes.has(passed) { @relied_on.push((pair, id)) }
+      }
+
+      for edit reliance in @relied_on {
+        if reliance.1 == other { reliance.1 = id }
       }
 
       newcomers = @parts.swap_remove(other) else panic("it was joined")
@@ -116,8 +120,9 @@ fn ModelDraft.is_crossed(self) -> Bool {
 // the other has used again.
 fn undercuts(one: Side, other: Side, base: Layout) -> Bool {
   for pair, wish in base.wishes {
+    is_relied_on = other.relied_on.any(reliance => reliance.0 == pair)
     (dropped, needed) = (one.request_for(pair, base), other.request_for(pair, base))
-    if dropped is some(gone) and needed is some(kept) and other.relied_on.has(pair) {
+    if dropped is some(gone) and needed is some(kept) and is_relied_on {
       if one.layout.wishes.get(gone) != wish and other.layout.wishes.get(kept) == wish {
         return true
       }
@@ -141,7 +146,7 @@ fn Model.commit(edit self, member: Str, merged: Layout) {
   for _, edit other in @drafts {
     before = copy other.theirs
     other.theirs.layout = merged
-    other.theirs.relied_on.add_all(draft.mine.relied_on)
+    other.theirs.relied_on.extend(draft.mine.relied_on)
     other.theirs.parts =
       Map.of_pairs(parts.map((id, ids) => (copy id, ids.flat_map(part => before.parts_of(part)))))
     loses_a_part = before.parts.any((id, ids) => {
@@ -171,14 +176,12 @@ fn ModelDraft.parts_in(self, merged: Layout) -> Map<Id, List<Text>> {
 fn ModelDraft.rebased_to(self, view: Layout) -> ModelDraft {
   var rebased = new_draft(@theirs.layout)
   parts = @parts_in(view)
-  joined = Set.of(parts.keys().filter(id => parts[id].size > 1))
   rebased.mine = Side {
     layout: view,
     parts,
-    relied_on: @mine.relied_on.filter(pair => {
-      view.wishes.get(pair) != rebased.base.wishes.get(pair)
-        or joined.has(pair.first)
-        or joined.has(pair.second)
+    relied_on: @mine.relied_on.filter(((pair, home)) => {
+      view.households.get(home) != rebased.base.households.get(home)
+        or view.wishes.get(pair) != rebased.base.wishes.get(pair)
     }),
     is_tangled: @mine.is_tangled,
   }
