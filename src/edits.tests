@@ -1,4 +1,4 @@
-import ./helpers { associations_after, families_after, household, send, send_all_as, state_after }
+import ./helpers { associations, drafted, families, household, send, send_all_as, state_after }
 
 test "a table takes guests up to its chairs, however it comes to be crowded" {
   var state = state_after([
@@ -119,7 +119,7 @@ test "a household that's dropped takes its requests with it" {
 }
 
 test "GROUP replaces a household's group, and changes all of its households or none" {
-  var state = associations_after([])
+  var state = drafted(associations(), [])
   expect send(edit state, "GROUP band d nobody") == "ERR no_household nobody"
   expect send(edit state, "UNGROUP nobody") == "ERR no_household nobody"
   expect send(edit state, "UNGROUP d") == "OK"
@@ -131,7 +131,7 @@ test "GROUP replaces a household's group, and changes all of its households or n
 }
 
 test "SET keeps a household's group, and DROP removes it" {
-  var state = associations_after([
+  var state = drafted(associations(), [
     "SEAT c t1",
     "PIN c",
     "SET HOUSEHOLD c groom: Ojo",
@@ -143,7 +143,7 @@ test "SET keeps a household's group, and DROP removes it" {
 }
 
 test "only a group's households sit at its table, whichever edit would have it otherwise" {
-  var state = associations_after(["RESERVE t1 choir", "SEAT a t1"])
+  var state = drafted(associations(), ["RESERVE t1 choir", "SEAT a t1"])
   expect send(edit state, "SEAT d t1") == "ERR reserved d t1"
   for line in ["UNGROUP a", "RESERVE t1 oldboys", "GROUP oldboys d a"] {
     expect send(edit state, line) == "ERR reserved a t1"
@@ -160,7 +160,7 @@ test "only a group's households sit at its table, whichever edit would have it o
 }
 
 test "honor, shares and companions still count at a reserved table" {
-  var state = associations_after([
+  var state = drafted(associations(), [
     "RESERVE high choir",
     "SET TABLE t1 4 bride=2",
     "RESERVE t1 choir",
@@ -173,7 +173,7 @@ test "honor, shares and companions still count at a reserved table" {
 }
 
 test "RESERVE needs a table, replaces its reservation, and is undone by RELEASE or DROP" {
-  var state = associations_after([])
+  var state = drafted(associations(), [])
   expect send(edit state, "RESERVE t9 choir") == "ERR no_table t9"
   expect send(edit state, "RELEASE t9") == "ERR no_table t9"
   expect send(edit state, "RELEASE t1") == "OK"
@@ -188,7 +188,7 @@ test "RESERVE needs a table, replaces its reservation, and is undone by RELEASE 
 }
 
 test "GROUPS counts guests, and lists a group while a household or a reservation names it" {
-  var state = associations_after([
+  var state = drafted(associations(), [
     "SEAT a t10",
     "SEAT c t10",
     "SEAT b t2",
@@ -204,7 +204,7 @@ test "GROUPS counts guests, and lists a group while a household or a reservation
 }
 
 test "JOIN adds the second household's guests after the first's, and frees their chairs" {
-  var state = families_after(["JOIN ade son"])
+  var state = drafted(families(), ["JOIN ade son"])
   expect send(edit state, "SHOW ade") == """
     * ade bride 3 at t1
     * guest Adébáyọ̀, Ọlá
@@ -223,14 +223,14 @@ test "JOIN adds the second household's guests after the first's, and frees their
 }
 
 test "a joined household keeps the first one's side, group, seat and pin" {
-  var state = families_after(["GROUP choir ade", "GROUP band obi", "PIN ade", "JOIN ade obi"])
+  var state = drafted(families(), ["GROUP choir ade", "GROUP band obi", "PIN ade", "JOIN ade obi"])
   expect send(edit state, "HOUSEHOLDS t1") == "* ade bride 3 at t1 pinned group=choir\nOK 1"
   expect send(edit state, "TABLES").starts_with("* t1 3/4 bride=3/4 groom=0/4\n")
   expect send(edit state, "GROUPS") == "* choir guests=3 waiting=0 tables=t1\nOK 1"
 }
 
 test "newcomers take the first household's honor and group, and so may sit at its table" {
-  var state = associations_after(["SET TABLE high 3 honor", "RESERVE high choir"])
+  var state = drafted(associations(), ["SET TABLE high 3 honor", "RESERVE high choir"])
   send_all_as(edit state, "ada", ["SEAT elder high", "JOIN elder p"])
   expect send(edit state, "HOUSEHOLDS high") == "* elder bride 3 honored at high group=choir\nOK 1"
   expect send(edit state, "JOIN d elder") == "OK"
@@ -238,18 +238,18 @@ test "newcomers take the first household's honor and group, and so may sit at it
 }
 
 test "those who join a waiting household wait too, and their id is free" {
-  var state = families_after(["JOIN musa son"])
+  var state = drafted(families(), ["JOIN musa son"])
   expect send(edit state, "WAITING") == "* musa bride 4 waiting\n* obi groom 1 waiting\nOK 2"
   expect send(edit state, "ADD HOUSEHOLD son groom: Okafor, Emeka") == "OK"
 }
 
 test "JOIN meets the two households' request to sit together" {
-  var state = families_after(["TOGETHER musa obi", each("JOIN musa obi", "JOIN obi musa")])
+  var state = drafted(families(), ["TOGETHER musa obi", each("JOIN musa obi", "JOIN obi musa")])
   expect send(edit state, "REQUESTS") == "OK 0"
 }
 
 test "JOIN is refused if the table can't take the newcomers" {
-  var state = families_after([])
+  var state = drafted(families(), [])
   expect send(edit state, "JOIN ade musa") == "ERR chairs t1 5/4"
   expect send(edit state, "STATUS") == "OK latest=1 base=1 changes=0"
   expect send(edit state, "SET TABLE t2 6 bride=2") == "OK"
@@ -258,7 +258,7 @@ test "JOIN is refused if the table can't take the newcomers" {
 }
 
 test "JOIN needs two households, with up to 100 guests between them" {
-  var state = families_after([household("big", 98)])
+  var state = drafted(families(), [household("big", 98)])
   for (line, reply) in [
     ("JOIN nobody ade", "ERR no_household nobody"),
     ("JOIN ade nobody", "ERR no_household nobody"),
@@ -275,39 +275,40 @@ test "JOIN needs two households, with up to 100 guests between them" {
 }
 
 test "a pinned household can take in another, but can't be joined to one" {
-  var state = families_after([each("SEAT son t1", "SEAT son t2"), "PIN son"])
+  var state = drafted(families(), [each("SEAT son t1", "SEAT son t2"), "PIN son"])
   expect send(edit state, each("JOIN ade son", "JOIN musa son")) == "ERR pinned son"
   expect send(edit state, "JOIN son obi") == "OK"
 }
 
 test "households that asked to be apart can't be joined, seated or not" {
-  var state = families_after(["APART ade son", "APART musa obi"])
+  var state = drafted(families(), ["APART ade son", "APART musa obi"])
   expect send(edit state, "JOIN ade son") == "ERR contradicts ade son"
   expect send(edit state, "JOIN obi musa") == "ERR contradicts musa obi"
 }
 
 test "the newcomers' requests pass to the joined household, which keeps its own" {
-  var state = families_after(["APART son obi", "APART son musa", "APART ade musa", "APART ade eze"])
+  var state =
+    drafted(families(), ["APART son obi", "APART son musa", "APART ade musa", "APART ade eze"])
   expect send(edit state, "JOIN ade son") == "OK"
   expect send(edit state, "REQUESTS") == "* apart ade eze\n* apart ade musa\n* apart ade obi\nOK 3"
   expect send(edit state, "SEAT obi t1") == "ERR apart ade obi t1"
 }
 
 test "the newcomers' companions become the joined household's" {
-  var state = families_after(["SEAT obi t2", "TOGETHER son obi", "JOIN eze son", "UNSEAT eze"])
+  var state = drafted(families(), ["SEAT obi t2", "TOGETHER son obi", "JOIN eze son", "UNSEAT eze"])
   expect send(edit state, "REQUESTS") == "* together eze obi\nOK 1"
   expect send(edit state, "HOUSEHOLDS t2") == "OK 0"
 }
 
 test "a JOIN that would break one of the newcomers' requests is refused" {
-  var state = families_after(["SEAT obi t1", "APART son obi", "TOGETHER son eze"])
+  var state = drafted(families(), ["SEAT obi t1", "APART son obi", "TOGETHER son eze"])
   expect send(edit state, "JOIN musa son") == "ERR together eze musa"
   expect send(edit state, "DROP REQUEST son eze") == "OK"
   expect send(edit state, "JOIN ade son") == "ERR apart ade obi t1"
 }
 
 test "households that asked opposite things of a third can't be joined" {
-  var state = families_after(["APART son obi", "TOGETHER musa obi"])
+  var state = drafted(families(), ["APART son obi", "TOGETHER musa obi"])
   expect send(edit state, "JOIN musa son") == "ERR contradicts musa obi"
   expect send(edit state, "JOIN son musa") == "ERR contradicts obi son"
 }

@@ -1,12 +1,12 @@
 import random
-import ./helpers { associations_after, household, send, state_after }
+import ./helpers { associations, drafted, household, send, state_after }
 import ./layout { Change, Seat }
 import ./state { State }
 import ./suggestions
 
 // Drafts these lines in the hall that has associations, and returns where FILL puts everyone.
 fn filled(lines: [Str], group: Id? = none) -> Text {
-  filling = suggestions.fill(associations_after(lines).view("ada"), group)
+  filling = suggestions.fill(drafted(associations(), lines).view("ada"), group)
   (
     filling.moves.map(move => "{move.household}>{move.to}") + filling.waiting.map(id => "{id}>-")
   ).join(" ")

@@ -23,22 +23,61 @@ fn respond(edit state: State, member: Str, line: Str) -> Text {
   }
 }
 
+pub fn send_all_as(edit state: State, member: Str, lines: [Str]) {
+  for line in lines {
+    expect (line, send_as(edit state, member, line)) == (line, "OK")
+  }
+}
+
+// The member adds these lines to their draft, and it has to become the next version.
+pub fn commit(edit state: State, member: Str, lines: [Str]) {
+  send_all_as(edit state, member, lines)
+  next = state.version + 1
+  expect send_as(edit state, member, "COMMIT") == "OK {next}"
+}
+
+// Returns a reply's rows without their "* ". Its last line has to begin with `outcome`.
+pub fn rows(edit state: State, member: Str, line: Str, outcome: Str = "OK") -> List<Text> {
+  reply = send_as(edit state, member, line)
+  expect (reply.lines().last() else "").starts_with(outcome)
+  reply.lines().filter_map(row => row.strip_prefix("* ")).map(row => copy row)
+}
+
+// The member's COMMIT has to be refused. Returns why.
+pub fn conflicts(edit state: State, member: Str) -> List<Text> {
+  rows(edit state, member, "COMMIT", "ERR conflict")
+}
+
+// ## States to begin from
+
+// Ada drafts these lines, and nothing is committed.
 pub fn state_after(lines: [Str]) -> State {
   var state = State.new()
-  for line in lines { expect send(edit state, line) == "OK" }
+  send_all_as(edit state, "ada", lines)
   state
 }
+
+// The hall is version 1, and then Ada drafts `mine`.
+pub fn drafted(hall: [Str], mine: [Str]) -> State {
+  var state = State.new()
+  commit(edit state, "ada", hall)
+  send_all_as(edit state, "ada", mine)
+  state
+}
+
+// The same, and meanwhile Bola commits `theirs` as version 2.
+pub fn overtaken(hall: [Str], mine: [Str], theirs: [Str]) -> State {
+  var state = drafted(hall, mine)
+  commit(edit state, "bola", theirs)
+  state
+}
+
+// ## Lines to send
 
 // Returns the command that adds a household of made-up guests. `kind` is its side, and may go on to
 // say "honored".
 pub fn household(id: Str, size: Size, kind: Str = "bride") -> Text {
   "ADD HOUSEHOLD {id} {kind}: {List.filled_by(size, i => "{id} {i + 1}").join("; ")}"
-}
-
-pub fn send_all_as(edit state: State, member: Str, lines: [Str]) {
-  for line in lines {
-    expect (line, send_as(edit state, member, line)) == (line, "OK")
-  }
 }
 
 // The lines that load a hall with two associations in it, and nobody seated.
@@ -62,14 +101,6 @@ pub fn associations() -> List<Text> {
   ]
 }
 
-// That hall is version 1, and then Ada drafts these lines.
-pub fn associations_after(lines: [Str]) -> State {
-  var state = state_after(associations())
-  expect send(edit state, "COMMIT") == "OK 1"
-  send_all_as(edit state, "ada", lines)
-  state
-}
-
 // The lines that load a hall where the Adébáyọ̀ family is in two households, at two tables.
 pub fn families() -> List<Text> {
   [
@@ -84,12 +115,4 @@ pub fn families() -> List<Text> {
     "SEAT son t2",
     "SEAT eze t2",
   ]
-}
-
-// That hall is version 1, and then Ada drafts these lines.
-pub fn families_after(lines: [Str]) -> State {
-  var state = state_after(families())
-  expect send(edit state, "COMMIT") == "OK 1"
-  send_all_as(edit state, "ada", lines)
-  state
 }

@@ -1,11 +1,8 @@
-import ./helpers {
-  associations_after, families_after, household, send, send_all_as, send_as, state_after,
-}
-import ./state { State }
+// Examples with a JOIN are in two_drafts.tests.
+import ./helpers { associations, conflicts, household, overtaken, rows, send }
 
-// Ada drafts `mine`, and meanwhile Bola commits `theirs`.
-fn overtaken(mine: [Str], theirs: [Str]) -> State {
-  var state = state_after([
+fn hall() -> List<Text> {
+  [
     "ADD TABLE t1 4",
     "ADD TABLE t2 4",
     "ADD TABLE t3 4",
@@ -15,23 +12,18 @@ fn overtaken(mine: [Str], theirs: [Str]) -> State {
     household("uche", 1),
     "SEAT ade t1",
     "APART ade uche",
-  ])
-  expect send(edit state, "COMMIT") == "OK 1"
-  for line in mine { expect send(edit state, line) == "OK" }
-  for line in theirs { expect send_as(edit state, "bola", line) == "OK" }
-  expect send_as(edit state, "bola", "COMMIT") == "OK 2"
-  state
+  ]
 }
 
 test "a compatible draft keeps its changes, and sees the new ones" {
-  var state = overtaken(["SEAT obi t1", "SEAT uche t3"], ["SEAT eze t2", "SEAT uche t3"])
+  var state = overtaken(hall(), ["SEAT obi t1", "SEAT uche t3"], ["SEAT eze t2", "SEAT uche t3"])
   expect send(edit state, "REBASE") == "OK 0"
   expect send(edit state, "STATUS") == "OK latest=2 base=2 changes=1"
   expect send(edit state, "WAITING") == "OK 0"
 }
 
 test "only the changes that conflict are given up, and the rest can be committed" {
-  var state = overtaken(["SEAT eze t2", "SEAT obi t1", "ADD TABLE t4 8"], ["SEAT eze t3"])
+  var state = overtaken(hall(), ["SEAT eze t2", "SEAT obi t1", "ADD TABLE t4 8"], ["SEAT eze t3"])
   expect send(edit state, "COMMIT") == "* clash seat eze\nERR conflict"
   expect send(edit state, "REBASE") == "* seat eze at t2\nOK 1"
   expect send(edit state, "DIFF") == "* seat obi at t1\n* table t4 8 bride=8 groom=8\nOK 2"
@@ -39,13 +31,14 @@ test "only the changes that conflict are given up, and the rest can be committed
 }
 
 test "a move that relied on one that's given up goes too" {
-  var state = overtaken(["SEAT ade t2", "SEAT eze t1"], ["PIN ade"])
+  var state = overtaken(hall(), ["SEAT ade t2", "SEAT eze t1"], ["PIN ade"])
   expect send(edit state, "REBASE") == "* seat ade at t2\n* seat eze at t1\nOK 2"
   expect send(edit state, "STATUS") == "OK latest=2 base=2 changes=0"
 }
 
 test "a seat is given up before a new household, a request or a pin" {
   var state = overtaken(
+    hall(),
     [household("bank", 2), "SEAT bank t1", "PIN ade", "APART eze uche", "SEAT uche t2"],
     ["SEAT obi t1", "SEAT eze t2"],
   )
@@ -55,6 +48,7 @@ test "a seat is given up before a new household, a request or a pin" {
 
 test "a household that's brought back keeps its seat and its requests" {
   var state = overtaken(
+    hall(),
     ["DROP HOUSEHOLD ade"],
     [each("PIN ade", "APART ade obi", "SET HOUSEHOLD ade bride: Ade")],
   )
@@ -64,6 +58,7 @@ test "a household that's brought back keeps its seat and its requests" {
 
 test "a household whose id was taken doesn't leave its seat or its requests to the other" {
   var state = overtaken(
+    hall(),
     ["ADD HOUSEHOLD bank bride: Ojo", "SEAT bank t2", "APART bank obi"],
     ["ADD HOUSEHOLD bank groom: Musa"],
   )
@@ -72,12 +67,13 @@ test "a household whose id was taken doesn't leave its seat or its requests to t
 }
 
 test "a rebase stops when its work is used up" {
-  state = overtaken(["SEAT ade t2", "SEAT eze t1"], ["PIN ade"])
+  state = overtaken(hall(), ["SEAT ade t2", "SEAT eze t1"], ["PIN ade"])
   expect rebase(state.draft("ada"), state.latest().layout, max_work: 1) is none
 }
 
 test "a guest whose move to another household is given up stays in the old one" {
   var state = overtaken(
+    hall(),
     ["SET HOUSEHOLD eze bride: eze 1; eze 2", "SET HOUSEHOLD uche bride: uche 1; eze 3"],
     ["SET HOUSEHOLD uche groom: uche 1"],
   )
@@ -88,6 +84,7 @@ test "a guest whose move to another household is given up stays in the old one" 
 
 test "a household whose new id was taken keeps its old one, with its seat and its requests" {
   var state = overtaken(
+    hall(),
     ["DROP HOUSEHOLD ade", "ADD HOUSEHOLD bank bride: ade 1; ade 2", "SEAT bank t1"],
     ["ADD HOUSEHOLD bank groom: Musa"],
   )
@@ -99,30 +96,22 @@ test "a household whose new id was taken keeps its old one, with its seat and it
 // The ligature is three bytes long, and stands for four words.
 test "names that take longer to compare use up more of a rebase's work" {
   (name, is_finished) = each(("Ojo", true), ("\u{fdfa}".repeat(40), false))
-  state = overtaken(["SEAT ade t2", "SEAT eze t1"], ["PIN ade", "ADD HOUSEHOLD bank bride: {name}"])
+  state = overtaken(
+    hall(),
+    ["SEAT ade t2", "SEAT eze t1"],
+    ["PIN ade", "ADD HOUSEHOLD bank bride: {name}"],
+  )
   rebased = rebase(state.draft("ada"), state.latest().layout, max_work: 40)
   expect (rebased is not none) == is_finished
 }
 
-// The same, in the hall that has associations.
-fn associations_overtaken(mine: [Str], theirs: [Str]) -> State {
-  var state = associations_after(mine)
-  send_all_as(edit state, "bola", theirs)
-  expect send_as(edit state, "bola", "COMMIT") == "OK 2"
-  state
-}
-
-// Returns the rows of Ada's refused COMMIT, and then of her REBASE. What's left has to commit.
+// In the hall that has associations, returns the rows of Ada's refused COMMIT, and then of her
+// REBASE. What's left has to commit.
 fn conflicts_and_losses(mine: [Str], theirs: [Str]) -> (Text, Text) {
-  var state = associations_overtaken(mine, theirs)
-  (refusal, losses) = (send(edit state, "COMMIT"), send(edit state, "REBASE"))
-  expect refusal.ends_with("\nERR conflict")
+  var state = overtaken(associations(), mine, theirs)
+  (refusal, losses) = (conflicts(edit state, "ada"), rows(edit state, "ada", "REBASE"))
   expect send(edit state, "COMMIT").starts_with("OK")
-  (rows_of(refusal), rows_of(losses))
-}
-
-fn rows_of(reply: Str) -> Text {
-  reply.lines().filter_map(line => line.strip_prefix("* ")).join(", ")
+  (refusal.join(", "), losses.join(", "))
 }
 
 test "a household's group clashes with another group, and is stray once the household is gone" {
@@ -180,100 +169,22 @@ test "a reservation goes with adding or dropping its table, but not with a SET" 
   expect conflicts_and_losses(["SET TABLE t1 3", "RESERVE t1 choir"], ["SET TABLE t1 5"])
     == ("clash table t1", "table t1 3 bride=3 groom=3")
 
-  var state = associations_after(["RESERVE t1 choir"])
-  expect send(edit state, "COMMIT") == "OK 2"
-  expect send(edit state, "DROP TABLE t1") == "OK"
-  expect send_as(edit state, "bola", each("SET TABLE t1 5", "SEAT a t1")) == "OK"
-  expect send_as(edit state, "bola", "COMMIT") == "OK 3"
+  var state = overtaken(
+    associations() + ["RESERVE t1 choir"],
+    ["DROP TABLE t1"],
+    [each("SET TABLE t1 5", "SEAT a t1")],
+  )
   expect send(edit state, "REBASE") == "* reserve t1 -\n* table t1 dropped\nOK 2"
   expect send(edit state, "SEAT d t1") == "ERR reserved d t1"
 }
 
 test "a group and a reservation merge with someone else's SET" {
-  var state = associations_overtaken(
+  var state = overtaken(
+    associations(),
     ["GROUP choir d", "RESERVE t3 choir"],
     ["SET HOUSEHOLD d bride: Ojo", "SET TABLE t3 5"],
   )
   expect send(edit state, "COMMIT") == "OK 3"
   expect send(edit state, "SHOW d") == "* d bride 1 waiting group=choir\n* guest Ojo\nOK 2"
   expect send(edit state, "TABLES").contains("\n* t3 0/5 bride=0/5 groom=0/5 for=choir\n")
-}
-
-// Ada drafts `mine` in the hall that has families, and meanwhile Bola commits `theirs`.
-fn families_overtaken(mine: [Str], theirs: [Str]) -> State {
-  var state = families_after(mine)
-  send_all_as(edit state, "bola", theirs)
-  expect send_as(edit state, "bola", "COMMIT") == "OK 2"
-  state
-}
-
-test "a JOIN merges with someone else's seat at its table" {
-  var state = families_overtaken(["JOIN ade son"], ["SEAT obi t1"])
-  expect send(edit state, "COMMIT") == "OK 3"
-  expect send(edit state, "TABLES").starts_with("* t1 4/4 bride=3/4 groom=1/4\n")
-}
-
-test "a JOIN clashes with a change to the newcomers, and is given up whole" {
-  var state =
-    families_overtaken(["JOIN ade son"], ["SET HOUSEHOLD son bride: Adébáyọ̀, Túndé; Adébáyọ̀, Bísí"])
-  expect send(edit state, "COMMIT") == "* clash household son\nERR conflict"
-  expect send(edit state, "REBASE").ends_with("\nOK 3")
-  expect send(edit state, "HOUSEHOLDS t1") == "* ade bride 2 at t1\nOK 1"
-  expect send(edit state, "HOUSEHOLDS t2") == "* eze groom 2 at t2\n* son bride 2 at t2\nOK 2"
-}
-
-test "whatever a JOIN conflicts with, a rebase puts the newcomers back" {
-  (theirs, conflict) = each(
-    ("PIN son", "clash seat son"),
-    ("SET HOUSEHOLD ade bride: Ojo", "clash household ade"),
-    ("DROP HOUSEHOLD ade", "clash household ade"),
-    ("SEAT eze t1", "chairs t1 5/4"),
-    ("APART ade son", "stray_request ade son"),
-    ("GROUP choir son", "stray_group son"),
-    ("JOIN son obi", "clash household son"),
-    ("JOIN musa son", "duplicate ade musa Adébáyọ̀, Túndé"),
-  )
-  var state = families_overtaken(["JOIN ade son"], [theirs])
-  expect rows_of(send(edit state, "COMMIT")) == conflict
-  expect send(edit state, "REBASE").contains("* household ade bride: ")
-  expect send(edit state, "STATUS") == "OK latest=2 base=2 changes=0"
-}
-
-// The son's request to be apart from Obi is committed, and then it's as `families_overtaken`.
-fn keep_apart_overtaken(mine: [Str], theirs: [Str]) -> State {
-  var state = families_after(["APART son obi"])
-  expect send(edit state, "COMMIT") == "OK 2"
-  send_all_as(edit state, "ada", mine)
-  send_all_as(edit state, "bola", theirs)
-  expect send_as(edit state, "bola", "COMMIT") == "OK 3"
-  state
-}
-
-test "a rebase that gives up a request that a JOIN passed on gives up the JOIN too" {
-  var state = keep_apart_overtaken(["JOIN ade son"], ["SEAT obi t1"])
-  if each(false, true) {
-    send_all_as(edit state, "ada", ["ADD HOUSEHOLD son groom: Okafor"])
-  }
-
-  expect send(edit state, "COMMIT") == "* apart ade obi t1\nERR conflict"
-  expect send(edit state, "REBASE").contains("* request ade obi apart\n")
-  expect send(edit state, "REQUESTS") == "* apart obi son\nOK 1"
-  expect send(edit state, "SHOW son").ends_with("\n* guest Adébáyọ̀, Túndé\nOK 2")
-  expect send(edit state, "HOUSEHOLDS t1") == "* ade bride 2 at t1\n* obi groom 1 at t1\nOK 2"
-}
-
-test "a JOIN goes with a request that it passed on, even if someone else has dropped the original" {
-  theirs: List<Text> = each(["DROP REQUEST son obi", "SEAT obi t1"], ["DROP HOUSEHOLD obi"])
-  var state = keep_apart_overtaken(["JOIN ade son"], theirs)
-  expect send(edit state, "REBASE").contains("* request ade obi apart\n")
-  expect send(edit state, "DIFF") == "OK 0"
-}
-
-test "a rebase that gives up a JOIN gives up the requests that it passed on" {
-  var state = keep_apart_overtaken(
-    ["JOIN ade son", "APART ade musa"],
-    [each("PIN son", "SEAT eze t1", "SET HOUSEHOLD ade bride: Ojo")],
-  )
-  expect send(edit state, "REBASE").contains("* request ade obi apart\n")
-  expect send(edit state, "DIFF") == "* request ade musa apart\nOK 1"
 }

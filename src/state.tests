@@ -1,18 +1,17 @@
-import ./helpers { household, send, send_as, state_after }
+import ./helpers { drafted, household, send, send_as }
 import ./edits
 import ./names
 import ./protocol
 
 fn committed_hall() -> State {
-  var state = state_after([
+  hall = [
     "ADD TABLE t1 4",
     "ADD TABLE t2 4",
     household("ade", 2),
     household("eze", 2),
     "APART ade eze",
-  ])
-  expect send(edit state, "COMMIT") == "OK 1"
-  state
+  ]
+  drafted(hall, [])
 }
 
 test "a draft is private until it's committed" {

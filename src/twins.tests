@@ -1,5 +1,5 @@
 import random
-import ./helpers { send, send_as }
+import ./helpers { send, send_all_as, send_as }
 import ./state { State, saved_earlier }
 import ./suggestions
 
@@ -23,17 +23,13 @@ fn with_twins(is_committed: Bool) -> State {
   saved_earlier(if is_committed { hall + office + [("ada", "COMMIT")] } else { hall + office })
 }
 
-fn send_all(edit state: State, member: Str, lines: [Str]) {
-  for line in lines { expect send_as(edit state, member, line) == "OK" }
-}
-
 test "both twins stay, and nothing is committed until either is dropped or told apart" {
   var state = with_twins(each(true, false))
   expect send(edit state, "HOUSEHOLDS") == "* family bride 2 at t1\n* office groom 2 at t2\nOK 2"
-  send_all(edit state, "ada", ["ADD TABLE t3 4"])
+  send_all_as(edit state, "ada", ["ADD TABLE t3 4"])
   expect send(edit state, "COMMIT") == refusal
 
-  send_all(edit state, "ada", [
+  send_all_as(edit state, "ada", [
     each(
       "DROP HOUSEHOLD family",
       "DROP HOUSEHOLD office",
@@ -53,10 +49,10 @@ test "several twins can be dropped one at a time, even if they're pinned" {
       ("ada", "COMMIT"),
     ]
   )
-  send_all(edit state, "ada", ["UNPIN family", "DROP HOUSEHOLD family"])
+  send_all_as(edit state, "ada", ["UNPIN family", "DROP HOUSEHOLD family"])
   expect send(edit state, "COMMIT")
     == "* duplicate office club Abdul Rah Man, Musa\n* duplicate club club Okafor, JC\nERR conflict"
-  send_all(edit state, "ada", [
+  send_all_as(edit state, "ada", [
     "SET HOUSEHOLD club groom: Okafor, JC; Okafor, J.C.",
     "SET HOUSEHOLD club groom: Okafor, JC",
   ])
@@ -81,14 +77,14 @@ test "twins excuse no other duplicate, and no other fault" {
 
 test "a twin that's been dropped can't be added again, and the other still counts" {
   var state = with_twins(true)
-  send_all(edit state, "ada", ["DROP HOUSEHOLD family"])
+  send_all_as(edit state, "ada", ["DROP HOUSEHOLD family"])
   expect send(edit state, "ADD HOUSEHOLD family bride: Abdul-Rahman, Musa")
     == "ERR duplicate office family Abdul-Rahman, Musa"
 }
 
 test "a rebase keeps the twins that the draft already has" {
   var state = with_twins(false)
-  send_all(edit state, "bola", ["ADD TABLE t3 4"])
+  send_all_as(edit state, "bola", ["ADD TABLE t3 4"])
   expect send_as(edit state, "bola", "COMMIT") == "OK 2"
   expect send(edit state, "REBASE") == "OK 0"
   expect send(edit state, "STATUS") == "OK latest=2 base=2 changes=2"
@@ -108,8 +104,8 @@ test "a rebase onto a plan with twins gives up only what conflicts" {
 
 test "once one member has dropped a twin, the others' drafts can be committed" {
   var state = with_twins(true)
-  send_all(edit state, "bola", ["SEAT family t2"])
-  send_all(edit state, "ada", ["DROP HOUSEHOLD office"])
+  send_all_as(edit state, "bola", ["SEAT family t2"])
+  send_all_as(edit state, "ada", ["DROP HOUSEHOLD office"])
   expect send(edit state, "COMMIT") == "OK 3"
   if each(true, false) { expect send_as(edit state, "bola", "REBASE") == "OK 0" }
   expect send_as(edit state, "bola", "COMMIT") == "OK 4"
@@ -118,7 +114,7 @@ test "once one member has dropped a twin, the others' drafts can be committed" {
 
 test "a draft with twins gets suggestions, and can follow them" {
   var state = with_twins(each(true, false))
-  send_all(edit state, "ada", ["SET TABLE t2 2"])
+  send_all_as(edit state, "ada", ["SET TABLE t2 2"])
   moves = suggestions.suggest(state.draft("ada").view(), "family", "t2")
   state.edit_draft("ada", view => suggestions.follow(view, moves))
   expect send(edit state, "HOUSEHOLDS") == "* family bride 2 at t2\n* office groom 2 at t1\nOK 2"
@@ -126,7 +122,7 @@ test "a draft with twins gets suggestions, and can follow them" {
 
 test "FILL works in a draft that has twins" {
   var state = with_twins(each(true, false))
-  send_all(edit state, "ada", ["UNSEAT office"])
+  send_all_as(edit state, "ada", ["UNSEAT office"])
   filling = suggestions.fill(state.view("ada"), none)
   state.edit_draft("ada", view => suggestions.follow(view, filling.moves))
   expect send(edit state, "WAITING") == "OK 0"
@@ -134,7 +130,7 @@ test "FILL works in a draft that has twins" {
 
 test "a household with a twin can take in another, but can't be joined to one" {
   var state = with_twins(each(true, false))
-  send_all(edit state, "ada", ["ADD HOUSEHOLD club groom: Ojo"])
+  send_all_as(edit state, "ada", ["ADD HOUSEHOLD club groom: Ojo"])
   expect send(edit state, "JOIN family office") == "ERR duplicate family family Abdulrahman, Musa"
   expect send(edit state, "JOIN club office") == "ERR duplicate family club Abdulrahman, Musa"
   expect send(edit state, "JOIN office club") == "OK"
@@ -142,10 +138,10 @@ test "a household with a twin can take in another, but can't be joined to one" {
 
 test "two members who each drop a different twin don't lose the guest between them" {
   var state = with_twins(true)
-  send_all(edit state, "ada", [
+  send_all_as(edit state, "ada", [
     each("DROP HOUSEHOLD office", "SET HOUSEHOLD office groom: Eze, Obi"),
   ])
-  send_all(edit state, "bola", [
+  send_all_as(edit state, "bola", [
     each("DROP HOUSEHOLD family", "SET HOUSEHOLD family bride: Abdul-Rahman, Amina"),
   ])
   expect send(edit state, "COMMIT") == "OK 3"
@@ -157,7 +153,7 @@ test "two members who each drop a different twin don't lose the guest between th
 
 test "two members who drop the same twin agree" {
   var state = with_twins(true)
-  for member in ["ada", "bola"] { send_all(edit state, member, ["DROP HOUSEHOLD office"]) }
+  for member in ["ada", "bola"] { send_all_as(edit state, member, ["DROP HOUSEHOLD office"]) }
   expect send(edit state, "COMMIT") == "OK 3"
   expect send_as(edit state, "bola", "COMMIT") == "OK 4"
 }
@@ -213,8 +209,8 @@ test "a draft that's older than the twins is kept from losing the guest once it'
   var state = saved_earlier(hall + [("bola", "ADD TABLE t3 4")] + office + [("ada", "COMMIT")])
   expect send_as(edit state, "bola", "COMMIT") == refusal
   expect send_as(edit state, "bola", "REBASE") == "OK 0"
-  send_all(edit state, "bola", ["SET HOUSEHOLD family bride: Abdul-Rahman, Amina"])
-  send_all(edit state, "ada", ["SET HOUSEHOLD office groom: Eze, Obi"])
+  send_all_as(edit state, "bola", ["SET HOUSEHOLD family bride: Abdul-Rahman, Amina"])
+  send_all_as(edit state, "ada", ["SET HOUSEHOLD office groom: Eze, Obi"])
   expect send(edit state, "COMMIT") == "OK 3"
   expect send_as(edit state, "bola", "COMMIT") == "* clash household family\nERR conflict"
 }
