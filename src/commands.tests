@@ -9,25 +9,25 @@ import ./plan { Plan }
 
 const members = ["ada", "bola", "chidi"]
 
-// What a draft, or the commits since its base, have made of that base.
-data Side {
+// What a draft, or the commits since its base, have made of that base, and who came from whom.
+data Lineage {
   layout: Layout,
   // The ids of the base's households that each one is made of. A new one begins with "+".
   parts: Map<Id, List<Text>>,
   relied_on: List<(Pair, Id)> = [],  // Each request, with the joined household that relies on it.
   // It dropped a joined household, or joined one whose id was used again. The server doesn't follow
   // people through those, and may clash where this model sees no need.
-  is_tangled: Bool = false,
+  has_lost_track: Bool = false,
 }
 
-data ModelDraft { base: Layout, mine: Side, theirs: Side }
+data ModelDraft { base: Layout, mine: Lineage, theirs: Lineage }
 
 type Model { latest: Layout = Layout {}, drafts: Map<Text, ModelDraft> = Map() }
 
 fn new_draft(base: Layout) -> ModelDraft {
-  var side = Side { layout: base, parts: Map() }
-  for id, _ in base.households { side.parts[id] = [id] }
-  ModelDraft { base, mine: side, theirs: side }
+  var unchanged = Lineage { layout: base, parts: Map() }
+  for id, _ in base.households { unchanged.parts[id] = [id] }
+  ModelDraft { base, mine: unchanged, theirs: unchanged }
 }
 
 fn Model.draft(self, member: Str) -> ModelDraft { @drafts.get(member) else new_draft(@latest) }
@@ -40,11 +40,11 @@ fn Model.set_draft(edit self, member: Str, draft: ModelDraft) {
   }
 }
 
-fn Side.note(edit self, request: protocol.Edit, base: Layout) {
+fn Lineage.note(edit self, request: protocol.Edit, base: Layout) {
   match request {
     :add_household(id, typed) =>
       @parts[id] = [if base.households.get(id) == typed.household { copy id } else { "+" }]
-    :drop_household(id) => if @parts.swap_remove(id) is some([_, _, ..]) { @is_tangled = true }
+    :drop_household(id) => if @parts.swap_remove(id) is some([_, _, ..]) { @has_lost_track = true }
     :join(id, other) => {
       for pair, _ in @layout.wishes {
         passed = Pair.of(id, pair.partner_of(other) else continue) else continue
@@ -57,7 +57,7 @@ fn Side.note(edit self, request: protocol.Edit, base: Layout) {
       }
 
       newcomers = @parts.swap_remove(other) else panic("it was joined")
-      if newcomers[0] != other and base.households.has(other) { @is_tangled = true }
+      if newcomers[0] != other and base.households.has(other) { @has_lost_track = true }
       @parts[id].append(newcomers)
     }
     else => {}
@@ -65,16 +65,16 @@ fn Side.note(edit self, request: protocol.Edit, base: Layout) {
 }
 
 // Whether one of the base's households still has its id.
-fn Side.keeps(self, id: Id, base: Layout) -> Bool {
+fn Lineage.keeps(self, id: Id, base: Layout) -> Bool {
   @layout.households.get(id) == base.households[id] or @parts.get(id)?.first() == id
 }
 
-fn Side.home_of(self, id: Id, base: Layout) -> Id? {
+fn Lineage.home_of(self, id: Id, base: Layout) -> Id? {
   if @keeps(id, base) { return id }
   @parts.keys().first_where(home => @parts[home].has(id))
 }
 
-fn Side.request_for(self, pair: Pair, base: Layout) -> Pair? {
+fn Lineage.request_for(self, pair: Pair, base: Layout) -> Pair? {
   Pair.of(try @home_of(pair.first, base), try @home_of(pair.second, base))
 }
 
@@ -118,7 +118,7 @@ fn ModelDraft.is_crossed(self) -> Bool {
 
 // Whether `one` drops a request that the other's JOIN relies on, or changes a household whose id
 // the other has used again.
-fn undercuts(one: Side, other: Side, base: Layout) -> Bool {
+fn undercuts(one: Lineage, other: Lineage, base: Layout) -> Bool {
   for pair, wish in base.wishes {
     is_relied_on = other.relied_on.any(reliance => reliance.0 == pair)
     (dropped, needed) = (one.request_for(pair, base), other.request_for(pair, base))
@@ -154,13 +154,13 @@ fn Model.commit(edit self, member: Str, merged: Layout) {
         and parts.get(id)?.first() != id
     })
 
-    if draft.mine.is_tangled or loses_a_part { other.theirs.is_tangled = true }
+    if draft.mine.has_lost_track or loses_a_part { other.theirs.has_lost_track = true }
   }
 
   @latest = merged
 }
 
-fn Side.parts_of(self, part: Str) -> List<Text> {
+fn Lineage.parts_of(self, part: Str) -> List<Text> {
   @parts.get(Id.of(part) else return ["+"]) else ["+"]
 }
 
@@ -176,14 +176,14 @@ fn ModelDraft.parts_in(self, merged: Layout) -> Map<Id, List<Text>> {
 fn ModelDraft.rebased_to(self, view: Layout) -> ModelDraft {
   var rebased = new_draft(@theirs.layout)
   parts = @parts_in(view)
-  rebased.mine = Side {
+  rebased.mine = Lineage {
     layout: view,
     parts,
     relied_on: @mine.relied_on.filter(((pair, home)) => {
       view.households.get(home) != rebased.base.households.get(home)
         or view.wishes.get(pair) != rebased.base.wishes.get(pair)
     }),
-    is_tangled: @mine.is_tangled,
+    has_lost_track: @mine.has_lost_track,
   }
 
   rebased
@@ -280,7 +280,7 @@ fn joined(view: Layout, id: Id, other: Id) -> Layout? {
 fn take_step(edit state: State, edit model: Model, member: Str, line: Str) {
   var draft = model.draft(member)
   merged = model.merged(member)
-  may_clash = draft.mine.is_tangled or draft.theirs.is_tangled
+  may_clash = draft.mine.has_lost_track or draft.theirs.has_lost_track
   reply = send_as(edit state, member, line)
   match line {
     "COMMIT" => {
