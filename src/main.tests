@@ -452,6 +452,29 @@ test "a suggested seat stays with a household whose names are corrected" {
   })
 }
 
+test "a suggestion outlasts a typing mistake, but not a refused ACCEPT" {
+  with_server(() => {
+    set_up_families()
+    expect send("ada", "SUGGEST obi") == "* move obi from - to t1\nOK 1"
+    expect send("ada", "SUGGEST") == "ERR usage SUGGEST household [table]"
+    expect last_lines("ada", ["SEAT obi t2", "ACCEPT", "UNSEAT obi", "ACCEPT"])
+      == ["OK", "ERR stale", "OK", "ERR no_suggestion"]
+  })
+}
+
+test "a household that isn't committed keeps its suggested seat only if it keeps a guest" {
+  (name, reply, place) =
+    each(("Òjó, Bísí", "OK", "at t1"), ("Ojo, Abisola", "ERR stale", "waiting"))
+  with_server(() => {
+    set_up_families()
+    send_all("ada", ["ADD HOUSEHOLD aunt bride: Ojo, Bisi"])
+    expect send("ada", "SUGGEST aunt") == "* move aunt from - to t1\nOK 1"
+    send_all("ada", ["SET HOUSEHOLD aunt bride: {name}"])
+    expect send("ada", "ACCEPT") == reply
+    expect send("ada", "SHOW aunt") == "* aunt bride 1 {place}\n* guest {name}\nOK 2"
+  })
+}
+
 // Returns the row of the first guest in Ada's household with this id, if she has one.
 fn head_of(id: Str) -> Text? { copy try send("ada", "SHOW {id}").lines().get(1) }
 

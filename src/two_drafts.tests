@@ -130,6 +130,23 @@ test "a JOIN agrees with the same JOIN, and with a DROP that's committed after i
   expect show(edit state, "ada", "ade")[0] == "ade bride 3 at t1"
 }
 
+test "two JOINs in a row are given up together" {
+  var state =
+    overtaken(families(), ["JOIN musa son", "JOIN obi musa", "SET TABLE t1 5"], [rename_son])
+  expect conflicts(edit state, "ada") == ["clash household son"]
+  expect send(edit state, "REBASE").ends_with("\nOK 4")
+  expect rows(edit state, "ada", "DIFF") == ["table t1 5 bride=5 groom=5"]
+}
+
+test "a clash over one slot, or a broken rule, is reported before a clash over who is who" {
+  (mine, theirs, conflict): (List<Text>, Text, Text) = each(
+    (["JOIN ade son", "SET TABLE t1 5"], "SET TABLE t1 6", "clash table t1"),
+    (["JOIN ade son"], "SEAT eze t1", "chairs t1 5/4"),
+  )
+  var state = overtaken(families(), mine, ["DROP HOUSEHOLD son", theirs])
+  expect conflicts(edit state, "ada") == [conflict]
+}
+
 // ## The requests that a JOIN passes on
 
 test "a rebase that gives up a request that a JOIN passed on gives up the JOIN too" {
@@ -198,6 +215,25 @@ test "a request that two JOINs passed on is kept or given up with both" {
   )
   _ = lose_conflict(edit state, "ada")
   expect send(edit state, "DIFF") == "OK 0"
+}
+
+test "a request goes with a guest who is moved by hand" {
+  with_son = "ade bride: {parents}; Adébáyọ̀, Túndé"
+  var state = overtaken(
+    families() + ["APART son obi"],
+    ["DROP HOUSEHOLD son", "SET HOUSEHOLD {with_son}", "APART ade obi"],
+    ["SEAT obi t1"],
+  )
+  expect conflicts(edit state, "ada") == ["apart ade obi t1"]
+  expect send(edit state, "REBASE") == """
+    * household son dropped
+    * request ade obi apart
+    * request obi son dropped
+    * seat son waiting
+    * household {with_son}
+    OK 5
+    """
+  expect rows(edit state, "ada", "REQUESTS") == ["apart obi son"]
 }
 
 // ## The requests that a JOIN relies on
@@ -384,4 +420,21 @@ test "SET keeps a household the same one, even after it was dropped and added ba
   expect send(edit state, "COMMIT") == "OK 3"
   expect show(edit state, "ada", "son") == ["son bride 1 at t1", "guest Adébáyọ̀, Babátúndé"]
   expect rows(edit state, "ada", "REQUESTS") == ["apart obi son"]
+}
+
+test "DISCARD forgets that an id was used again" {
+  mine = reuse_obi + ["DISCARD", "SET HOUSEHOLD obi groom: Obi, Emeka"]
+  var state = overtaken(families(), mine, ["SEAT obi t1"])
+  expect send(edit state, "COMMIT") == "OK 3"
+  expect show(edit state, "ada", "obi") == ["obi groom 1 at t1", "guest Obi, Emeka"]
+}
+
+test "a corrected household that's dropped and added back is a new one" {
+  corrected = "HOUSEHOLD obi groom: Obi, Adaeze"
+  var state = overtaken(
+    families(),
+    ["SET {corrected}", "DROP HOUSEHOLD obi", "ADD {corrected}"],
+    ["SEAT obi t1"],
+  )
+  expect conflicts(edit state, "ada") == ["clash household obi"]
 }

@@ -1,16 +1,21 @@
 #!/bin/bash
 # Checks that the built server keeps confirmed work through a kill, stops on SIGTERM, and opens
-# what the first release saved.
+# what earlier releases saved.
 # The test runner sets PROGRAM and PORT.
 set -e
 trap 'kill "$pid" 2> /dev/null || true' EXIT
 
-export COMMITTEE=ada:a-token-that-is-only-for-tests
+export COMMITTEE=ada:ada-token-that-is-only-for-tests,bola:bola-token-that-is-only-for-tests
 
 # Opens a connection as file descriptor 3.
 connect() { exec 3<> "/dev/tcp/127.0.0.1/$PORT"; }
 
-# Starts the server on the folder $1.
+log_in() {
+  connect
+  check "LOGIN $1-token-that-is-only-for-tests" "OK $1"
+}
+
+# Starts the server on the folder $1, and signs Ada in.
 start_server() {
   "$PROGRAM" --listen "127.0.0.1:$PORT" --data "$1" &
   pid=$!
@@ -18,8 +23,7 @@ start_server() {
     (connect) 2> /dev/null && break
     sleep 0.1
   done
-  connect
-  check 'LOGIN a-token-that-is-only-for-tests' 'OK ada'
+  log_in ada
 }
 
 stop_server() {
@@ -77,4 +81,18 @@ check COMMIT 'OK 4'
 check GROUPS '* kano guests=1 waiting=0 tables=t1' 'OK 1'
 check 'OPEN name' 'OK 1 version=4 guests=1'
 check 'FETCH 1 9' '* t1 family Abdul-Rahman, Musa' 'OK 1 left=0'
+stop_server
+
+# The first release that kept trails wrote this folder. Ada's draft corrects the son's name and
+# joins him to ade, and Bola's seats obi. A third member has since given that id to a new household,
+# and taken a guest out of ade.
+tar -xzf "$(dirname "$0")/saved/trails-release.tar.gz" --no-same-owner
+start_server trails
+log_in bola
+check COMMIT '* clash seat obi' 'ERR conflict'
+log_in ada
+check REBASE '* household ade bride: Adébáyọ̀, Ọlá; Adébáyọ̀, Fúnmi; Adébáyọ̀, Babátúndé' \
+  '* household son dropped' '* seat son waiting' 'OK 3'
+check DIFF 'OK 0'
+check 'SHOW son' '* son bride 1 at t2' '* guest Adébáyọ̀, Túndé' 'OK 2'
 stop_server
