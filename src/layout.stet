@@ -62,6 +62,23 @@ pub spec fn Layout.lists_guest(self, identity: Str) -> Bool {
   }
 }
 
+pub fn Layout.identities(self) -> Set<Text> {
+  claim every identity: Text { result.has(identity) == @lists_guest(identity) }
+
+  var identities = Set<Text>()
+  for _, household in @households {
+    invariant every identity: Text {
+      identities.has(identity) == any id, done in @households {
+        not _rest.has(id) and any guest in done.guests { guest.identity() == identity }
+      }
+    }
+
+    identities.extend(household.guests.map(guest => guest.identity()))
+  }
+
+  identities
+}
+
 pub fn Layout.table_of(self, household: Id) -> read Id? { @seats.get(household)?.table }
 
 pub fn Layout.is_pinned(self, household: Id) -> Bool { @seats.get(household)?.is_pinned else false }

@@ -1,9 +1,10 @@
 // Moves a draft onto the latest plan. Where they conflict, what's committed wins, and the draft's
 // owner is told which changes were given up.
+import ./culprits
 import ./layout { Change, Layout, Pair, Slot, slots_of }
 import ./merge { Draft }
 import ./names { Id }
-import ./plan { Fault }
+import ./plan
 import ./trail { Passed, Trail }
 import ./twins
 
@@ -66,16 +67,16 @@ pub fn rebase(draft: Draft, latest: Layout, max_work: Int = usual_max_work) -> R
   crossed = draft.crossings_with(latest)
   var dropped =
     crossed.difference(slots_of(draft.changes)).map(slot => draft.base.layout.entry(slot))
-  var culprits = crossed.union(Set.of(draft.clashes_with(latest)))
+  var to_give_up = crossed.union(Set.of(draft.clashes_with(latest)))
   var kept = draft.changes.filter(change => {
-    change != latest.entry(change.slot()) or culprits.has(change.slot())
+    change != latest.entry(change.slot()) or to_give_up.has(change.slot())
   })
 
   spec unsettled = kept
 
   // Twins that either side already has are no conflict, and giving one up would lose a guest.
   earlier = [draft.view(), latest]
-  invited = identities_in(earlier[0])
+  invited = earlier[0].identities()
   var ties = ties_of_passed_requests(kept, earlier[0], latest)
   tie_the_departed(edit ties, draft.trail, draft.base.layout)
   tie_to_owners(edit ties, draft)
@@ -86,7 +87,7 @@ pub fn rebase(draft: Draft, latest: Layout, max_work: Int = usual_max_work) -> R
   while work < max_work {
     invariant every change in kept {
       draft.changes.has(change)
-        and (culprits.has(change.slot())
+        and (to_give_up.has(change.slot())
           or latest.entry(change.slot()) == draft.base.layout.entry(change.slot()))
     }
 
@@ -96,10 +97,10 @@ pub fn rebase(draft: Draft, latest: Layout, max_work: Int = usual_max_work) -> R
 
     invariant keeps_ties(kept, unsettled, ties)
 
-    add_tied(edit culprits, ties)
+    add_tied(edit to_give_up, ties)
     spec before = kept
-    dropped.append(give_up(edit kept, culprits))
-    proof ties_go_together(before, kept, unsettled, culprits, ties)
+    dropped.append(give_up(edit kept, to_give_up))
+    proof ties_go_together(before, kept, unsettled, to_give_up, ties)
     merged = latest.changed_by(kept)
     work += kept.size
       + merged.tables.size
@@ -110,13 +111,13 @@ pub fn rebase(draft: Draft, latest: Layout, max_work: Int = usual_max_work) -> R
       + work_to_compare_guests(merged)
     faults = twins.excuse(plan.faults_of(merged), merged, earlier)
     if not faults.is_empty() {
-      culprits = culprits_of(faults, merged, latest)
+      to_give_up = culprits.of_faults(faults, merged, latest)
       continue
     }
 
     work += work_to_compare_guests(merged) + work_to_compare_guests(latest)
-    culprits = homes_of_lost_guests(merged, latest, invited)
-    if culprits.is_empty() { return Rebased { layout: merged, kept, dropped } }
+    to_give_up = culprits.of_lost_guests(merged, latest, invited)
+    if to_give_up.is_empty() { return Rebased { layout: merged, kept, dropped } }
   }
 
   none
@@ -142,26 +143,6 @@ fn give_up(edit changes: List<Change>, slots: Set<Slot>) -> List<Change> {
   dropped = changes.filter(change => slots.has(change.slot()))
   changes.retain(change => not slots.has(change.slot()))
   dropped
-}
-
-// It takes two changes to move a guest to another household. If the one that adds them is given up,
-// the one that removes them has to go too. Returns the households that such guests were leaving.
-fn homes_of_lost_guests(merged: Layout, latest: Layout, invited: Set<Text>) -> Set<Slot> {
-  claim if result.is_empty() {
-    every _, household in latest.households {
-      every guest in household.guests {
-        if invited.has(guest.identity()) { merged.lists_guest(guest.identity()) }
-      }
-    }
-  }
-
-  lost = invited.difference(identities_in(merged))
-  var homes = Set<Slot>()
-  for id, household in latest.households {
-    if household.guests.any(guest => lost.has(guest.identity())) { homes.add(:household(id)) }
-  }
-
-  homes
 }
 
 // For each slot, the others that have to be given up with it.
@@ -360,63 +341,4 @@ fn heirs_of(changes: [Change], latest: Layout) -> Map<Id, Id> {
   }
 
   heirs
-}
-
-fn identities_in(layout: Layout) -> Set<Text> {
-  claim every identity: Text { result.has(identity) == layout.lists_guest(identity) }
-
-  var identities = Set<Text>()
-  for _, household in layout.households {
-    invariant every identity: Text {
-      identities.has(identity) == any id, done in layout.households {
-        not _rest.has(id) and any guest in done.guests { guest.identity() == identity }
-      }
-    }
-
-    identities.extend(household.guests.map(guest => guest.identity()))
-  }
-
-  identities
-}
-
-// Picks one change to give up for each fault.
-fn culprits_of(faults: [Fault], merged: Layout, latest: Layout) -> Set<Slot> {
-  occupants = merged.occupants()
-  Set.of(faults.map(fault => {
-    suspects(fault, merged, occupants).first_where(slot => differs(slot, merged, latest))
-      else panic("the latest plan's only faults are twins, so the draft has a part in this one")
-  }))
-}
-
-// Pinning a household where it already sits breaks no rule, so that doesn't count.
-fn differs(slot: Slot, merged: Layout, latest: Layout) -> Bool {
-  if slot is :seat(id) { return merged.table_of(id) != latest.table_of(id) }
-  merged.entry(slot) != latest.entry(slot)
-}
-
-// Lists the slots that a fault depends on. Seats come first, since a move is the easiest to redo.
-fn suspects(fault: Fault, merged: Layout, occupants: Map<Id, List<Id>>) -> List<Slot> {
-  match fault {
-    :duplicate(first, second, _) => [:household(second), :household(first)]
-    :stray_seat(id, table) => [
-      :seat(id),
-      if merged.households.has(id) { :table(table) } else { :household(id) },
-    ]
-    :honor(id, table) => crowd(table, [id])
-    :chairs(table, _, _) => crowd(table, occupants[table])
-    :share(table, side, _, _) =>
-      crowd(table, occupants[table].filter(id => merged.households.get(id)?.side == side))
-    :stray_wish(pair) => [
-      :wish(pair),
-      :household(if merged.households.has(pair.first) { pair.second } else { pair.first }),
-    ]
-    :apart(pair, _) | :together(pair) => [:seat(pair.first), :seat(pair.second), :wish(pair)]
-    :reserved(id, table) => [:seat(id), :reserve(table), :group(id)]
-    :stray_group(id) => [:group(id), :household(id)]
-    :stray_reserve(table) => [:reserve(table), :table(table)]
-  }
-}
-
-fn crowd(table: Id, households: [Id]) -> List<Slot> {
-  households.map(id => Slot.seat(id)) + [:table(table)] + households.map(id => Slot.household(id))
 }
