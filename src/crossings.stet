@@ -120,8 +120,5 @@ fn changes_for_the_replaced(mine: Branch, theirs: Branch) -> List<Slot> {
 
 // A slot that's empty on both sides is left out, since nothing in it can go to the wrong household.
 fn household_slots(layout: Layout) -> List<Slot> {
-  layout.households.map((id, _) => Slot.household(id))
-    + layout.seats.map((id, _) => Slot.seat(id))
-    + layout.groups.map((id, _) => Slot.group(id))
-    + layout.wishes.map((pair, _) => Slot.wish(pair))
+  layout.households.map((id, _) => Slot.household(id)) + layout.slots_owned_by_households()
 }

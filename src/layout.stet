@@ -139,6 +139,13 @@ pub fn Slot.owners(self) -> List<Slot> {
   }
 }
 
+// Lists the slots of the seats, groups and requests that there are.
+pub fn Layout.slots_owned_by_households(self) -> List<Slot> {
+  @seats.map((id, _) => Slot.seat(id))
+    + @groups.map((id, _) => Slot.group(id))
+    + @wishes.map((pair, _) => Slot.wish(pair))
+}
+
 pub proof fn words_name_one_slot(one: Slot, other: Slot) {
   claim if one.words() == other.words() { one == other }
 }
