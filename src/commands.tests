@@ -91,7 +91,7 @@ fn details_of(layout: Layout, id: Id) -> Map<Text, Text> {
 }
 
 // The clashes that comparing slots doesn't show.
-fn ModelDraft.is_crossed(self) -> Bool {
+fn ModelDraft.disagrees_on_who_is_who(self) -> Bool {
   joins_the_departed = @base.households.any((id, _) => {
     home = @mine.home_of(id, @base)
     home is not none
@@ -192,7 +192,7 @@ fn ModelDraft.rebased_to(self, view: Layout) -> ModelDraft {
 // Returns what a commit should save, or none if it should be refused.
 fn Model.merged(self, member: Str) -> Layout? {
   draft = @draft(member)
-  if draft.is_crossed() { return none }
+  if draft.disagrees_on_who_is_who() { return none }
   (base, view) = (draft.base, draft.mine.layout)
   merged = Layout {
     tables: try three_way(base.tables, view.tables, @latest.tables),
@@ -359,8 +359,8 @@ test "drafts, commits and lists agree with a model that keeps whole copies" (see
   }
 }
 
-// Every line is about who is in which household, so drafts cross far more often.
-fn random_crossing(edit rng: random.Rng) -> Text {
+// Every line is about who is in which household, so drafts clash over that far more often.
+fn random_who_is_who_line(edit rng: random.Rng) -> Text {
   (one, other) = ("h{rng.below(5)}", "h{rng.below(5)}")
   match rng.below(20) {
     0..=2 => "JOIN {one} {other}"
@@ -385,7 +385,12 @@ test "JOINs and ids that are used again clash just where the model's do" (seed: 
     requests = List.filled_by(6, _ => "APART h{rng.below(5)} h{rng.below(5)}")
     for line in hall + requests + ["COMMIT"] { take_step(edit state, edit model, "ada", line) }
     for _ in 0..40 {
-      take_step(edit state, edit model, members[rng.below(members.size)], random_crossing(edit rng))
+      take_step(
+        edit state,
+        edit model,
+        members[rng.below(members.size)],
+        random_who_is_who_line(edit rng),
+      )
       expect state.latest().layout == model.latest
     }
   }

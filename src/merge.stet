@@ -1,9 +1,9 @@
 // Combines a member's draft with whatever others have committed since it began.
-import ./crossings { Branch }
 import ./layout { Change, Layout, Slot }
 import ./plan { Fault, Plan }
 import ./trail { Trail }
 import ./twins
+import ./who_is_who { Branch }
 
 // A draft has at most one change for each slot.
 pub data Draft {
@@ -17,12 +17,21 @@ pub data Draft {
 pub fn Draft.view(self) -> Layout { @base.layout.changed_by(@changes) }
 
 pub type Conflict =
-  // Someone else changed this too, and to something else, or dropped its twin. Or it's a crossing.
-  | clash(Slot)
+  | clash(Slot)   // The draft has to give way here, for one of the causes below.
   | fault(Fault)  // Each side's changes keep this rule, but together they don't.
 
 pub data Conflicts { list: List<Conflict> }
 
+// All that a draft can clash over with the commits since its base.
+type Cause =
+  | same_slot   // Both changed one slot, to different things.
+  | twins       // Each dropped a different spelling of one guest.
+  | who_is_who  // They disagree over a JOIN, or an id that was used again.
+
+// A refusal lists the conflicts of the first step that has any:
+// 1. Clashes over one slot, and then those over twins.
+// 2. Broken rules.
+// 3. Clashes over who is who. These come last, since a broken rule tells the member more.
 pub fn Draft.merge_into(self, latest: Layout) -> Plan fails Conflicts {
   // The result has the whole draft, and is otherwise the latest plan.
   claim if succeeds { layout.holds_changes(result.layout, latest, @changes) }
@@ -45,43 +54,45 @@ pub fn Draft.merge_into(self, latest: Layout) -> Plan fails Conflicts {
       change => latest.entry(change.slot()) == @base.layout.entry(change.slot())
         or latest.entry(change.slot()) == change
     )
-      and @disputes_with(latest).is_empty()
-      and @crossings_with(latest).is_empty()
+      and @twin_clashes(latest).is_empty()
+      and @who_is_who_clashes(latest).is_empty()
       and plan.is_sound(latest.changed_by(@changes)))
 
-  clashes = @clashes_with(latest)
-  if not clashes.is_empty() { fail conflicts_in(clashes) }
-
+  refuse_any(@clashes_over([:same_slot, :twins], latest))
   merged = Plan.of(latest.changed_by(@changes)) catch e {
     fail Conflicts { list: e.faults.map(fault => Conflict.fault(fault)) }
   }
 
-  // These come last, since a broken rule tells the member more.
-  crossed = @crossings_with(latest)
-  if not crossed.is_empty() { fail conflicts_in(crossed.keys()) }
+  refuse_any(@clashes_over([:who_is_who], latest))
   merged
 }
 
-fn conflicts_in(clashes: [Slot]) -> Conflicts {
-  Conflicts { list: clashes.map(slot => Conflict.clash(slot)) }
+fn refuse_any(clashes: Set<Slot>) {
+  if not clashes.is_empty() {
+    fail Conflicts { list: clashes.map(slot => Conflict.clash(slot)) }
+  }
 }
 
-pub fn Draft.crossings_with(self, latest: Layout) -> Set<Slot> {
-  if @trail.is_empty() and @others_trail.is_empty() { return Set() }
-  view = @view()
-  crossings.crossings(
-    Branch { base: @base.layout, layout: view, trail: @trail },
-    Branch { base: @base.layout, layout: latest, trail: @others_trail },
-  )
-}
-
-pub fn Draft.clashes_with(self, latest: Layout) -> List<Slot> {
+// Returns every slot where the draft has to give way, whatever the cause.
+pub fn Draft.clashes_with(self, latest: Layout) -> Set<Slot> {
   claim every change in @changes {
     result.has(change.slot())
       or latest.entry(change.slot()) == @base.layout.entry(change.slot())
       or latest.entry(change.slot()) == change
   }
 
+  @clashes_over(Cause.all, latest)
+}
+
+fn Draft.clashes_over(self, causes: [Cause], latest: Layout) -> Set<Slot> {
+  Set.of(causes.flat_map(cause => match cause {
+    :same_slot => @same_slot_clashes(latest)
+    :twins => @twin_clashes(latest)
+    :who_is_who => @who_is_who_clashes(latest)
+  }))
+}
+
+fn Draft.same_slot_clashes(self, latest: Layout) -> List<Slot> {
   var slots = List<Slot>()
   for change in @changes {
     slot = change.slot()
@@ -89,14 +100,21 @@ pub fn Draft.clashes_with(self, latest: Layout) -> List<Slot> {
     if theirs != @base.layout.entry(slot) and theirs != change { slots.push(slot) }
   }
 
-  for slot in @disputes_with(latest) { slots.push_unique(slot) }
-
   slots
 }
 
-fn Draft.disputes_with(self, latest: Layout) -> List<Slot> {
+fn Draft.twin_clashes(self, latest: Layout) -> List<Slot> {
   claim @base.has_twins or result.is_empty()
 
   if not @base.has_twins { return [] }
-  twins.disputed(@base.layout, @view(), latest).map(id => Slot.household(id))
+  twins.clashes(@base.layout, @view(), latest).map(id => Slot.household(id))
+}
+
+fn Draft.who_is_who_clashes(self, latest: Layout) -> List<Slot> {
+  if @trail.is_empty() and @others_trail.is_empty() { return [] }
+  view = @view()
+  who_is_who.clashes(
+    Branch { base: @base.layout, layout: view, trail: @trail },
+    Branch { base: @base.layout, layout: latest, trail: @others_trail },
+  )
 }

@@ -66,11 +66,10 @@ pub fn rebase(draft: Draft, latest: Layout, max_work: Int = usual_max_work) -> R
     }
   }
 
-  // A crossing is reported even where the latest plan has the same change, or the draft has none.
-  crossed = draft.crossings_with(latest)
+  // A clash is reported even where the latest plan has the same change, or the draft has none.
+  var to_give_up = draft.clashes_with(latest)
   var dropped =
-    crossed.difference(slots_of(draft.changes)).map(slot => draft.base.layout.entry(slot))
-  var to_give_up = crossed.union(Set.of(draft.clashes_with(latest)))
+    to_give_up.difference(slots_of(draft.changes)).map(slot => draft.base.layout.entry(slot))
   var kept = draft.changes.filter(change => {
     change != latest.entry(change.slot()) or to_give_up.has(change.slot())
   })

@@ -193,7 +193,7 @@ fn Spelling.is_in(self, layout: Layout) -> Bool {
 
 // Two members who each drop a different twin would lose the guest between them. Returns the
 // households where `mine` has dropped a twin that `theirs` kept, if `theirs` has dropped another.
-pub fn disputed(base: Layout, mine: Layout, theirs: Layout) -> Set<Id> {
+pub fn clashes(base: Layout, mine: Layout, theirs: Layout) -> Set<Id> {
   var homes = Map<Text, List<Id>>()
   for id, household in base.households {
     for guest in household.guests { homes.get_or_insert(guest.identity(), []).push(id) }

@@ -35,14 +35,12 @@ fn Branch.heirs_of(self, pair: Pair) -> Pair? {
   Pair.of(try @heir_of(pair.first), try @heir_of(pair.second))
 }
 
-// Returns the slots where my changes have to give way.
-pub fn crossings(mine: Branch, theirs: Branch) -> Set<Slot> {
-  Set.of(
-    joins_of_the_departed(mine, theirs)
-      + moves_of_the_joined(mine, theirs)
-      + requests_pulled_from_joins(mine, theirs)
-      + changes_for_the_replaced(mine, theirs)
-  )
+// Returns the slots where my changes have to give way. One may be listed more than once.
+pub fn clashes(mine: Branch, theirs: Branch) -> List<Slot> {
+  joins_of_the_departed(mine, theirs)
+    + moves_of_the_joined(mine, theirs)
+    + requests_pulled_from_joins(mine, theirs)
+    + changes_for_the_replaced(mine, theirs)
 }
 
 // I joined a household that they dropped, or joined to a different one.
