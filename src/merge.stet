@@ -1,4 +1,5 @@
 // Combines a member's draft with whatever others have committed since it began.
+import ./history { History }
 import ./layout { Change, Layout, Slot }
 import ./plan { Fault, Plan }
 import ./trail { Trail }
@@ -10,7 +11,7 @@ pub data Draft {
   base: Frozen<Plan>,
   changes: List<Change>,
   trail: Frozen<Trail> = Frozen.of(Trail {}),
-  others_trail: Frozen<Trail> = Frozen.of(Trail {}),  // From the base to the latest plan.
+  history: Frozen<History> = Frozen.of(History()),  // From the base to the latest plan.
 }
 
 // What the draft's owner sees.
@@ -111,10 +112,10 @@ fn Draft.twin_clashes(self, latest: Layout) -> List<Slot> {
 }
 
 fn Draft.who_is_who_clashes(self, latest: Layout) -> List<Slot> {
-  if @trail.is_empty() and @others_trail.is_empty() { return [] }
-  view = @view()
+  if @trail.is_empty() and @history.is_empty() { return [] }
+  (view, mine) = (@view(), History.of_draft(@trail))
   who_is_who.clashes(
-    Branch { base: @base.layout, layout: view, trail: @trail },
-    Branch { base: @base.layout, layout: latest, trail: @others_trail },
+    Branch { base: @base.layout, layout: view, history: mine },
+    Branch { base: @base.layout, layout: latest, history: @history },
   )
 }

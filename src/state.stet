@@ -3,6 +3,7 @@ part state_terms
 
 import server/saved_state
 import server/store
+import ./history { History }
 import ./layout { Change, Layout, Slot }
 import ./merge { Draft }
 import ./plan { Plan }
@@ -27,11 +28,11 @@ pub type State {
   bases: store.Table<Text, Int> = store.Table(),
   changes: store.Table<(Text, Text), Change> = store.Table(),  // By member, and then by slot.
   trails: store.Table<Text, Frozen<Trail>> = store.Table(),    // By member. Most drafts have none.
-  // For each draft's base, the trail of the commits that came after it.
-  trails_since: store.Table<Int, Frozen<Trail>> = store.Table(),
+  // For each draft's base, the history of the commits that came after it.
+  histories: store.Table<Int, Frozen<History>> = store.Table(),
 }
 
-pub State is store.Tables
+pub State is store.Tables { histories as "trails_since" }
 
 pub const database = saved_state.Database<State>.new()
 
@@ -90,32 +91,38 @@ fn State.forget_unused_plans(edit self) {
   }
 }
 
-// Adds the newest commit's trail to that of each older plan that's in use, and forgets the rest.
-fn State.extend_trails(edit self, newest: Trail) {
-  claim identical(self, State { ..old self, trails_since: @trails_since })
+// Adds the newest commit to the history of each older plan that's in use, and forgets the rest.
+fn State.extend_histories(edit self, newest: History) {
+  claim identical(self, State { ..old self, histories: @histories })
 
   in_use = Set.of(@bases.all().values())
-  for version in @trails_since.all().keys() {
-    if not in_use.has(version) { @trails_since.remove(version) }
+  for version in @histories.all().keys() {
+    if not in_use.has(version) { @histories.remove(version) }
   }
 
   if newest.is_empty() { return }
   for version in in_use {
-    extended = or_empty(@trails_since.get(version)).followed_by(newest, @plan_at(version).layout)
-    @trails_since.put(version, Frozen.of(extended))
+    extended = @history_since(version).followed_by(newest, @plan_at(version).layout)
+    @histories.put(version, Frozen.of(extended))
   }
 }
 
-fn or_empty(take saved: Frozen<Trail>?) -> Frozen<Trail> { saved else Frozen.of(Trail {}) }
+fn State.history_since(self, version: Int) -> Frozen<History> {
+  @histories.get(version) else Frozen.of(History())
+}
 
 // ## Drafts
 
 pub fn State.base_version(self, member: Str) -> Int { @bases.get(member) else @version }
 
+fn State.trail_of(self, member: Str) -> Frozen<Trail> {
+  @trails.get(member) else Frozen.of(Trail {})
+}
+
 pub fn State.draft(self, member: Str) -> Draft {
   claim identical(result.base, @plan_at(@base_of(member)))
-  claim identical(result.trail, or_empty(@trails.row(member)))
-  claim identical(result.others_trail, or_empty(@trails_since.row(@base_of(member))))
+  claim identical(result.trail, @trails.row(member) else Frozen.of(Trail {}))
+  claim identical(result.history, @histories.row(@base_of(member)) else Frozen.of(History()))
   claim every slot: Slot {
     result.base.layout.entry(slot) == @committed(@base_of(member), slot)
   }
@@ -160,8 +167,8 @@ pub fn State.draft(self, member: Str) -> Draft {
   Draft {
     base: @plan_at(version),
     changes,
-    trail: or_empty(@trails.get(member)),
-    others_trail: or_empty(@trails_since.get(version)),
+    trail: @trail_of(member),
+    history: @history_since(version),
   }
 }
 
@@ -241,7 +248,7 @@ pub fn State.edit_draft(
 
 fn State.trail_after(self, member: Str, request: Edit?, view: Layout) -> Trail? {
   base = @plan_at(@base_version(member))
-  or_empty(@trails.get(member)).after(try request, base.layout, view)
+  @trail_of(member).after(try request, base.layout, view)
 }
 
 // A trail lasts only as long as its draft.
@@ -293,7 +300,7 @@ pub fn State.rebase(edit self, member: Str) -> List<Change> {
   check_quotas(rebased.layout)
   @discard(member)
   @save_changes(member, rebased.kept)
-  @save_trail(member, draft.trail.limited_to(rebased.kept))
+  @save_trail(member, draft.trail.after_rebase(rebased.kept))
   proof if (old self).view(member) returns before and (old self).latest() returns latest {
     stored_draft_keeps_rules(self, member, rebased.layout, [before, latest.layout])
   }
@@ -386,7 +393,7 @@ pub fn State.commit(edit self, member: Str) {
   @plans.insert(@version, Frozen.of(merged))
   @discard(member)
   news = draft.changes.filter(change => change != latest.layout.entry(change.slot()))
-  @extend_trails(draft.trail.committed_with(news))
+  @extend_histories(History.of_commit(draft.trail, news))
 }
 
 pub fn State.discard(edit self, member: Str) {

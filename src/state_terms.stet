@@ -32,11 +32,11 @@ spec fn State.has_plan(self, version: Int) -> Bool {
 
 pub spec fn State.has_draft(self, member: Str) -> Bool { @bases.row(member) is not none }
 
-// The version, the latest plan and the trails that lead to it are as they were.
+// The version, the latest plan and the histories that lead to it are as they were.
 pub spec fn State.keeps_plan(self, before: State) -> Bool {
   @version == before.version
     and identical(@plans.row(@version), before.plans.row(@version))
-    and identical(@trails_since, before.trails_since)
+    and identical(@histories, before.histories)
 }
 
 // A member's changes and trail, and the plan that they're changes to, are as they were.
@@ -113,12 +113,12 @@ proof fn stored_draft_keeps_rules(state: State, member: Str, checked: Layout, ea
   }
 }
 
-// Whether two states differ only in other members' drafts, and in the old plans and trails that
+// Whether two states differ only in other members' drafts, and in the old plans and histories that
 // those need.
 pub spec fn State.looks_the_same(self, other: State, member: Str) -> Bool {
   @version == other.version
     and identical(@plans.row(@version), other.plans.row(@version))
-    and identical(@trails_since.row(@base_of(member)), other.trails_since.row(@base_of(member)))
+    and identical(@histories.row(@base_of(member)), other.histories.row(@base_of(member)))
     and @keeps_draft(other, member)
 }
 

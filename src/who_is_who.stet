@@ -1,29 +1,30 @@
 // Finds where a draft and the commits since its base disagree about who is who. Comparing them slot
 // by slot doesn't show that.
+import ./history { Departure, History }
 import ./layout { Layout, Pair, Slot, Wish }
 import ./names { Id }
-import ./trail { Fate, Trail }
 
 // One side of a merge: what the base has become, and how.
-pub data Branch { base: read Layout, layout: read Layout, trail: read Trail }
+pub data Branch { base: read Layout, layout: read Layout, history: read History }
 
 // Returns none if the base's household still has its id, or the base had none by that id.
-fn Branch.fate(self, id: Id) -> Fate? {
+fn Branch.departure(self, id: Id) -> Departure? {
   before = try @base.households.get(id)
-  now = @layout.households.get(id) else return (@trail.fates.get(id) else :dropped)
-  fate = try @trail.fates.get(id)
-  if now == before { none } else { fate }
+  now = @layout.households.get(id) else return (@history.departures.get(id) else :dropped)
+  departure = try @history.departures.get(id)
+  if now == before { none } else { departure }
 }
 
 // The base's households whose ids now belong to others.
 fn Branch.replaced(self) -> Set<Slot> {
-  ids = @trail.fates.keys().filter(id => @layout.households.has(id) and @fate(id) is not none)
+  ids = @history.departures.keys()
+    .filter(id => @layout.households.has(id) and @departure(id) is not none)
   Set.of(ids.map(id => Slot.household(id)))
 }
 
 // Returns the household where the guests of one of the base's are now.
 fn Branch.heir_of(self, id: Id) -> Id? {
-  match @fate(id) {
+  match @departure(id) {
     none => id
     some(:joined(into)) if @layout.households.has(into) => into
     some(_) => none
@@ -45,10 +46,10 @@ pub fn clashes(mine: Branch, theirs: Branch) -> List<Slot> {
 
 // I joined a household that they dropped, or joined to a different one.
 fn joins_of_the_departed(mine: Branch, theirs: Branch) -> List<Slot> {
-  mine.trail.fates.keys()
+  mine.history.departures.keys()
     .filter(id => {
-      fate = mine.fate(id)
-      fate is some(:joined(_)) and theirs.fate(id) is some(other) and fate != other
+      departure = mine.departure(id)
+      departure is some(:joined(_)) and theirs.departure(id) is some(other) and departure != other
     })
     .map(id => Slot.household(id))
 }
@@ -56,8 +57,8 @@ fn joins_of_the_departed(mine: Branch, theirs: Branch) -> List<Slot> {
 // I moved a guest by hand whom they moved with a JOIN, and may have renamed since.
 fn moves_of_the_joined(mine: Branch, theirs: Branch) -> List<Slot> {
   var joined = Set<Text>(), slots = List<Slot>()
-  for id, _ in theirs.trail.fates {
-    if theirs.fate(id) is some(:joined(_)) {
+  for id, _ in theirs.history.departures {
+    if theirs.departure(id) is some(:joined(_)) {
       joined.extend(theirs.base.households[id].guests.map(guest => guest.identity()))
     }
   }
@@ -84,7 +85,7 @@ fn requests_pulled_from_joins(mine: Branch, theirs: Branch) -> List<Slot> {
 
 // A JOIN no longer relies on a request once its own side has dropped that too.
 fn Branch.relies_on(self, pair: Pair, wish: Wish) -> Bool {
-  @trail.relied_on.has(pair)
+  @history.relied_on.has(pair)
     and @heirs_of(pair) is some(heirs)
     and @layout.wishes.get(heirs) == wish
 }
