@@ -5,7 +5,6 @@ import ./rebase
 import ./rejection { Rejection }
 import ./replies
 import ./state { State }
-import ./suggestions
 
 // Returns the reply.
 pub fn run(edit state: State, member: Str, command: Command) -> Text {
@@ -58,7 +57,8 @@ pub fn run(edit state: State, member: Str, command: Command) -> Text {
           and before.changed_by(changes) returns after {
         state.stores(member, after, old state, (old state).base_of(member))
       }
-      :follow(moves, _) => if suggestions.follow(before, moves) returns changes
+      :follow(suggestion) => if (old state).draft(member) returns draft
+          and suggestion.follow(draft, before) returns changes
           and before.changed_by(changes) returns after {
         state.stores(member, after, old state, (old state).base_of(member))
       }
@@ -72,9 +72,9 @@ pub fn run(edit state: State, member: Str, command: Command) -> Text {
       state.edit_draft(member, view => edits.changes_for(view, request), request)
       "OK"
     }
-    :follow(moves, roll) => {
-      if not roll.recognizes(moves, state.draft(member)) { fail Rejection.stale }
-      state.edit_draft(member, view => suggestions.follow(view, moves))
+    :follow(suggestion) => {
+      draft = state.draft(member)
+      state.edit_draft(member, view => suggestion.follow(draft, view))
       "OK"
     }
     :commit => {

@@ -1,5 +1,5 @@
 import random
-import ./helpers { associations, drafted, household, send, state_after }
+import ./helpers { accept, associations, drafted, household, send, state_after }
 import ./layout { Change, Seat }
 import ./state { State }
 import ./suggestions
@@ -179,7 +179,7 @@ test "after a FILL, nobody has moved, and whoever is left can't be seated by han
     before = state.view("ada")
     group = random_group(edit rng, before)
     filling = suggestions.fill(before, group)
-    state.edit_draft("ada", view => suggestions.follow(view, filling.moves))
+    accept(edit state, filling.moves)
 
     after = state.view("ada")
     expect before.seats.all((id, seat) => after.seats.get(id) == seat)

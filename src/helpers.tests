@@ -1,9 +1,11 @@
 // Runs commands as talk.stet does, but without a network or a disk.
+import ./chain { Move }
 import ./commands
 import ./protocol
 import ./queries
 import ./replies
 import ./state { State }
+import ./suggestions { Suggestion }
 
 // A rejected request's edits are discarded, as they are by the store.
 pub fn send_as(edit state: State, member: Str, line: Str) -> Text {
@@ -27,6 +29,12 @@ pub fn send_all_as(edit state: State, member: Str, lines: [Str]) {
   for line in lines {
     expect (line, send_as(edit state, member, line)) == (line, "OK")
   }
+}
+
+// Ada accepts these moves, as if they had just been suggested.
+pub fn accept(edit state: State, moves: [Move]) {
+  draft = state.draft("ada")
+  expect commands.run(edit state, "ada", :follow(Suggestion.of(moves, draft, draft.view()))) == "OK"
 }
 
 // The member adds these lines to their draft, and it has to become the next version.

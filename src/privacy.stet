@@ -46,7 +46,7 @@ pub fn commands_keep_secrets(
   prove if command is :discard { identical(first, second) }
   prove if command is :commit { identical(first, second) }
   prove if command is :rebase { identical(first, second) }
-  prove if command is :follow(_, _) { identical(first, second) }
+  prove if command is :follow(_) { identical(first, second) }
   prove if command is :change(_) { identical(first, second) }
   proof_only(identical(first, second))
 }

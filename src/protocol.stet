@@ -1,10 +1,9 @@
 // Parses a line into a request. README.md lists the commands.
-import ./chain { Move }
 import ./cursors { Order }
 import ./layout { Chairs, Guests, Household, Pair, Side, Table, Wish }
 import ./names { Id }
 import ./rejection { Rejection }
-import ./roll { Roll }
+import ./suggestions { Suggestion }
 
 pub type Request =
   | query(Query)
@@ -20,7 +19,7 @@ pub type Request =
 
 pub type PageSize = Int where 1 <= it <= 1_000
 
-pub type Command = change(Edit) | follow(List<Move>, Roll) | commit | rebase | discard
+pub type Command = change(Edit) | follow(Suggestion) | commit | rebase | discard
 
 pub type Query =
   | tables

@@ -15,8 +15,7 @@ pub fn Roll.of(moves: [Move], draft: Draft, view: Layout) -> Roll {
 
 // Whether each household still has a guest who is on the roll. A move of one that's gone is left to
 // the seating rules.
-pub fn Roll.recognizes(self, moves: [Move], draft: Draft) -> Bool {
-  view = draft.view()
+pub fn Roll.recognizes(self, moves: [Move], draft: Draft, view: Layout) -> Bool {
   moves.all(move => {
     not view.households.has(move.household)
       or hashes_of(move.household, draft, view).any(hash => @hashes.has(hash))

@@ -271,7 +271,7 @@ test "with no table named, a party goes to a new table of the kind that it's due
       continue
     }
 
-    after = before.changed_by(suggestions.follow(before, moves))
+    after = before.changed_by(chain.changes_for(before, moves) else panic("a move isn't allowed"))
     to = after.table_of(id) else panic("it has no seat")
     expect to != before.table_of(id) and party.all(member => after.table_of(member) == to)
     expect after.tables[to].is_honor

@@ -5,23 +5,22 @@ import server/saved_state
 import ./chain { Move }
 import ./commands
 import ./cursors { Cursor, Order }
+import ./layout { Layout }
 import ./merge { Draft }
 import ./names { Id }
 import ./protocol { Command, PageSize }
 import ./queries
 import ./rejection { Rejection }
 import ./replies
-import ./roll { Roll }
 import ./sign_in { Caller, Member }
 import ./state { State, database }
-import ./suggestions
+import ./suggestions { Suggestion }
 
 const max_cursors = 8
 
 pub type Session {
   caller: Caller,
-  suggestion: List<Move>? = none,  // The last one, until it's accepted.
-  roll: Roll = Roll {},            // Who that was for.
+  suggestion: Suggestion? = none,  // The last one, until it's accepted.
   cursors: Map<Int, Cursor> = Map(),
   cursors_opened: Int = 0,
   pub readonly has_quit: Bool = false,
@@ -44,17 +43,17 @@ pub fn Session.respond(edit self, line: [u8]) -> Text {
   // Nor does it change who that is, for the requests that follow.
   claim identical(@caller, old @caller)
 
-  // ACCEPT follows the moves that were kept, and any other write is the one that was asked for.
+  // ACCEPT follows the suggestion that was kept, and any other write is the one that was asked for.
   claim before commands.run(_, _, command) {
     match protocol.parse(line) {
-      :accept => old @suggestion is some(moves) and command == :follow(moves, old @roll)
+      :accept => old @suggestion is some(kept) and command == :follow(kept)
       :command(asked) => command == asked
       else => false
     }
   }
 
-  // Only a SUGGEST, a FILL or an ACCEPT replaces them.
-  claim (@suggestion == old @suggestion and identical(@roll, old @roll))
+  // Only a SUGGEST, a FILL or an ACCEPT replaces it.
+  claim identical(@suggestion, old @suggestion)
     or protocol.parse(line) is :suggest(_, _) | :fill(_) | :accept
 
   // Nothing disturbs a cursor but a FETCH or a CLOSE that names it.
@@ -70,8 +69,7 @@ pub fn Session.respond(edit self, line: [u8]) -> Text {
     :fill(group) => @fill(database.state().draft(@member().name), group)
     :accept => {
       member = @member()
-      moves = @suggestion.take() else fail Rejection.no_suggestion
-      save(member, :follow(moves, replace(edit @roll, Roll {})))
+      save(member, :follow(@suggestion.take() else fail Rejection.no_suggestion))
     }
     :open(order) => @open(database.state(), order)
     :fetch(number, count) => @fetch(number, count)
@@ -124,40 +122,49 @@ fn Session.fetch(edit self, number: Int, count: PageSize) -> Text {
 fn Session.suggest(edit self, draft: Draft, household: Id, table: Id?) -> Text {
   // What's shown, and kept for ACCEPT, does what was asked.
   claim if succeeds {
-    @suggestion is some(moves)
-      and suggestions.seats_as_asked(moves, draft.view(), household, table)
-      and result == replies.suggestion(moves)
+    @suggestion is some(kept)
+      and suggestions.seats_as_asked(kept.moves, draft.view(), household, table)
+      and result == replies.suggestion(kept.moves)
   } else {
     @suggestion is none
   }
 
-  @suggestion = none  // If this one fails, ACCEPT mustn't follow an earlier one.
-
-  // A search can take a while, so it runs beside the other clients' requests.
-  view = draft.view()
-  moves = cores.compute(() => suggestions.suggest(view, household, table)) else fail Rejection.busy
-  @suggestion = moves
-  @roll = Roll.of(moves, draft, view)
-  replies.suggestion(moves)
+  @propose(draft, view => {
+    moves = suggestions.suggest(view, household, table)
+    (moves, replies.suggestion(moves))
+  })
 }
 
 fn Session.fill(edit self, draft: Draft, group: Id?) -> Text {
   // What's shown is what's kept for ACCEPT.
   claim if succeeds {
     suggestions.fill(draft.view(), group) returns found
-      and @suggestion == found.moves
+      and @suggestion?.moves == found.moves
       and suggestions.seats_only_the_waiting(found.moves, draft.view())
       and result == replies.filling(found)
   } else {
     @suggestion is none
   }
 
+  @propose(draft, view => {
+    filling = suggestions.fill(view, group)
+    (filling.moves, replies.filling(filling))
+  })
+}
+
+// `find` returns some moves, which are kept for ACCEPT, and the reply that shows them.
+fn Session.propose(
+  edit self,
+  draft: Draft,
+  find: pure fn(Layout) -> (List<Move>, Text) fails Rejection,
+) -> Text {
   @suggestion = none  // If this one fails, ACCEPT mustn't follow an earlier one.
+
+  // A search can take a while, so it runs beside the other clients' requests.
   view = draft.view()
-  filling = cores.compute(() => suggestions.fill(view, group)) else fail Rejection.busy
-  @suggestion = filling.moves
-  @roll = Roll.of(filling.moves, draft, view)
-  replies.filling(filling)
+  (moves, reply) = cores.compute(() => find(view)) else fail Rejection.busy
+  @suggestion = Suggestion.of(moves, draft, view)
+  reply
 }
 
 fn save(member: Member, command: Command) -> Text {

@@ -3,10 +3,33 @@ import ./chain { Move }
 import ./edits
 import ./fill { Filling, find_seats }
 import ./layout { Change, Layout }
+import ./merge { Draft }
 import ./names { Id }
 import ./plan { Plan }
 import ./rejection { Rejection }
+import ./roll { Roll }
 import ./search
+
+// What a SUGGEST or a FILL leaves to be accepted: the moves, and who they were for.
+pub data Suggestion { moves: List<Move>, roll: Roll }
+
+// `view` is the draft's.
+pub fn Suggestion.of(moves: [Move], draft: Draft, view: Layout) -> Suggestion {
+  Suggestion { moves, roll: Roll.of(moves, draft, view) }
+}
+
+// The draft may have changed since the moves were suggested. They're stale if one is now for a
+// stranger, or can no longer be made.
+pub fn Suggestion.follow(self, draft: Draft, view: Layout) -> List<Change> {
+  claim if succeeds { chain.makes_just(@moves, view, view.changed_by(result)) }
+  claim if succeeds { chain.is_considerate(view, view.changed_by(result)) }
+  claim if succeeds {
+    every change in result { change is :seat(_, _) }
+  }
+
+  if not @roll.recognizes(@moves, draft, view) { fail Rejection.stale }
+  chain.changes_for(view, @moves) else fail Rejection.stale
+}
 
 pub fn suggest(view: Layout, household: Id, table: Id?) -> List<Move> {
   // What's shown keeps every rule, because it's checked first. It can't mend a draft's twins.
@@ -94,15 +117,4 @@ fn plan_after(view: Layout, moves: [Move]) -> Plan {
     Plan.allowing_twins(view.changed_by(changes)) else panic("a suggestion broke a seating rule")
   proof plan.moves_make_no_twins(view, after.layout)
   after
-}
-
-// The draft may have changed since the moves were suggested.
-pub fn follow(view: Layout, moves: [Move]) -> List<Change> {
-  claim if succeeds { chain.makes_just(moves, view, view.changed_by(result)) }
-  claim if succeeds { chain.is_considerate(view, view.changed_by(result)) }
-  claim if succeeds {
-    every change in result { change is :seat(_, _) }
-  }
-
-  chain.changes_for(view, moves) else fail Rejection.stale
 }

@@ -1,5 +1,5 @@
 import random
-import ./helpers { send, send_all_as, send_as }
+import ./helpers { accept, send, send_all_as, send_as }
 import ./state { State, saved_earlier }
 import ./suggestions
 
@@ -116,7 +116,7 @@ test "a draft with twins gets suggestions, and can follow them" {
   var state = with_twins(each(true, false))
   send_all_as(edit state, "ada", ["SET TABLE t2 2"])
   moves = suggestions.suggest(state.draft("ada").view(), "family", "t2")
-  state.edit_draft("ada", view => suggestions.follow(view, moves))
+  accept(edit state, moves)
   expect send(edit state, "HOUSEHOLDS") == "* family bride 2 at t2\n* office groom 2 at t1\nOK 2"
 }
 
@@ -124,7 +124,7 @@ test "FILL works in a draft that has twins" {
   var state = with_twins(each(true, false))
   send_all_as(edit state, "ada", ["UNSEAT office"])
   filling = suggestions.fill(state.view("ada"), none)
-  state.edit_draft("ada", view => suggestions.follow(view, filling.moves))
+  accept(edit state, filling.moves)
   expect send(edit state, "WAITING") == "OK 0"
 }
 
