@@ -69,12 +69,11 @@ pub fn run(edit state: State, member: Str, command: Command) -> Text {
 
   match command {
     :change(request) => {
-      state.edit_draft(member, view => edits.changes_for(view, request), request)
+      state.edit_draft(member, request)
       "OK"
     }
     :follow(suggestion) => {
-      draft = state.draft(member)
-      state.edit_draft(member, view => suggestion.follow(draft, view))
+      state.follow(member, suggestion)
       "OK"
     }
     :commit => {

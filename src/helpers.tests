@@ -34,7 +34,7 @@ pub fn send_all_as(edit state: State, member: Str, lines: [Str]) {
 // Ada accepts these moves, as if they had just been suggested.
 pub fn accept(edit state: State, moves: [Move]) {
   draft = state.draft("ada")
-  expect commands.run(edit state, "ada", :follow(Suggestion.of(moves, draft, draft.view()))) == "OK"
+  state.follow("ada", Suggestion.of(moves, draft, draft.view()))
 }
 
 // The member adds these lines to their draft, and it has to become the next version.

@@ -3,6 +3,7 @@ part state_terms
 
 import server/saved_state
 import server/store
+import ./edits
 import ./history { History }
 import ./layout { Change, Layout, Slot }
 import ./merge { Draft }
@@ -10,6 +11,7 @@ import ./plan { Plan }
 import ./protocol { Edit }
 import ./rebase
 import ./rejection { Rejection }
+import ./suggestions { Suggestion }
 import ./trail { Trail }
 import ./twins
 
@@ -199,56 +201,67 @@ pub fn State.view(self, member: Str) -> Layout {
   view
 }
 
-// Adds changes to a member's draft. `changes_for` is given the draft as it stands, and `request` is
-// the edit that they come from, unless they're a suggestion's.
-pub fn State.edit_draft(
-  edit self,
-  member: Str,
-  changes_for: fn(Layout) -> List<Change> fails Rejection,
-  request: Edit? = none,
-) {
+// Makes an edit in a member's draft, and notes it in the draft's trail.
+pub fn State.edit_draft(edit self, member: Str, request: Edit) {
   claim if (old self).is_valid() { @is_valid() }
   claim @keeps_plan(old self) and @keeps_other_drafts(old self, member)
+  claim if (old self).is_valid() and (old self).has_true_keys() { @has_true_keys() }
 
-  claim if (old self).has_true_keys() and (old self).view(member) returns before {
-    if fails or changes_for(before).all(change => change.has_true_keys()) { @has_true_keys() }
+  claim if (old self).view(member) returns before
+      and edits.changes_for(before, request) returns changes
+      and before.changed_by(changes) returns after {
+    succeeds == may_become(before, after)
+      and if succeeds { @has_saved(member, before, after, old self) }
   }
 
-  // The edit is saved exactly when it keeps the rules, and the draft stays on its base.
-  claim if (old self).view(member) returns before {
-    if changes_for(before) returns changes and before.changed_by(changes) returns after {
-      succeeds
-          == (is_within_quotas(after)
-            and plan.is_well_seated(after)
-            and twins.has_no_new_twins(after, [before]))
-        and if succeeds and (old self).is_valid() {
-          @stores(member, after, old self, (old self).base_of(member))
-        }
-    }
+  view = @view(member)
+  changes = edits.changes_for(view, request)
+  base = @plan_at(@base_version(member))
+  next_trail = @trail_of(member).after(request, base.layout, view)
+  @add_changes(member, view, changes)
+  if next_trail is some(next) { @save_trail(member, next) }
+}
+
+// Makes a suggestion's moves in a member's draft. They change only seats, so they leave no trail.
+pub fn State.follow(edit self, member: Str, suggestion: Suggestion) {
+  claim if (old self).is_valid() { @is_valid() }
+  claim @keeps_plan(old self) and @keeps_other_drafts(old self, member)
+  claim if (old self).has_true_keys() { @has_true_keys() }
+
+  claim if (old self).view(member) returns before
+      and suggestion.follow((old self).draft(member), before) returns changes
+      and before.changed_by(changes) returns after {
+    succeeds == may_become(before, after)
+      and if succeeds { @has_saved(member, before, after, old self) }
   }
 
-  claim if succeeds
-      and (old self).is_valid()
-      and @has_draft(member)
-      and (old self).view(member) returns before {
-    @keeps_rules(member, [before])
+  view = @view(member)
+  changes = suggestion.follow(@draft(member), view)
+  @add_changes(member, view, changes)
+}
+
+// Checks and saves changes to a member's draft, which now looks like `view`.
+fn State.add_changes(edit self, member: Str, take view: Layout, changes: [Change]) {
+  proved require if @view(member) returns before { identical(view, before) }
+
+  claim if (old self).is_valid() { @is_valid() }
+  claim @keeps_plan(old self) and @keeps_other_drafts(old self, member)
+  claim if (old self).has_true_keys() and (fails or changes.all(change => change.has_true_keys())) {
+    @has_true_keys()
   }
 
-  var view = @view(member)
+  // They're saved exactly when they keep the rules.
+  claim if (old self).view(member) returns before and before.changed_by(changes) returns after {
+    succeeds == may_become(before, after)
+      and if succeeds { @has_saved(member, before, after, old self) }
+  }
+
   spec before_edit = view
-  changes = changes_for(view)
-  next_trail = @trail_after(member, request, view)
   view.apply_all(changes)
   check_quotas(view)
   @check_rules(member, view)
   @save_changes(member, changes)
-  if next_trail is some(next) { @save_trail(member, next) }
   proof stored_draft_keeps_rules(self, member, view, [before_edit])
-}
-
-fn State.trail_after(self, member: Str, request: Edit?, view: Layout) -> Trail? {
-  base = @plan_at(@base_version(member))
-  @trail_of(member).after(try request, base.layout, view)
 }
 
 // A trail lasts only as long as its draft.

@@ -97,6 +97,25 @@ pub spec fn State.keeps_rules(self, member: Str, earlier: [Layout]) -> Bool {
   }
 }
 
+// Whether an edit or an ACCEPT may turn one draft into the other.
+pub spec fn may_become(before: Layout, after: Layout) -> Bool {
+  is_within_quotas(after) and plan.is_well_seated(after) and twins.has_no_new_twins(after, [before])
+}
+
+// A member's draft, which was `before`, is stored as `after` on the same base, and keeps the rules.
+pub spec fn State.has_saved(
+  self,
+  member: Str,
+  before: Layout,
+  after: Layout,
+  earlier: State,
+) -> Bool {
+  if earlier.is_valid() {
+    @stores(member, after, earlier, earlier.base_of(member))
+      and if @has_draft(member) { @keeps_rules(member, [before]) }
+  }
+}
+
 proof fn stored_draft_keeps_rules(state: State, member: Str, checked: Layout, earlier: [Layout]) {
   require plan.is_well_seated(checked), twins.has_no_new_twins(checked, earlier)
   claim if state.holds_draft(member, checked) { state.keeps_rules(member, earlier) }
