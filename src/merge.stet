@@ -51,13 +51,13 @@ pub fn Draft.merge_into(self, latest: Layout) -> Plan fails Conflicts {
 
   // A draft is refused only if it clashes, or the result would break a rule.
   claim succeeds
-    == (@changes.all(
-      change => latest.entry(change.slot()) == @base.layout.entry(change.slot())
-        or latest.entry(change.slot()) == change
-    )
+    == (@changes.all(change => @overwrites_nothing(change, latest))
       and @twin_clashes(latest).is_empty()
       and @who_is_who_clashes(latest).is_empty()
       and plan.is_sound(latest.changed_by(@changes)))
+
+  // The steps leave out no cause.
+  claim if succeeds { @clashes_with(latest).is_empty() }
 
   refuse_any(@clashes_over([:same_slot, :twins], latest))
   merged = Plan.of(latest.changed_by(@changes)) catch e {
@@ -66,6 +66,12 @@ pub fn Draft.merge_into(self, latest: Layout) -> Plan fails Conflicts {
 
   refuse_any(@clashes_over([:who_is_who], latest))
   merged
+}
+
+// Nobody has changed this slot since the draft's base, unless they made the same change.
+pub spec fn Draft.overwrites_nothing(self, change: Change, latest: Layout) -> Bool {
+  latest.entry(change.slot()) == @base.layout.entry(change.slot())
+    or latest.entry(change.slot()) == change
 }
 
 fn refuse_any(clashes: Set<Slot>) {
@@ -77,23 +83,42 @@ fn refuse_any(clashes: Set<Slot>) {
 // Returns every slot where the draft has to give way, whatever the cause.
 pub fn Draft.clashes_with(self, latest: Layout) -> Set<Slot> {
   claim every change in @changes {
-    result.has(change.slot())
-      or latest.entry(change.slot()) == @base.layout.entry(change.slot())
-      or latest.entry(change.slot()) == change
+    result.has(change.slot()) or @overwrites_nothing(change, latest)
   }
 
   @clashes_over(Cause.all, latest)
 }
 
 fn Draft.clashes_over(self, causes: [Cause], latest: Layout) -> Set<Slot> {
-  Set.of(causes.flat_map(cause => match cause {
+  claim result.is_empty() == every cause in causes { @clashes_of(cause, latest).is_empty() }
+  claim every cause in causes {
+    every slot in @clashes_of(cause, latest) { result.has(slot) }
+  }
+
+  var slots = Set<Slot>()
+  for cause in causes {
+    clashes = @clashes_of(cause, latest)
+    slots.extend(clashes)
+    prove clashes.is_empty() or slots.has(clashes[0])
+  }
+
+  slots
+}
+
+fn Draft.clashes_of(self, cause: Cause, latest: Layout) -> List<Slot> {
+  match cause {
     :same_slot => @same_slot_clashes(latest)
     :twins => @twin_clashes(latest)
     :who_is_who => @who_is_who_clashes(latest)
-  }))
+  }
 }
 
 fn Draft.same_slot_clashes(self, latest: Layout) -> List<Slot> {
+  claim result.is_empty() == @changes.all(change => @overwrites_nothing(change, latest))
+  claim every change in @changes {
+    result.has(change.slot()) or @overwrites_nothing(change, latest)
+  }
+
   var slots = List<Slot>()
   for change in @changes {
     slot = change.slot()

@@ -158,6 +158,13 @@ fn Session.propose(
   draft: Draft,
   find: pure fn(Layout) -> (List<Move>, Text) fails Rejection,
 ) -> Text {
+  claim identical(self, Session { ..old self, suggestion: @suggestion })
+  claim if succeeds {
+    find(draft.view()) returns found and @suggestion?.moves == found.0 and result == found.1
+  } else {
+    @suggestion is none
+  }
+
   @suggestion = none  // If this one fails, ACCEPT mustn't follow an earlier one.
 
   // A search can take a while, so it runs beside the other clients' requests.
