@@ -1,50 +1,36 @@
 #!/usr/bin/env python3
 # Checks that a JOIN, its REBASE and its COMMIT each take under five seconds, in a plan of 20,000
-# guests where the second household asked to be apart from every other. With --largest, which
-# slow/join.sh passes, there are nearly 10,000 of those, and they take minutes to load.
+# guests where the second household asked to be apart from every other. With --slow, which
+# slow/quotas.sh passes, there are nearly 10,000 of those, and they take minutes to load.
 import sys
 
-from support.server import Client, check_in_time, commit_all, start_server
+from support.longest import add_household, guest_names, household_id
+from support.server import Client, running_server
 
-OTHERS, SIZE = (9_950, 2) if "--largest" in sys.argv else (995, 20)
+OTHERS, SIZE = (9_950, 2) if "--slow" in sys.argv else (995, 20)
 
-
-def id_of(number):
-    return f"h{number:039}"
-
-
-def guests(number, count):
-    return [f"{'Ọ̀' * 22} {number:06} {seat:02}" for seat in range(count)]
-
-
-def listing(number, count):
-    return f"ADD HOUSEHOLD {id_of(number)} bride: {'; '.join(guests(number, count))}"
-
-
-first, second = id_of(0), id_of(1)
+first, second = household_id(0), household_id(1)
 others = range(2, 2 + OTHERS)
-server = start_server(STET_MEMORY="512M")
-try:
+with running_server(STET_MEMORY="512M"):
     ada, bola = Client("ada"), Client("bola")
-    ada.version = 0
-    commit_all(ada, ["ADD TABLE t1 100", listing(0, 50), listing(1, 50), f"SEAT {first} t1"])
-    commit_all(ada, [listing(n, SIZE) for n in others])
-    commit_all(ada, [f"APART {second} {id_of(n)}" for n in others])
+    both = [add_household(n, range(50)) for n in [0, 1]]
+    ada.commit_all(["ADD TABLE t1 100", *both, f"SEAT {first} t1"])
+    ada.commit_all([add_household(n, range(SIZE)) for n in others])
+    version = ada.commit_all([f"APART {second} {household_id(n)}" for n in others])
 
     # Bola seats one of those households at the table, so the first try is given up.
-    check_in_time(ada, f"JOIN {first} {second}", "OK")
-    bola.check(f"SEAT {id_of(2)} t1")
-    bola.check("COMMIT", f"OK {ada.version + 1}")
-    check_in_time(ada, "COMMIT", "ERR conflict")
-    check_in_time(ada, "REBASE", f"OK {2 * OTHERS + 2}")
+    ada.check_in_time(f"JOIN {first} {second}", "OK")
+    bola.check(f"SEAT {household_id(2)} t1")
+    bola.check("COMMIT", f"OK {version + 1}")
+    ada.check_in_time("COMMIT", "ERR conflict")
+    ada.check_in_time("REBASE", f"OK {2 * OTHERS + 2}")
     ada.check("DIFF", "OK 0")
 
-    ada.check(f"UNSEAT {id_of(2)}")
-    check_in_time(ada, f"JOIN {first} {second}", "OK")
-    check_in_time(ada, "COMMIT", f"OK {ada.version + 2}")
+    ada.check(f"UNSEAT {household_id(2)}")
+    ada.check_in_time(f"JOIN {first} {second}", "OK")
+    ada.check_in_time("COMMIT", f"OK {version + 2}")
+    joined = guest_names(0, range(50)) + guest_names(1, range(50))
     shown = bola.check(f"SHOW {first}", "OK 101")
-    assert shown[1:] == [f"guest {name}" for name in guests(0, 50) + guests(1, 50)]
-    assert bola.check("REQUESTS", f"OK {OTHERS}") == [f"apart {first} {id_of(n)}" for n in others]
-finally:
-    server.kill()
-    server.wait()
+    assert shown[1:] == [f"guest {name}" for name in joined]
+    requests = bola.check("REQUESTS", f"OK {OTHERS}")
+    assert requests == [f"apart {first} {household_id(n)}" for n in others]

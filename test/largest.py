@@ -3,28 +3,18 @@
 # 20,000 guests, with the longest ids and names.
 import sys
 
-from support.server import Busy, Client, start_server
+from support.longest import add_household, guest_names, household_id, table_id
+from support.server import Busy, Client, running_server
 
 TABLES = 2000
-
-
-def table(number):
-    return f"t{number:039}"
-
-
-def household(number):
-    return f"h{number:039}"
-
-
-def guests(number):
-    return [f"{'Ọ̀' * 22} {number:07} {seat}" for seat in range(10)]
+SEATS = range(10)
 
 
 def load(ada):
     for number in range(TABLES):
-        ada.check(f"ADD TABLE {table(number)} 10")
-        ada.check(f"ADD HOUSEHOLD {household(number)} bride: {'; '.join(guests(number))}")
-        ada.check(f"SEAT {household(number)} {table(number)}")
+        ada.check(f"ADD TABLE {table_id(number)} 10")
+        ada.check(add_household(number, SEATS))
+        ada.check(f"SEAT {household_id(number)} {table_id(number)}")
     ada.check("ADD TABLE more 10", "ERR full tables")
     ada.check("ADD HOUSEHOLD more bride: One More", "ERR full guests")
     ada.check("DIFF", f"OK {3 * TABLES}")
@@ -34,7 +24,11 @@ def load(ada):
 def read_lists(client):
     client.check("TABLES", f"OK {TABLES}")
     client.check("HOUSEHOLDS", f"OK {TABLES}")
-    expected = [f"{table(n)} {household(n)} {name}" for n in range(TABLES) for name in guests(n)]
+    expected = [
+        f"{table_id(n)} {household_id(n)} {name}"
+        for n in range(TABLES)
+        for name in guest_names(n, SEATS)
+    ]
     for cursor, order in enumerate(["name", "table"] * 4, start=1):
         client.check(f"OPEN {order}", f"OK {cursor} version=1 guests=20000")
         rows = []
@@ -44,17 +38,17 @@ def read_lists(client):
 
 
 def swap(ada):
-    ada.check(f"SUGGEST {household(0)} {table(TABLES - 1)}", "OK 2")
+    ada.check(f"SUGGEST {household_id(0)} {table_id(TABLES - 1)}", "OK 2")
     ada.check("ACCEPT")
     ada.check("DISCARD")
 
 
 # Every move in Ada's draft relies on the one before, and then Bola pins the first household.
 def tangle(ada, bola):
-    ada.check(f"UNSEAT {household(0)}")
+    ada.check(f"UNSEAT {household_id(0)}")
     for number in range(1, TABLES):
-        ada.check(f"SEAT {household(number)} {table(number - 1)}")
-    bola.check(f"PIN {household(0)}")
+        ada.check(f"SEAT {household_id(number)} {table_id(number - 1)}")
+    bola.check(f"PIN {household_id(0)}")
     bola.check("COMMIT", "OK 2")
     ada.check("COMMIT", "ERR conflict")
     ada.check("REBASE", "ERR tangled")
@@ -79,24 +73,19 @@ def crowd(ada):
     for usher in ushers:
         for cursor, order in enumerate(["name", "table"] * 4, start=1):
             usher.check(f"OPEN {order}", f"OK {cursor} version=1 guests=20000")
-    ada.check(f"PIN {household(1)}")
+    ada.check(f"PIN {household_id(1)}")
     ada.check("COMMIT", "OK 2")
     for usher in ushers:
         usher.check("FETCH 8 1", "OK 1 left=19999")
 
 
-server = start_server()
-try:
+with running_server():
     load(Client("ada"))
-    server.kill()
-    server.wait()
-    server = start_server(STET_MEMORY="512M")
+
+with running_server(STET_MEMORY="512M"):
     read_lists(Client("bola"))
     swap(Client("ada"))
-    if "--tangle" in sys.argv:  # slow/tangle.sh passes this.
+    if "--slow" in sys.argv:  # slow/quotas.sh passes this.
         tangle(Client("ada"), Client("bola"))
     else:
         crowd(Client("ada"))
-finally:
-    server.kill()
-    server.wait()

@@ -1,7 +1,7 @@
 #!/usr/bin/env python3
 # Other writers wait while a REBASE runs. Checks that one that reaches its limit on work takes about
 # as long with any kind of name as it does with short ones.
-from support.server import Client, start_server
+from support.server import Client, running_server
 
 MOVES = 1500
 
@@ -42,8 +42,7 @@ def list_guests(bola, verb, surname):
         bola.check(f"{verb} HOUSEHOLD club{number} groom: {guests}")
 
 
-server = start_server()
-try:
+with running_server() as server:
     ada, bola = Client("ada"), Client("bola")
     tangle(ada, bola)
     costs = {}
@@ -54,6 +53,3 @@ try:
         ada.check("REBASE", "ERR tangled")
         costs[kind] = ticks(server) - before
     assert max(costs.values()) <= 3 * costs["short"], f"some names take far longer: {costs}"
-finally:
-    server.kill()
-    server.wait()
