@@ -3,7 +3,7 @@
 ## Rules that must always hold
 1. No table has more guests than chairs, or more of one side than that side's share.
 2. No guest has two places, however the name is punctuated or spaced, and no `JOIN`, commit or rebase loses a guest who is in both my draft and the latest plan. A `JOIN` changes no one's name, and keeps each of its guests once however two drafts meet, even if names are corrected. README.md gives the exceptions, which are a guest who is listed under two different names, one who is moved by hand and also renamed, and the two spellings or the `JOIN` that an earlier release saved.
-3. Households that asked to be apart never share a table, even if two drafts each seat one of them, and companions always share one. A keep-apart request holds through a `JOIN` until a member drops it, unless an earlier release saved that `JOIN`.
+3. Households that asked to be apart never share a table, even if two drafts each seat one of them, and companions always share one. A keep-apart request holds through a `JOIN` until a member drops it. README.md gives the exceptions, which are a `JOIN` that an earlier release saved, and a request that's repeated in an old draft after someone else has dropped it.
 4. Only honored households sit at a table of honor, and only a group's households at a table that's reserved for it, even when two drafts are combined.
 5. No seat, pin, request or group passes to another household because its id was used again, unless an earlier release saved that reuse.
 6. A suggestion breaks no seating rule, and never splits a household, shifts a pinned elder, takes anyone's place of honor or unseats anyone. A `FILL` moves nobody who is seated, and leaves a party waiting only if no table of its kind can take it.
@@ -31,7 +31,6 @@
 ### Joining households
 - A `JOIN` gets `ERR pinned` if the second household is pinned, even when the two are at one table.
 - The second household's companions don't move. The `JOIN` gets `ERR apart` or `ERR together` if a request that it passes on would be broken where the first household is, and `ERR contradicts` if the two asked to be apart, or asked opposite things of a third.
-- A pair's request has to be dropped before it can ask for the opposite.
 
 ### Drafts and commits
 - Every member may change every household and table, on either side. Each has one draft, which all their connections share.
@@ -50,10 +49,10 @@
 - With a guest's move into one household goes the change that took them out of the other. Where a request of the latest plan went to another household with its guests, by hand, the new request and their move are kept or given up together.
 - If it gives up a new household's seat, group or request, and the old household with that id had one there, it gives up the new household too, and any `JOIN` that freed the id.
 - It keeps both spellings of a guest if the draft or the latest plan already has both. If each has one, the draft's is given up like any other duplicate.
-- One that would take more than a few seconds gets `ERR tangled`. That takes hundreds of moves that each rely on the last, or fewer in a huge plan of very long names.
+- It gets `ERR tangled` if it would take more than a few seconds. That takes hundreds of moves that each rely on the last, or fewer in a huge plan of very long names.
 
 ### Suggestions
-- A suggestion moves up to four other parties, each once. `ERR no_room` means that there's no such chain, and `ERR gave_up` that the search was cut short. In a big hall, the chain may not be the shortest.
+- A suggestion moves up to four other parties, each once. In a big hall, the chain may not be the shortest.
 - With no table named, `SUGGEST` looks among the tables of honor for a party that's all honored, if the hall has any, and otherwise among the ordinary ones. For a household that's seated, it looks for a different table.
 - In a `FILL`, waiting households take turns by group in id order, with the ungrouped last, then by most guests in the party, then by id. Each brings its companions, whatever their group, to a table that every rule allows after the turns so far. It looks among the same kind of tables as `SUGGEST`, and if none will do, the party stays waiting. So while the hall has a table of honor, a party that's all honored isn't put at an ordinary table, even one that's reserved for its group.
 - `FILL` prefers a table that, in this order of importance: is reserved for the household's group; already seats someone of that group; seats nobody from the other side; is empty, if the household has a group. Ties go to the first in table order. The group and the side are those of the household whose turn it is.
@@ -68,4 +67,4 @@
 
 ### Connections
 - A connection has up to eight cursors, which end with it. It's closed after a bad `LOGIN`, a minute without one, an idle hour, `ERR down`, or a line that's over 16 KB or takes over a minute to arrive.
-- A token may have any number of connections, since ushers may share one. So its holder can take them all, and others then get `ERR busy`, or can keep a cursor open on each version until memory runs short.
+- A token may have any number of connections, since ushers may share one. So its holder can take them all, and others then get `ERR busy`.

@@ -1,3 +1,4 @@
+// Why a request is refused. README.md explains each to users, so keep its table of errors in step.
 import ./names
 import ./layout
 import ./plan

@@ -1,7 +1,6 @@
 // Changes say what's in each slot, but not who became whom: a JOIN looks just like a SET and a
 // DROP, and a DROP and an ADD look like a SET. So a draft keeps a trail of its JOINs, and of the
-// ids that it has used again. Once it's committed, history.stet keeps what other drafts need of
-// that.
+// ids that it has used again. Once it's committed, history.stet keeps what other drafts need.
 import server/store
 import ./layout { Change, Household, Layout, Pair, slots_of }
 import ./names { Id }

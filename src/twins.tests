@@ -204,7 +204,7 @@ test "whatever members do with twins, a commit lists once each guest that both s
 }
 
 // Without the REBASE, Bola's change looks just like taking Musa off the list, and it's committed.
-// NOTES.md has that as a known limit.
+// README.md has that as a known limit.
 test "a draft that's older than the twins is kept from losing the guest once it's rebased" {
   var state = saved_earlier(hall + [("bola", "ADD TABLE t3 4")] + office + [("ada", "COMMIT")])
   expect send_as(edit state, "bola", "COMMIT") == refusal
